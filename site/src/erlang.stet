@@ -1,0 +1,95 @@
+// The Erlang B formula gives the chance that a caller finds every line busy. For A erlangs offered
+// to n lines, that's (A^n / n!) / (1 + A + A^2 / 2! + … + A^n / n!).
+//
+// Here A is talk / 3600. Multiplying the top and the bottom by n! × 3600^n leaves two whole
+// numbers, so the chance is an exact fraction, and no rounding can tip a recommendation.
+import big { Integer }
+import ./calls { hour }
+
+// Chances are in hundredths of a percent.
+pub const certain = 10_000
+
+// No number of lines makes a busy signal impossible, so a target can't be zero.
+pub type Target = Int where 1 <= it < certain
+
+spec fn numerator(talk: Int, lines: Int) -> Int {
+  claim if talk >= 0 { result >= 0 }
+
+  if lines <= 0 { 1 } else { numerator(talk, lines - 1) * talk }
+}
+
+spec fn denominator(talk: Int, lines: Int) -> Int {
+  claim if talk >= 0 { result >= 1 }
+
+  if lines <= 0 {
+    1
+  } else {
+    denominator(talk, lines - 1) * (lines * hour) + numerator(talk, lines)
+  }
+}
+
+// With no calls, nobody hears a busy signal, even on no lines.
+pub spec fn meets(talk: Int, lines: Int, target: Int) -> Bool {
+  talk == 0 or numerator(talk, lines) * certain <= denominator(talk, lines) * target
+}
+
+pub spec fn is_fewest(talk: Int, lines: Int, target: Int) -> Bool {
+  lines >= 0
+    and meets(talk, lines, target)
+    and every fewer in 0..lines { not meets(talk, fewer, target) }
+}
+
+// The formula's value for one number of lines.
+type Blocking { talk: Int, lines: Int, top: Integer, bottom: Integer }
+  claim @talk >= 0 and @lines >= 0
+  claim @top.value() == numerator(@talk, @lines) and @bottom.value() == denominator(@talk, @lines)
+
+fn Blocking.new(talk: Int) -> Blocking {
+  require talk >= 0
+
+  Blocking { talk, lines: 0, top: Integer.from_int(1), bottom: Integer.from_int(1) }
+}
+
+fn Blocking.add_line(edit self) {
+  @lines += 1
+  @top = @top.mul_int(@talk)
+  @bottom = @bottom.mul_int(@lines * hour).add(@top)
+}
+
+fn Blocking.is_within(self, target: Target) -> Bool {
+  claim result == meets(@talk, @lines, target)
+
+  @talk == 0 or @top.mul_int(certain).compare(@bottom.mul_int(target)) <= 0
+}
+
+pub fn lines_needed(talk: Int, target: Target) -> Int {
+  require talk >= 0
+  claim is_fewest(talk, result, target)
+
+  // Nobody who makes calls is left without a line, and nobody who makes none is sold one.
+  claim (result == 0) == (talk == 0)
+
+  var blocking = Blocking(talk)
+  while not blocking.is_within(target) { blocking.add_line() }
+  blocking.lines
+}
+
+// Lines that meet a target have the time to carry all the talk but the target's share of it.
+pub proof fn the_talk_fits(talk: Size, lines: Size, target: Target) {
+  claim if meets(talk, lines, target) { talk * (certain - target) <= lines * hour * certain }
+
+  if lines > 0 { denominator_outgrows_numerator(talk, lines - 1) }
+}
+
+// Renting a spare line never makes things worse.
+pub proof fn another_line_never_hurts(talk: Size, lines: Size, target: Target) {
+  claim if meets(talk, lines, target) { meets(talk, lines + 1, target) }
+
+  denominator_outgrows_numerator(talk, lines)
+}
+
+proof fn denominator_outgrows_numerator(talk: Size, lines: Size) {
+  claim denominator(talk, lines) * talk <= denominator(talk, lines + 1)
+
+  if lines > 0 { denominator_outgrows_numerator(talk, lines - 1) }
+}
