@@ -1,0 +1,49 @@
+.plot {
+  position: relative;
+  isolation: isolate;
+  height: clamp(15rem, 36vh, 22rem);
+  margin: 1.1rem 1rem 1.5rem 1.75rem;
+  font-size: 0.75rem;
+}
+
+.plot > * { position: absolute; pointer-events: none }
+.plot > div > span { position: absolute; white-space: nowrap }
+
+svg { inset: 0; width: 100%; height: 100% }
+.layer { fill: var(--office) }
+
+.gridline { inset-inline: 0; border-top: 1px solid var(--border) }
+.gridline span { right: calc(100% + 0.5rem); translate: 0 -50% }
+.tick { top: calc(100% + 0.4rem); translate: -50% }
+.gridline, .tick { color: var(--muted-foreground) }
+
+.busy-hour {
+  z-index: -1;
+  inset-block: 0;
+  width: calc(100% / 24);
+  border-top: 3px solid var(--highlight);
+  background: color-mix(in srgb, var(--highlight) 16%, transparent);
+}
+.busy-hour span { bottom: calc(100% + 4px); left: 50%; translate: -50%; font-weight: 600 }
+
+.level { inset-inline: 0; border-top: 2px solid; color: var(--primary-text); font-weight: 600 }
+.level span { bottom: 3px; padding-inline: 0.3rem; border-radius: 4px; background: var(--card) }
+
+.peak {
+  width: 11px;
+  height: 11px;
+  translate: -50% 50%;
+  border: 2px solid var(--card);
+  border-radius: 50%;
+  background: var(--foreground);
+}
+.peak span {
+  bottom: 11px;
+  left: 50%;
+  translate: -50%;
+  padding: 0 0.45rem;
+  border-radius: 1rem;
+  background: var(--foreground);
+  color: var(--card);
+  font-weight: 600;
+}
