@@ -1,15 +1,20 @@
 // The page's state: whose calls are open, what's selected, and what follows from that.
+import ./calls { Call }
 import ./erlang { Target }
 import ./filter { Facet, Filter }
 import ./hours { whole_day }
 import ./plan { Traffic }
 import ./samples { Sample }
 
-pub var sample = Sample.insurer
+pub data Upload { name: Text, calls: List<Call> }
+
+// With no sample, the page shows the upload. That's kept while a sample is open, to come back to.
+pub var sample: Sample? = Sample.insurer
+pub var upload: Upload? = none
 pub var picked = Filter {}
 pub var target: Target = 100
 
-pub live records = @sample.calls()
+pub live records: List<Call> = @sample?.calls() else (@upload?.calls else [])
 pub live traffic = Traffic(@records, @picked)
 pub live sized = @traffic.plan(whole_day, @target)
 live office_names = Facet.office.names_in(@records)
@@ -21,4 +26,9 @@ pub fn color_of(office: Str) -> Int {
   (@office_names.find_where(name => name == office) else 0) % color_count
 }
 
-pub fn open_sample(chosen: Sample) { @sample = chosen }
+pub fn switch_to(chosen: Sample?) { @sample = chosen }
+
+pub fn open_upload(take opened: Upload) {
+  @upload = opened
+  switch_to(none)
+}

@@ -1,0 +1,122 @@
+// Reads and writes one day of call records as CSV.
+import csv
+import ./calls { Call, day, hour, minute }
+import ./filter { Facet }
+import ./timeline { Timeline }
+import ./words { exact_clock }
+
+// Past these limits, the page would stall at every click.
+const max_calls = 50_000
+const max_offices = 40
+const max_calls_at_once = 500
+
+const column_names: List<Text> = ["office", "department", "type", "start", "end"]
+
+pub data Unreadable { reason: Text }
+
+// `unanswered` counts the rows that were left out because they end as they start.
+pub data CallFile { calls: List<Call> = [], unanswered: Int = 0 }
+
+pub fn read_calls(text: Str) -> CallFile {
+  file = read_rows(text) catch csv.ParseError(error) {
+    fail Unreadable { reason: "Line {error.line} isn't valid CSV: {error.kind.message()}." }
+  }
+
+  if refusal(file.calls) is some(reason) { fail Unreadable { reason } }
+  file
+}
+
+fn refusal(calls: [Call]) -> Text? {
+  if calls.is_empty() { return "It has no calls." }
+  if calls.size > max_calls { return "It has more than {max_calls.with_commas()} calls." }
+  if Facet.office.names_in(calls).size > max_offices {
+    return "It has more than {max_offices} offices."
+  }
+
+  if Timeline(calls).peak(0, day).calls > max_calls_at_once {
+    return "It has more than {max_calls_at_once} calls in progress at once."
+  }
+
+  none
+}
+
+fn read_rows(text: Str) -> CallFile {
+  var reader = csv.named_reader(text, csv.guess_separator(text)), file = CallFile {}
+  reader.rename_columns(name => name.trim().lower_ascii())
+  while reader.next() {
+    // Rows are numbered as in a spreadsheet, where the first has the columns' names.
+    row = file.calls.size + file.unanswered + 2
+    if read_call(reader, row) is some(call) { file.calls.push(call) } else { file.unanswered += 1 }
+  }
+
+  file
+}
+
+fn read_call(reader: csv.Reader, row: Int) -> Call? {
+  start = time_in(reader, "start", row)
+  var end = time_in(reader, "end", row)
+  if start >= day {
+    fail Unreadable { reason: "Row {row} starts after the day is over." }
+  }
+
+  // A call from 23:58 to 00:03 ran past midnight, but one from 10:05 to 10:00 is a mistake.
+  if start - end > day / 2 { end += day }
+  if end < start {
+    fail Unreadable { reason: "Row {row} ends before it starts." }
+  }
+
+  if end == start { return none }
+
+  Call {
+    office: name_in(reader, "office"),
+    department: name_in(reader, "department"),
+    kind: name_in(reader, "type"),
+    start,
+    end,
+  }
+}
+
+fn cell(reader: csv.Reader, column: Str) -> Text {
+  text = reader.get(column) else fail Unreadable { reason: "It has no “{column}” column." }
+  text.trim()
+}
+
+fn name_in(reader: csv.Reader, column: Str) -> Text {
+  name = cell(reader, column)
+  if name.is_empty() { "Not given" } else { name }
+}
+
+fn time_in(reader: csv.Reader, column: Str, row: Int) -> Int {
+  parse_time(cell(reader, column))
+    else fail Unreadable { reason: "The {column} in row {row} isn't a time such as 09:30:15." }
+}
+
+fn parse_time(text: Str) -> Int? {
+  (hour_text, some(rest)) = text.cut(':') else return none
+  (minute_text, second_text) = rest.cut(':')
+  hours = try number_below(48, hour_text)
+  minutes = try number_below(60, minute_text)
+  seconds = try number_below(60, second_text else "0")
+  hours * hour + minutes * minute + seconds
+}
+
+fn number_below(limit: Int, digits: Str) -> Int? {
+  number = try digits.parse_digits(10)
+  if number < limit { Int(number) } else { none }
+}
+
+pub fn write_calls(calls: [Call]) -> Text {
+  var writer = csv.Writer.for_people(',')
+  writer.write_row(column_names)
+  for call in calls {
+    writer.write_row([
+      call.office,
+      call.department,
+      call.kind,
+      exact_clock(call.start),
+      exact_clock(call.end),
+    ])
+  }
+
+  writer.take_text()
+}

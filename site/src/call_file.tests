@@ -1,0 +1,46 @@
+import ./helpers { at, call }
+import ./samples { Sample }
+
+const header = "office,department,type,start,end\n"
+
+fn reason_for(text: Str) -> Text {
+  _ = read_calls(text) catch error { return error.reason }
+  "It was read."
+}
+
+test "what's written reads back" {
+  calls = each(Sample.insurer, Sample.travel).calls()
+  expect read_calls(write_calls(calls)) == CallFile { calls }
+}
+
+test "columns are found by name, whatever their order, case and separator" {
+  text = "End;Start; Office ;Notes;Type;Department\r\n9:05;9:00:30; York ;x;Inbound;\r\n"
+  expect read_calls(text).calls
+    == [call(at(9, 0, 30), at(9, 5), office: "York", department: "Not given")]
+}
+
+test "a call may run past midnight, and one with no length is left out" {
+  text = "{header}Leeds,Sales,Inbound,23:58,00:03\nLeeds,Sales,Inbound,10:00,10:00\n"
+  expect read_calls(text) == CallFile { calls: [call(at(23, 58), at(24, 3))], unanswered: 1 }
+}
+
+test "a mistake is explained, with its row" {
+  before = "{header}a,b,c,1:00,1:00\na,b,c,"
+  expect reason_for("{before}10:05,10:00") == "Row 3 ends before it starts."
+  expect reason_for("{before}24:00,24:05") == "Row 3 starts after the day is over."
+  expect reason_for("{before}9:00").starts_with("Line 3 isn't valid CSV")
+  expect reason_for("office,start,end\na,1:00,2:00") == "It has no “department” column."
+  expect reason_for(header) == "It has no calls."
+
+  time = each("", "9", "9:60", "-9:00", "48:00", "9:00 PM", "9:00:00:00", "2027-01-08 09:00")
+  expect reason_for("{before}1:00,{time}") == "The end in row 3 isn't a time such as 09:30:15."
+}
+
+test "a file that would stall the page is refused" {
+  expect reason_for(write_calls(List.filled(500, call(0, 9)))) == "It was read."
+  expect reason_for(write_calls(List.filled(501, call(0, 9))))
+    == "It has more than 500 calls in progress at once."
+  expect refusal(List.filled_by(41, n => call(0, 9, office: "{n}")))
+    == "It has more than 40 offices."
+  expect refusal(List.filled_by(50_001, n => call(n, n + 1))) == "It has more than 50,000 calls."
+}
