@@ -73,3 +73,9 @@ html, body { background: var(--paper); font-variant-numeric: tabular-nums }
 
 /* A chart whose values count up from the bottom. */
 svg.upright { scale: 1 -1 }
+
+/* Each figure has a name, a large value and a note. */
+.figures { display: grid; gap: 1rem; margin: 0 }
+.figures > div { display: block }
+.figures dt, .figures dd { margin: 0; color: var(--muted-foreground); font-size: 0.85rem }
+.figures dt + dd { color: var(--foreground); font-size: 1.5rem; font-weight: 600; white-space: nowrap }

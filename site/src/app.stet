@@ -1,5 +1,6 @@
 import icons { Icon }
 import widgets/toasts
+import ./views/verdict { Verdict }
 import ./views/customer { Customer, OpenButton }
 import ./views/day_chart { DayChart }
 
@@ -15,6 +16,7 @@ view Page() {
       <Customer/>
     </aside>
     <main>
+      <Verdict/>
       <DayChart/>
     </main>
     <toasts.ToastList/>

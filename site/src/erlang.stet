@@ -62,6 +62,38 @@ fn Blocking.is_within(self, target: Target) -> Bool {
   @talk == 0 or @top.mul_int(certain).compare(@bottom.mul_int(target)) <= 0
 }
 
+// A chance is rounded up, so that lines which miss a target by a hair never seem to meet it.
+pub spec fn is_chance(talk: Int, lines: Int, chance: Int) -> Bool {
+  chance >= 0 and meets(talk, lines, chance) and (chance == 0 or not meets(talk, lines, chance - 1))
+}
+
+fn Blocking.chance(self) -> Int {
+  claim is_chance(@talk, @lines, result)
+
+  if @talk == 0 { return 0 }
+  division = @top.mul_int(certain).div_rem_floor(@bottom) else panic("the bottom is at least 1")
+  whole = division.quotient.to_int() else panic("a chance is at most certain")
+  if division.remainder.is_zero() { whole } else { whole + 1 }
+}
+
+// The chance of a busy signal on each number of lines from `fewest` to `most`.
+pub fn busy_chances(talk: Int, fewest: Int, most: Int) -> List<Int> {
+  require talk >= 0 and 0 <= fewest <= most
+  claim result.size == most - fewest + 1
+  claim every extra, chance in result { is_chance(talk, fewest + extra, chance) }
+
+  var blocking = Blocking(talk), chances = List<Int>()
+  while blocking.lines < fewest { blocking.add_line() }
+  while blocking.lines <= most {
+    chances.push(blocking.chance())
+    blocking.add_line()
+  }
+
+  chances
+}
+
+pub fn busy_chance(talk: Int, lines: Int) -> Int { busy_chances(talk, lines, lines)[0] }
+
 pub fn lines_needed(talk: Int, target: Target) -> Int {
   require talk >= 0
   claim is_fewest(talk, result, target)

@@ -26,3 +26,19 @@ test "a chance that equals the target meets it" {
 
 expect lines_needed(0, 100) == 0
 expect lines_needed(1, 100) == 1
+
+// One erlang is blocked one time in 1, 2, 5, 16 and 65. The last is 1.538%.
+expect busy_chances(3600, 0, 4) == [10_000, 5000, 2000, 625, 154]
+
+// The proofs start from the formula with its fractions cleared, so this checks that step.
+test "it agrees with the formula as a textbook writes it" (minutes: u16, lines: u8) {
+  talk = (Int(minutes) % 15_000 + 1) * 60
+  var term = 1.0, total = 1.0
+  for n in 1..=Int(lines) {
+    term *= F64(talk) / 3600.0 / F64(n)
+    total += term
+  }
+
+  rounded_up_by = F64(busy_chance(talk, lines)) - 10_000.0 * term / total
+  expect -0.000001 < rounded_up_by < 1.000001
+}

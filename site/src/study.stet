@@ -32,3 +32,5 @@ pub fn open_upload(take opened: Upload) {
   @upload = opened
   switch_to(none)
 }
+
+pub fn aim_for(chance: Target) { @target = chance }

@@ -1,0 +1,19 @@
+.verdict { border-top: 4px solid var(--primary) }
+.verdict hgroup { flex: 1 1 22rem }
+.verdict hgroup h2 { font-size: clamp(1.3rem, 2.7vw, 2.3rem); line-height: 1.15 }
+
+/* The words change as hours are brushed, and the chart below mustn't move under the pointer. */
+.verdict hgroup p { max-width: 31rem; min-height: 2lh }
+
+.target { display: grid; gap: 0.4rem; font-size: 0.85rem }
+.target [aria-pressed="true"] { background: var(--primary); color: var(--primary-foreground) }
+
+.evidence { display: flex; flex-wrap: wrap; gap: 1rem 2.5rem; align-items: center }
+.figures { flex: 0 1 19.5rem; grid-template-columns: 3fr 2fr }
+
+.line-bars { flex: 1 1 24rem; display: grid; grid-template-columns: 1fr auto; gap: 0.2rem; font-size: 0.85rem }
+.marks { grid-column: 1 / -1; display: flex; gap: 0.3%; height: 1.4rem; margin-bottom: 0.3rem }
+.crowded .marks { gap: 0 }
+.marks i { flex: 1; border-radius: 2px; background: var(--office) }
+.marks .shared { background: var(--primary) }
+.marks .saved { box-shadow: inset 0 0 0 1px color-mix(in srgb, var(--primary) 35%, transparent) }

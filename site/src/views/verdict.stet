@@ -1,0 +1,77 @@
+// The answer: how many lines to rent, and the figures that it rests on.
+import ../advice { headline, reason }
+import ../erlang { Target }
+import ../plan { Plan, Sizing }
+import ../study
+import ../words { erlangs, exact_clock, percent, period }
+
+const targets: List<Target> = [10, 50, 100, 200, 500, 1000]
+
+pub view Verdict() {
+  <section class="panel verdict" aria-label="Recommendation">
+    <header>
+      <hgroup>
+        <h2 aria-live="polite">{headline(study.sized)}</h2>
+        <p>{reason(study.sized.pool, study.target)}</p>
+      </hgroup>
+      <TargetChoice/>
+    </header>
+    <div class="evidence">
+      <LineBars sized={study.sized}/>
+      <Figures pool={study.sized.pool}/>
+    </div>
+  </section>
+}
+
+view TargetChoice() {
+  <div class="target">
+    <span id="target-label">"Chance of a busy signal, at most"</span>
+    <div class="segmented" role="group" aria-labelledby="target-label">
+      for target in targets {
+        <button aria-pressed={target == study.target} on.click={study.aim_for(target)}>
+          {percent(target)}
+        </button>
+      }
+    </div>
+  </div>
+}
+
+// Draws a mark for each line. Both rows have as many marks, since the saved lines are outlined.
+view LineBars(sized: Plan) {
+  <div class="line-bars" class.crowded={sized.separate_lines() > 130}>
+    <span>"Separate offices"</span>
+    <b>{sized.separate_lines().with_noun("line")}</b>
+    <div class="marks">
+      for office in sized.offices {
+        for _ in 0..office.sizing.lines { <i class="office-{study.color_of(office.name)}"></i> }
+      }
+    </div>
+    <span>"One shared pool"</span>
+    <b>"{sized.pool.lines.with_noun("line")}, {sized.saved_lines()} saved"</b>
+    <div class="marks">
+      for _ in 0..sized.pool.lines { <i class="shared"></i> }
+      for _ in 0..sized.saved_lines() { <i class="saved"></i> }
+    </div>
+  </div>
+}
+
+view Figures(pool: Sizing) {
+  has_calls = pool.peak.calls > 0
+
+  <dl class="figures">
+    <div>
+      <dt>"Busiest hour"</dt>
+      <dd>
+        if has_calls { {period(pool.busy.start, pool.busy.end())} } else { "None" }
+      </dd>
+      <dd>"{erlangs(pool.busy.talk)} erlangs"</dd>
+    </div>
+    <div>
+      <dt>"Peak"</dt>
+      <dd>{pool.peak.calls.with_noun("call")}</dd>
+      <dd>
+        if has_calls { "at {exact_clock(pool.peak.at)}" }
+      </dd>
+    </div>
+  </dl>
+}
