@@ -1,5 +1,6 @@
 import icons { Icon }
 import widgets/toasts
+import ./views/filters { Filters }
 import ./views/verdict { Verdict }
 import ./views/customer { Customer, OpenButton }
 import ./views/day_chart { DayChart }
@@ -14,6 +15,7 @@ view Page() {
     </header>
     <aside aria-label="Which calls to count">
       <Customer/>
+      <Filters/>
     </aside>
     <main>
       <Verdict/>

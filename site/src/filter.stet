@@ -64,3 +64,13 @@ pub fn Filter.toggle(edit self, facet: Facet, name: Str) {
 pub fn Filter.without(self, facet: Facet) -> Filter {
   Filter { picks: @picks.filter(pick => pick.facet != facet) }
 }
+
+pub data Tally { key name: Text, calls: Int }
+
+// Counts each name's calls under the other facets' picks. The facet's own picks are left out, so
+// that a name that isn't picked shows what picking it would add.
+pub fn Filter.tally(self, calls: [Call], facet: Facet, names: [Text]) -> List<Tally> {
+  var counts = Map<Text, Int>()
+  for call in @without(facet).select(calls) { counts.get_or_insert(facet.of(call), 0) += 1 }
+  names.map(name => Tally { name, calls: counts.get(name) else 0 })
+}

@@ -26,7 +26,11 @@ pub fn color_of(office: Str) -> Int {
   (@office_names.find_where(name => name == office) else 0) % color_count
 }
 
-pub fn switch_to(chosen: Sample?) { @sample = chosen }
+// One customer's selection means nothing for another, so it's cleared.
+pub fn switch_to(chosen: Sample?) {
+  @sample = chosen
+  @picked = Filter {}
+}
 
 pub fn open_upload(take opened: Upload) {
   @upload = opened
@@ -34,3 +38,7 @@ pub fn open_upload(take opened: Upload) {
 }
 
 pub fn aim_for(chance: Target) { @target = chance }
+
+pub fn toggle(facet: Facet, name: Str) { @picked.toggle(facet, name) }
+
+pub fn clear(facet: Facet) { @picked = @picked.without(facet) }

@@ -1,0 +1,26 @@
+.filters { display: grid; grid-template-columns: repeat(auto-fit, minmax(10rem, 1fr)); gap: 1rem 1.25rem }
+
+section { display: grid; grid-template-columns: minmax(0, 1fr); gap: 3px; align-content: start }
+header { display: flex; align-items: center; justify-content: space-between; height: 1.5rem; font-size: 0.8rem }
+h2 { font-size: 0.75rem; letter-spacing: 0.06em; text-transform: uppercase }
+
+.choice {
+  display: grid;
+  grid-template-columns: minmax(0, 1fr) auto;
+  gap: 1px 0.5rem;
+  padding: 0.2rem 0.6rem 0.35rem;
+  border: 1px solid var(--border);
+  border-radius: 7px;
+  background: var(--card);
+  text-align: start;
+  cursor: pointer;
+}
+section:not(.facet-office) .choice { --office: light-dark(#7f9a98, #6b8785) }
+.choice:hover { border-color: var(--primary-text) }
+.choice[aria-pressed="true"] { border-color: var(--primary-text); box-shadow: inset 0 0 0 1px var(--primary-text); font-weight: 600 }
+.choice.left-out { background: none; color: var(--muted-foreground) }
+.left-out .bar { opacity: 0.3 }
+
+.name { overflow: hidden; text-overflow: ellipsis; white-space: nowrap }
+.count { color: var(--muted-foreground) }
+.bar { grid-column: 1 / -1; height: 4px; border-radius: 2px; background: var(--office); transition: width 0.2s }

@@ -1,0 +1,45 @@
+// Bars to click for offices, departments and call types.
+import ../filter { Facet, Tally }
+import ../skyline { percent_of }
+import ../study
+
+pub view Filters() {
+  <div class="filters">
+    for facet in Facet.all { <FacetBars facet={facet}/> }
+  </div>
+}
+
+view FacetBars(facet: Facet) {
+  // Offices stay in the order of the chart's layers.
+  live found = facet.names_in(study.records)
+  live names = if facet == :office { @found } else { @found.sorted() }
+  live tallies = study.picked.tally(study.records, facet, @names)
+  live most = @tallies.map(tally => tally.calls).max() else 0
+
+  <section class="facet-{facet.name}" aria-label={facet.title} tabindex="-1">
+    <header>
+      <h2>{facet.title}</h2>
+      if study.picked.narrows(facet) {
+        <button class="link" on.click={study.clear(facet)}>"All {facet.plural}"</button>
+      } else {
+        <span class="muted">"calls"</span>
+      }
+    </header>
+    for tally in @tallies { <Bar facet={facet} tally={tally} most={@most}/> }
+  </section>
+}
+
+view Bar(facet: Facet, tally: Tally, most: Int) {
+  <button
+    class="plain choice office-{study.color_of(tally.name)}"
+    class.left-out={not study.picked.allows(facet, tally.name)}
+    aria-label={tally.name}
+    aria-description={tally.calls.with_noun("call")}
+    aria-pressed={study.picked.has(facet, tally.name)}
+    on.click={study.toggle(facet, tally.name)}
+  >
+    <span class="name">{tally.name}</span>
+    <span class="count">{tally.calls.with_commas()}</span>
+    <span class="bar" style.width="{percent_of(tally.calls, most)}%"></span>
+  </button>
+}
