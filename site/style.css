@@ -33,7 +33,7 @@ html, body { background: var(--paper); font-variant-numeric: tabular-nums }
 }
 
 .masthead { grid-column: 1 / -1; display: flex; flex-wrap: wrap; gap: 0.5rem 1rem; align-items: center; justify-content: space-between }
-.masthead h1 { display: flex; gap: 0.6rem; align-items: center; font-size: 1.4rem }
+.masthead h1 { margin: 0; display: flex; gap: 0.6rem; align-items: center; font-size: 1.4rem }
 .masthead h1 svg { color: var(--primary-text) }
 
 .app > aside, .app > main { display: grid; grid-template-columns: minmax(0, 1fr); gap: 1rem }

@@ -1,12 +1,13 @@
 import icons { Icon }
 import widgets/toasts
+import ./brush
 import ./views/filters { Filters }
 import ./views/verdict { Verdict }
 import ./views/customer { Customer, OpenButton }
 import ./views/day_chart { DayChart }
 
 view Page() {
-  <div class="app">
+  <div class="app" on.keydown.escape={brush.cancel()}>
     <header class="masthead">
       <h1><Icon name={icons.phone_call}/>"Phone Lines at Peak"</h1>
       <div class="row">

@@ -1,4 +1,4 @@
-import ./calls { hour }
+import ./calls { Call, hour }
 
 pub type HourOfDay = Int where 0 <= it < 24
 
@@ -11,3 +11,11 @@ pub const whole_day = Hours { from: 0, to: 24 }
 pub fn Hours.start(self) -> Int { @from * hour }
 
 pub fn Hours.end(self) -> Int { @to * hour }
+
+// These two hours and all that lie between them, whichever comes first.
+pub fn Hours.spanning(one: HourOfDay, other: HourOfDay) -> Hours {
+  Hours { from: min(one, other), to: max(one, other) + 1 }
+}
+
+// Whether the call is in progress at any time in these hours.
+pub fn Hours.overlaps(self, call: Call) -> Bool { call.start < @end() and @start() < call.end }

@@ -2,7 +2,7 @@
 import ./calls { Call }
 import ./erlang { Target }
 import ./filter { Facet, Filter }
-import ./hours { whole_day }
+import ./brush
 import ./plan { Traffic }
 import ./samples { Sample }
 
@@ -15,8 +15,9 @@ pub var picked = Filter {}
 pub var target: Target = 100
 
 pub live records: List<Call> = @sample?.calls() else (@upload?.calls else [])
+pub live in_hours = @records.filter(call => brush.chosen.overlaps(call))
 pub live traffic = Traffic(@records, @picked)
-pub live sized = @traffic.plan(whole_day, @target)
+pub live sized = @traffic.plan(brush.chosen, @target)
 live office_names = Facet.office.names_in(@records)
 
 const color_count = 8
@@ -30,6 +31,7 @@ pub fn color_of(office: Str) -> Int {
 pub fn switch_to(chosen: Sample?) {
   @sample = chosen
   @picked = Filter {}
+  brush.clear()
 }
 
 pub fn open_upload(take opened: Upload) {

@@ -4,6 +4,9 @@
   height: clamp(15rem, 36vh, 22rem);
   margin: 1.1rem 1rem 1.5rem 1.75rem;
   font-size: 0.75rem;
+  cursor: crosshair;
+  touch-action: pan-y;
+  user-select: none;
 }
 
 .plot > * { position: absolute; pointer-events: none }
@@ -47,3 +50,24 @@ svg { inset: 0; width: 100%; height: 100% }
   color: var(--card);
   font-weight: 600;
 }
+
+.shade { inset-block: 0; background: color-mix(in srgb, var(--paper) 76%, transparent) }
+.shade.before { left: 0; border-right: 2px solid }
+.shade.after { right: 0; border-left: 2px solid }
+
+.readout { inset-block: 0; border-left: 1px dashed }
+.readout ul {
+  position: absolute;
+  top: 0;
+  left: 0.6rem;
+  margin: 0;
+  padding: 0.4rem 0.6rem;
+  border: 1px solid var(--border);
+  border-radius: 8px;
+  background: var(--card);
+  box-shadow: 0 4px 14px #0002;
+  list-style: none;
+  white-space: nowrap;
+}
+.readout li { margin: 0 }
+.readout.late ul { right: 0.6rem; left: auto }

@@ -1,11 +1,13 @@
 // The day's calls in progress, stacked by office, with the lines that they need drawn over them.
+import ../brush
 import ../calls { day, hour }
-import ../hours { whole_day }
+import ../hours { HourOfDay, whole_day }
 import ../skyline { Column, axis_step, column_count, layer, outline, percent_of }
 import ../study
 import ../words { clock, exact_clock }
 
 pub view DayChart() {
+  var pointed_column: Int? = none
   live stack = skyline.columns(study.traffic)
 
   // The scale suits the whole day, so that the chart holds still while hours are being chosen.
@@ -16,7 +18,7 @@ pub view DayChart() {
     <header>
       <hgroup>
         <h2 id="day-title">"Calls in progress"</h2>
-        <p>"The busiest second of every five minutes."</p>
+        <p>"The busiest second of every five minutes. Drag across the chart to choose hours."</p>
       </hgroup>
       <ul class="legend">
         for office in study.traffic.offices key office.name {
@@ -24,13 +26,34 @@ pub view DayChart() {
         }
       </ul>
     </header>
-    <div class="plot">
+    <div
+      class="plot"
+      on.pointerdown={if event.button == 0 { brush.begin(hour_under(event), event.id) }}
+      on.pointermove={
+        brush.extend(hour_under(event), event.id)
+        @pointed_column = part_under(event, column_count)
+      }
+      on.pointerup={brush.finish(event.id)}
+      on.pointercancel={brush.cancel()}
+      on.pointerleave={@pointed_column = none}
+    >
       <Axes top={@top}/>
       <Layers stack={@stack} top={@top}/>
+      <Shades/>
       if study.sized.has_calls() { <Findings top={@top}/> }
+      if @pointed_column is some(index) and not brush.is_dragging {
+        <Readout column={@stack[index]}/>
+      }
     </div>
   </section>
 }
+
+// Which of some equal parts of the chart's width the pointer is in. A drag may leave the chart.
+fn part_under(pointer: PointerEvent, parts: Int) -> Int {
+  (pointer.x / pointer.width * F64(parts)).floor().to_int_clamped(0, parts - 1)
+}
+
+fn hour_under(pointer: PointerEvent) -> HourOfDay { part_under(pointer, 24) }
 
 view Axes(top: Int) {
   step = axis_step(top)
@@ -77,5 +100,35 @@ view Findings(top: Int) {
     style.bottom="{percent_of(pool.peak.calls, top)}%"
   >
     <span>"Peak {pool.peak.calls}"</span>
+  </div>
+}
+
+// Fades the hours that aren't chosen.
+view Shades() {
+  chosen = brush.chosen
+
+  if chosen.from > 0 {
+    <div class="shade before" style.width="{percent_of(chosen.from, 24)}%"></div>
+  }
+  if chosen.to < 24 {
+    <div class="shade after" style.width="{percent_of(24 - chosen.to, 24)}%"></div>
+  }
+}
+
+view Readout(column: Column) {
+  <div
+    class="readout"
+    class.late={column.peak.at > day / 2}
+    style.left="{percent_of(column.peak.at, day)}%"
+  >
+    <ul>
+      <li><b>"{column.peak.calls.with_noun("call")} at {exact_clock(column.peak.at)}"</b></li>
+      for index, office in study.traffic.offices key office.name {
+        count = column.by_office.get(index) else continue
+        if count > 0 {
+          <li class="keyed office-{study.color_of(office.name)}">"{count} in {office.name}"</li>
+        }
+      }
+    </ul>
   </div>
 }

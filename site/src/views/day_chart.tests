@@ -1,5 +1,5 @@
 import test_tabs { BrowserTab, css }
-import ./small_day { open_small_day }
+import ./small_day { open_small_day, point_at_time }
 
 with test_tabs
 
@@ -16,4 +16,33 @@ test "the chart draws each office's calls, and marks what was found" {
   expect heights(tab, ".layer.office-1").join(" ") == "0 2 3 1 3 4 0"
   expect tab.texts(css(".plot .peak")) == ["Peak 4"]
   expect tab.texts(css(".plot .level")) == ["9 lines to rent"]
+}
+
+// The times at an element's left and right edges, to a tenth of an hour.
+fn times_covered(tab: BrowserTab, selector: Str) -> Text {
+  (plot, box) = (tab.bounding_box(css(".plot")), tab.bounding_box(css(selector)))
+  [box.x, box.x + box.width].map(x => ((x - plot.x) / plot.width * 24.0).to_fixed(1)).join(" to ")
+}
+
+test "the marks are drawn at their times and heights" {
+  tab = open_small_day()
+  tab.type("First hour", "6")
+  tab.type("Last hour", "17")
+  expect times_covered(tab, ".shade.before") == "0.0 to 6.0"
+  expect times_covered(tab, ".shade.after") == "18.0 to 24.0"
+  expect times_covered(tab, ".plot .busy-hour") == "14.0 to 15.0"
+
+  // The stack is four calls high at its peak, and nine lines are recommended.
+  (stack, dot) = (tab.bounding_box(css(".layer.office-1")), tab.bounding_box(css(".plot .peak")))
+  expect (dot.y + dot.height / 2.0 - stack.y).abs() < 1.0
+  level = tab.bounding_box(css(".level"))
+  expect ((stack.y + stack.height - level.y) / stack.height * 4.0).round() == 9.0
+}
+
+test "pointing at the chart reads out each office's calls at one second" {
+  tab = open_small_day()
+  point_at_time(tab, 14.625)
+  expect tab.texts(css(".readout li")) == ["4 calls at 14:35:00", "1 in Leeds", "3 in York"]
+  tab.hover(css("h1"))
+  expect tab.count(css(".readout")) == 0
 }

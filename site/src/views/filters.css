@@ -2,7 +2,7 @@
 
 section { display: grid; grid-template-columns: minmax(0, 1fr); gap: 3px; align-content: start }
 header { display: flex; align-items: center; justify-content: space-between; height: 1.5rem; font-size: 0.8rem }
-h2 { font-size: 0.75rem; letter-spacing: 0.06em; text-transform: uppercase }
+h2 { margin: 0; font-size: 0.75rem; letter-spacing: 0.06em; text-transform: uppercase }
 
 .choice {
   display: grid;
@@ -24,3 +24,5 @@ section:not(.facet-office) .choice { --office: light-dark(#7f9a98, #6b8785) }
 .name { overflow: hidden; text-overflow: ellipsis; white-space: nowrap }
 .count { color: var(--muted-foreground) }
 .bar { grid-column: 1 / -1; height: 4px; border-radius: 2px; background: var(--office); transition: width 0.2s }
+
+.period { text-align: center }

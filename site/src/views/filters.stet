@@ -1,11 +1,14 @@
-// Bars to click for offices, departments and call types.
+// Bars to click for offices, departments and call types, and a slider for the hours.
 import ../filter { Facet, Tally }
 import ../skyline { percent_of }
+import ../brush
 import ../study
+import ../words { period }
 
 pub view Filters() {
   <div class="filters">
     for facet in Facet.all { <FacetBars facet={facet}/> }
+    <HoursChoice/>
   </div>
 }
 
@@ -13,7 +16,7 @@ view FacetBars(facet: Facet) {
   // Offices stay in the order of the chart's layers.
   live found = facet.names_in(study.records)
   live names = if facet == :office { @found } else { @found.sorted() }
-  live tallies = study.picked.tally(study.records, facet, @names)
+  live tallies = study.picked.tally(study.in_hours, facet, @names)
   live most = @tallies.map(tally => tally.calls).max() else 0
 
   <section class="facet-{facet.name}" aria-label={facet.title} tabindex="-1">
@@ -42,4 +45,17 @@ view Bar(facet: Facet, tally: Tally, most: Int) {
     <span class="count">{tally.calls.with_commas()}</span>
     <span class="bar" style.width="{percent_of(tally.calls, most)}%"></span>
   </button>
+}
+
+view HoursChoice() {
+  <section aria-label="Hours" tabindex="-1">
+    <header>
+      <h2>"Hours"</h2>
+      if not brush.is_whole_day {
+        <button class="link" on.click={brush.clear()}>"Whole day"</button>
+      }
+    </header>
+    <brush.Slider/>
+    <p class="period">{period(brush.chosen.start(), brush.chosen.end())}</p>
+  </section>
 }

@@ -28,3 +28,8 @@ pub fn open_small_day() -> BrowserTab {
   drop_file(tab, "small.csv", small_day.bytes)
   tab
 }
+
+// Moves the pointer to a time on the chart, which is given in hours.
+pub fn point_at_time(tab: BrowserTab, hours: F64) {
+  tab.point_at(css(".plot"), tab.bounding_box(css(".plot")).width * hours / 24.0, 60.0)
+}
