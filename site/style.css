@@ -39,6 +39,10 @@ html, body { background: var(--paper); font-variant-numeric: tabular-nums }
 .app > aside, .app > main { display: grid; grid-template-columns: minmax(0, 1fr); gap: 1rem }
 .customer { display: grid; gap: 0.4rem }
 
+@media screen and (width >= 60rem) {
+  .app > aside { position: sticky; top: 0; max-height: 100dvh; margin: -0.5rem; padding: 0.5rem; overflow-y: auto; scrollbar-width: thin }
+}
+
 @media (width < 60rem) {
   .app { grid-template-columns: minmax(0, 1fr); padding-inline: 0.75rem }
 }

@@ -1,5 +1,6 @@
 import icons { Icon }
 import widgets/toasts
+import ./views/comparison { Comparison }
 import ./brush
 import ./views/filters { Filters }
 import ./views/verdict { Verdict }
@@ -21,6 +22,7 @@ view Page() {
     <main>
       <Verdict/>
       <DayChart/>
+      <Comparison/>
     </main>
     <toasts.ToastList/>
   </div>

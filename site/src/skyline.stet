@@ -3,16 +3,22 @@
 // of calls that really were in progress together.
 import ./calls { day, minute }
 import ./plan { Traffic }
-import ./timeline { Peak }
+import ./timeline { Peak, Timeline }
 
 pub const column_seconds = 5 * minute
 pub const column_count = day / column_seconds
 
 pub data Column { peak: Peak, by_office: List<Int> }
 
+pub fn column_peaks(timeline: Timeline) -> List<Peak> {
+  List.filled_by(
+    column_count,
+    index => timeline.peak(index * column_seconds, (index + 1) * column_seconds),
+  )
+}
+
 pub fn columns(traffic: Traffic) -> List<Column> {
-  List.filled_by(column_count, index => {
-    peak = traffic.pool.peak(index * column_seconds, (index + 1) * column_seconds)
+  column_peaks(traffic.pool).map(peak => {
     Column { peak, by_office: traffic.offices.map(office => office.timeline.calls_at(peak.at)) }
   })
 }

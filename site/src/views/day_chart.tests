@@ -1,14 +1,7 @@
 import test_tabs { BrowserTab, css }
-import ./small_day { open_small_day, point_at_time }
+import ./small_day { heights, open_small_day, point_at_time }
 
 with test_tabs
-
-// The heights of a layer's top edge at 08:55, 09:00, 09:30, 10:00, 14:00, 14:30 and 15:00.
-fn heights(tab: BrowserTab, selector: Str) -> List<Text> {
-  path = tab.attribute(css(selector), "d") else panic("a layer has a path")
-  bars = path.replace("h1", "").split('V').list().map(bar => Text(bar))
-  [107, 108, 114, 120, 168, 174, 180].map(column => bars[column + 1])
-}
 
 test "the chart draws each office's calls, and marks what was found" {
   tab = open_small_day()

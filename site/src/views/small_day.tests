@@ -33,3 +33,10 @@ pub fn open_small_day() -> BrowserTab {
 pub fn point_at_time(tab: BrowserTab, hours: F64) {
   tab.point_at(css(".plot"), tab.bounding_box(css(".plot")).width * hours / 24.0, 60.0)
 }
+
+// The heights of an outline's top edge at 08:55, 09:00, 09:30, 10:00, 14:00, 14:30 and 15:00.
+pub fn heights(tab: BrowserTab, selector: Str) -> List<Text> {
+  path = tab.attribute(css(selector), "d") else panic("an outline has a path")
+  bars = path.replace("h1", "").split('V').list().map(bar => Text(bar))
+  [107, 108, 114, 120, 168, 174, 180].map(column => bars[column + 1])
+}

@@ -1,0 +1,152 @@
+// A row for each office and one for the pool, and where the saving comes from.
+import fields
+import locale
+import extra/data_table { Query }
+import ../calls { day }
+import ../plan { Sizing }
+import ../skyline { column_count, column_peaks, outline, percent_of }
+import ../study
+import ../words { erlangs, period }
+
+type Usd = Decimal(2)
+type Price = Usd where 0 <= it <= 100_000, "Enter a price from 0 to 100,000."
+
+pub data Row {
+  name: Text,
+  is_pool: Bool,
+  busy_start: Int,
+  talk: Int,
+  peak: Int,
+  lines: Int,
+  outline: Text,
+}
+
+pub Row is fields.Fields
+
+fn row_for(name: Str, sizing: Sizing, shape: Str, is_pool: Bool = false) -> Row {
+  Row {
+    name,
+    is_pool,
+    busy_start: sizing.busy.start,
+    talk: sizing.busy.talk,
+    peak: sizing.peak.calls,
+    lines: sizing.lines,
+    outline: shape,
+  }
+}
+
+// The outlines cover the whole day, so they aren't worked out again as hours are brushed.
+live office_outlines = study.traffic.offices.map(
+  office => outline(column_peaks(office.timeline).map(peak => peak.calls))
+)
+
+live pool_outline = outline(column_peaks(study.traffic.pool).map(peak => peak.calls))
+live day_peak = max(1, study.traffic.pool.peak(0, day).calls)
+
+live office_rows = List.filled_by(
+  study.sized.offices.size,
+  index => row_for(
+    study.sized.offices[index].name,
+    study.sized.offices[index].sizing,
+    @office_outlines[index],
+  ),
+)
+
+live rows =
+  @office_rows + [row_for("One shared pool", study.sized.pool, @pool_outline, is_pool: true)]
+
+pub view Comparison() {
+  // Nothing sorts, so that the pool stays below the offices.
+  live columns = [
+    data_table.column("name", "Office", sortable: false),
+    data_table.column("outline", "Its day", sortable: false, cell_class: "wide-only"),
+    data_table.column("busy_start", "Busiest hour", sortable: false),
+    data_table.column("talk", "Erlangs", sortable: false),
+    data_table.column("peak", "Peak", sortable: false),
+    data_table.column("lines", "Lines", sortable: false),
+  ]
+  live table =
+    data_table.table(@rows, row => "{row.is_pool} {row.name}", @columns, Query { page_size: 100 })
+
+  <section class="panel comparison" aria-labelledby="comparison-title">
+    <header>
+      <hgroup>
+        <h2 id="comparison-title">"Separate or shared"</h2>
+        <p>
+          "Each row is counted from its own calls. The pool's peak is recounted, and never added up."
+        </p>
+      </hgroup>
+    </header>
+    <data_table.Table table={@table} label="Lines for each office, and for one pool">
+      view cell(row, field) { <Cell row={row} field={field}/> }
+    </data_table.Table>
+    <Saving/>
+  </section>
+}
+
+view Cell(row: Row, field: Str) {
+  match field {
+    "name" => <span class="keyed office-{study.color_of(row.name)}" class.pool={row.is_pool}>
+      {row.name}
+    </span>
+    "outline" => <Sparkline row={row}/>
+    "busy_start" => if row.talk > 0 {
+      {period(row.busy_start, row.busy_start + calls.hour)}
+    } else {
+      "None"
+    }
+    "talk" => "{erlangs(row.talk)}"
+    "peak" => "{row.peak}"
+    else => <b>{row.lines}</b>
+  }
+}
+
+view Sparkline(row: Row) {
+  <div
+    class="sparkline office-{study.color_of(row.name)}"
+    class.pool={row.is_pool}
+    aria-hidden="true"
+  >
+    if row.talk > 0 {
+      <span style.left="{percent_of(row.busy_start, day)}%"></span>
+    }
+    <svg class="upright" viewBox="0 0 {column_count} {@day_peak}" preserveAspectRatio="none">
+      <path d={row.outline}/>
+    </svg>
+  </div>
+}
+
+view Saving() {
+  var price: Price? = 25
+
+  live saved = study.sized.saved_lines()
+  live by_timing = study.sized.saved_by_timing(study.target)
+
+  <dl class="figures saving">
+    <div>
+      <dt>"Saved by timing"</dt>
+      <dd>{@by_timing.with_noun("line")}</dd>
+      <dd>"One office can use the lines that another needs at a different hour."</dd>
+    </div>
+    <div>
+      <dt>"Saved by size"</dt>
+      <dd>{(@saved - @by_timing).with_noun("line")}</dd>
+      <dd>"Bursts even out in a larger group, so it needs fewer spare lines."</dd>
+    </div>
+    <div>
+      <dt>"Saved in a year"</dt>
+      <dd>
+        if @price is some(price) {
+          {locale.money(price * (@saved * 12), "USD")}
+        } else {
+          "Enter a price"
+        }
+      </dd>
+      <dd class="price">
+        "at $"
+        <input aria-label="Monthly price of a line" inputmode="decimal" value={edit @price}/>
+        "a line a month"
+      </dd>
+    </div>
+  </dl>
+}
