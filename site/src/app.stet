@@ -1,5 +1,8 @@
 import icons { Icon }
 import widgets/toasts
+import widgets/tooltips
+import ./study
+import ./views/trial { Trial }
 import ./views/comparison { Comparison }
 import ./brush
 import ./views/filters { Filters }
@@ -23,7 +26,9 @@ view Page() {
       <Verdict/>
       <DayChart/>
       <Comparison/>
+      if study.sized.has_calls() { <Trial pool={study.sized.pool}/> }
     </main>
     <toasts.ToastList/>
+    <tooltips.Tooltips/>
   </div>
 }

@@ -55,3 +55,7 @@ pub fn replay(calls: [Call], lines: Size) -> List<Outcome> {
 
   outcomes
 }
+
+pub fn Outcome.is_refused_between(self, from: Int, to: Int) -> Bool {
+  @line is none and from <= @call.start < to
+}

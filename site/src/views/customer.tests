@@ -6,11 +6,11 @@ with test_tabs
 test "an opened file takes the place of the sample, and can be returned to" {
   tab = open_small_day()
   expect tab.is_visible("Opened 8 calls.") and tab.count(css("dialog")) == 0
-  expect tab.texts(css(".legend li")) == ["Leeds", "York"]
+  expect tab.texts(css(".offices li")) == ["Leeds", "York"]
   tab.type("Customer", "Meridian Travel")
-  expect tab.count(css(".legend li")) == 5
+  expect tab.count(css(".offices li")) == 5
   tab.type("Customer", "small.csv")
-  expect tab.texts(css(".legend li")) == ["Leeds", "York"]
+  expect tab.texts(css(".offices li")) == ["Leeds", "York"]
 }
 
 test "a bad file changes nothing, and can be mended and tried again" {
@@ -22,9 +22,9 @@ test "a bad file changes nothing, and can be mended and tried again" {
   start = "office,department,type,start,end\nHull,a,b,8:00,8:00\nHull,a,b,9:00,"
   drop_file(tab, "hull.csv", "{start}8:00".bytes)
   expect tab.is_visible("hull.csv wasn't opened. Row 3 ends before it starts.")
-  expect tab.texts(css(".legend li")) == ["Leeds", "York"]
+  expect tab.texts(css(".offices li")) == ["Leeds", "York"]
 
   drop_file(tab, "hull.csv", "{start}9:30".bytes)
   expect tab.is_visible("Opened 1 call, and left out 1 with no length.")
-  expect tab.texts(css(".legend li")) == ["Hull"]
+  expect tab.texts(css(".offices li")) == ["Hull"]
 }

@@ -20,7 +20,7 @@ pub view DayChart() {
         <h2 id="day-title">"Calls in progress"</h2>
         <p>"The busiest second of every five minutes. Drag across the chart to choose hours."</p>
       </hgroup>
-      <ul class="legend">
+      <ul class="legend offices">
         for office in study.traffic.offices key office.name {
           <li class="keyed office-{study.color_of(office.name)}">{office.name}</li>
         }

@@ -1,0 +1,102 @@
+// Tries other numbers of lines: what Erlang B expects of each, and what the real calls would do.
+import ../brush
+import ../calls { hour, minute }
+import ../erlang { busy_chances }
+import ../hours { Hours }
+import ../plan { Sizing }
+import ../replay { Outcome }
+import ../skyline { percent_of }
+import ../study
+import ../words { percent, period }
+import ./switchboard { Switchboard }
+
+// How many lines above and below the recommendation can be tried.
+const reach = 7
+
+table CloseUp | label: Str {
+  busiest     | "Busiest hour"
+  peak        | "Around the peak"
+}
+
+pub view Trial(pool: Sizing) {
+  var close_up = CloseUp.busiest
+
+  <section class="panel trial" aria-labelledby="trial-title">
+    <header>
+      <hgroup>
+        <h2 id="trial-title">"Try more or fewer lines"</h2>
+        <p>
+          "Erlang B's chance of a busy signal on each number of lines. Pick one to replay the calls on it."
+        </p>
+      </hgroup>
+      <ul class="legend">
+        <li class="keyed misses">"Misses {percent(study.target)}"</li>
+        <li class="keyed meets">"Meets it"</li>
+      </ul>
+    </header>
+    // The key starts the trial over whenever the recommendation changes.
+    <Experiment key={pool.lines} pool={pool} close_up={edit @close_up}/>
+  </section>
+}
+
+view Experiment(pool: Sizing, edit close_up: CloseUp) {
+  var lines = pool.lines
+
+  live outcomes = replay.replay(study.traffic.pool.calls, @lines)
+
+  <Chances pool={pool} tried={edit @lines}/>
+  <div class="caption">
+    <Outcomes outcomes={@outcomes} lines={@lines}/>
+    <div class="segmented" role="group" aria-label="Hour to show">
+      for choice in CloseUp.all {
+        <button aria-pressed={choice == @close_up} on.click={@close_up = choice}>
+          {choice.label}
+        </button>
+      }
+    </div>
+  </div>
+  <Switchboard outcomes={@outcomes} lines={@lines} start={start_of(@close_up, pool, brush.chosen)}/>
+}
+
+fn start_of(close_up: CloseUp, pool: Sizing, chosen: Hours) -> Int {
+  match close_up {
+    :busiest => pool.busy.start
+    :peak => (pool.peak.at / minute * minute - hour / 2).clamp(chosen.start(), chosen.end() - hour)
+  }
+}
+
+view Chances(pool: Sizing, edit tried: Int) {
+  live fewest = max(1, pool.lines - reach)
+  live chances = busy_chances(pool.busy.talk, @fewest, @fewest + 2 * reach)
+
+  <div class="chances" role="group" aria-label="Lines to try">
+    for extra, chance in @chances key extra {
+      lines = @fewest + extra
+      <button
+        class="plain"
+        class.meets={chance <= study.target}
+        class.misses={chance > study.target}
+        aria-label="Try {lines.with_noun("line")}"
+        aria-description={percent(chance)}
+        aria-pressed={lines == @tried}
+        on.click={@tried = lines}
+      >
+        <small class="wide-only">{percent(chance)}</small>
+        <span class="column" style.height="{percent_of(chance, @chances[0]) * 0.55}%"></span>
+        <b>{lines}</b>
+      </button>
+    }
+  </div>
+}
+
+view Outcomes(outcomes: List<Outcome>, lines: Int) {
+  (from, to) = (brush.chosen.start(), brush.chosen.end())
+  made = outcomes.count(outcome => from <= outcome.call.start < to)
+  refused = outcomes.count(outcome => outcome.is_refused_between(from, to))
+
+  <p>
+    "On {lines.with_noun("line")}, "
+    <b>"{refused.with_commas()} of {made.with_noun("call")}"</b>
+    " that began in {period(from, to)} would have heard a busy signal."
+  </p>
+}

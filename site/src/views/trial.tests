@@ -1,0 +1,50 @@
+import test_tabs { BrowserTab, css }
+import ./small_day { open_small_day }
+
+with test_tabs
+
+fn caption(tab: BrowserTab) -> Text { tab.texts(css(".caption p")).join("") }
+
+test "the first number of lines that meets the target is the recommendation" {
+  tab = open_small_day()
+  expect tab.texts(css(".chances small"))[5..9] == ["3.01%", "1.21%", "0.44%", "0.15%"]
+  expect tab.texts(css(".chances b"))[5..9] == ["7", "8", "9", "10"]
+  expect tab.texts(css(".chances .meets b"))[0] == "9"
+  expect tab.texts(css(".chances [aria-pressed=true] b")) == ["9"]
+}
+
+test "too few lines turn calls away, until a new recommendation ends the trial" {
+  tab = open_small_day()
+  tab.click("Try 2 lines")
+  expect caption(tab)
+    == "On 2 lines, 3 of 8 calls that began in 00:00–24:00 would have heard a busy signal."
+  expect tab.texts(css(".busy-label")) == ["2 busy"]
+  expect tab.count(css(".refused")) == 2 and tab.count(css(".call")) == 2
+  tab.type("First hour", "10")
+  expect caption(tab).starts_with("On 2 lines, 2 of 5 calls")
+  tab.click("10%")
+  expect caption(tab).starts_with("On 6 lines, 0 of 5 calls")
+}
+
+// The minutes at which the call from Leeds starts and ends, and the line that it's on, out of nine.
+fn leeds_bar(tab: BrowserTab) -> List<F64> {
+  (board, bar) = (tab.bounding_box(css(".lines")), tab.bounding_box(css(".call.office-0")))
+  minutes = [bar.x, bar.x + bar.width].map(x => ((x - board.x) / board.width * 60.0).round())
+  minutes + [((board.y + board.height - bar.y) / board.height * 9.0).ceil()]
+}
+
+test "a call is drawn on its line, from its start to its end" {
+  tab = open_small_day()
+  expect leeds_bar(tab) == [30.0, 45.0, 4.0]
+  expect tab.attribute(css(".call.office-0"), "data-tip")
+    == "Leeds, Support, Inbound, 14:30:00–14:45:00"
+}
+
+test "the hour around the peak stays inside the chosen hours" {
+  tab = open_small_day()
+  tab.click("York")
+  tab.click("Around the peak")
+  expect tab.texts(css(".times span")) == ["13:30", "13:45", "14:00", "14:15", "14:30"]
+  tab.type("First hour", "14")
+  expect tab.texts(css(".times span"))[0] == "14:00"
+}
