@@ -1,7 +1,9 @@
 // Puts a plan into words for the customer.
 import ./erlang { Target, busy_chance }
 import ./plan { Plan, Sizing }
-import ./words { percent }
+import ./words { erlangs, exact_clock, percent, period }
+import ./filter { Facet, Filter }
+import ./hours { Hours, whole_day }
 
 pub fn headline(sized: Plan) -> Text {
   if not sized.has_calls() { return "No calls, so no lines" }
@@ -19,4 +21,31 @@ pub fn reason(pool: Sizing, target: Target) -> Text {
   with_fewer = percent(busy_chance(pool.busy.talk, pool.lines - 1))
   "In the busiest hour, a caller has a {chance} chance of a busy signal. "
     + "One line fewer makes that {with_fewer}, which misses the {percent(target)} target."
+}
+
+// Names the calls that a recommendation is for, so that it isn't taken to cover them all.
+pub fn scope(picked: Filter, chosen: Hours) -> Text {
+  var parts = List<Text>()
+  for facet in Facet.all {
+    names = picked.picks.filter(pick => pick.facet == facet).map(pick => pick.name)
+    if not names.is_empty() { parts.push(names.join(", ")) }
+  }
+
+  if chosen != whole_day { parts.push(period(chosen.start(), chosen.end())) }
+  if parts.is_empty() { "All calls, all day" } else { "Only {parts.join(" · ")}" }
+}
+
+// The whole recommendation as plain text, to paste into a message.
+pub fn letter(subject: Str, sized: Plan, target: Target) -> Text {
+  var lines: List<Text> = [subject, "{headline(sized)}.", reason(sized.pool, target), ""]
+  for office in sized.offices { lines.push("{office.name} alone: {summary(office.sizing)}") }
+  lines.push("One shared pool: {summary(sized.pool)}")
+  lines.join("\n")
+}
+
+fn summary(sizing: Sizing) -> Text {
+  if sizing.lines == 0 { return "no calls" }
+  (busy, peak) = (sizing.busy, sizing.peak)
+  "{sizing.lines.with_noun("line")} for {erlangs(busy.talk)} erlangs "
+    + "in {period(busy.start, busy.end())}, with a peak of {peak.calls} at {exact_clock(peak.at)}"
 }

@@ -6,7 +6,7 @@ import ./views/trial { Trial }
 import ./views/comparison { Comparison }
 import ./brush
 import ./views/filters { Filters }
-import ./views/verdict { Verdict }
+import ./views/verdict { CopyButton, Verdict }
 import ./views/customer { Customer, OpenButton }
 import ./views/day_chart { DayChart }
 
@@ -16,6 +16,7 @@ view Page() {
       <h1><Icon name={icons.phone_call}/>"Phone Lines at Peak"</h1>
       <div class="row">
         <OpenButton/>
+        <CopyButton/>
       </div>
     </header>
     <aside aria-label="Which calls to count">

@@ -14,6 +14,8 @@ pub var upload: Upload? = none
 pub var picked = Filter {}
 pub var target: Target = 100
 
+pub live customer: Text = if @sample is some(open) { open.title } else { @upload?.name else "" }
+pub live is_narrowed = not @picked.picks.is_empty() or not brush.is_whole_day
 pub live records: List<Call> = @sample?.calls() else (@upload?.calls else [])
 pub live in_hours = @records.filter(call => brush.chosen.overlaps(call))
 pub live traffic = Traffic(@records, @picked)
@@ -30,6 +32,10 @@ pub fn color_of(office: Str) -> Int {
 // One customer's selection means nothing for another, so it's cleared.
 pub fn switch_to(chosen: Sample?) {
   @sample = chosen
+  clear_selection()
+}
+
+pub fn clear_selection() {
   @picked = Filter {}
   brush.clear()
 }

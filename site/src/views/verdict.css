@@ -5,6 +5,10 @@
 /* The words change as hours are brushed, and the chart below mustn't move under the pointer. */
 .verdict hgroup p { max-width: 31rem; min-height: 2lh }
 
+.scope { display: flex; gap: 0.75rem; align-items: center; height: 1.25rem; margin-block: -0.25rem -0.75rem; font-size: 0.85rem; white-space: nowrap }
+.scope span { overflow: hidden; text-overflow: ellipsis; color: var(--primary-text); font-weight: 600 }
+.scope button { flex: none }
+
 .target { display: grid; gap: 0.4rem; font-size: 0.85rem }
 .target [aria-pressed="true"] { background: var(--primary); color: var(--primary-foreground) }
 

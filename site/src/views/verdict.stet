@@ -1,5 +1,8 @@
 // The answer: how many lines to rent, and the figures that it rests on.
-import ../advice { headline, reason }
+import icons { Icon }
+import widgets/toasts
+import ../advice { headline, letter, reason, scope }
+import ../brush
 import ../erlang { Target }
 import ../plan { Plan, Sizing }
 import ../study
@@ -7,8 +10,16 @@ import ../words { erlangs, exact_clock, percent, period }
 
 const targets: List<Target> = [10, 50, 100, 200, 500, 1000]
 
+live subject = "{study.customer} · {scope(study.picked, brush.chosen)}"
+
 pub view Verdict() {
-  <section class="panel verdict" aria-label="Recommendation">
+  <section class="panel verdict" aria-label="Recommendation" tabindex="-1">
+    <div class="scope">
+      <span>{@subject}</span>
+      if study.is_narrowed {
+        <button class="link" on.click={study.clear_selection()}>"Show all"</button>
+      }
+    </div>
     <header>
       <hgroup>
         <h2 aria-live="polite">{headline(study.sized)}</h2>
@@ -74,4 +85,20 @@ view Figures(pool: Sizing) {
       </dd>
     </div>
   </dl>
+}
+
+pub view CopyButton() {
+  <button class="primary" on.click={copy_advice()}>
+    <Icon name={icons.clipboard_copy}/>"Copy advice"
+  </button>
+}
+
+action copy_advice() {
+  skip if running
+
+  if await Clipboard.write(letter(@subject, study.sized, study.target)) {
+    toasts.show("Copied, ready to paste into a message.", kind: :success)
+  } else {
+    toasts.show("This browser wouldn't copy it.", kind: :error)
+  }
 }
