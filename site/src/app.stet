@@ -1,6 +1,7 @@
 import icons { Icon }
 import widgets/toasts
 import widgets/tooltips
+import ./views/records { RecordsButton }
 import ./study
 import ./views/trial { Trial }
 import ./views/comparison { Comparison }
@@ -15,6 +16,7 @@ view Page() {
     <header class="masthead">
       <h1><Icon name={icons.phone_call}/>"Phone Lines at Peak"</h1>
       <div class="row">
+        <RecordsButton/>
         <OpenButton/>
         <CopyButton/>
       </div>

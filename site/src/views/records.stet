@@ -1,0 +1,83 @@
+// The selected calls themselves, to look through or download.
+import browser
+import fields
+import icons { Icon }
+import extra/data_table
+import widgets/dialog
+import ../brush
+import ../advice { scope }
+import ../call_file { write_calls }
+import ../calls { Call }
+import ../study
+import ../words { exact_clock }
+
+// The times are text, so that a search for "14:50" finds them.
+pub data Record {
+  id: Int,
+  office: Text,
+  department: Text,
+  kind: Text,
+  start: Text,
+  end: Text,
+  seconds: Int,
+}
+
+pub Record is fields.Fields
+
+fn record_of(id: Int, call: Call) -> Record {
+  Record {
+    id,
+    office: call.office,
+    department: call.department,
+    kind: call.kind,
+    start: exact_clock(call.start),
+    end: exact_clock(call.end),
+    seconds: call.end - call.start,
+  }
+}
+
+pub view RecordsButton() {
+  var is_open = false
+
+  <button class="ghost" on.click={@is_open = true}><Icon name={icons.list}/>"Records"</button>
+  if @is_open { <RecordsDialog on.close={@is_open = false}/> }
+}
+
+view RecordsDialog(on.close) {
+  live selected = study.picked.select(study.in_hours).sorted_by(call => call.start)
+  live rows = List.filled_by(@selected.size, id => record_of(id, @selected[id]))
+  live columns = [
+    data_table.column("office", "Office"),
+    data_table.column("department", "Department"),
+    data_table.column("kind", "Type"),
+    data_table.column("start", "Start"),
+    data_table.column("end", "End"),
+    data_table.column("seconds", "Seconds"),
+  ]
+  live table = data_table.table(@rows, row => "{row.id}", @columns)
+
+  <dialog.Dialog class="records" aria-labelledby="records-title" on.close={on.close()}>
+    <h2 id="records-title">"Call records"</h2>
+    <div class="row">
+      <span class="muted">{scope(study.picked, brush.chosen)}</span>
+      <div class="end"><data_table.Search table={@table}/></div>
+    </div>
+    <data_table.Table
+      table={@table}
+      label="Call records"
+      empty="No call matches this selection."
+      cards={false}
+      style.max-height="50vh"
+    />
+    <data_table.Footer table={@table}/>
+    <footer>
+      <button
+        disabled={@selected.is_empty()}
+        on.click={Files.download(File([write_calls(@selected)], "calls.csv"))}
+      >
+        <Icon name={icons.download}/>"Download {@selected.size.with_noun("call")}"
+      </button>
+      <button on.click={on.close()}>"Close"</button>
+    </footer>
+  </dialog.Dialog>
+}
