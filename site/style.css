@@ -45,6 +45,8 @@ html, body { background: var(--paper); font-variant-numeric: tabular-nums }
 
 @media (width < 60rem) {
   .app { grid-template-columns: minmax(0, 1fr); padding-inline: 0.75rem }
+  .masthead > .row { gap: 0.25rem }
+  .masthead > .row > button { padding-inline: 0.45rem }
 }
 
 /* Parts that several views share */

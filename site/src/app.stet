@@ -1,6 +1,7 @@
 import icons { Icon }
 import widgets/toasts
 import widgets/tooltips
+import ./views/method { Method }
 import ./views/records { RecordsButton }
 import ./study
 import ./views/trial { Trial }
@@ -30,6 +31,7 @@ view Page() {
       <DayChart/>
       <Comparison/>
       if study.sized.has_calls() { <Trial pool={study.sized.pool}/> }
+      <Method/>
     </main>
     <toasts.ToastList/>
     <tooltips.Tooltips/>

@@ -1,3 +1,4 @@
+.comparison :global(tr) { --row-background: var(--card) }
 .comparison .pool { --office: var(--primary-text) }
 .comparison :global(tr:has(.pool)) { --row-background: color-mix(in srgb, var(--primary) 9%, var(--card)); font-weight: 600 }
 
@@ -10,3 +11,7 @@
 .price { display: flex; gap: 0.35rem; align-items: center }
 .price input { width: 5rem }
 .price input:invalid { border-color: var(--busy-signal) }
+
+@media (width < 30rem) {
+  .comparison :global(:is(td, th)) { padding-inline: 0.3rem; font-size: 0.8rem }
+}

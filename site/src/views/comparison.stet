@@ -61,7 +61,7 @@ pub view Comparison() {
     data_table.column("name", "Office", sortable: false),
     data_table.column("outline", "Its day", sortable: false, cell_class: "wide-only"),
     data_table.column("busy_start", "Busiest hour", sortable: false),
-    data_table.column("talk", "Erlangs", sortable: false),
+    data_table.column("talk", "Erlangs", sortable: false, cell_class: "wide-only"),
     data_table.column("peak", "Peak", sortable: false),
     data_table.column("lines", "Lines", sortable: false),
   ]
@@ -77,7 +77,7 @@ pub view Comparison() {
         </p>
       </hgroup>
     </header>
-    <data_table.Table table={@table} label="Lines for each office, and for one pool">
+    <data_table.Table table={@table} label="Lines for each office, and for one pool" cards={false}>
       view cell(row, field) { <Cell row={row} field={field}/> }
     </data_table.Table>
     <Saving/>

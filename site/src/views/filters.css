@@ -26,3 +26,6 @@ section:not(.facet-office) .choice { --office: light-dark(#7f9a98, #6b8785) }
 .bar { grid-column: 1 / -1; height: 4px; border-radius: 2px; background: var(--office); transition: width 0.2s }
 
 .period { text-align: center }
+
+@media (width < 60rem) { .filters.folded { display: none } }
+@media (width >= 60rem), print { .unfold { display: none } }

@@ -1,4 +1,5 @@
 // Bars to click for offices, departments and call types, and a slider for the hours.
+import icons { Icon }
 import ../filter { Facet, Tally }
 import ../skyline { percent_of }
 import ../brush
@@ -6,7 +7,13 @@ import ../study
 import ../words { period }
 
 pub view Filters() {
-  <div class="filters">
+  // A narrow screen keeps the filters behind a button, so that the answer comes first.
+  var is_unfolded = false
+
+  <button class="unfold" aria-expanded={@is_unfolded} on.click={@is_unfolded = not @is_unfolded}>
+    <Icon name={icons.sliders_horizontal}/>"Filter the calls"
+  </button>
+  <div class="filters" class.folded={not @is_unfolded}>
     for facet in Facet.all { <FacetBars facet={facet}/> }
     <HoursChoice/>
   </div>

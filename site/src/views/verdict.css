@@ -1,5 +1,5 @@
 .verdict { border-top: 4px solid var(--primary) }
-.verdict hgroup { flex: 1 1 22rem }
+.verdict hgroup { flex: 1 1 19rem }
 .verdict hgroup h2 { font-size: clamp(1.3rem, 2.7vw, 2.3rem); line-height: 1.15 }
 
 /* The words change as hours are brushed, and the chart below mustn't move under the pointer. */
@@ -13,12 +13,12 @@
 .target [aria-pressed="true"] { background: var(--primary); color: var(--primary-foreground) }
 
 .evidence { display: flex; flex-wrap: wrap; gap: 1rem 2.5rem; align-items: center }
-.figures { flex: 0 1 19.5rem; grid-template-columns: 3fr 2fr }
+.figures { flex: 0 1 17.75rem; grid-template-columns: 3fr 2fr }
 
-.line-bars { flex: 1 1 24rem; display: grid; grid-template-columns: 1fr auto; gap: 0.2rem; font-size: 0.85rem }
+.line-bars { flex: 1 1 18rem; display: grid; grid-template-columns: 1fr auto; gap: 0.2rem; font-size: 0.85rem }
 .line-bars b { text-align: end }
 .marks { grid-column: 1 / -1; display: flex; gap: 0.3%; height: 1.4rem; margin-bottom: 0.3rem }
 .crowded .marks { gap: 0 }
 .marks i { flex: 1; border-radius: 2px; background: var(--office) }
-.marks .shared { background: var(--primary) }
-.marks .saved { box-shadow: inset 0 0 0 1px color-mix(in srgb, var(--primary) 35%, transparent) }
+.marks .shared { background: var(--primary-text) }
+.marks .saved { box-shadow: inset 0 0 0 1px color-mix(in srgb, var(--primary-text) 35%, transparent) }
