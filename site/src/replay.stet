@@ -1,5 +1,6 @@
 // Plays the recorded calls through some lines, to see who would really have heard a busy signal.
 import ./calls { Call }
+import ./erlang { Target, certain }
 
 // A call with no line heard a busy signal. As in Erlang B, it doesn't wait or try again.
 pub data Outcome { call: Call, line: Int? }
@@ -59,3 +60,15 @@ pub fn replay(calls: [Call], lines: Size) -> List<Outcome> {
 pub fn Outcome.is_refused_between(self, from: Int, to: Int) -> Bool {
   @line is none and from <= @call.start < to
 }
+
+pub data Losses { refused: Int, made: Int }
+
+// Counts the calls that start between two times.
+pub fn losses(outcomes: [Outcome], from: Int, to: Int) -> Losses {
+  Losses {
+    refused: outcomes.count(outcome => outcome.is_refused_between(from, to)),
+    made: outcomes.count(outcome => from <= outcome.call.start < to),
+  }
+}
+
+pub fn Losses.exceed(self, target: Target) -> Bool { @refused * certain > @made * target }

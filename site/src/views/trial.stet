@@ -4,7 +4,7 @@ import ../calls { hour, minute }
 import ../erlang { busy_chances }
 import ../hours { Hours }
 import ../plan { Sizing }
-import ../replay { Outcome }
+import ../replay { Losses, Outcome, losses }
 import ../skyline { percent_of }
 import ../study
 import ../words { percent, period }
@@ -46,7 +46,7 @@ view Experiment(pool: Sizing, edit close_up: CloseUp) {
 
   <Chances pool={pool} tried={edit @lines}/>
   <div class="caption">
-    <Outcomes outcomes={@outcomes} lines={@lines}/>
+    <Outcomes outcomes={@outcomes} lines={@lines} pool={pool}/>
     <div class="segmented" role="group" aria-label="Hour to show">
       for choice in CloseUp.all {
         <button aria-pressed={choice == @close_up} on.click={@close_up = choice}>
@@ -89,14 +89,26 @@ view Chances(pool: Sizing, edit tried: Int) {
   </div>
 }
 
-view Outcomes(outcomes: List<Outcome>, lines: Int) {
+view Outcomes(outcomes: List<Outcome>, lines: Int, pool: Sizing) {
   (from, to) = (brush.chosen.start(), brush.chosen.end())
-  made = outcomes.count(outcome => from <= outcome.call.start < to)
-  refused = outcomes.count(outcome => outcome.is_refused_between(from, to))
+  when_busiest = losses(outcomes, pool.busy.start, pool.busy.end())
 
-  <p>
-    "On {lines.with_noun("line")}, "
-    <b>"{refused.with_commas()} of {made.with_noun("call")}"</b>
-    " that began in {period(from, to)} would have heard a busy signal."
-  </p>
+  <div>
+    <p>
+      "On {lines.with_noun("line")}, "
+      <b>{share(losses(outcomes, from, to))}</b>
+      " that began in {period(from, to)} would have heard a busy signal."
+    </p>
+    <small class="muted">"In the busiest hour alone, it's {share(when_busiest)}."</small>
+    if lines >= pool.lines and when_busiest.exceed(study.target) {
+      <div class="alert warning">
+        "That's over the {percent(study.target)} target. This day's calls bunch up more than "
+        "Erlang B expects, so consider some spare lines."
+      </div>
+    }
+  </div>
+}
+
+fn share(lost: Losses) -> Text {
+  "{lost.refused.with_commas()} of {lost.made.with_noun("call")}"
 }

@@ -1,5 +1,5 @@
 import test_tabs { BrowserTab, css }
-import ./small_day { open_small_day }
+import ./small_day { drop_file, open_small_day }
 
 with test_tabs
 
@@ -47,4 +47,21 @@ test "the hour around the peak stays inside the chosen hours" {
   expect tab.texts(css(".times span")) == ["13:30", "13:45", "14:00", "14:15", "14:30"]
   tab.type("First hour", "14")
   expect tab.texts(css(".times span"))[0] == "14:00"
+}
+
+test "it warns when the real calls bunch up too much for the recommendation" {
+  tab = open_small_day()
+  expect tab.count(css(".caption .alert")) == 0
+
+  // These are one erlang, for which five lines are recommended, but all six come at once.
+  tab.click("Open your own")
+  drop_file(
+    tab,
+    "rush.csv",
+    "office,department,type,start,end\n{"a,b,c,9:00,9:10\n".repeat(6)}a,b,c,15:00,15:01".bytes,
+  )
+  expect tab.is_visible("In the busiest hour alone, it's 1 of 6 calls.")
+  expect tab.count(css(".caption .alert")) == 1
+  tab.click("Try 6 lines")
+  expect tab.count(css(".caption .alert")) == 0
 }
