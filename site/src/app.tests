@@ -1,4 +1,7 @@
 import test_tabs { css, open_tab }
+import ./call_file { write_calls }
+import ./helpers { call }
+import ./views/small_day { drop_file }
 
 with test_tabs
 
@@ -22,4 +25,17 @@ test "a phone has room for the page, and keeps its filters behind a button" {
 test "clicking about at random breaks nothing" {
   set_time_limit(120s)
   open_tab("/").run_random_steps(60)
+}
+
+// A call starts every second and lasts for 500. The tables give 527 lines for 500 erlangs at 1%.
+test "the largest file that's allowed can be studied" {
+  set_time_limit(120s)
+  largest = List.filled_by(50_000, n => call(n, n + 500, office: "Office {n % 40}"))
+  tab = open_tab("/")
+  tab.click("Open your own")
+  drop_file(tab, "largest.csv", write_calls(largest).bytes)
+  expect tab.has_text(css(".verdict h2"), "Rent 527 shared lines")
+  expect tab.count(css(".comparison tbody tr")) == 41
+  tab.click("Sales")
+  expect tab.texts(css(".plot .peak")) == ["Peak 500"]
 }
