@@ -109,8 +109,6 @@ pub fn lines_needed(talk: Int, target: Target) -> Int {
 // Lines that meet a target have the time to carry all the talk but the target's share of it.
 pub proof fn the_talk_fits(talk: Size, lines: Size, target: Target) {
   claim if meets(talk, lines, target) { talk * (certain - target) <= lines * hour * certain }
-
-  if lines > 0 { denominator_outgrows_numerator(talk, lines - 1) }
 }
 
 // Renting a spare line never makes things worse.

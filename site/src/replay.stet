@@ -47,8 +47,6 @@ pub fn replay(calls: [Call], lines: Size) -> List<Outcome> {
         or any done in outcomes { done.line == used and done.call.end == free_at[used] }
     }
 
-    prove every done in outcomes { done.call.start <= call.start }
-
     line = free_at.find_where(second => second <= call.start)
     if line is some(free) { free_at[free] = call.end }
     outcomes.push(Outcome { call, line })

@@ -55,7 +55,6 @@ pub fn Timeline.talk_between(self, from: Int, to: Int) -> Int {
   require 0 <= from <= to <= day
   claim result == talk_time(@calls, from, to)
 
-  prove talk_time(@calls, 0, to) == talk_time(@calls, 0, from) + talk_time(@calls, from, to)
   @talk_before[to] - @talk_before[from]
 }
 
