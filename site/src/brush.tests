@@ -76,3 +76,13 @@ test "the slider chooses hours from the keyboard, until the customer changes" {
   tab.type("Customer", "Harbor Mutual")
   expect shown_hours(tab) == "00:00–24:00"
 }
+
+test "a second finger takes over the drag, and the first is then ignored" {
+  tab = open_small_day()
+  hour_width = tab.bounding_box(css(".plot")).width / 24.0
+  tab.finger_down(css(".plot"), 2.5 * hour_width, 60.0)
+  tab.finger_down(css(".plot"), 10.5 * hour_width, 60.0, finger: 2)
+  tab.finger_move(css(".plot"), 12.5 * hour_width, 60.0, finger: 2)
+  tab.finger_move(css(".plot"), 4.5 * hour_width, 60.0)
+  expect shown_hours(tab) == "10:00–13:00"
+}

@@ -1,5 +1,5 @@
 import test_tabs { BrowserTab, css }
-import ./small_day { heights, open_small_day }
+import ./small_day { heights, open_small_day, positions }
 
 with test_tabs
 
@@ -20,6 +20,7 @@ test "each row draws its own day" {
   tab = open_small_day()
   drawn = [1, 2, 3].map(row => heights(tab, "tr:nth-child({row}) .sparkline path").join(" "))
   expect drawn == ["0 2 3 0 0 1 0", "0 0 0 1 3 3 0", "0 2 3 1 3 4 0"]
+  expect positions(tab, ".sparkline span", ".sparkline", 24.0) == ["9.5", "14.5", "14.5"]
 }
 
 test "an office with no selected calls needs no lines" {

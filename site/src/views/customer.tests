@@ -28,3 +28,11 @@ test "a bad file changes nothing, and can be mended and tried again" {
   expect tab.is_visible("Opened 1 call, and left out 1 with no length.")
   expect tab.texts(css(".offices li")) == ["Hull"]
 }
+
+test "the example that's offered can be opened" {
+  tab = open_small_day()
+  tab.click("Open your own")
+  tab.click("Download an example")
+  drop_file(tab, "example.csv", tab.downloads()[0].body)
+  expect tab.is_visible("Opened 1,830 calls.")
+}

@@ -1,5 +1,5 @@
 import test_tabs { BrowserTab, css }
-import ./small_day { heights, open_small_day, point_at_time }
+import ./small_day { heights, open_small_day, point_at_time, positions }
 
 with test_tabs
 
@@ -24,6 +24,7 @@ test "the marks are drawn at their times and heights" {
   expect times_covered(tab, ".shade.before") == "0.0 to 6.0"
   expect times_covered(tab, ".shade.after") == "18.0 to 24.0"
   expect times_covered(tab, ".plot .busy-hour") == "14.0 to 15.0"
+  expect positions(tab, ".plot .peak", ".plot", 24.0) == ["14.5"]
 
   // The stack is four calls high at its peak, and nine lines are recommended.
   (stack, dot) = (tab.bounding_box(css(".layer.office-1")), tab.bounding_box(css(".plot .peak")))

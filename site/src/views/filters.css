@@ -23,7 +23,7 @@ section:not(.facet-office) .choice { --office: light-dark(#7f9a98, #6b8785) }
 
 .name { overflow: hidden; text-overflow: ellipsis; white-space: nowrap }
 .count { color: var(--muted-foreground) }
-.bar { grid-column: 1 / -1; height: 4px; border-radius: 2px; background: var(--office); transition: width 0.2s }
+.bar { grid-column: 1 / -1; height: 4px; border-radius: 2px; background: var(--office) }
 
 .period { text-align: center }
 

@@ -47,3 +47,9 @@ test "another customer starts with nothing picked" {
   tab.type("Customer", "Harbor Mutual")
   expect tab.count(css(".layer")) == 5
 }
+
+test "a bar's length follows its count" {
+  tab = open_small_day()
+  bars = tab.bounding_boxes(css(".facet-kind .bar"))
+  expect (bars[0].width / bars[1].width).to_fixed(1) == "7.0"
+}

@@ -40,3 +40,10 @@ pub fn heights(tab: BrowserTab, selector: Str) -> List<Text> {
   bars = path.replace("h1", "").split('V').list().map(bar => Text(bar))
   [107, 108, 114, 120, 168, 174, 180].map(column => bars[column + 1])
 }
+
+// Where the middle of each mark lies across a drawing whose width stands for `span`.
+pub fn positions(tab: BrowserTab, marks: Str, drawing: Str, span: F64) -> List<Text> {
+  frame = tab.bounding_boxes(css(drawing))[0]
+  tab.bounding_boxes(css(marks))
+    .map(mark => ((mark.x + mark.width / 2.0 - frame.x) / frame.width * span).to_fixed(1))
+}

@@ -1,5 +1,5 @@
 import test_tabs { BrowserTab, css }
-import ./small_day { drop_file, open_small_day }
+import ./small_day { drop_file, open_small_day, positions }
 
 with test_tabs
 
@@ -11,6 +11,10 @@ test "the first number of lines that meets the target is the recommendation" {
   expect tab.texts(css(".chances b"))[5..9] == ["7", "8", "9", "10"]
   expect tab.texts(css(".chances .meets b"))[0] == "9"
   expect tab.texts(css(".chances [aria-pressed=true] b")) == ["9"]
+
+  // The first column is for two lines, at 55.4%, and the third is for four, at 23.4%.
+  columns = tab.bounding_boxes(css(".chances .column"))
+  expect (columns[2].height / columns[0].height).to_fixed(2) == "0.42"
 }
 
 test "too few lines turn calls away, until a new recommendation ends the trial" {
@@ -20,6 +24,7 @@ test "too few lines turn calls away, until a new recommendation ends the trial" 
     == "On 2 lines, 3 of 8 calls that began in 00:00–24:00 would have heard a busy signal."
   expect tab.texts(css(".busy-label")) == ["2 busy"]
   expect tab.count(css(".refused")) == 2 and tab.count(css(".call")) == 2
+  expect positions(tab, ".refused", ".lines", 60.0) == ["0.0", "30.0"]
   tab.type("First hour", "10")
   expect caption(tab).starts_with("On 2 lines, 2 of 5 calls")
   tab.click("10%")
@@ -64,4 +69,13 @@ test "it warns when the real calls bunch up too much for the recommendation" {
   expect tab.count(css(".caption .alert")) == 1
   tab.click("Try 6 lines")
   expect tab.count(css(".caption .alert")) == 0
+}
+
+test "a chance that equals the target is shown as meeting it" {
+  tab = open_small_day()
+  tab.click("10%")
+  tab.click("Open your own")
+  drop_file(tab, "one.csv", "office,department,type,start,end\na,b,c,9:00,9:06:40".bytes)
+  expect tab.texts(css(".verdict h2")) == ["Rent 1 line"]
+  expect tab.texts(css(".chances .meets small"))[0] == "10%"
 }
