@@ -12,6 +12,8 @@
 .price input { width: 5rem }
 .price input:invalid { border-color: var(--busy-signal) }
 
-@media (width < 30rem) {
+/* A phone has no room for the day's outline or the erlangs. */
+@media (width < 40rem) {
+  .comparison :global(tr > :is(:nth-child(2), :nth-child(4))) { display: none }
   .comparison :global(:is(td, th)) { padding-inline: 0.3rem; font-size: 0.8rem }
 }

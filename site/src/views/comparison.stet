@@ -59,9 +59,9 @@ pub view Comparison() {
   // Nothing sorts, so that the pool stays below the offices.
   live columns = [
     data_table.column("name", "Office", sortable: false),
-    data_table.column("outline", "Its day", sortable: false, cell_class: "wide-only"),
+    data_table.column("outline", "Its day", sortable: false),
     data_table.column("busy_start", "Busiest hour", sortable: false),
-    data_table.column("talk", "Erlangs", sortable: false, cell_class: "wide-only"),
+    data_table.column("talk", "Erlangs", sortable: false),
     data_table.column("peak", "Peak", sortable: false),
     data_table.column("lines", "Lines", sortable: false),
   ]

@@ -42,3 +42,10 @@ test "the saving is split by its cause, and priced" {
     expect tab.is_visible("Enter a price")
   }
 }
+
+test "on a phone, each figure is still under its own heading" {
+  tab = open_small_day()
+  tab.resize(390, 800)
+  expect tab.texts(css("thead th")) == ["Office", "Busiest hour", "Peak", "Lines"]
+  expect tab.texts(css("tbody tr:first-child > *")) == ["Leeds", "09:00–10:00", "3", "7"]
+}
