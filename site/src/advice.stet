@@ -19,7 +19,7 @@ pub fn reason(pool: Sizing, target: Target) -> Text {
 
   chance = percent(busy_chance(pool.busy.talk, pool.lines))
   with_fewer = percent(busy_chance(pool.busy.talk, pool.lines - 1))
-  "In the busiest hour, a caller has a {chance} chance of a busy signal. "
+  "In the busiest hour, Erlang B gives a {chance} chance of a busy signal. "
     + "One line fewer makes that {with_fewer}, which misses the {percent(target)} target."
 }
 

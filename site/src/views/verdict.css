@@ -17,7 +17,7 @@
 
 .line-bars { flex: 1 1 18rem; display: grid; grid-template-columns: 1fr auto; gap: 0.2rem; font-size: 0.85rem }
 .line-bars b { text-align: end }
-.marks { grid-column: 1 / -1; display: flex; gap: 0.3%; height: 1.4rem; margin-bottom: 0.3rem }
+.marks { grid-column: 1 / -1; display: flex; gap: max(1px, 0.3%); height: 1.4rem; margin-bottom: 0.3rem }
 .crowded .marks { gap: 0 }
 .marks i { flex: 1; border-radius: 2px; background: var(--office) }
 .marks .shared { background: var(--primary-text) }

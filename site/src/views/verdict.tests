@@ -40,7 +40,7 @@ test "the advice can be copied for the customer" {
   expect tab.copied() == """
     small.csv · All calls, all day
     Rent 9 shared lines instead of 15.
-    In the busiest hour, a caller has a 0.44% chance of a busy signal. One line fewer makes that 1.21%, which misses the 1% target.
+    In the busiest hour, Erlang B gives a 0.44% chance of a busy signal. One line fewer makes that 1.21%, which misses the 1% target.
 
     Leeds alone: 7 lines for 2.50 erlangs in 09:00–10:00, with a peak of 3 at 09:30:00
     York alone: 8 lines for 3.00 erlangs in 14:00–15:00, with a peak of 3 at 14:00:00
