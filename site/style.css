@@ -32,7 +32,14 @@ html, body { background: var(--paper); font-variant-numeric: tabular-nums }
   padding: 1rem 2rem 3rem;
 }
 
-.masthead { grid-column: 1 / -1; display: flex; flex-wrap: wrap; gap: 0.5rem 1rem; align-items: center; justify-content: space-between }
+.masthead {
+  grid-column: 1 / -1;
+  display: flex;
+  flex-wrap: wrap;
+  gap: 0.5rem 1rem;
+  align-items: center;
+  justify-content: space-between;
+}
 .masthead h1 { margin: 0; display: flex; gap: 0.6rem; align-items: center; font-size: 1.4rem }
 .masthead h1 svg { color: var(--primary-text) }
 
@@ -40,7 +47,15 @@ html, body { background: var(--paper); font-variant-numeric: tabular-nums }
 .customer { display: grid; gap: 0.4rem }
 
 @media screen and (width >= 60rem) {
-  .app > aside { position: sticky; top: 0; max-height: 100dvh; margin: -0.5rem; padding: 0.5rem; overflow-y: auto; scrollbar-width: thin }
+  .app > aside {
+    position: sticky;
+    top: 0;
+    max-height: 100dvh;
+    margin: -0.5rem;
+    padding: 0.5rem;
+    overflow-y: auto;
+    scrollbar-width: thin;
+  }
 }
 
 @media (width < 60rem) {
@@ -61,10 +76,24 @@ html, body { background: var(--paper); font-variant-numeric: tabular-nums }
   background: var(--card);
   break-inside: avoid;
 }
-.panel > header { display: flex; flex-wrap: wrap; gap: 0.5rem 2rem; align-items: start; justify-content: space-between }
+.panel > header {
+  display: flex;
+  flex-wrap: wrap;
+  gap: 0.5rem 2rem;
+  align-items: start;
+  justify-content: space-between;
+}
 .panel h2 { font-family: var(--font-heading); font-size: 1.25rem }
 
-.legend { display: flex; flex-wrap: wrap; gap: 0.2rem 0.9rem; margin: 0; padding: 0; list-style: none; font-size: 0.8rem }
+.legend {
+  display: flex;
+  flex-wrap: wrap;
+  gap: 0.2rem 0.9rem;
+  margin: 0;
+  padding: 0;
+  list-style: none;
+  font-size: 0.8rem;
+}
 
 /* A name with its color beside it. */
 .keyed::before {
@@ -84,4 +113,9 @@ svg.upright { scale: 1 -1 }
 .figures { display: grid; gap: 1rem; margin: 0 }
 .figures > div { display: block }
 .figures dt, .figures dd { margin: 0; color: var(--muted-foreground); font-size: 0.85rem }
-.figures dt + dd { color: var(--foreground); font-size: 1.5rem; font-weight: 600; white-space: nowrap }
+.figures dt + dd {
+  color: var(--foreground);
+  font-size: 1.5rem;
+  font-weight: 600;
+  white-space: nowrap;
+}

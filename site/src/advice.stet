@@ -1,9 +1,9 @@
 // Puts a plan into words for the customer.
 import ./erlang { Target, busy_chance }
-import ./plan { Plan, Sizing }
-import ./words { erlangs, exact_clock, percent, period }
 import ./filter { Facet, Filter }
 import ./hours { Hours, whole_day }
+import ./plan { Plan, Sizing }
+import ./words { erlangs, exact_clock, percent, period }
 
 pub fn headline(sized: Plan) -> Text {
   if not sized.has_calls() { return "No calls, so no lines" }

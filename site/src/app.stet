@@ -1,16 +1,16 @@
 import icons { Icon }
 import widgets/toasts
 import widgets/tooltips
-import ./views/method { Method }
-import ./views/records { RecordsButton }
-import ./study
-import ./views/trial { Trial }
-import ./views/comparison { Comparison }
 import ./brush
-import ./views/filters { Filters }
-import ./views/verdict { CopyButton, Verdict }
+import ./study
+import ./views/comparison { Comparison }
 import ./views/customer { Customer, OpenButton }
 import ./views/day_chart { DayChart }
+import ./views/filters { Filters }
+import ./views/method { Method }
+import ./views/records { RecordsButton }
+import ./views/trial { Trial }
+import ./views/verdict { CopyButton, Verdict }
 
 view Page() {
   <div class="app" on.keydown.escape={brush.cancel()}>

@@ -1,8 +1,8 @@
 // The page's state: whose calls are open, what's selected, and what follows from that.
+import ./brush
 import ./calls { Call }
 import ./erlang { Target }
 import ./filter { Facet, Filter }
-import ./brush
 import ./plan { Traffic }
 import ./samples { Sample }
 

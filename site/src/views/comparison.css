@@ -1,11 +1,22 @@
 .comparison :global(tr) { --row-background: var(--card) }
 .comparison .pool { --office: var(--primary-text) }
-.comparison :global(tr:has(.pool)) { --row-background: color-mix(in srgb, var(--primary) 9%, var(--card)); font-weight: 600 }
+.comparison :global(tr:has(.pool)) {
+  --row-background: color-mix(in srgb, var(--primary) 9%, var(--card));
+  font-weight: 600;
+}
 
-.sparkline { position: relative; width: clamp(8rem, 30vw, 28rem); height: 2.6rem; margin-block: -0.4rem }
+.sparkline {
+  position: relative;
+  width: clamp(8rem, 30vw, 28rem);
+  height: 2.6rem;
+  margin-block: -0.4rem;
+}
 .sparkline > * { position: absolute; height: 100% }
 .sparkline svg { width: 100%; fill: var(--office) }
-.sparkline span { width: calc(100% / 24); background: color-mix(in srgb, var(--highlight) 28%, transparent) }
+.sparkline span {
+  width: calc(100% / 24);
+  background: color-mix(in srgb, var(--highlight) 28%, transparent);
+}
 
 .saving { grid-template-columns: repeat(auto-fit, minmax(13rem, 1fr)); gap: 1rem 2.5rem }
 .price { display: flex; gap: 0.35rem; align-items: center }

@@ -2,7 +2,7 @@
 import fields
 import locale
 import extra/data_table { Query }
-import ../calls { day }
+import ../calls { day, hour }
 import ../plan { Sizing }
 import ../skyline { column_count, column_peaks, outline, percent_of }
 import ../study
@@ -91,7 +91,7 @@ view Cell(row: Row, field: Str) {
     </span>
     "outline" => <Sparkline row={row}/>
     "busy_start" => if row.talk > 0 {
-      {period(row.busy_start, row.busy_start + calls.hour)}
+      {period(row.busy_start, row.busy_start + hour)}
     } else {
       "None"
     }

@@ -1,7 +1,17 @@
-.filters { display: grid; grid-template-columns: repeat(auto-fit, minmax(10rem, 1fr)); gap: 1rem 1.25rem }
+.filters {
+  display: grid;
+  grid-template-columns: repeat(auto-fit, minmax(10rem, 1fr));
+  gap: 1rem 1.25rem;
+}
 
 section { display: grid; grid-template-columns: minmax(0, 1fr); gap: 3px; align-content: start }
-header { display: flex; align-items: center; justify-content: space-between; height: 1.5rem; font-size: 0.8rem }
+header {
+  display: flex;
+  align-items: center;
+  justify-content: space-between;
+  height: 1.5rem;
+  font-size: 0.8rem;
+}
 h2 { margin: 0; font-size: 0.75rem; letter-spacing: 0.06em; text-transform: uppercase }
 
 .choice {
@@ -17,7 +27,11 @@ h2 { margin: 0; font-size: 0.75rem; letter-spacing: 0.06em; text-transform: uppe
 }
 section:not(.facet-office) .choice { --office: light-dark(#7f9a98, #6b8785) }
 .choice:hover { border-color: var(--primary-text) }
-.choice[aria-pressed="true"] { border-color: var(--primary-text); box-shadow: inset 0 0 0 1px var(--primary-text); font-weight: 600 }
+.choice[aria-pressed="true"] {
+  border-color: var(--primary-text);
+  box-shadow: inset 0 0 0 1px var(--primary-text);
+  font-weight: 600;
+}
 .choice.left-out { background: none; color: var(--muted-foreground) }
 .left-out .bar { opacity: 0.3 }
 

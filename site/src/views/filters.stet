@@ -1,8 +1,8 @@
 // Bars to click for offices, departments and call types, and a slider for the hours.
 import icons { Icon }
+import ../brush
 import ../filter { Facet, Tally }
 import ../skyline { percent_of }
-import ../brush
 import ../study
 import ../words { period }
 

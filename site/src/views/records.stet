@@ -4,8 +4,8 @@ import fields
 import icons { Icon }
 import extra/data_table
 import widgets/dialog
-import ../brush
 import ../advice { scope }
+import ../brush
 import ../call_file { write_calls }
 import ../calls { Call }
 import ../study

@@ -10,8 +10,17 @@
 .refused, .call { position: absolute }
 
 .busy-label { color: var(--busy-signal); font-weight: 600 }
-.busy-signals { border-radius: 4px; background: color-mix(in srgb, var(--busy-signal) 8%, transparent) }
-.refused { inset-block: 0; width: 4px; translate: -50%; border-radius: 2px; background: var(--busy-signal) }
+.busy-signals {
+  border-radius: 4px;
+  background: color-mix(in srgb, var(--busy-signal) 8%, transparent);
+}
+.refused {
+  inset-block: 0;
+  width: 4px;
+  translate: -50%;
+  border-radius: 2px;
+  background: var(--busy-signal);
+}
 
 .lines { overflow: clip }
 .call { border-radius: 4px; background: var(--office) }

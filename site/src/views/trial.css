@@ -19,6 +19,12 @@
 .chances [aria-pressed="true"] { box-shadow: inset 0 0 0 1.5px var(--foreground) }
 .column { width: 65%; min-height: 2px; border-radius: 3px 3px 0 0; background: var(--office) }
 
-.caption { display: flex; flex-wrap: wrap; gap: 0.5rem 2rem; align-items: end; justify-content: space-between }
+.caption {
+  display: flex;
+  flex-wrap: wrap;
+  gap: 0.5rem 2rem;
+  align-items: end;
+  justify-content: space-between;
+}
 .caption > :first-child { flex: 1 1 24rem; display: grid; gap: 0.3rem }
 .caption p { margin: 0; font-size: 1rem }

@@ -5,8 +5,21 @@
 /* The words change as hours are brushed, and the chart below mustn't move under the pointer. */
 .verdict hgroup p { max-width: 31rem; min-height: 2lh }
 
-.scope { display: flex; gap: 0.75rem; align-items: center; height: 1.25rem; margin-block: -0.25rem -0.75rem; font-size: 0.85rem; white-space: nowrap }
-.scope span { overflow: hidden; text-overflow: ellipsis; color: var(--primary-text); font-weight: 600 }
+.scope {
+  display: flex;
+  gap: 0.75rem;
+  align-items: center;
+  height: 1.25rem;
+  margin-block: -0.25rem -0.75rem;
+  font-size: 0.85rem;
+  white-space: nowrap;
+}
+.scope span {
+  overflow: hidden;
+  text-overflow: ellipsis;
+  color: var(--primary-text);
+  font-weight: 600;
+}
 .scope button { flex: none }
 
 .target { display: grid; gap: 0.4rem; font-size: 0.85rem }
@@ -15,10 +28,24 @@
 .evidence { display: flex; flex-wrap: wrap; gap: 1rem 2.5rem; align-items: center }
 .figures { flex: 0 1 17.75rem; grid-template-columns: 3fr 2fr }
 
-.line-bars { flex: 1 1 18rem; display: grid; grid-template-columns: 1fr auto; gap: 0.2rem; font-size: 0.85rem }
+.line-bars {
+  flex: 1 1 18rem;
+  display: grid;
+  grid-template-columns: 1fr auto;
+  gap: 0.2rem;
+  font-size: 0.85rem;
+}
 .line-bars b { text-align: end }
-.marks { grid-column: 1 / -1; display: flex; gap: max(1px, 0.3%); height: 1.4rem; margin-bottom: 0.3rem }
+.marks {
+  grid-column: 1 / -1;
+  display: flex;
+  gap: max(1px, 0.3%);
+  height: 1.4rem;
+  margin-bottom: 0.3rem;
+}
 .crowded .marks { gap: 0 }
 .marks i { flex: 1; border-radius: 2px; background: var(--office) }
 .marks .shared { background: var(--primary-text) }
-.marks .saved { box-shadow: inset 0 0 0 1px color-mix(in srgb, var(--primary-text) 35%, transparent) }
+.marks .saved {
+  box-shadow: inset 0 0 0 1px color-mix(in srgb, var(--primary-text) 35%, transparent);
+}
