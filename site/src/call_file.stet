@@ -44,15 +44,15 @@ fn read_rows(text: Str) -> CallFile {
   var reader = csv.named_reader(text, csv.guess_separator(text)), file = CallFile {}
   reader.rename_columns(name => name.trim().lower_ascii())
   while reader.next() {
-    // Rows are numbered as in a spreadsheet, where the first has the columns' names.
-    row = file.calls.size + file.unanswered + 2
-    if read_call(reader, row) is some(call) { file.calls.push(call) } else { file.unanswered += 1 }
+    if read_call(reader) is some(call) { file.calls.push(call) } else { file.unanswered += 1 }
   }
 
   file
 }
 
-fn read_call(reader: csv.Reader, row: Int) -> Call? {
+fn read_call(reader: csv.Reader) -> Call? {
+  // Rows are numbered as in a spreadsheet, which counts the columns' names and any empty lines.
+  row = reader.row_number
   start = time_in(reader, "start", row)
   var end = time_in(reader, "end", row)
   if start >= day {

@@ -36,6 +36,28 @@ test "a mistake is explained, with its row" {
   expect reason_for("{before}1:00,{time}") == "The end in row 3 isn't a time such as 09:30:15."
 }
 
+test "an empty line counts as a row, as it does in a spreadsheet" {
+  expect reason_for("{header}a,b,c,1:00,2:00\n\na,b,c,10:05,10:00")
+    == "Row 4 ends before it starts."
+}
+
+// A spreadsheet shows each of these as one row.
+table Filler | text: Str {
+  answered   | "a,b,c,1:00,2:00"
+  unanswered | "a,b,c,1:00,1:00"
+  empty      | ""
+  two_lines  | "\"a\nb\",b,c,1:00,2:00"
+}
+
+test "a bad time's row is named, whatever comes before it" (above: List<Filler>, is_windows: Bool) {
+  ending = if is_windows { "\r\n" } else { "\n" }
+  before = header + above.map(filler => "{filler.text}{ending}").join("") + "a,b,c,"
+  row = above.size + 2
+  expect reason_for("{before}10:05,10:00") == "Row {row} ends before it starts."
+  expect reason_for("{before}24:00,24:05") == "Row {row} starts after the day is over."
+  expect reason_for("{before}noon,13:00") == "The start in row {row} isn't a time such as 09:30:15."
+}
+
 test "a file that would stall the page is refused" {
   expect reason_for(write_calls(List.filled(500, call(0, 9)))) == "It was read."
   expect reason_for(write_calls(List.filled(501, call(0, 9))))
