@@ -82,7 +82,8 @@ fn cell(reader: csv.Reader, column: Str) -> Text {
 }
 
 fn name_in(reader: csv.Reader, column: Str) -> Text {
-  name = cell(reader, column)
+  // A download puts a ' before a name such as "@Home", so that a spreadsheet won't run it.
+  name = csv.unescape_formula(cell(reader, column))
   if name.is_empty() { "Not given" } else { name }
 }
 

@@ -13,6 +13,23 @@ test "what's written reads back" {
   expect read_calls(write_calls(calls)) == CallFile { calls }
 }
 
+test "a name that looks like a formula is made harmless for a spreadsheet, and still reads back" {
+  calls = [call(0, 9, office: "@Home", department: "-", kind: "=1+1")]
+  expect write_calls(calls).contains("'=1+1")
+  expect read_calls(write_calls(calls)).calls == calls
+}
+
+const awkward: List<Text> = [
+  "a", "7", "é", " ", ",", ";", "\t", "\n", "\"", "'", "=", "@", "+", "-",
+]
+
+test "any name and times read back" (letters: List<u8>, start: u32, length: u32) {
+  name = Text((letters.map(n => awkward[Int(n) % awkward.size]).join("") + "z").trim())
+  from = Int(start) % day
+  calls = [call(from, from + Int(length) % day + 1, office: name, kind: name)]
+  expect read_calls(write_calls(calls)) == CallFile { calls }
+}
+
 test "columns are found by name, whatever their order, case and separator" {
   text = "End;Start; Office ;Notes;Type;Department\r\n9:05;9:00:30; York ;x;Inbound;\r\n"
   expect read_calls(text).calls
