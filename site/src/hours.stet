@@ -1,4 +1,4 @@
-import ./calls { Call, hour }
+import ./calls { Call, hour, talk_time }
 
 pub type HourOfDay = Int where 0 <= it < 24
 
@@ -14,8 +14,16 @@ pub fn Hours.end(self) -> Int { @to * hour }
 
 // These two hours and all that lie between them, whichever comes first.
 pub fn Hours.spanning(one: HourOfDay, other: HourOfDay) -> Hours {
+  claim every at in 0..24 {
+    (result.from <= at < result.to) == (one <= at <= other or other <= at <= one)
+  }
+
   Hours { from: min(one, other), to: max(one, other) + 1 }
 }
 
 // Whether the call is in progress at any time in these hours.
-pub fn Hours.overlaps(self, call: Call) -> Bool { call.start < @end() and @start() < call.end }
+pub fn Hours.overlaps(self, call: Call) -> Bool {
+  claim result == (talk_time([call], @from * hour, @to * hour) > 0)
+
+  call.start < @end() and @start() < call.end
+}
