@@ -6,6 +6,8 @@
 import big { Integer }
 import ./calls { hour }
 
+part proofs/erlang
+
 // Chances are in hundredths of a percent.
 pub const certain = 10_000
 
@@ -118,8 +120,26 @@ pub proof fn another_line_never_hurts(talk: Size, lines: Size, target: Target) {
   denominator_outgrows_numerator(talk, lines)
 }
 
-proof fn denominator_outgrows_numerator(talk: Size, lines: Size) {
-  claim denominator(talk, lines) * talk <= denominator(talk, lines + 1)
+// Lines that meet a target for some traffic meet it for less.
+pub proof fn less_talk_never_hurts(less: Int, talk: Int, lines: Int, target: Target) {
+  require 0 <= less <= talk and lines >= 0
+  claim if meets(talk, lines, target) { meets(less, lines, target) }
 
-  if lines > 0 { denominator_outgrows_numerator(talk, lines - 1) }
+  chance_grows_with_talk(less, talk, lines)
+  fractions_chain(
+    numerator(less, lines),
+    denominator(less, lines),
+    numerator(talk, lines),
+    denominator(talk, lines),
+    target,
+  )
+}
+
+// Two groups that each meet a target still meet it when they pool their talk and their lines.
+pub proof fn sharing_never_hurts(a: Int, n: Int, b: Int, m: Int, target: Target) {
+  require a >= 0 and n >= 0 and b >= 0 and m >= 0
+  require meets(a, n, target) and meets(b, m, target)
+  claim meets(a + b, n + m, target)
+
+  if a + b > 0 { the_pool_is_within(a, n, b, m, target) }
 }
