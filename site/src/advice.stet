@@ -1,7 +1,7 @@
 // Puts a plan into words for the customer.
-import ./erlang { Target, busy_chance }
-import ./filter { Facet, Filter }
-import ./hours { Hours, whole_day }
+import ./erlang { busy_chance }
+import ./filter { Facet }
+import ./hours { whole_day }
 import ./plan { Plan, Sizing }
 import ./words { erlangs, exact_clock, percent, period }
 
@@ -12,7 +12,8 @@ pub fn headline(sized: Plan) -> Text {
 }
 
 // Says why the recommendation is enough, and why one line fewer isn't.
-pub fn reason(pool: Sizing, target: Target) -> Text {
+pub fn reason(sized: Plan) -> Text {
+  pool = sized.pool
   if pool.lines == 0 {
     return "No call matches this selection. Clear a filter, or choose more hours."
   }
@@ -20,11 +21,12 @@ pub fn reason(pool: Sizing, target: Target) -> Text {
   chance = percent(busy_chance(pool.busy.talk, pool.lines))
   with_fewer = percent(busy_chance(pool.busy.talk, pool.lines - 1))
   "In the busiest hour, Erlang B gives a {chance} chance of a busy signal. "
-    + "One line fewer makes that {with_fewer}, which misses the {percent(target)} target."
+    + "One line fewer makes that {with_fewer}, which misses the {percent(sized.target)} target."
 }
 
 // Names the calls that a recommendation is for, so that it isn't taken to cover them all.
-pub fn scope(picked: Filter, chosen: Hours) -> Text {
+pub fn scope(sized: Plan) -> Text {
+  (picked, chosen) = (sized.selection.filter, sized.hours)
   var parts = List<Text>()
   for facet in Facet.all {
     names = picked.picks.filter(pick => pick.facet == facet).map(pick => pick.name)
@@ -36,8 +38,8 @@ pub fn scope(picked: Filter, chosen: Hours) -> Text {
 }
 
 // The whole recommendation as plain text, to paste into a message.
-pub fn letter(subject: Str, sized: Plan, target: Target) -> Text {
-  var lines: List<Text> = [subject, "{headline(sized)}.", reason(sized.pool, target), ""]
+pub fn letter(subject: Str, sized: Plan) -> Text {
+  var lines: List<Text> = [subject, "{headline(sized)}.", reason(sized), ""]
   for office in sized.offices { lines.push("{office.name} alone: {summary(office.sizing)}") }
   lines.push("One shared pool: {summary(sized.pool)}")
   lines.join("\n")

@@ -2,14 +2,24 @@
 import ./busy_hour { BusyHour, busiest_hour, is_busiest }
 import ./calls { Call }
 import ./erlang { Target, is_fewest, lines_needed }
-import ./filter { Facet, Filter }
+import ./filter { Facet, Filter, is_selected }
 import ./hours { Hours }
 import ./timeline { Peak, Timeline, is_peak }
+
+// All of one customer's calls, and the filter that picks some of them.
+pub data Selection { records: List<Call>, filter: Filter }
+
+pub spec fn Selection.calls(self) -> [Call] { @records.filter(call => is_selected(@filter, call)) }
 
 pub data OfficeTraffic { name: Text, timeline: Timeline }
 
 // The selected calls, counted once as a pool and once for each office.
-pub type Traffic { pub readonly pool: Timeline, pub readonly offices: List<OfficeTraffic> }
+pub type Traffic {
+  pub readonly selection: Selection,
+  pub readonly pool: Timeline,
+  pub readonly offices: List<OfficeTraffic>,
+}
+  claim @pool.calls == @selection.calls()
   claim every office in @offices {
     office.timeline.calls == @pool.calls.filter(call => call.office == office.name)
   }
@@ -22,7 +32,7 @@ pub type Traffic { pub readonly pool: Timeline, pub readonly offices: List<Offic
   }
 
 pub fn Traffic.new(calls: [Call], filter: Filter) -> Traffic {
-  claim result.pool.calls == filter.select(calls)
+  claim result.selection == Selection { records: calls, filter }
 
   selected = filter.select(calls)
   names = Facet.office.names_in(calls)
@@ -41,7 +51,7 @@ pub fn Traffic.new(calls: [Call], filter: Filter) -> Traffic {
     offices.push(OfficeTraffic { name, timeline })
   }
 
-  Traffic { pool: Timeline(selected), offices }
+  Traffic { selection: Selection { records: calls, filter }, pool: Timeline(selected), offices }
 }
 
 pub data Sizing { peak: Peak, busy: BusyHour, lines: Int }
@@ -66,17 +76,40 @@ fn size(timeline: Timeline, hours: Hours, target: Target) -> Sizing {
 
 pub data OfficePlan { key name: Text, sizing: Sizing }
 
-pub data Plan { pool: Sizing, offices: List<OfficePlan> }
-
-pub fn Traffic.plan(self, hours: Hours, target: Target) -> Plan {
-  claim is_sized(@pool.calls, hours, target, result.pool)
-  claim result.offices.size == @offices.size
-  claim every i, office in result.offices {
-    office.name == @offices[i].name
-      and is_sized(@offices[i].timeline.calls, hours, target, office.sizing)
+// A plan keeps what it was made for. No code can pair its figures with other calls, another filter,
+// other hours or another target.
+pub type Plan {
+  pub readonly selection: Selection,
+  pub readonly hours: Hours,
+  pub readonly target: Target,
+  pub readonly pool: Sizing,
+  pub readonly offices: List<OfficePlan>,
+}
+  claim is_sized(@selection.calls(), @hours, @target, @pool)
+  claim every office in @offices {
+    is_sized(
+      @selection.calls().filter(call => call.office == office.name),
+      @hours,
+      @target,
+      office.sizing,
+    )
+  }
+  claim every call in @selection.calls() {
+    any office in @offices { office.name == call.office }
+  }
+  claim every later in 0..@offices.size {
+    every earlier in 0..later { @offices[earlier].name != @offices[later].name }
   }
 
+pub fn Traffic.plan(self, hours: Hours, target: Target) -> Plan {
+  claim result.selection == @selection and result.hours == hours and result.target == target
+  claim result.offices.size == @offices.size
+  claim every i, office in result.offices { office.name == @offices[i].name }
+
   Plan {
+    selection: @selection,
+    hours,
+    target,
     pool: size(@pool, hours, target),
     offices: @offices.map(office => OfficePlan {
       name: office.name,
@@ -93,6 +126,6 @@ pub fn Plan.saved_lines(self) -> Int { @separate_lines() - @pool.lines }
 
 // The lines that are saved only because the offices are busiest at different times. The rest would
 // be saved even if their busiest hours were the same.
-pub fn Plan.saved_by_timing(self, target: Target) -> Int {
-  lines_needed(@offices.sum(office => office.sizing.busy.talk), target) - @pool.lines
+pub fn Plan.saved_by_timing(self) -> Int {
+  lines_needed(@offices.sum(office => office.sizing.busy.talk), @target) - @pool.lines
 }

@@ -18,7 +18,7 @@ test "each office is sized for its own busiest hour" {
   plan = Traffic(two_offices(), Filter {}).plan(whole_day, 100)
   expect plan.offices.map(office => office.sizing.lines) == [7, 8]
   expect (plan.separate_lines(), plan.pool.lines, plan.saved_lines()) == (15, 8, 7)
-  expect plan.saved_by_timing(100) == 3
+  expect plan.saved_by_timing() == 3
 }
 
 test "an office that's filtered out is in neither side of the comparison" {
@@ -40,6 +40,6 @@ test "sharing never takes more lines" (
     )
   )
   plan = Traffic(calls, Filter {}).plan(Hours { from, to: 24 }, target)
-  expect 0 <= plan.saved_by_timing(target) <= plan.saved_lines()
+  expect 0 <= plan.saved_by_timing() <= plan.saved_lines()
   expect plan.offices.all(office => office.sizing.lines <= plan.pool.lines)
 }

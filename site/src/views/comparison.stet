@@ -120,7 +120,7 @@ view Saving() {
   var price: Price? = 25
 
   live saved = study.sized.saved_lines()
-  live by_timing = study.sized.saved_by_timing(study.target)
+  live by_timing = study.sized.saved_by_timing()
 
   <dl class="figures saving">
     <div>

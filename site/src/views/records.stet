@@ -5,7 +5,6 @@ import icons { Icon }
 import extra/data_table
 import widgets/dialog
 import ../advice { scope }
-import ../brush
 import ../call_file { write_calls }
 import ../calls { Call }
 import ../study
@@ -59,7 +58,7 @@ view RecordsDialog(on.close) {
   <dialog.Dialog class="records" aria-labelledby="records-title" on.close={on.close()}>
     <h2 id="records-title">"Call records"</h2>
     <div class="row">
-      <span class="muted">{scope(study.picked, brush.chosen)}</span>
+      <span class="muted">{scope(study.sized)}</span>
       <div class="end"><data_table.Search table={@table}/></div>
     </div>
     <data_table.Table

@@ -2,7 +2,6 @@
 import icons { Icon }
 import widgets/toasts
 import ../advice { headline, letter, reason, scope }
-import ../brush
 import ../erlang { Target }
 import ../plan { Plan, Sizing }
 import ../study
@@ -10,7 +9,7 @@ import ../words { erlangs, exact_clock, percent, period }
 
 const targets: List<Target> = [10, 50, 100, 200, 500, 1000]
 
-live subject = "{study.customer} · {scope(study.picked, brush.chosen)}"
+live subject = "{study.customer} · {scope(study.sized)}"
 
 pub view Verdict() {
   <section class="panel verdict" aria-label="Recommendation" tabindex="-1">
@@ -23,7 +22,7 @@ pub view Verdict() {
     <header>
       <hgroup>
         <h2 aria-live="polite">{headline(study.sized)}</h2>
-        <p>{reason(study.sized.pool, study.target)}</p>
+        <p>{reason(study.sized)}</p>
       </hgroup>
       <TargetChoice/>
     </header>
@@ -96,7 +95,7 @@ pub view CopyButton() {
 action copy_advice() {
   skip if running
 
-  if await Clipboard.write(letter(@subject, study.sized, study.target)) {
+  if await Clipboard.write(letter(@subject, study.sized)) {
     toasts.show("Copied, ready to paste into a message.", kind: :success)
   } else {
     toasts.show("This browser wouldn't copy it.", kind: :error)
