@@ -1,10 +1,14 @@
 // Sizes each office alone and all of them as one pool, so that the two can be compared.
 import ./busy_hour { BusyHour, busiest_hour, is_busiest }
-import ./calls { Call }
-import ./erlang { Target, is_fewest, lines_needed }
+import ./calls { Call, hour, in_progress, minute, talk_time }
+import ./erlang {
+  Target, is_fewest, less_talk_never_hurts, lines_needed, meets, sharing_never_hurts,
+}
 import ./filter { Facet, Filter, is_selected }
 import ./hours { Hours }
 import ./timeline { Peak, Timeline, is_peak }
+
+part proofs/plan
 
 // All of one customer's calls, and the filter that picks some of them.
 pub data Selection { records: List<Call>, filter: Filter }
@@ -118,14 +122,67 @@ pub fn Traffic.plan(self, hours: Hours, target: Target) -> Plan {
   }
 }
 
-pub fn Plan.has_calls(self) -> Bool { @pool.peak.calls > 0 }
+pub fn Plan.has_calls(self) -> Bool {
+  claim result == any call in @selection.calls() {
+    call.start < @hours.to * hour and @hours.from * hour < call.end
+  }
 
-pub fn Plan.separate_lines(self) -> Int { @offices.sum(office => office.sizing.lines) }
+  // A customer with a call in the chosen hours is never told to rent nothing.
+  claim result == (@pool.lines > 0)
 
-pub fn Plan.saved_lines(self) -> Int { @separate_lines() - @pool.lines }
+  proof a_call_needs_a_line(@selection.calls(), @hours, @target, @pool)
+  @pool.peak.calls > 0
+}
 
-// The lines that are saved only because the offices are busiest at different times. The rest would
-// be saved even if their busiest hours were the same.
+pub fn Plan.separate_lines(self) -> Int {
+  claim result == @offices.sum(office => office.sizing.lines)
+
+  // Sharing never takes more lines, and never leaves fewer than one office needs by itself.
+  claim @pool.lines <= result
+  claim every office in @offices { office.sizing.lines <= @pool.lines }
+
+  proof separate_lines_suffice(@offices, @target)
+  proof the_pool_is_no_busier(self)
+  proof less_talk_never_hurts(
+    @pool.busy.talk,
+    talk_at_once(@offices),
+    @offices.sum(office => office.sizing.lines),
+    @target,
+  )
+  prove every office in @offices { office.sizing.lines <= @pool.lines } by {
+    an_office_needs_no_more(self, office)
+  }
+
+  @offices.sum(office => office.sizing.lines)
+}
+
+pub fn Plan.saved_lines(self) -> Int {
+  claim result >= 0 and @pool.lines + result == @offices.sum(office => office.sizing.lines)
+  claim if @offices.size <= 1 { result == 0 }
+
+  @separate_lines() - @pool.lines
+}
+
+// The talk that there would be if every office's busiest hour came at the same time.
+pub spec fn talk_at_once(offices: [OfficePlan]) -> Int {
+  offices.sum(office => office.sizing.busy.talk)
+}
+
+// The lines that are saved only because the offices are busiest at different times.
 pub fn Plan.saved_by_timing(self) -> Int {
-  lines_needed(@offices.sum(office => office.sizing.busy.talk), @target) - @pool.lines
+  claim result >= 0 and is_fewest(talk_at_once(@offices), @pool.lines + result, @target)
+  claim if every office in @offices { office.sizing.busy.start == @pool.busy.start } { result == 0 }
+
+  at_once = lines_needed(@offices.sum(office => office.sizing.busy.talk), @target)
+  proof the_pool_is_no_busier(self)
+  proof less_talk_never_hurts(@pool.busy.talk, talk_at_once(@offices), at_once, @target)
+  at_once - @pool.lines
+}
+
+// The rest of the saving, which would be there even if the offices' busiest hours were the same.
+pub fn Plan.saved_by_size(self) -> Int {
+  claim result >= 0 and result + @saved_by_timing() == @saved_lines()
+
+  proof separate_lines_suffice(@offices, @target)
+  @saved_lines() - @saved_by_timing()
 }

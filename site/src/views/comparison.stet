@@ -121,6 +121,7 @@ view Saving() {
 
   live saved = study.sized.saved_lines()
   live by_timing = study.sized.saved_by_timing()
+  live by_size = study.sized.saved_by_size()
 
   <dl class="figures saving">
     <div>
@@ -130,7 +131,7 @@ view Saving() {
     </div>
     <div>
       <dt>"Saved by size"</dt>
-      <dd>{(@saved - @by_timing).with_noun("line")}</dd>
+      <dd>{@by_size.with_noun("line")}</dd>
       <dd>"Bursts even out in a larger group, so it needs fewer spare lines."</dd>
     </div>
     <div>

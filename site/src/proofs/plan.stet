@@ -1,0 +1,102 @@
+// Why a pool needs at least one office's lines, and at most all of theirs.
+part of plan
+
+spec fn office_talk(calls: [Call], name: Text, from: Int) -> Int {
+  talk_time(calls.filter(call => call.office == name), from, from + hour)
+}
+
+// Pools the offices one at a time.
+proof fn separate_lines_suffice(offices: [OfficePlan], target: Target) {
+  require every office in offices {
+    is_fewest(office.sizing.busy.talk, office.sizing.lines, target)
+  }
+
+  claim talk_at_once(offices) >= 0 and offices.sum(office => office.sizing.lines) >= 0
+  claim meets(talk_at_once(offices), offices.sum(office => office.sizing.lines), target)
+
+  if offices.size > 0 {
+    (first, rest) = (offices[0].sizing, offices[1..])
+    separate_lines_suffice(rest, target)
+    sharing_never_hurts(
+      first.busy.talk,
+      first.lines,
+      talk_at_once(rest),
+      rest.sum(office => office.sizing.lines),
+      target,
+    )
+  }
+}
+
+// Unlike a peak, an hour's talk does add up across offices.
+proof fn talk_adds_up(calls: [Call], offices: [OfficePlan], from: Int) {
+  require every later in 0..offices.size {
+    every earlier in 0..later { offices[earlier].name != offices[later].name }
+  }
+
+  claim offices.sum(office => office_talk(calls, office.name, from)) == talk_time(
+    calls.filter(call => any office in offices { office.name == call.office }),
+    from,
+    from + hour,
+  )
+
+  if offices.size > 0 { talk_adds_up(calls, offices[1..], from) }
+}
+
+// In the pool's busiest hour, no office has more talk than in its own.
+proof fn the_pool_is_no_busier(plan: Plan) {
+  claim plan.pool.busy.talk <= talk_at_once(plan.offices)
+  claim if every office in plan.offices { office.sizing.busy.start == plan.pool.busy.start } {
+    plan.pool.busy.talk == talk_at_once(plan.offices)
+  }
+
+  (calls, from) = (plan.selection.calls(), plan.pool.busy.start)
+  talk_adds_up(calls, plan.offices, from)
+  prove plan.pool.busy.talk == plan.offices.sum(office => office_talk(calls, office.name, from))
+  prove every office in plan.offices {
+    office_talk(calls, office.name, from) <= office.sizing.busy.talk
+  } by {
+    no_hour_is_busier(
+      calls.filter(call => call.office == office.name),
+      plan.hours,
+      office.sizing.busy,
+      from / minute,
+    )
+  }
+}
+
+proof fn no_hour_is_busier(calls: [Call], hours: Hours, busy: BusyHour, first: Int) {
+  require is_busiest(calls, hours, busy) and hours.from * 60 <= first <= (hours.to - 1) * 60
+  claim talk_time(calls, first * minute, first * minute + hour) <= busy.talk
+}
+
+proof fn an_office_needs_no_more(plan: Plan, office: OfficePlan) {
+  require plan.offices.has(office)
+  claim office.sizing.lines <= plan.pool.lines
+
+  (calls, busy) = (plan.selection.calls(), office.sizing.busy)
+  no_hour_is_busier(calls, plan.hours, plan.pool.busy, busy.start / minute)
+  prove office_talk(calls, office.name, busy.start)
+    <= talk_time(calls, busy.start, busy.start + hour)
+  less_talk_never_hurts(busy.talk, plan.pool.busy.talk, plan.pool.lines, plan.target)
+}
+
+proof fn a_call_needs_a_line(calls: [Call], hours: Hours, target: Target, sizing: Sizing) {
+  require is_sized(calls, hours, target, sizing)
+  claim (sizing.peak.calls > 0) == any call in calls {
+    call.start < hours.to * hour and hours.from * hour < call.end
+  }
+
+  claim (sizing.peak.calls > 0) == (sizing.lines > 0)
+
+  if calls.first_where(call => call.start < hours.to * hour and hours.from * hour < call.end)
+      is some(found) {
+    second = max(found.start, hours.from * hour)
+    prove in_progress(calls, second) > 0
+    first = second / hour * 60
+    no_hour_is_busier(calls, hours, sizing.busy, first)
+    prove talk_time(calls, first * minute, first * minute + hour) > 0
+  } else {
+    prove sizing.peak.calls == 0 and sizing.busy.talk == 0
+    prove meets(sizing.busy.talk, 0, target)
+  }
+}
