@@ -1,6 +1,7 @@
 import ./filter { Pick }
 import ./helpers { at, call }
 import ./hours { HourOfDay, whole_day }
+import ./slow_model { Figures, figures_for, lines_for }
 
 // Leeds has two erlangs at nine, and York has three at two.
 fn two_offices() -> List<Call> {
@@ -42,4 +43,56 @@ test "sharing never takes more lines" (
   plan = Traffic(calls, Filter {}).plan(Hours { from, to: 24 }, target)
   expect 0 <= plan.saved_by_timing() <= plan.saved_lines()
   expect plan.offices.all(office => office.sizing.lines <= plan.pool.lines)
+}
+
+// At 1%, the tables give 5 lines for one erlang, 7 for two and 53 for forty.
+test "forty offices, two to an hour, save by both timing and size" {
+  calls = List.filled_by(40, n => call(at(n / 2), at(n / 2 + 1), office: "Office {n}"))
+  plan = Traffic(calls, Filter {}).plan(whole_day, 100)
+  expect (plan.separate_lines(), plan.pool.lines, plan.saved_lines()) == (200, 7, 193)
+  expect (plan.saved_by_timing(), plan.saved_by_size()) == (46, 147)
+}
+
+fn figures_of(sizing: Sizing) -> Figures {
+  (peak, busy) = (sizing.peak, sizing.busy)
+  Figures {
+    peak: peak.calls,
+    peak_at: peak.at,
+    busy_start: busy.start,
+    talk: busy.talk,
+    lines: sizing.lines,
+  }
+}
+
+// Times are on or next to a ten-minute mark, so that calls often tie, touch or only just overlap.
+fn drawn_call(office: u8, mark: u8, length: u8) -> Call {
+  start = Int(mark) % 144 * 600
+  end = start + (Int(length) % 20 + 1) * 600 + Int(length) % 3 - 1
+  call(start, end, office: "{office % 7}", department: "{office % 2}")
+}
+
+test "a plan for up to seven offices agrees with the slow model" (
+  drawn: List<(u8, u8, u8)>,
+  one: HourOfDay,
+  other: HourOfDay,
+  target: Target,
+  is_filtered: Bool,
+) {
+  calls = drawn.map(((office, mark, length)) => drawn_call(office, mark, length))
+  var filter = Filter {}
+  if is_filtered { filter.toggle(:department, "0") }
+  plan = Traffic(calls, filter).plan(Hours.spanning(one, other), target)
+
+  (from, to) = (min(one, other), max(one, other) + 1)
+  kept = calls.filter(it => not is_filtered or it.department == "0")
+  pool = figures_for(kept, from, to, target)
+  alone =
+    List.filled_by(7, n => figures_for(kept.filter(it => it.office == "{n}"), from, to, target))
+  separate = alone.sum(office => office.lines)
+  at_once = lines_for(alone.sum(office => office.talk), target)
+
+  expect figures_of(plan.pool) == pool
+  expect (plan.separate_lines(), plan.saved_lines()) == (separate, separate - pool.lines)
+  expect (plan.saved_by_timing(), plan.saved_by_size())
+    == (at_once - pool.lines, separate - at_once)
 }

@@ -1,0 +1,35 @@
+// The brief, worked out in the slowest and plainest way. It calls none of the code that it checks,
+// and none of the spec functions that the proofs rest on, so keep it that way.
+import ./calls { Call }
+
+pub data Figures { peak: Int, peak_at: Int, busy_start: Int, talk: Int, lines: Int }
+
+// The hours run from one o'clock up to a later one, and the target is in hundredths of a percent.
+pub fn figures_for(calls: [Call], from: Int, to: Int, target: Int) -> Figures {
+  var peak = 0, peak_at = from * 3600
+  // The count only rises as a call starts.
+  for second in calls.map(call => max(Int(call.start), from * 3600)).sorted() {
+    count = calls.count(call => call.start <= second and second < call.end)
+    if second < to * 3600 and count > peak { (peak, peak_at) = (count, second) }
+  }
+
+  var talk = 0, busy_start = from * 3600
+  for start in from * 3600..=(to - 1) * 3600 by 60 {
+    seconds = calls.sum(call => max(0, min(Int(call.end), start + 3600) - max(Int(call.start), start)))
+    if seconds > talk { (talk, busy_start) = (seconds, start) }
+  }
+
+  Figures { peak, peak_at, busy_start, talk, lines: lines_for(talk, target) }
+}
+
+// The textbook's recurrence. The margin lets a chance that equals the target survive rounding.
+pub fn lines_for(talk: Int, target: Int) -> Int {
+  erlangs = F64(talk) / 3600.0
+  var lines = 0, chance = 1.0
+  while talk > 0 and chance > F64(target) / 10_000.0 + 1e-13 {
+    lines += 1
+    chance = erlangs * chance / (F64(lines) + erlangs * chance)
+  }
+
+  lines
+}
