@@ -7,6 +7,7 @@ pub data Figures { peak: Int, peak_at: Int, busy_start: Int, talk: Int, lines: I
 // The hours run from one o'clock up to a later one, and the target is in hundredths of a percent.
 pub fn figures_for(calls: [Call], from: Int, to: Int, target: Int) -> Figures {
   var peak = 0, peak_at = from * 3600
+
   // The count only rises as a call starts.
   for second in calls.map(call => max(Int(call.start), from * 3600)).sorted() {
     count = calls.count(call => call.start <= second and second < call.end)
@@ -15,7 +16,8 @@ pub fn figures_for(calls: [Call], from: Int, to: Int, target: Int) -> Figures {
 
   var talk = 0, busy_start = from * 3600
   for start in from * 3600..=(to - 1) * 3600 by 60 {
-    seconds = calls.sum(call => max(0, min(Int(call.end), start + 3600) - max(Int(call.start), start)))
+    seconds =
+      calls.sum(call => max(0, min(Int(call.end), start + 3600) - max(Int(call.start), start)))
     if seconds > talk { (talk, busy_start) = (seconds, start) }
   }
 

@@ -22,6 +22,24 @@ pub live traffic = Traffic(@records, @picked)
 pub live sized = @traffic.plan(brush.chosen, @target)
 live office_names = Facet.office.names_in(@records)
 
+// A Plan's figures are proved right for what it was made for. These check, after every event of
+// every page test, that it was made for the present customer, filter, hours and target.
+tested claim match @sample {
+  some(open) => @customer == open.title and @sized.selection.records == open.calls()
+  none =>
+    @upload is some(file) and @customer == file.name and @sized.selection.records == file.calls
+}
+
+tested claim @sized.selection.filter == @picked
+tested claim @sized.hours == brush.chosen
+tested claim @sized.target == @target
+
+// The chart and the replay are of the same calls as the plan.
+tested claim @traffic.selection == @sized.selection
+
+// No call is hidden by a pick that has no bar to click.
+tested claim @picked.picks.all(pick => pick.facet.names_in(@records).has(pick.name))
+
 const color_count = 8
 
 // An office keeps its color whatever is selected. The style sheet has a class for each number.
