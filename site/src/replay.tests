@@ -21,3 +21,17 @@ test "the peak is the fewest lines that turn nobody away" (times: List<(u8, u8)>
   expect not lines_given(calls, peak).has(none)
   if peak > 0 { expect lines_given(calls, peak - 1).has(none) }
 }
+
+test "a call counts toward the period that it starts in, and toward no other" {
+  starts = [99, 100, 100, 199, 200]
+  outcomes = replay(starts.map(start => call(start, 300)), 2)
+  expect losses(outcomes, 0, 100) == Losses { refused: 0, made: 1 }
+  expect losses(outcomes, 100, 200) == Losses { refused: 2, made: 3 }
+  expect losses(outcomes, 200, 300) == Losses { refused: 1, made: 1 }
+}
+
+test "losing just the target's share of the calls doesn't exceed it" {
+  expect not Losses { refused: 1, made: 100 }.exceed(100)
+  expect Losses { refused: 1, made: 99 }.exceed(100)
+  expect not Losses { refused: 0, made: 0 }.exceed(100)
+}

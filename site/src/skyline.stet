@@ -1,9 +1,9 @@
 // The shape of the chart. A day has more seconds than a screen has pixels, so each column shows its
 // own busiest second. Every office is read at that same second, so the stack's height is a number
 // of calls that really were in progress together.
-import ./calls { day, minute }
-import ./plan { Traffic }
-import ./timeline { Peak, Timeline }
+import ./calls { Call, day, in_progress, minute }
+import ./plan { OfficeTraffic, Traffic }
+import ./timeline { Peak, Timeline, is_peak }
 
 pub const column_seconds = 5 * minute
 pub const column_count = day / column_seconds
@@ -11,6 +11,11 @@ pub const column_count = day / column_seconds
 pub data Column { peak: Peak, by_office: List<Int> }
 
 pub fn column_peaks(timeline: Timeline) -> List<Peak> {
+  claim result.size * column_seconds == day
+  claim every index, peak in result {
+    is_peak(timeline.calls, index * column_seconds, (index + 1) * column_seconds, peak)
+  }
+
   List.filled_by(
     column_count,
     index => timeline.peak(index * column_seconds, (index + 1) * column_seconds),
@@ -18,9 +23,46 @@ pub fn column_peaks(timeline: Timeline) -> List<Peak> {
 }
 
 pub fn columns(traffic: Traffic) -> List<Column> {
+  claim result.size * column_seconds == day
+  claim every index, column in result {
+    is_peak(
+      traffic.selection.calls(),
+      index * column_seconds,
+      (index + 1) * column_seconds,
+      column.peak,
+    )
+  }
+
+  claim every column in result {
+    column.by_office
+      == traffic.offices.map(office => in_progress(office.timeline.calls, column.peak.at))
+  }
+
+  // The stack is never taller or shorter than the calls that were in progress together.
+  claim every column in result { column.by_office.sum() == column.peak.calls } by {
+    one_second_adds_up(traffic.pool.calls, traffic.offices, column.peak.at)
+  }
+
   column_peaks(traffic.pool).map(peak => {
     Column { peak, by_office: traffic.offices.map(office => office.timeline.calls_at(peak.at)) }
   })
+}
+
+proof fn one_second_adds_up(calls: [Call], offices: [OfficeTraffic], second: Int) {
+  require every office in offices {
+    office.timeline.calls == calls.filter(call => call.office == office.name)
+  }
+
+  require every later in 0..offices.size {
+    every earlier in 0..later { offices[earlier].name != offices[later].name }
+  }
+
+  claim offices.sum(office => in_progress(office.timeline.calls, second)) == in_progress(
+    calls.filter(call => any office in offices { office.name == call.office }),
+    second,
+  )
+
+  if offices.size > 0 { one_second_adds_up(calls, offices[1..], second) }
 }
 
 // The top edge of one office's layer, which sits on those of the offices before it.
