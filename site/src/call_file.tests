@@ -41,6 +41,12 @@ test "a call may run past midnight, and one with no length is left out" {
   expect read_calls(text) == CallFile { calls: [call(at(23, 58), at(24, 3))], unanswered: 1 }
 }
 
+test "an end has to be over twelve hours before its start to be after midnight" {
+  expect reason_for("{header}a,b,c,13:00:00,1:00") == "Row 2 ends before it starts."
+  expect read_calls("{header}Leeds,Sales,Inbound,13:00:01,1:00").calls
+    == [call(at(13, 0, 1), at(25))]
+}
+
 test "a mistake is explained, with its row" {
   before = "{header}a,b,c,1:00,1:00\na,b,c,"
   expect reason_for("{before}10:05,10:00") == "Row 3 ends before it starts."
@@ -49,7 +55,8 @@ test "a mistake is explained, with its row" {
   expect reason_for("office,start,end\na,1:00,2:00") == "It has no “department” column."
   expect reason_for(header) == "It has no calls."
 
-  time = each("", "9", "9:60", "-9:00", "48:00", "9:00 PM", "9:00:00:00", "2027-01-08 09:00")
+  time =
+    each("", "9", "9:60", "9:00:60", "-9:00", "48:00", "9:00 PM", "9:00:00:00", "2027-01-08 09:00")
   expect reason_for("{before}1:00,{time}") == "The end in row 3 isn't a time such as 09:30:15."
 }
 

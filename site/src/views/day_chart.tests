@@ -11,6 +11,16 @@ test "the chart draws each office's calls, and marks what was found" {
   expect tab.texts(css(".plot .level")) == ["9 lines to rent"]
 }
 
+test "the marks follow the hours, the target and the filter" {
+  tab = open_small_day()
+  tab.type("Last hour", "11")
+  expect tab.texts(css(".plot :is(.level, .peak)")) == ["7 lines to rent", "Peak 3"]
+  tab.click("10%")
+  expect tab.texts(css(".plot :is(.level, .peak)")) == ["5 lines to rent", "Peak 3"]
+  tab.click("Outbound")
+  expect tab.texts(css(".plot :is(.level, .peak)")) == ["3 lines to rent", "Peak 1"]
+}
+
 // The times at an element's left and right edges, to a tenth of an hour.
 fn times_covered(tab: BrowserTab, selector: Str) -> Text {
   (plot, box) = (tab.bounding_box(css(".plot")), tab.bounding_box(css(selector)))

@@ -1,4 +1,6 @@
 import test_tabs { BrowserTab, css }
+import ../call_file { write_calls }
+import ../helpers { at, call }
 import ./small_day { drop_file, open_small_day, positions }
 
 with test_tabs
@@ -29,6 +31,20 @@ test "too few lines turn calls away, until a new recommendation ends the trial" 
   expect caption(tab).starts_with("On 2 lines, 2 of 5 calls")
   tab.click("10%")
   expect caption(tab).starts_with("On 6 lines, 0 of 5 calls")
+}
+
+test "the lines that miss the target follow it" {
+  tab = open_small_day()
+  tab.click("10%")
+  expect tab.texts(css(".chances .misses b")) == ["1", "2", "3", "4", "5"]
+  expect tab.texts(css(".chances .meets b"))[0] == "6"
+}
+
+test "only the selected calls are replayed" {
+  tab = open_small_day()
+  tab.click("Leeds")
+  tab.click("Try 2 lines")
+  expect caption(tab).starts_with("On 2 lines, 1 of 4 calls")
 }
 
 // The minutes at which the call from Leeds starts and ends, and the line that it's on, out of nine.
@@ -68,6 +84,20 @@ test "it warns when the real calls bunch up too much for the recommendation" {
   expect tab.is_visible("In the busiest hour alone, it's 1 of 6 calls.")
   expect tab.count(css(".caption .alert")) == 1
   tab.click("Try 6 lines")
+  expect tab.count(css(".caption .alert")) == 0
+}
+
+// These are just under an erlang, which takes five lines at 1% and four at 5%. Six come at once.
+test "the warning goes by the chosen target" {
+  tab = open_small_day()
+  rush = List.filled(6, call(at(9), at(9, 1)))
+  steady = List.filled_by(50, n => call(at(9, n + 1), at(9, n + 2)))
+  tab.click("Open your own")
+  drop_file(tab, "rush.csv", write_calls(rush + steady).bytes)
+  expect caption(tab).starts_with("On 5 lines, 1 of 56 calls")
+  expect tab.count(css(".caption .alert")) == 1
+  tab.click("5%")
+  expect caption(tab).starts_with("On 4 lines, 2 of 56 calls")
   expect tab.count(css(".caption .alert")) == 0
 }
 
