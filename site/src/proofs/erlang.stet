@@ -1,5 +1,4 @@
-// The algebra behind erlang.stet's rules. Each fraction is multiplied out, to keep to whole
-// numbers.
+// The algebra behind erlang.stet's rules, with each fraction multiplied out.
 part of erlang
 
 proof fn denominator_outgrows_numerator(talk: Int, lines: Int) {
@@ -43,8 +42,11 @@ proof fn the_pool_is_within(a: Int, n: Int, b: Int, m: Int, target: Target) {
   require meets(a, n, target) and meets(b, m, target)
   claim numerator(a + b, n + m) * certain <= denominator(a + b, n + m) * target
 
+  // The first group loses at most the target's share of its talk.
   prove a * numerator(a, n) * denominator(b, m) * certain
     <= a * denominator(a, n) * denominator(b, m) * target
+
+  // So does the second, and the pool loses no more than the two together.
   prove b * numerator(b, m) * denominator(a, n) * certain
     <= b * denominator(a, n) * denominator(b, m) * target
 
@@ -73,6 +75,8 @@ proof fn a_pool_loses_no_more(a: Int, n: Int, b: Int, m: Int) {
   }
 }
 
+// With a line fewer, the pool's loss times the talk that this group carries is at most the group's
+// time on its lines times what the two groups lose apart.
 proof fn one_groups_bound(a: Int, n: Int, b: Int, m: Int) {
   require a >= 0 and n >= 0 and b >= 0 and m >= 0
   require n == 0 or pool_loses_no_more(a, n - 1, b, m)

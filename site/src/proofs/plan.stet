@@ -52,16 +52,6 @@ proof fn the_pool_is_no_busier(plan: Plan) {
   (calls, from) = (plan.selection.calls(), plan.pool.busy.start)
   talk_adds_up(calls, plan.offices, from)
   prove plan.pool.busy.talk == plan.offices.sum(office => office_talk(calls, office.name, from))
-  prove every office in plan.offices {
-    office_talk(calls, office.name, from) <= office.sizing.busy.talk
-  } by {
-    no_hour_is_busier(
-      calls.filter(call => call.office == office.name),
-      plan.hours,
-      office.sizing.busy,
-      from / minute,
-    )
-  }
 }
 
 proof fn no_hour_is_busier(calls: [Call], hours: Hours, busy: BusyHour, first: Int) {
@@ -75,8 +65,6 @@ proof fn an_office_needs_no_more(plan: Plan, office: OfficePlan) {
 
   (calls, busy) = (plan.selection.calls(), office.sizing.busy)
   no_hour_is_busier(calls, plan.hours, plan.pool.busy, busy.start / minute)
-  prove office_talk(calls, office.name, busy.start)
-    <= talk_time(calls, busy.start, busy.start + hour)
   less_talk_never_hurts(busy.talk, plan.pool.busy.talk, plan.pool.lines, plan.target)
 }
 
@@ -94,9 +82,5 @@ proof fn a_call_needs_a_line(calls: [Call], hours: Hours, target: Target, sizing
     prove in_progress(calls, second) > 0
     first = second / hour * 60
     no_hour_is_busier(calls, hours, sizing.busy, first)
-    prove talk_time(calls, first * minute, first * minute + hour) > 0
-  } else {
-    prove sizing.peak.calls == 0 and sizing.busy.talk == 0
-    prove meets(sizing.busy.talk, 0, target)
   }
 }
