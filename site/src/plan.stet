@@ -168,21 +168,22 @@ pub spec fn talk_at_once(offices: [OfficePlan]) -> Int {
   offices.sum(office => office.sizing.busy.talk)
 }
 
-// The lines that are saved only because the offices are busiest at different times.
-pub fn Plan.saved_by_timing(self) -> Int {
-  claim result >= 0 and is_fewest(talk_at_once(@offices), @pool.lines + result, @target)
-  claim if every office in @offices { office.sizing.busy.start == @pool.busy.start } { result == 0 }
+// Some lines are saved only because the offices are busiest at different times. The rest would be
+// saved even if their busiest hours were the same.
+pub data Split { by_timing: Int, by_size: Int }
+
+pub fn Plan.split_saving(self) -> Split {
+  claim is_fewest(talk_at_once(@offices), @pool.lines + result.by_timing, @target)
+  claim @pool.lines + result.by_timing + result.by_size
+    == @offices.sum(office => office.sizing.lines)
+  claim result.by_timing >= 0 and result.by_size >= 0
+  claim if every office in @offices { office.sizing.busy.start == @pool.busy.start } {
+    result.by_timing == 0
+  }
 
   at_once = lines_needed(@offices.sum(office => office.sizing.busy.talk), @target)
   proof the_pool_is_no_busier(self)
   proof less_talk_never_hurts(@pool.busy.talk, talk_at_once(@offices), at_once, @target)
-  at_once - @pool.lines
-}
-
-// The rest of the saving, which would be there even if the offices' busiest hours were the same.
-pub fn Plan.saved_by_size(self) -> Int {
-  claim result >= 0 and result + @saved_by_timing() == @saved_lines()
-
   proof separate_lines_suffice(@offices, @target)
-  @saved_lines() - @saved_by_timing()
+  Split { by_timing: at_once - @pool.lines, by_size: @separate_lines() - at_once }
 }

@@ -19,7 +19,7 @@ test "each office is sized for its own busiest hour" {
   plan = Traffic(two_offices(), Filter {}).plan(whole_day, 100)
   expect plan.offices.map(office => office.sizing.lines) == [7, 8]
   expect (plan.separate_lines(), plan.pool.lines, plan.saved_lines()) == (15, 8, 7)
-  expect plan.saved_by_timing() == 3
+  expect plan.split_saving().by_timing == 3
 }
 
 test "an office that's filtered out is in neither side of the comparison" {
@@ -41,7 +41,7 @@ test "sharing never takes more lines" (
     )
   )
   plan = Traffic(calls, Filter {}).plan(Hours { from, to: 24 }, target)
-  expect 0 <= plan.saved_by_timing() <= plan.saved_lines()
+  expect 0 <= plan.split_saving().by_timing <= plan.saved_lines()
   expect plan.offices.all(office => office.sizing.lines <= plan.pool.lines)
 }
 
@@ -50,7 +50,7 @@ test "forty offices, two to an hour, save by both timing and size" {
   calls = List.filled_by(40, n => call(at(n / 2), at(n / 2 + 1), office: "Office {n}"))
   plan = Traffic(calls, Filter {}).plan(whole_day, 100)
   expect (plan.separate_lines(), plan.pool.lines, plan.saved_lines()) == (200, 7, 193)
-  expect (plan.saved_by_timing(), plan.saved_by_size()) == (46, 147)
+  expect plan.split_saving() == Split { by_timing: 46, by_size: 147 }
 }
 
 fn figures_of(sizing: Sizing) -> Figures {
@@ -93,6 +93,6 @@ test "a plan for up to seven offices agrees with the slow model" (
 
   expect figures_of(plan.pool) == pool
   expect (plan.separate_lines(), plan.saved_lines()) == (separate, separate - pool.lines)
-  expect (plan.saved_by_timing(), plan.saved_by_size())
-    == (at_once - pool.lines, separate - at_once)
+  expect plan.split_saving()
+    == Split { by_timing: at_once - pool.lines, by_size: separate - at_once }
 }

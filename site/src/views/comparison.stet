@@ -120,18 +120,17 @@ view Saving() {
   var price: Price? = 25
 
   live saved = study.sized.saved_lines()
-  live by_timing = study.sized.saved_by_timing()
-  live by_size = study.sized.saved_by_size()
+  live split = study.sized.split_saving()
 
   <dl class="figures saving">
     <div>
       <dt>"Saved by timing"</dt>
-      <dd>{@by_timing.with_noun("line")}</dd>
+      <dd>{@split.by_timing.with_noun("line")}</dd>
       <dd>"One office can use the lines that another needs at a different hour."</dd>
     </div>
     <div>
       <dt>"Saved by size"</dt>
-      <dd>{@by_size.with_noun("line")}</dd>
+      <dd>{@split.by_size.with_noun("line")}</dd>
       <dd>"Bursts even out in a larger group, so it needs fewer spare lines."</dd>
     </div>
     <div>
