@@ -36,3 +36,12 @@ test "the example that's offered can be opened" {
   drop_file(tab, "example.csv", tab.downloads()[0].body)
   expect tab.is_visible("Opened 1,830 calls.")
 }
+
+test "one office that's spelled three ways has nobody to share with" {
+  tab = open_small_day()
+  rows = ["Leeds", "LEEDS", "Leeds\u{a0}"].map(name => "{name},a,b,9:00,10:00\n")
+  tab.click("Open your own")
+  drop_file(tab, "leeds.csv", "office,department,type,start,end\n{rows.join("")}".bytes)
+  expect tab.texts(css(".verdict h2")) == ["Rent 8 lines"]
+  expect tab.texts(css(".offices li")) == ["Leeds"]
+}
