@@ -30,6 +30,37 @@ test "any name and times read back" (letters: List<u8>, start: u32, length: u32)
   expect read_calls(write_calls(calls)) == CallFile { calls }
 }
 
+// A person would take each row's spellings for one name, and no two rows for the same name.
+const alike: List<List<Text>> = [
+  ["Leeds", "LEEDS", "leeds\u{a0}", "\u{200e}Leeds", "Le\u{ad}eds"],
+  ["Leeds 2", "Leeds  2", "leeds\u{a0}2", "Leeds \u{200b} 2"],
+  ["Z\u{fc}rich", "Zu\u{308}rich", "Z\u{dc}RICH"],
+  ["Zurich"],
+  ["", " ", "\u{a0}", "\u{200b}", "not given"],
+]
+
+test "calls share a name just when a person would say so" (drawn: List<(u8, u8)>, facet: Facet) {
+  groups = drawn.map(((group, _)) => Int(group) % alike.size)
+  var text: Text = header
+  for index, group in groups {
+    name = alike[group][Int(drawn[index].1) % alike[group].size]
+    text.add("{name},{name},{name},9:00,9:01\n")
+  }
+
+  calls = read_calls("{text}a,b,c,1:00,2:00").calls
+  for later, group in groups {
+    for earlier in 0..later {
+      expect (facet.of(calls[earlier]) == facet.of(calls[later])) == (groups[earlier] == group)
+    }
+  }
+}
+
+test "a name is shown as its own column first spells it" {
+  calls =
+    read_calls("{header}Leeds\u{a0},LEEDS,Inbound,0:00,0:01\nLEEDS,Leeds,inbound,0:00,0:01").calls
+  expect calls == List.filled(2, call(0, 60, office: "Leeds", department: "LEEDS"))
+}
+
 test "columns are found by name, whatever their order, case and separator" {
   text = "End;Start; Office ;Notes;Type;Department\r\n9:05;9:00:30; York ;x;Inbound;\r\n"
   expect read_calls(text).calls
