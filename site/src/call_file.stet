@@ -1,7 +1,9 @@
 // Reads and writes one day of call records as CSV.
 import csv
+import unicode
 import ./calls { Call, day, hour, minute }
 import ./filter { Facet }
+import ./spellings { Spellings }
 import ./timeline { Timeline }
 import ./words { exact_clock }
 
@@ -42,15 +44,20 @@ fn refusal(calls: [Call]) -> Text? {
 
 fn read_rows(text: Str) -> CallFile {
   var reader = csv.named_reader(text, csv.guess_separator(text)), file = CallFile {}
-  reader.rename_columns(name => name.trim().lower_ascii())
+  var spellings = Spellings()
+  reader.rename_columns(name => unicode.name_key(name))
   while reader.next() {
-    if read_call(reader) is some(call) { file.calls.push(call) } else { file.unanswered += 1 }
+    if read_call(reader, edit spellings) is some(call) {
+      file.calls.push(call)
+    } else {
+      file.unanswered += 1
+    }
   }
 
   file
 }
 
-fn read_call(reader: csv.Reader) -> Call? {
+fn read_call(reader: csv.Reader, edit spellings: Spellings) -> Call? {
   // Rows are numbered as in a spreadsheet, which counts the columns' names and any empty lines.
   row = reader.row_number
   start = time_in(reader, "start", row)
@@ -68,9 +75,9 @@ fn read_call(reader: csv.Reader) -> Call? {
   if end == start { return none }
 
   Call {
-    office: name_in(reader, "office"),
-    department: name_in(reader, "department"),
-    kind: name_in(reader, "type"),
+    office: spellings.settle(:office, name_in(reader, "office")),
+    department: spellings.settle(:department, name_in(reader, "department")),
+    kind: spellings.settle(:kind, name_in(reader, "type")),
     start,
     end,
   }
@@ -78,13 +85,12 @@ fn read_call(reader: csv.Reader) -> Call? {
 
 fn cell(reader: csv.Reader, column: Str) -> Text {
   text = reader.get(column) else fail Unreadable { reason: "It has no “{column}” column." }
-  text.trim()
+  unicode.trim(text)
 }
 
 fn name_in(reader: csv.Reader, column: Str) -> Text {
   // A download puts a ' before a name such as "@Home", so that a spreadsheet won't run it.
-  name = csv.unescape_formula(cell(reader, column))
-  if name.is_empty() { "Not given" } else { name }
+  csv.unescape_formula(cell(reader, column))
 }
 
 fn time_in(reader: csv.Reader, column: Str, row: Int) -> Int {
