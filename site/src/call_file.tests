@@ -96,6 +96,16 @@ test "an empty line counts as a row, as it does in a spreadsheet" {
     == "Row 4 ends before it starts."
 }
 
+test "a row that a spreadsheet saved as only commas is empty too" {
+  expect read_calls("{header}Leeds,Sales,Inbound,0:00,0:01\n,,,,\n")
+    == CallFile { calls: [call(0, 60)] }
+}
+
+test "lines may end in a lone CR, as a Mac's spreadsheet can save them" {
+  text = "{header}Leeds,Sales,Inbound,0:00,0:01\n".replace("\n", "\r")
+  expect read_calls(text) == CallFile { calls: [call(0, 60)] }
+}
+
 // A spreadsheet shows each of these as one row.
 table Filler | text: Str {
   answered   | "a,b,c,1:00,2:00"
