@@ -111,12 +111,45 @@ table Filler | text: Str {
   answered   | "a,b,c,1:00,2:00"
   unanswered | "a,b,c,1:00,1:00"
   empty      | ""
+  cleared    | ",,,,"
+  spaces     | " ,,\"\", ,"
   two_lines  | "\"a\nb\",b,c,1:00,2:00"
 }
 
-test "a bad time's row is named, whatever comes before it" (above: List<Filler>, is_windows: Bool) {
-  ending = if is_windows { "\r\n" } else { "\n" }
-  before = header + above.map(filler => "{filler.text}{ending}").join("") + "a,b,c,"
+table Ending | text: Str {
+  unix       | "\n"
+  windows    | "\r\n"
+  old_mac    | "\r"
+}
+
+fn sheet(rows: [Filler], ending: Ending) -> Text {
+  header.replace("\n", ending.text) + rows.map(row => "{row.text}{ending.text}").join("")
+}
+
+test "a sheet has the same calls however it's saved" (
+  rows: List<Filler>,
+  ending: Ending,
+  separator: u8,
+) {
+  text = "{sheet(rows, ending)}a,b,c,1:00,2:00"
+  file = read_calls(text.replace(",", [",", ";", "\t"][separator % 3]))
+  expect file.calls.size == 1 + rows.count(row => row is :answered | :two_lines)
+  expect file.calls.all(it => (it.start, it.end) == (at(1), at(2)))
+  expect file.unanswered == rows.count(row => row == :unanswered)
+}
+
+test "a row with anything in it isn't skipped" {
+  row = each("a,,,,", ",b,,,", ",,c,,", ",,,,2:00")
+  expect reason_for("{header}{row}") == "The start in row 2 isn't a time such as 09:30:15."
+}
+
+test "LF and CR LF may be mixed" {
+  expect reason_for("{header}a,b,c,1:00,2:00\r\n\r\na,b,c,10:05,10:00")
+    == "Row 4 ends before it starts."
+}
+
+test "a bad time's row is named, whatever comes before it" (above: List<Filler>, ending: Ending) {
+  before = "{sheet(above, ending)}a,b,c,"
   row = above.size + 2
   expect reason_for("{before}10:05,10:00") == "Row {row} ends before it starts."
   expect reason_for("{before}24:00,24:05") == "Row {row} starts after the day is over."
