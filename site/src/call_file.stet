@@ -43,10 +43,13 @@ fn refusal(calls: [Call]) -> Text? {
 }
 
 fn read_rows(text: Str) -> CallFile {
-  var reader = csv.named_reader(text, csv.guess_separator(text)), file = CallFile {}
-  var spellings = Spellings()
+  separator = csv.guess_separator(text)
+  repaired = csv.repair(text, separator)  // A Mac's spreadsheet may end its lines in a lone CR.
+  var reader = csv.named_reader(repaired, separator), file = CallFile {}, spellings = Spellings()
   reader.rename_columns(name => unicode.name_key(name))
   while reader.next() {
+    // A spreadsheet saves an empty row as ",,,,".
+    if reader.row.all(it => unicode.trim(it).is_empty()) { continue }
     if read_call(reader, edit spellings) is some(call) {
       file.calls.push(call)
     } else {
