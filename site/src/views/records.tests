@@ -1,5 +1,5 @@
 import test_tabs { css }
-import ./small_day { open_small_day }
+import ./small_day { drop_file, open_small_day }
 
 with test_tabs
 
@@ -20,4 +20,17 @@ test "the selection can be downloaded" {
   tab.click("Records")
   tab.click("Download 1 call")
   expect tab.downloads()[0].text().lines()[1..] == ["Leeds,Sales,Outbound,09:00:00,10:00:00"]
+}
+
+test "a download has the byte-order mark that Excel needs to show accents, and opens again" {
+  tab = open_small_day()
+  tab.click("Open your own")
+  drop_file(tab, "swiss.csv", "office,department,type,start,end\nZürich,a,b,9:00,9:05".bytes)
+  tab.click("Records")
+  tab.click("Download 1 call")
+  expect tab.downloads()[0].body.starts_with("\u{feff}office,")
+  tab.click("Close")
+  tab.click("Open your own")
+  drop_file(tab, "again.csv", tab.downloads()[0].body)
+  expect tab.texts(css(".scope span, .offices li")) == ["again.csv · All calls, all day", "Zürich"]
 }
