@@ -128,5 +128,6 @@ pub fn write_calls(calls: [Call]) -> Text {
     ])
   }
 
-  writer.take_text()
+  // Without a byte-order mark, Excel garbles any letter that isn't ASCII.
+  "\u{feff}{writer.take_text()}"
 }
