@@ -87,6 +87,17 @@ test "it warns when the real calls bunch up too much for the recommendation" {
   expect tab.count(css(".caption .alert")) == 0
 }
 
+// Five lines suit the one erlang at nine. The twenty calls at three are only a third of an erlang.
+test "it warns of a rush that comes outside the busiest hour" {
+  tab = open_small_day()
+  calls = List.filled(20, call(at(15), at(15, 1))) + [call(at(9), at(10))]
+  tab.click("Open your own")
+  drop_file(tab, "rush.csv", write_calls(calls).bytes)
+  expect caption(tab).starts_with("On 5 lines, 15 of 21 calls")
+  expect tab.is_visible("In the busiest hour alone, it's 0 of 1 call.")
+  expect tab.count(css(".caption .alert")) == 1
+}
+
 // These are just under an erlang, which takes five lines at 1% and four at 5%. Six come at once.
 test "the warning goes by the chosen target" {
   tab = open_small_day()
