@@ -1,3 +1,4 @@
+import random
 import test_tabs { BrowserTab, css }
 import ../call_file { write_calls }
 import ../helpers { at, call }
@@ -96,6 +97,38 @@ test "it warns of a rush that comes outside the busiest hour" {
   expect caption(tab).starts_with("On 5 lines, 15 of 21 calls")
   expect tab.is_visible("In the busiest hour alone, it's 0 of 1 call.")
   expect tab.count(css(".caption .alert")) == 1
+}
+
+// Whether the share in a sentence such as "It's 2 of 90 calls" is over 1%.
+fn shows_a_miss(tab: BrowserTab, selector: Str) -> Bool {
+  sentence = tab.texts(css(selector))[0]
+  [refused, made] =
+    sentence.words().list().filter_map(word => word.to_int()) else panic("{sentence}")
+  refused * 100 > made
+}
+
+test "on the recommended lines, there's a warning just when a loss that's shown is over the target" {
+  set_time_limit(120s)
+  var rng = random.new(1), seen = Set<(Bool, Bool)>()
+  tab = open_small_day()
+  for _ in 0..12 {
+    var calls = List.filled_by(rng.below(900), n => call(at(0, n), at(0, n, 1)))
+    for _ in 0..3 {
+      start = at(rng.below(23), rng.below(60))
+      calls.append(List.filled(1 + rng.below(9), call(start, start + at(0, 1 + rng.below(12)))))
+    }
+
+    tab.click("Open your own")
+    drop_file(tab, "rushes.csv", write_calls(calls + [call(at(23), at(23, 40))]).bytes)
+    for first_hour in [0, 8, 16] {
+      tab.type("First hour", "{first_hour}")
+      misses = (shows_a_miss(tab, ".caption b"), shows_a_miss(tab, ".caption small"))
+      expect tab.is_visible(css(".caption .alert")) == (misses != (false, false))
+      _ = seen.add(misses)
+    }
+  }
+
+  expect seen.size == 4
 }
 
 // These are just under an erlang, which takes five lines at 1% and four at 5%. Six come at once.
