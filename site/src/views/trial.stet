@@ -91,16 +91,18 @@ view Chances(pool: Sizing, edit tried: Int) {
 
 view Outcomes(outcomes: List<Outcome>, lines: Int, pool: Sizing) {
   (from, to) = (brush.chosen.start(), brush.chosen.end())
+  in_all = losses(outcomes, from, to)
   when_busiest = losses(outcomes, pool.busy.start, pool.busy.end())
 
   <div>
     <p>
       "On {lines.with_noun("line")}, "
-      <b>{share(losses(outcomes, from, to))}</b>
+      <b>{share(in_all)}</b>
       " that began in {period(from, to)} would have heard a busy signal."
     </p>
     <small class="muted">"In the busiest hour alone, it's {share(when_busiest)}."</small>
-    if lines >= pool.lines and when_busiest.exceed(study.target) {
+    // A rush of short calls can fill every line in an hour that isn't the busiest.
+    if lines >= pool.lines and (in_all.exceed(study.target) or when_busiest.exceed(study.target)) {
       <div class="alert warning">
         "That's over the {percent(study.target)} target. This day's calls bunch up more than "
         "Erlang B expects, so consider some spare lines."
