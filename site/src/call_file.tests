@@ -164,3 +164,7 @@ test "a file that would stall the page is refused" {
     == "It has more than 40 offices."
   expect refusal(List.filled_by(50_001, n => call(n, n + 1))) == "It has more than 50,000 calls."
 }
+
+test "a file whose type column holds each call's own number is refused" {
+  expect refusal(List.filled_by(50_000, n => call(n, n + 5, kind: "Call {n}"))) is not none
+}
