@@ -168,3 +168,21 @@ test "a file that would stall the page is refused" {
 test "a file whose type column holds each call's own number is refused" {
   expect refusal(List.filled_by(50_000, n => call(n, n + 5, kind: "Call {n}"))) is not none
 }
+
+fn with_names(facet: Facet, count: Int) -> List<Call> {
+  List.filled_by(count, n => match facet {
+    :office => call(n, n + 5, office: "Name {n}")
+    :department => call(n, n + 5, department: "Name {n}")
+    :kind => call(n, n + 5, kind: "Name {n}")
+  })
+}
+
+test "every group of bars has a limit, which a file may reach but not pass" {
+  facet = each(Facet.all)
+  most = if facet == :office { 40 } else { 1000 }
+  expect refusal(with_names(facet, most)) is none
+  for count in [most + 1, 50_000] {
+    expect refusal(with_names(facet, count))
+      == "It has more than {most.with_commas()} {facet.plural}."
+  }
+}
