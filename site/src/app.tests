@@ -39,3 +39,15 @@ test "the largest file that's allowed can be studied" {
   tab.click("Sales")
   expect tab.texts(css(".plot .peak")) == ["Peak 500"]
 }
+
+test "a file with the most names that are allowed has a bar for each" {
+  set_time_limit(120s)
+  calls =
+    List.filled_by(1000, n => call(n, n + 5, office: "O{n % 40}", department: "D{n}", kind: "T{n}"))
+  tab = open_tab("/")
+  tab.click("Open your own")
+  drop_file(tab, "names.csv", write_calls(calls).bytes)
+  expect tab.count(css(".choice")) == 2040
+  tab.click("D999")
+  expect tab.texts(css(".verdict h2")) == ["Rent 1 line"]
+}

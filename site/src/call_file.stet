@@ -9,8 +9,12 @@ import ./words { exact_clock }
 
 // Past these limits, the page would stall at every click.
 const max_calls = 50_000
-const max_offices = 40
 const max_calls_at_once = 500
+
+table max_names(facet: Facet) -> Int {
+  :office              => 40
+  :department or :kind => 1000
+}
 
 const column_names: List<Text> = ["office", "department", "type", "start", "end"]
 
@@ -31,8 +35,11 @@ pub fn read_calls(text: Str) -> CallFile {
 fn refusal(calls: [Call]) -> Text? {
   if calls.is_empty() { return "It has no calls." }
   if calls.size > max_calls { return "It has more than {max_calls.with_commas()} calls." }
-  if Facet.office.names_in(calls).size > max_offices {
-    return "It has more than {max_offices} offices."
+  for facet in Facet.all {
+    // `names_in` would be too slow here, where every call may have a name of its own.
+    if Set.of(calls.map(call => Text(facet.of(call)))).size > max_names(facet) {
+      return "It has more than {max_names(facet).with_commas()} {facet.plural}."
+    }
   }
 
   if Timeline(calls).peak(0, day).calls > max_calls_at_once {
