@@ -53,6 +53,19 @@ test "forty offices, two to an hour, save by both timing and size" {
   expect plan.split_saving() == Split { by_timing: 46, by_size: 147 }
 }
 
+// The pool has 500 erlangs, but splitting its saving means sizing 12,000. A slow search runs past
+// the test's time limit.
+test "the saving is split promptly when 24 offices each fill an hour of their own" {
+  calls = List.filled_by(12_000, n => call(at(n % 24), at(n % 24 + 1), office: "Office {n % 24}"))
+  traffic = Traffic(calls, Filter {})
+  for to in 1..=24 {
+    for target in [10, 50, 100, 200, 500, 1000] {
+      split = traffic.plan(Hours { from: 0, to }, target).split_saving()
+      expect split.by_timing == lines_for(to * 500 * hour, target) - lines_for(500 * hour, target)
+    }
+  }
+}
+
 fn figures_of(sizing: Sizing) -> Figures {
   (peak, busy) = (sizing.peak, sizing.busy)
   Figures {
