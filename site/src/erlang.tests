@@ -1,3 +1,5 @@
+import ./slow_model { lines_for }
+
 // Printed Erlang B tables give the most traffic that some lines can take, here in hundredths of an
 // erlang, cut short. A hundredth more needs another line.
 test "it agrees with the published tables" {
@@ -22,6 +24,16 @@ test "it agrees with the published tables" {
 test "a chance that equals the target meets it" {
   expect lines_needed(3600, 2000) == 2 and lines_needed(3600, 1999) == 3
   expect lines_needed(400, 1000) == 1 and lines_needed(401, 1000) == 2
+}
+
+// No file can ask for over 20,000 erlangs, which is 500 in each of 40 offices. This goes to ten
+// times that, so that a search whose work outgrows the lines runs past the time limit.
+test "any traffic is sized promptly, and as the slow model sizes it" (
+  seconds: u32,
+  target: Target,
+) {
+  talk = Int(seconds) % (200_000 * hour)
+  expect lines_needed(talk, target) == lines_for(talk, target)
 }
 
 expect lines_needed(0, 100) == 0
