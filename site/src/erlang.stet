@@ -103,9 +103,39 @@ pub fn lines_needed(talk: Int, target: Target) -> Int {
   // Nobody who makes calls is left without a line, and nobody who makes none is sold one.
   claim (result == 0) == (talk == 0)
 
+  if lines_by_bounds(talk, target) is some(lines) { return lines }
+
   var blocking = Blocking(talk)
   while not blocking.is_within(target) { blocking.add_line() }
   blocking.lines
+}
+
+const bounds_scale: i128 = 1_000_000_000_000_000_000
+
+// The exact fraction gains digits with each line, which is slow for thousands of them. So this
+// keeps just a lower and an upper bound on one over the chance, to 18 decimal places. It gives none
+// if they leave any doubt, as when a chance equals the target.
+fn lines_by_bounds(talk: Int, target: Target) -> Int? {
+  require talk >= 0
+  claim if result is some(fewest) { is_fewest(talk, fewest, target) }
+
+  if talk == 0 { return 0 }
+  var lines = 0, low = bounds_scale, high = bounds_scale
+  while high * target < bounds_scale * certain {
+    invariant lines >= 0 and low >= 0 and high >= 0
+    invariant low * numerator(talk, lines) <= bounds_scale * denominator(talk, lines)
+    invariant bounds_scale * denominator(talk, lines) <= high * numerator(talk, lines)
+    invariant every fewer in 0..lines { not meets(talk, fewer, target) }
+
+    proof rounding_down_stays_below(talk, lines, low)
+    proof rounding_up_stays_above(talk, lines, high)
+    proof a_small_upper_bound_misses(talk, lines, high, target)
+    lines += 1
+    low = bounds_scale + low * (lines * hour) / talk
+    high = bounds_scale + high * (lines * hour) / talk + 1
+  }
+
+  if low * target >= bounds_scale * certain { lines } else { none }
 }
 
 // Lines that meet a target have the time to carry all the talk but the target's share of it.

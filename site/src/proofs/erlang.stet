@@ -8,6 +8,39 @@ proof fn denominator_outgrows_numerator(talk: Int, lines: Int) {
   if lines > 0 { denominator_outgrows_numerator(talk, lines - 1) }
 }
 
+// One over the chance on a line more is 1 + lines / erlangs times what it was. These two carry
+// `lines_by_bounds` through that step.
+proof fn rounding_down_stays_below(talk: Int, lines: Int, low: Int) {
+  require talk > 0 and lines >= 0 and low >= 0
+  require low * numerator(talk, lines) <= bounds_scale * denominator(talk, lines)
+  claim (bounds_scale + low * ((lines + 1) * hour) / talk) * numerator(talk, lines + 1)
+    <= bounds_scale * denominator(talk, lines + 1)
+
+  time = (lines + 1) * hour
+  prove low * time / talk * talk <= low * time
+  prove low * time * numerator(talk, lines) <= bounds_scale * denominator(talk, lines) * time
+  prove low * time / talk * talk * numerator(talk, lines) <= low * time * numerator(talk, lines)
+}
+
+proof fn rounding_up_stays_above(talk: Int, lines: Int, high: Int) {
+  require talk > 0 and lines >= 0 and high >= 0
+  require bounds_scale * denominator(talk, lines) <= high * numerator(talk, lines)
+  claim bounds_scale * denominator(talk, lines + 1)
+    <= (bounds_scale + high * ((lines + 1) * hour) / talk + 1) * numerator(talk, lines + 1)
+
+  time = (lines + 1) * hour
+  prove high * time <= (high * time / talk + 1) * talk
+  prove bounds_scale * denominator(talk, lines) * time <= high * time * numerator(talk, lines)
+  prove high * time * numerator(talk, lines)
+    <= (high * time / talk + 1) * talk * numerator(talk, lines)
+}
+
+proof fn a_small_upper_bound_misses(talk: Int, lines: Int, high: Int, target: Target) {
+  require talk > 0 and lines >= 0 and high * target < bounds_scale * certain
+  require bounds_scale * denominator(talk, lines) <= high * numerator(talk, lines)
+  claim not meets(talk, lines, target)
+}
+
 // A fraction that's at most one which is within a target is within it too.
 proof fn fractions_chain(top: Int, bottom: Int, next_top: Int, next_bottom: Int, target: Target) {
   require bottom > 0 and next_bottom > 0 and top * next_bottom <= next_top * bottom
