@@ -50,3 +50,11 @@ test "pointing at the chart reads out each office's calls at one second" {
   tab.hover(css("h1"))
   expect tab.count(css(".readout")) == 0
 }
+
+test "Tab reaches the chart's readout, which starts at the peak" {
+  tab = open_small_day()
+  tab.press_in("10%", "tab")
+  expect tab.texts(css(".readout li")) == ["4 calls at 14:30:00", "1 in Leeds", "3 in York"]
+  tab.press("tab")
+  expect tab.count(css(".readout")) == 0
+}

@@ -153,3 +153,12 @@ test "a chance that equals the target is shown as meeting it" {
   expect tab.texts(css(".verdict h2")) == ["Rent 1 line"]
   expect tab.texts(css(".chances .meets small"))[0] == "10%"
 }
+
+test "the keyboard can find out who was turned away" {
+  tab = open_small_day()
+  tab.press_in("Try 3 lines", "enter")
+  tab.press_in("Around the peak", "tab")
+  tab.press("enter")
+  expect tab.texts(css("dialog tbody tr:last-child > *"))
+    == ["Leeds", "Support", "Inbound", "14:30:00", "14:45:00", "Busy signal"]
+}
