@@ -58,3 +58,25 @@ test "Tab reaches the chart's readout, which starts at the peak" {
   tab.press("tab")
   expect tab.count(css(".readout")) == 0
 }
+
+fn readout_under_pointer(tab: BrowserTab, column: Int) -> List<Text> {
+  point_at_time(tab, (F64(column) + 0.5) / 12.0)
+  tab.texts(css(".readout li"))
+}
+
+test "the keys read out all that the pointer does" {
+  set_time_limit(120s)
+  tab = open_small_day()
+
+  // These go back from the peak to before the first call, and then to each end of the day.
+  moves: List<(Text, Int)> =
+    List.filled_by(67, n => (Text("left"), 173 - n)) + [("home", 0), ("end", 287)]
+  pointed = moves.map(((_, column)) => readout_under_pointer(tab, column))
+
+  // The pointer is left resting on the chart, where it mustn't hold the readout.
+  tab.press_in("10%", "tab")
+  for index, readout in pointed {
+    tab.press(moves[index].0)
+    expect not readout.is_empty() and tab.texts(css(".readout li")) == readout
+  }
+}

@@ -159,6 +159,27 @@ test "the keyboard can find out who was turned away" {
   tab.press_in("Try 3 lines", "enter")
   tab.press_in("Around the peak", "tab")
   tab.press("enter")
-  expect tab.texts(css("dialog tbody tr:last-child > *"))
+  expect tab.texts(css("dialog tbody tr:first-child > *"))
     == ["Leeds", "Support", "Inbound", "14:30:00", "14:45:00", "Busy signal"]
+  expect tab.texts(css("dialog tbody tr > :last-child")) == ["Busy signal", "1", "2", "3"]
+}
+
+test "the keyboard can list just the calls that have tooltips, and the same ones as turned away" {
+  tab = open_small_day()
+  for (lines, close_up) in [("1 line", "Busiest hour"), ("2 lines", "Around the peak")] {
+    for office in ["Leeds", "York", "Leeds", "York"] {
+      for control in [office, "10%", "Try {lines}", close_up] { tab.press_in(control, "enter") }
+      tips = tab.count(css(".switchboard [data-tip]"))
+      tab.press_in("Around the peak", "tab")
+      tab.press("enter")
+      cells = tab.texts(css("dialog tbody tr > *"))
+      expect tips > 0 and cells.size == 6 * tips
+      for row in cells.chunks(6) {
+        prefix = if row[5] == "Busy signal" { "Busy signal: " } else { "" }
+        expect tab.count(css("[data-tip='{prefix}{row[..4].join(", ")}–{row[4]}']")) > 0
+      }
+
+      tab.press("escape")
+    }
+  }
 }
