@@ -12,6 +12,9 @@
 .plot > * { position: absolute; pointer-events: none }
 .plot > div > span { position: absolute; white-space: nowrap }
 
+.plot > input { inset: 0; width: 100%; height: 100%; margin: 0; opacity: 0 }
+.plot:has(:focus-visible) { outline: 2px solid var(--primary-text); outline-offset: 2px }
+
 svg { inset: 0; width: 100%; height: 100% }
 .layer { fill: var(--office) }
 

@@ -2,17 +2,23 @@
 import ../brush
 import ../calls { day, hour }
 import ../hours { HourOfDay, whole_day }
-import ../skyline { Column, axis_step, column_count, layer, outline, percent_of }
+import ../skyline { Column, axis_step, column_count, column_seconds, layer, outline, percent_of }
 import ../study
 import ../words { clock, exact_clock }
 
 pub view DayChart() {
   var pointed_column: Int? = none
+  var focused_column: Int? = none
   live stack = skyline.columns(study.traffic)
 
   // The scale suits the whole day, so that the chart holds still while hours are being chosen.
   live day_plan = study.traffic.plan(whole_day, study.target)
   live top = max(@day_plan.pool.lines, @day_plan.pool.peak.calls) * 9 / 8 + 1
+
+  fn move_readout(column: Int) {
+    @focused_column = column
+    @pointed_column = none
+  }
 
   <section class="panel" aria-labelledby="day-title">
     <header>
@@ -41,7 +47,19 @@ pub view DayChart() {
       <Layers stack={@stack} top={@top}/>
       <Shades/>
       if study.sized.has_calls() { <Findings top={@top}/> }
-      if @pointed_column is some(index) and not brush.is_dragging {
+      // This slider isn't seen. It lets the keys move the readout as the pointer does.
+      <input
+        type="range"
+        aria-label="Time to read on the chart"
+        aria-valuetext={calls_at(@stack[@focused_column else 0])}
+        min="0"
+        max={column_count - 1}
+        value={@focused_column else 0}
+        on.focus={move_readout(study.sized.pool.peak.at / column_seconds)}
+        on.input={move_readout(value)}
+        on.blur={@focused_column = none}
+      />
+      if (@pointed_column else @focused_column) is some(index) and not brush.is_dragging {
         <Readout column={@stack[index]}/>
       }
     </div>
@@ -115,6 +133,10 @@ view Shades() {
   }
 }
 
+fn calls_at(column: Column) -> Text {
+  "{column.peak.calls.with_noun("call")} at {exact_clock(column.peak.at)}"
+}
+
 view Readout(column: Column) {
   <div
     class="readout"
@@ -122,7 +144,7 @@ view Readout(column: Column) {
     style.left="{percent_of(column.peak.at, day)}%"
   >
     <ul>
-      <li><b>"{column.peak.calls.with_noun("call")} at {exact_clock(column.peak.at)}"</b></li>
+      <li><b>{calls_at(column)}</b></li>
       for index, office in study.traffic.offices key office.name {
         count = column.by_office.get(index) else continue
         if count > 0 {
