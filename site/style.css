@@ -95,6 +95,9 @@ html, body { background: var(--paper); font-variant-numeric: tabular-nums }
   font-size: 0.8rem;
 }
 
+/* A dialog that holds a table of calls. */
+dialog.wide { width: 52rem; max-width: calc(100vw - 1.5rem) }
+
 /* A name with its color beside it. */
 .keyed::before {
   content: "";

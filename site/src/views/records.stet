@@ -55,7 +55,7 @@ view RecordsDialog(on.close) {
   ]
   live table = data_table.table(@rows, row => "{row.id}", @columns)
 
-  <dialog.Dialog class="records" aria-labelledby="records-title" on.close={on.close()}>
+  <dialog.Dialog class="wide" aria-labelledby="records-title" on.close={on.close()}>
     <h2 id="records-title">"Call records"</h2>
     <div class="row">
       <span class="muted">{scope(study.sized)}</span>

@@ -1,4 +1,7 @@
 // One hour of a replay, with a row for each line and a bar for each call.
+import fields
+import extra/data_table
+import widgets/dialog
 import ../calls { Call, hour }
 import ../replay { Outcome }
 import ../skyline { percent_of }
@@ -6,6 +9,8 @@ import ../study
 import ../words { clock, exact_clock, period }
 
 pub view Switchboard(outcomes: List<Outcome>, lines: Int, start: Int) {
+  var is_listing = false
+
   live end = start + hour
   live refused = outcomes.filter(outcome => outcome.is_refused_between(start, @end))
   live in_view = outcomes.filter(outcome => outcome.call.start < @end and start < outcome.call.end)
@@ -39,6 +44,14 @@ pub view Switchboard(outcomes: List<Outcome>, lines: Int, start: Int) {
       for quarter in 0..=4 { <span>{clock(start + quarter * hour / 4)}</span> }
     </div>
   </div>
+  <button class="link listing" on.click={@is_listing = true}>"List these calls"</button>
+  if @is_listing {
+    <Listing
+      title="{period(start, @end)} on {lines.with_noun("line")}"
+      outcomes={@refused + @in_view.filter(outcome => outcome.line is not none)}
+      on.close={@is_listing = false}
+    />
+  }
 }
 
 view CallBar(call: Call, line: Int, lines: Int, start: Int) {
@@ -54,4 +67,42 @@ view CallBar(call: Call, line: Int, lines: Int, start: Int) {
 
 fn describe(call: Call) -> Text {
   "{call.office}, {call.department}, {call.kind}, {exact_clock(call.start)}–{exact_clock(call.end)}"
+}
+
+pub data Row { id: Int, office: Text, department: Text, kind: Text, start: Text, end: Text, line: Text }
+
+pub Row is fields.Fields
+
+fn row_of(id: Int, outcome: Outcome) -> Row {
+  call = outcome.call
+  Row {
+    id,
+    office: call.office,
+    department: call.department,
+    kind: call.kind,
+    start: exact_clock(call.start),
+    end: exact_clock(call.end),
+    line: if outcome.line is some(line) { "{line + 1}" } else { "Busy signal" },
+  }
+}
+
+// All that the drawing's tooltips say, for someone who has no mouse.
+view Listing(title: Text, outcomes: List<Outcome>, on.close) {
+  live rows = List.filled_by(outcomes.size, id => row_of(id, outcomes[id]))
+  live columns = [
+    data_table.column("office", "Office"),
+    data_table.column("department", "Department"),
+    data_table.column("kind", "Type"),
+    data_table.column("start", "Start"),
+    data_table.column("end", "End"),
+    data_table.column("line", "Line"),
+  ]
+  live table = data_table.table(@rows, row => "{row.id}", @columns)
+
+  <dialog.Dialog class="wide" aria-labelledby="listing-title" on.close={on.close()}>
+    <h2 id="listing-title">{title}</h2>
+    <data_table.Table table={@table} label="Replayed calls" empty="No call is drawn in this hour." cards={false} style.max-height="50vh"/>
+    <data_table.Footer table={@table}/>
+    <footer><button on.click={on.close()}>"Close"</button></footer>
+  </dialog.Dialog>
 }
