@@ -22,6 +22,21 @@ test "a phone has room for the page, and keeps its filters behind a button" {
   expect not tab.overflows_horizontally(css("html"))
 }
 
+test "long names with no spaces don't push a phone's page sideways" {
+  name = "EMEA_UK_Yorkshire_Leeds_WellingtonPlace_Building4_Floor2"
+  tab = open_tab("/")
+  tab.resize(360, 740)
+  tab.click("Open your own")
+  drop_file(
+    tab,
+    "{name}.csv",
+    write_calls([call(0, 60, office: name, department: name, kind: name)]).bytes,
+  )
+  tab.click("Filter the calls")
+  expect tab.texts(css(".offices li")) == [name]
+  expect not tab.overflows_horizontally(css("html"))
+}
+
 test "clicking about at random breaks nothing" {
   set_time_limit(120s)
   open_tab("/").run_random_steps(60)
