@@ -92,6 +92,7 @@ html, body { background: var(--paper); font-variant-numeric: tabular-nums }
   margin: 0;
   padding: 0;
   list-style: none;
+  overflow-wrap: anywhere;
   font-size: 0.8rem;
 }
 
