@@ -45,3 +45,16 @@ test "one office that's spelled three ways has nobody to share with" {
   expect tab.texts(css(".verdict h2")) == ["Rent 8 lines"]
   expect tab.texts(css(".offices li")) == ["Leeds"]
 }
+
+test "it says how many calls have talk after midnight, which isn't counted" {
+  tab = open_small_day()
+  rows = ["23:59:59", "00:00", "24:00", "00:00:01", "24:30"].map(end => "a,b,c,23:30,{end}\n")
+  tab.click("Open your own")
+  drop_file(tab, "late.csv", "office,department,type,start,end\n{rows.join("")}".bytes)
+  expect tab.texts(css(".customer small")) == [
+    "Your file stays in this tab, until it's reloaded.",
+    "2 calls ran past midnight. Talk after that isn't counted.",
+  ]
+  tab.type("Customer", "Harbor Mutual")
+  expect tab.count(css(".customer small")) == 1
+}
