@@ -146,7 +146,7 @@ view Readout(column: Column) {
     <ul>
       <li><b>{calls_at(column)}</b></li>
       for index, office in study.traffic.offices key office.name {
-        count = column.by_office.get(index) else continue
+        count = column.by_office[index]
         if count > 0 {
           <li class="keyed office-{study.color_of(office.name)}">"{count} in {office.name}"</li>
         }

@@ -51,6 +51,15 @@ test "pointing at the chart reads out each office's calls at one second" {
   expect tab.count(css(".readout")) == 0
 }
 
+test "the readout follows the offices while the pointer rests" {
+  tab = open_small_day()
+  point_at_time(tab, 14.625)
+  tab.press_in("York", "enter")
+  expect tab.texts(css(".readout li")) == ["3 calls at 14:35:00", "3 in York"]
+  tab.press_in("York", "enter")
+  expect tab.texts(css(".readout li")) == ["4 calls at 14:35:00", "1 in Leeds", "3 in York"]
+}
+
 test "Tab reaches the chart's readout, which starts at the peak" {
   tab = open_small_day()
   tab.press_in("10%", "tab")
