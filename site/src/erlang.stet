@@ -94,7 +94,12 @@ pub fn busy_chances(talk: Int, fewest: Int, most: Int) -> List<Int> {
   chances
 }
 
-pub fn busy_chance(talk: Int, lines: Int) -> Int { busy_chances(talk, lines, lines)[0] }
+pub fn busy_chance(talk: Int, lines: Int) -> Int {
+  require talk >= 0 and lines >= 0
+  claim is_chance(talk, lines, result)
+
+  busy_chances(talk, lines, lines)[0]
+}
 
 pub fn lines_needed(talk: Int, target: Target) -> Int {
   require talk >= 0
