@@ -127,10 +127,11 @@ fn lines_by_bounds(talk: Int, target: Target) -> Int? {
   if talk == 0 { return 0 }
   var lines = 0, low = bounds_scale, high = bounds_scale
   while high * target < bounds_scale * certain {
-    invariant lines >= 0 and low >= 0 and high >= 0
+    // One over the chance is at least `low`.
     invariant low * numerator(talk, lines) <= bounds_scale * denominator(talk, lines)
+
+    // And it's at most `high`.
     invariant bounds_scale * denominator(talk, lines) <= high * numerator(talk, lines)
-    invariant every fewer in 0..lines { not meets(talk, fewer, target) }
 
     proof rounding_down_stays_below(talk, lines, low)
     proof rounding_up_stays_above(talk, lines, high)

@@ -1,5 +1,5 @@
-// Gives each of a file's names one spelling. Otherwise "Leeds" and "LEEDS" would be two offices, and
-// seem to save lines by sharing.
+// Gives each of a file's names one spelling. Otherwise "Leeds" and "LEEDS" would be two offices,
+// and seem to save lines by sharing.
 import unicode
 import ./filter { Facet }
 

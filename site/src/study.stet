@@ -14,9 +14,17 @@ pub var upload: Upload? = none
 pub var picked = Filter {}
 pub var target: Target = 100
 
-pub live customer: Text = if @sample is some(open) { open.title } else { @upload?.name else panic("with no sample, there's an upload") }
+pub live customer: Text = if @sample is some(open) {
+  open.title
+} else {
+  @upload?.name else panic("with no sample, there's an upload")
+}
+
 pub live is_narrowed = not @picked.picks.is_empty() or not brush.is_whole_day
-pub live records: List<Call> = @sample?.calls() else (@upload?.calls else panic("with no sample, there's an upload"))
+
+pub live records: List<Call> =
+  @sample?.calls() else (@upload?.calls else panic("with no sample, there's an upload"))
+
 pub live in_hours = @records.filter(call => brush.chosen.overlaps(call))
 pub live traffic = Traffic(@records, @picked)
 pub live sized = @traffic.plan(brush.chosen, @target)

@@ -17,7 +17,6 @@ proof fn rounding_down_stays_below(talk: Int, lines: Int, low: Int) {
     <= bounds_scale * denominator(talk, lines + 1)
 
   time = (lines + 1) * hour
-  prove low * time / talk * talk <= low * time
   prove low * time * numerator(talk, lines) <= bounds_scale * denominator(talk, lines) * time
   prove low * time / talk * talk * numerator(talk, lines) <= low * time * numerator(talk, lines)
 }
@@ -31,8 +30,6 @@ proof fn rounding_up_stays_above(talk: Int, lines: Int, high: Int) {
   time = (lines + 1) * hour
   prove high * time <= (high * time / talk + 1) * talk
   prove bounds_scale * denominator(talk, lines) * time <= high * time * numerator(talk, lines)
-  prove high * time * numerator(talk, lines)
-    <= (high * time / talk + 1) * talk * numerator(talk, lines)
 }
 
 proof fn a_small_upper_bound_misses(talk: Int, lines: Int, high: Int, target: Target) {

@@ -69,7 +69,15 @@ fn describe(call: Call) -> Text {
   "{call.office}, {call.department}, {call.kind}, {exact_clock(call.start)}–{exact_clock(call.end)}"
 }
 
-pub data Row { id: Int, office: Text, department: Text, kind: Text, start: Text, end: Text, line: Text }
+pub data Row {
+  id: Int,
+  office: Text,
+  department: Text,
+  kind: Text,
+  start: Text,
+  end: Text,
+  line: Text,
+}
 
 pub Row is fields.Fields
 
@@ -101,7 +109,13 @@ view Listing(title: Text, outcomes: List<Outcome>, on.close) {
 
   <dialog.Dialog class="wide" aria-labelledby="listing-title" on.close={on.close()}>
     <h2 id="listing-title">{title}</h2>
-    <data_table.Table table={@table} label="Replayed calls" empty="No call is drawn in this hour." cards={false} style.max-height="50vh"/>
+    <data_table.Table
+      table={@table}
+      label="Replayed calls"
+      empty="No call is drawn in this hour."
+      cards={false}
+      style.max-height="50vh"
+    />
     <data_table.Footer table={@table}/>
     <footer><button on.click={on.close()}>"Close"</button></footer>
   </dialog.Dialog>
