@@ -131,9 +131,15 @@ test "a sheet has the same calls however it's saved" (
   ending: Ending,
   separator: u8,
 ) {
-  text = "{sheet(rows, ending)}a,b,c,1:00,2:00"
-  file = read_calls(text.replace(",", [",", ";", "\t"][separator % 3]))
-  expect file.calls.size == 1 + rows.count(row => row is :answered | :two_lines)
+  text = "{sheet(rows, ending)}a,b,c,1:00,2:00".replace(",", [",", ";", "\t"][separator % 3])
+  answered = 1 + rows.count(row => row is :answered | :two_lines)
+  if answered > 500 {
+    expect reason_for(text) == "It has more than 500 calls in progress at once."
+    return
+  }
+
+  file = read_calls(text)
+  expect file.calls.size == answered
   expect file.calls.all(it => (it.start, it.end) == (at(1), at(2)))
   expect file.unanswered == rows.count(row => row == :unanswered)
 }
