@@ -101,6 +101,12 @@ test "a row that a spreadsheet saved as only commas is empty too" {
     == CallFile { calls: [call(0, 60)] }
 }
 
+test "a line of only spaces is skipped, and still counts as a row" {
+  before = "{header}Leeds,Sales,Inbound,0:00,0:01\n   \nLeeds,Sales,Inbound,"
+  expect read_calls("{before}0:01,0:02") == CallFile { calls: [call(0, 60), call(60, 120)] }
+  expect reason_for("{before}soon,0:02") == "The start in row 4 isn't a time such as 09:30:15."
+}
+
 test "lines may end in a lone CR, as a Mac's spreadsheet can save them" {
   text = "{header}Leeds,Sales,Inbound,0:00,0:01\n".replace("\n", "\r")
   expect read_calls(text) == CallFile { calls: [call(0, 60)] }
