@@ -119,6 +119,7 @@ table Filler | text: Str {
   empty      | ""
   cleared    | ",,,,"
   spaces     | " ,,\"\", ,"
+  blank      | "   "
   two_lines  | "\"a\nb\",b,c,1:00,2:00"
 }
 
@@ -148,6 +149,34 @@ test "a sheet has the same calls however it's saved" (
   expect file.calls.size == answered
   expect file.calls.all(it => (it.start, it.end) == (at(1), at(2)))
   expect file.unanswered == rows.count(row => row == :unanswered)
+}
+
+const blanks: List<Text> = ["", " ", "   ", "\t", " \t ", "\u{a0}", "\u{3000}"]
+
+test "lines that look empty may be anywhere, even above the header" (
+  drawn: List<(u8, u8)>,
+  ending: Ending,
+  separator: u8,
+  has_mark: Bool,
+) {
+  var text = if has_mark { "\u{feff}" } else { "" }
+  for place, line in [header.trim(), "Leeds,Sales,Inbound,0:00,0:01", "a,b,c,9:00,9:00", ""] {
+    for (above, blank) in drawn {
+      if above % 4 == place { text.add("{blanks[Int(blank) % blanks.size]}{ending.text}") }
+    }
+
+    text.add("{line.replace(",", [",", ";", "\t"][separator % 3])}{ending.text}")
+  }
+
+  expect read_calls("{text} ") == CallFile { calls: [call(0, 60)], unanswered: 1 }
+  row = 3 + drawn.count(((above, _)) => above % 4 < 3)
+  expect reason_for(text.replace("9:00", "soon"))
+    == "The start in row {row} isn't a time such as 09:30:15."
+}
+
+test "a line of spaces inside a quoted name is part of the name" {
+  calls = [call(0, 9, office: "\"a\"\n  \nb")]
+  expect read_calls(write_calls(calls)).calls == calls
 }
 
 test "a row with anything in it isn't skipped" {
