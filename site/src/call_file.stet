@@ -24,7 +24,7 @@ pub data Unreadable { reason: Text }
 pub data CallFile { calls: List<Call> = [], unanswered: Int = 0 }
 
 pub fn read_calls(text: Str) -> CallFile {
-  file = read_rows(text) catch csv.ParseError(error) {
+  file = read_rows(with_blank_lines_emptied(text)) catch csv.ParseError(error) {
     fail Unreadable { reason: "Line {error.line} isn't valid CSV: {error.kind.message()}." }
   }
 
@@ -49,6 +49,25 @@ fn refusal(calls: [Call]) -> Text? {
   none
 }
 
+// The CSV reader skips an empty line, but takes a line of spaces for a row with too few cells.
+fn with_blank_lines_emptied(text: Str) -> Text {
+  body = text.strip_prefix("\u{feff}") else text
+  var kept = "", start = 0, is_quoted = false
+  for at, byte in body.bytes {
+    if byte == '"' { is_quoted = not is_quoted }
+    if byte is '\n' | '\r' and not is_quoted {
+      if not looks_empty(body[start..at]) { kept.add(body[start..at]) }
+      kept.push(byte)
+      start = at + 1
+    }
+  }
+
+  if not looks_empty(body[start..]) { kept.add(body[start..]) }
+  kept
+}
+
+fn looks_empty(text: Str) -> Bool { unicode.trim(text).is_empty() }
+
 fn read_rows(text: Str) -> CallFile {
   separator = csv.guess_separator(text)
   repaired = csv.repair(text, separator)  // A Mac's spreadsheet may end its lines in a lone CR.
@@ -56,7 +75,7 @@ fn read_rows(text: Str) -> CallFile {
   reader.rename_columns(name => unicode.name_key(name))
   while reader.next() {
     // A spreadsheet saves an empty row as ",,,,".
-    if reader.row.all(it => unicode.trim(it).is_empty()) { continue }
+    if reader.row.all(it => looks_empty(it)) { continue }
     if read_call(reader, edit spellings) is some(call) {
       file.calls.push(call)
     } else {
