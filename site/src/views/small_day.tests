@@ -4,6 +4,8 @@
 // Together they're busiest from 14:00, with 3.25 erlangs, and peak at 4 at 14:30. York's morning
 // call starts just as three in Leeds end.
 import test_tabs { BrowserTab, css, open_tab }
+import ../call_file { write_calls }
+import ../calls { Call }
 
 const small_day = """
   office,department,type,start,end
@@ -20,6 +22,17 @@ const small_day = """
 pub fn drop_file(tab: BrowserTab, name: Str, bytes: [u8]) {
   tab.add_file(name, "text/csv", bytes)
   tab.drop_files(css(".drop-zone"), [name])
+}
+
+pub fn upload_calls(tab: BrowserTab, calls: [Call]) {
+  tab.click("Open your own")
+  drop_file(tab, "calls.csv", write_calls(calls).bytes)
+}
+
+pub fn open_calls(calls: [Call]) -> BrowserTab {
+  tab = open_tab("/")
+  upload_calls(tab, calls)
+  tab
 }
 
 pub fn open_small_day() -> BrowserTab {

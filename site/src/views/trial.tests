@@ -2,7 +2,7 @@ import random
 import test_tabs { BrowserTab, css }
 import ../call_file { write_calls }
 import ../helpers { at, call }
-import ./small_day { drop_file, open_small_day, positions }
+import ./small_day { drop_file, open_calls, open_small_day, positions }
 
 with test_tabs
 
@@ -46,6 +46,17 @@ test "only the selected calls are replayed" {
   tab.click("Leeds")
   tab.click("Try 2 lines")
   expect caption(tab).starts_with("On 2 lines, 1 of 4 calls")
+}
+
+test "it says so when no call began in the busiest hour, or in the chosen hours" {
+  // The busiest hour starts on the first whole minute of the long call.
+  tab = open_calls([call(at(9, 0, 30), at(12))])
+  expect tab.texts(css(".caption :is(p, small)")) == [
+    "On 5 lines, 0 of 1 call that began in 00:00–24:00 would have heard a busy signal.",
+    "No call began in the busiest hour.",
+  ]
+  tab.type("First hour", "10")
+  expect tab.texts(css(".caption :is(p, small)")) == ["No call began in 10:00–24:00."]
 }
 
 // The minutes at which the call from Leeds starts and ends, and the line that it's on, out of nine.
