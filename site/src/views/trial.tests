@@ -2,6 +2,7 @@ import random
 import test_tabs { BrowserTab, css }
 import ../call_file { write_calls }
 import ../helpers { at, call }
+import ../slow_model { figures_for }
 import ./small_day { drop_file, open_calls, open_small_day, positions }
 
 with test_tabs
@@ -57,6 +58,28 @@ test "it says so when no call began in the busiest hour, or in the chosen hours"
   ]
   tab.type("First hour", "10")
   expect tab.texts(css(".caption :is(p, small)")) == ["No call began in 10:00–24:00."]
+}
+
+test "in any hours, the replay counts the calls that began then, or says that none did" {
+  set_time_limit(120s)
+  calls = [call(at(1, 0, 30), at(4)), call(at(3), at(3, 5)), call(at(3, 59, 59), at(6))]
+  tab = open_calls(calls)
+  for from in 1..6 {
+    for to in from + 1..=6 {
+      tab.type("First hour", "{from}")
+      tab.type("Last hour", "{to - 1}")
+      busy_start = figures_for(calls, from, to, 100).busy_start
+      in_all = calls.count(it => at(from) <= it.start < at(to))
+      when_busiest = calls.count(it => busy_start <= it.start < busy_start + at(1))
+      counts: List<Int> = if in_all == 0 { [0] } else { [in_all, when_busiest] }
+      sentences = tab.texts(css(".caption :is(p, small)"))
+      expect sentences.size == counts.size
+      for index, began in counts {
+        expect sentences[index].starts_with("No call began in") == (began == 0)
+        expect sentences[index].contains(" of {began} call") == (began > 0)
+      }
+    }
+  }
 }
 
 // The minutes at which the call from Leeds starts and ends, and the line that it's on, out of nine.
