@@ -95,12 +95,22 @@ view Outcomes(outcomes: List<Outcome>, lines: Int, pool: Sizing) {
   when_busiest = losses(outcomes, pool.busy.start, pool.busy.end())
 
   <div>
-    <p>
-      "On {lines.with_noun("line")}, "
-      <b>{share(in_all)}</b>
-      " that began in {period(from, to)} would have heard a busy signal."
-    </p>
-    <small class="muted">"In the busiest hour alone, it's {share(when_busiest)}."</small>
+    if in_all.made == 0 {
+      <p>"No call began in {period(from, to)}."</p>
+    } else {
+      <p>
+        "On {lines.with_noun("line")}, "
+        <b>{share(in_all)}</b>
+        " that began in {period(from, to)} would have heard a busy signal."
+      </p>
+      <small class="muted">
+        if when_busiest.made == 0 {
+          "No call began in the busiest hour."
+        } else {
+          "In the busiest hour alone, it's {share(when_busiest)}."
+        }
+      </small>
+    }
     // A rush of short calls can fill every line in an hour that isn't the busiest.
     if lines >= pool.lines and (in_all.exceed(study.target) or when_busiest.exceed(study.target)) {
       <div class="alert warning">
