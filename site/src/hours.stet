@@ -8,6 +8,12 @@ pub data Hours { from: HourOfDay, to: Int } where from < to <= 24
 
 pub const whole_day = Hours { from: 0, to: 24 }
 
+// No second of any call is outside the whole day.
+pub proof fn the_whole_day_has_all_the_talk(calls: [Call]) {
+  claim talk_time(calls, whole_day.from * hour, whole_day.to * hour)
+    == calls.sum(call => call.end - call.start)
+}
+
 pub fn Hours.start(self) -> Int { @from * hour }
 
 pub fn Hours.end(self) -> Int { @to * hour }
