@@ -5,7 +5,7 @@ import ./calls { Call, day, hour, minute }
 import ./filter { Facet }
 import ./spellings { Spellings }
 import ./timeline { Timeline }
-import ./words { exact_clock }
+import ./words { running_clock }
 
 // Past these limits, the page would stall at every click.
 const max_calls = 50_000
@@ -149,8 +149,8 @@ pub fn write_calls(calls: [Call]) -> Text {
       call.office,
       call.department,
       call.kind,
-      exact_clock(call.start),
-      exact_clock(call.end),
+      running_clock(call.start),
+      running_clock(call.end),
     ])
   }
 

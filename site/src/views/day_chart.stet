@@ -4,7 +4,7 @@ import ../calls { day, hour }
 import ../hours { HourOfDay, whole_day }
 import ../skyline { Column, axis_step, column_count, column_seconds, layer, outline, percent_of }
 import ../study
-import ../words { clock, exact_clock }
+import ../words { axis_clock, exact_clock }
 
 pub view DayChart() {
   var pointed_column: Int? = none
@@ -83,7 +83,7 @@ view Axes(top: Int) {
   }
   for index in 0..=8 {
     <span class="tick" class.wide-only={index % 2 == 1} style.left="{percent_of(index, 8)}%">
-      {clock(index * 3 * hour)}
+      {axis_clock(index * 3 * hour)}
     </span>
   }
 }

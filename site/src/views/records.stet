@@ -8,9 +8,10 @@ import ../advice { scope }
 import ../call_file { write_calls }
 import ../calls { Call }
 import ../study
-import ../words { exact_clock }
+import ../words { exact_clock, running_clock }
 
-// The times are text, so that a search for "14:50" finds them.
+// The times are text, so that a search for "14:50" finds them. The End column sorts by `end`, where
+// the next day comes last.
 pub data Record {
   id: Int,
   office: Text,
@@ -18,6 +19,7 @@ pub data Record {
   kind: Text,
   start: Text,
   end: Text,
+  shown_end: Text,
   seconds: Int,
 }
 
@@ -30,7 +32,8 @@ fn record_of(id: Int, call: Call) -> Record {
     department: call.department,
     kind: call.kind,
     start: exact_clock(call.start),
-    end: exact_clock(call.end),
+    end: running_clock(call.end),
+    shown_end: exact_clock(call.end),
     seconds: call.end - call.start,
   }
 }
@@ -50,7 +53,7 @@ view RecordsDialog(on.close) {
     data_table.column("department", "Department"),
     data_table.column("kind", "Type"),
     data_table.column("start", "Start"),
-    data_table.column("end", "End"),
+    data_table.column("end", "End", also_shows: ["shown_end"]),
     data_table.column("seconds", "Seconds"),
   ]
   live table = data_table.table(@rows, row => "{row.id}", @columns)
@@ -67,7 +70,11 @@ view RecordsDialog(on.close) {
       empty="No call matches this selection."
       cards={false}
       style.max-height="50vh"
-    />
+    >
+      view cell(row, field) {
+        if field == "end" { {row.shown_end} } else { {@table.cell_text(row, field)} }
+      }
+    </data_table.Table>
     <data_table.Footer table={@table}/>
     <footer>
       <button

@@ -6,7 +6,7 @@ import ../calls { Call, hour }
 import ../replay { Outcome }
 import ../skyline { percent_of }
 import ../study
-import ../words { clock, exact_clock, period }
+import ../words { axis_clock, exact_clock, period, running_clock }
 
 pub view Switchboard(outcomes: List<Outcome>, lines: Int, start: Int) {
   var is_listing = false
@@ -41,7 +41,7 @@ pub view Switchboard(outcomes: List<Outcome>, lines: Int, start: Int) {
       }
     </div>
     <div class="times">
-      for quarter in 0..=4 { <span>{clock(start + quarter * hour / 4)}</span> }
+      for quarter in 0..=4 { <span>{axis_clock(start + quarter * hour / 4)}</span> }
     </div>
   </div>
   <button class="link listing" on.click={@is_listing = true}>"List these calls"</button>
@@ -69,6 +69,7 @@ fn describe(call: Call) -> Text {
   "{call.office}, {call.department}, {call.kind}, {exact_clock(call.start)}–{exact_clock(call.end)}"
 }
 
+// The End column sorts by `end`, where the next day comes last.
 pub data Row {
   id: Int,
   office: Text,
@@ -76,6 +77,7 @@ pub data Row {
   kind: Text,
   start: Text,
   end: Text,
+  shown_end: Text,
   line: Text,
 }
 
@@ -89,7 +91,8 @@ fn row_of(id: Int, outcome: Outcome) -> Row {
     department: call.department,
     kind: call.kind,
     start: exact_clock(call.start),
-    end: exact_clock(call.end),
+    end: running_clock(call.end),
+    shown_end: exact_clock(call.end),
     line: if outcome.line is some(line) { "{line + 1}" } else { "Busy signal" },
   }
 }
@@ -115,7 +118,11 @@ view Listing(title: Text, outcomes: List<Outcome>, on.close) {
       empty="No call is drawn in this hour."
       cards={false}
       style.max-height="50vh"
-    />
+    >
+      view cell(row, field) {
+        if field == "end" { {row.shown_end} } else { {@table.cell_text(row, field)} }
+      }
+    </data_table.Table>
     <data_table.Footer table={@table}/>
     <footer><button on.click={on.close()}>"Close"</button></footer>
   </dialog.Dialog>
