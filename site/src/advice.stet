@@ -33,7 +33,10 @@ pub fn scope(sized: Plan) -> Text {
     if not names.is_empty() { parts.push(names.join(", ")) }
   }
 
-  if chosen != whole_day { parts.push(period(chosen.start(), chosen.end())) }
+  if chosen != whole_day(sized.selection.records) {
+    parts.push(period(chosen.start(), chosen.end()))
+  }
+
   if parts.is_empty() { "All calls, all day" } else { "Only {parts.join(" · ")}" }
 }
 

@@ -28,7 +28,8 @@ view Page() {
     </aside>
     <main>
       <Verdict/>
-      <DayChart/>
+      // The key drops the readout, whose time may not be in another day.
+      <DayChart key={study.day.to}/>
       <Comparison/>
       if study.sized.has_calls() { <Trial pool={study.sized.pool}/> }
       <Method/>

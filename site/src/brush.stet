@@ -1,22 +1,23 @@
 // The chosen hours, and the two ways to choose them: dragging across the chart, and a slider.
 import widgets/range_slider { Range }
-import ./hours { HourOfDay, Hours, whole_day }
+import ./hours { HourOfDay, Hours }
+import ./study
 
 data Drag { pointer: Int, anchor: HourOfDay, before: Hours, has_moved: Bool = false }
 
 // The first and the last hour, as the slider holds them. They're equal when one hour is chosen.
-var ends = Range { low: 0, high: 23 }
+var ends = Range { low: 0, high: study.day.to - 1 }
 var drag: Drag? = none
 
 pub live chosen = Hours.spanning(@ends.low, @ends.high)
-pub live is_whole_day = @chosen == whole_day
+pub live is_whole_day = @chosen == study.day
 pub live is_dragging = @drag is not none
 
 fn choose(wanted: Hours) { @ends = Range { low: wanted.from, high: wanted.to - 1 } }
 
 pub fn clear() {
   @drag = none
-  choose(whole_day)
+  choose(study.day)
 }
 
 // Nothing is chosen yet, since a finger that lands on the chart may only be scrolling the page.
@@ -38,7 +39,7 @@ pub fn finish(pointer: Int) {
   if held.pointer != pointer { return }
   if not held.has_moved {
     clicked = Hours.spanning(held.anchor, held.anchor)
-    choose(if clicked == held.before { whole_day } else { clicked })
+    choose(if clicked == held.before { study.day } else { clicked })
   }
 
   @drag = none
@@ -55,7 +56,7 @@ pub view Slider() {
     low_label="First hour"
     high_label="Last hour"
     min={0}
-    max={23}
+    max={study.day.to - 1}
     value={edit @ends}
   />
 }

@@ -3,6 +3,7 @@ import csv
 import unicode
 import ./calls { Call, day, hour, minute }
 import ./filter { Facet }
+import ./hours { whole_day }
 import ./spellings { Spellings }
 import ./timeline { Timeline }
 import ./words { running_clock }
@@ -42,7 +43,7 @@ fn refusal(calls: [Call]) -> Text? {
     }
   }
 
-  if Timeline(calls).peak(0, day).calls > max_calls_at_once {
+  if Timeline(calls).peak(0, whole_day(calls).end()).calls > max_calls_at_once {
     return "It has more than {max_calls_at_once} calls in progress at once."
   }
 

@@ -1,4 +1,5 @@
 import ./calls { Call, hour, minute }
+import ./hours { Hours }
 
 pub fn at(hours: Int, minutes: Int = 0, seconds: Int = 0) -> Int {
   hours * hour + minutes * minute + seconds
@@ -13,3 +14,5 @@ pub fn call(
 ) -> Call {
   Call { office, department, kind, start, end }
 }
+
+pub const until_midnight = Hours { from: 0, to: 24 }

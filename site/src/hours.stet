@@ -1,17 +1,31 @@
 import ./calls { Call, hour, talk_time }
 
-pub type HourOfDay = Int where 0 <= it < 24
+// A day can run on past 24:00, so hour 24 is the first after midnight.
+pub type HourOfDay = Int where 0 <= it < 48
 
 // The whole hours from one o'clock up to a later one. There's always at least one, so there's
 // always a busiest hour to find.
-pub data Hours { from: HourOfDay, to: Int } where from < to <= 24
+pub data Hours { from: HourOfDay, to: Int } where from < to <= 48
 
-pub const whole_day = Hours { from: 0, to: 24 }
+// The day ends at 24:00, or else at the first whole hour at or after the latest end.
+pub spec fn is_whole_day(calls: [Call], hours: Hours) -> Bool {
+  hours.from == 0
+    and hours.to >= 24
+    and (every call in calls { call.end <= hours.to * hour })
+    and (hours.to == 24 or any call in calls { call.end > (hours.to - 1) * hour })
+}
 
-// No second of any call is outside the whole day.
-pub proof fn the_whole_day_has_all_the_talk(calls: [Call]) {
-  claim talk_time(calls, whole_day.from * hour, whole_day.to * hour)
+pub fn whole_day(calls: [Call]) -> Hours {
+  claim is_whole_day(calls, result)
+
+  // No second of any call is outside it.
+  claim talk_time(calls, result.from * hour, result.to * hour)
     == calls.sum(call => call.end - call.start)
+
+  var to = 24
+  for call in calls { to = max(to, call.end.ceil_div(hour)) }
+
+  Hours { from: 0, to }
 }
 
 pub fn Hours.start(self) -> Int { @from * hour }
@@ -20,7 +34,7 @@ pub fn Hours.end(self) -> Int { @to * hour }
 
 // These two hours and all that lie between them, whichever comes first.
 pub fn Hours.spanning(one: HourOfDay, other: HourOfDay) -> Hours {
-  claim every at in 0..24 {
+  claim every at in 0..48 {
     (result.from <= at < result.to) == (one <= at <= other or other <= at <= one)
   }
 

@@ -5,7 +5,7 @@ import ./erlang {
   Target, is_fewest, less_talk_never_hurts, lines_needed, meets, sharing_never_hurts,
 }
 import ./filter { Facet, Filter, is_selected }
-import ./hours { Hours }
+import ./hours { Hours, is_whole_day, whole_day }
 import ./timeline { Peak, Timeline, is_peak }
 
 part proofs/plan
@@ -20,10 +20,15 @@ pub data OfficeTraffic { name: Text, timeline: Timeline }
 // The selected calls, counted once as a pool and once for each office.
 pub type Traffic {
   pub readonly selection: Selection,
+  pub readonly day: Hours,
   pub readonly pool: Timeline,
   pub readonly offices: List<OfficeTraffic>,
 }
   claim @pool.calls == @selection.calls()
+  // The day is the customer's, whatever the filter, and has every second of every selected call.
+  claim is_whole_day(@selection.records, @day)
+  claim talk_time(@pool.calls, @day.from * hour, @day.to * hour)
+    == @pool.calls.sum(call => call.end - call.start)
   claim every office in @offices {
     office.timeline.calls == @pool.calls.filter(call => call.office == office.name)
   }
@@ -55,7 +60,12 @@ pub fn Traffic.new(calls: [Call], filter: Filter) -> Traffic {
     offices.push(OfficeTraffic { name, timeline })
   }
 
-  Traffic { selection: Selection { records: calls, filter }, pool: Timeline(selected), offices }
+  Traffic {
+    selection: Selection { records: calls, filter },
+    day: whole_day(calls),
+    pool: Timeline(selected),
+    offices,
+  }
 }
 
 pub data Sizing { peak: Peak, busy: BusyHour, lines: Int }

@@ -1,7 +1,7 @@
 import ./filter { Pick }
-import ./helpers { at, call }
-import ./hours { HourOfDay, whole_day }
-import ./slow_model { Figures, figures_for, lines_for }
+import ./helpers { at, call, until_midnight }
+import ./hours { HourOfDay }
+import ./slow_model { Figures, day_end, figures_for, lines_for }
 
 // Leeds has two erlangs at nine, and York has three at two.
 fn two_offices() -> List<Call> {
@@ -9,14 +9,14 @@ fn two_offices() -> List<Call> {
 }
 
 test "the pool's peak is recounted, and isn't the sum of the offices' peaks" {
-  plan = Traffic(two_offices(), Filter {}).plan(whole_day, 100)
+  plan = Traffic(two_offices(), Filter {}).plan(until_midnight, 100)
   expect plan.offices.map(office => office.sizing.peak.calls) == [2, 3]
   expect plan.pool.peak == Peak { at: at(14), calls: 3 }
 }
 
 // At 1%, the tables give 7 lines for two erlangs, 8 for three and 11 for five.
 test "each office is sized for its own busiest hour" {
-  plan = Traffic(two_offices(), Filter {}).plan(whole_day, 100)
+  plan = Traffic(two_offices(), Filter {}).plan(until_midnight, 100)
   expect plan.offices.map(office => office.sizing.lines) == [7, 8]
   expect (plan.separate_lines(), plan.pool.lines, plan.saved_lines()) == (15, 8, 7)
   expect plan.split_saving().by_timing == 3
@@ -24,7 +24,7 @@ test "each office is sized for its own busiest hour" {
 
 test "an office that's filtered out is in neither side of the comparison" {
   filter = Filter { picks: [Pick { facet: :office, name: "Leeds" }] }
-  plan = Traffic(two_offices(), filter).plan(whole_day, 100)
+  plan = Traffic(two_offices(), filter).plan(until_midnight, 100)
   expect plan.offices == [OfficePlan { name: "Leeds", sizing: plan.pool }]
 }
 
@@ -40,7 +40,7 @@ test "sharing never takes more lines" (
       office: if is_york { "York" } else { "Leeds" },
     )
   )
-  plan = Traffic(calls, Filter {}).plan(Hours { from, to: 24 }, target)
+  plan = Traffic(calls, Filter {}).plan(Hours { from, to: 48 }, target)
   expect 0 <= plan.split_saving().by_timing <= plan.saved_lines()
   expect plan.offices.all(office => office.sizing.lines <= plan.pool.lines)
 }
@@ -48,7 +48,7 @@ test "sharing never takes more lines" (
 // At 1%, the tables give 5 lines for one erlang, 7 for two and 53 for forty.
 test "forty offices, two to an hour, save by both timing and size" {
   calls = List.filled_by(40, n => call(at(n / 2), at(n / 2 + 1), office: "Office {n}"))
-  plan = Traffic(calls, Filter {}).plan(whole_day, 100)
+  plan = Traffic(calls, Filter {}).plan(until_midnight, 100)
   expect (plan.separate_lines(), plan.pool.lines, plan.saved_lines()) == (200, 7, 193)
   expect plan.split_saving() == Split { by_timing: 46, by_size: 147 }
 }
@@ -82,6 +82,16 @@ fn drawn_call(office: u8, mark: u8, length: u8) -> Call {
   start = Int(mark) % 144 * 600
   end = start + (Int(length) % 20 + 1) * 600 + Int(length) % 3 - 1
   call(start, end, office: "{office % 7}", department: "{office % 2}")
+}
+
+test "all day, each second of each selected call counts once" (drawn: List<(u8, u8, u8)>) {
+  calls = drawn.map(((office, mark, length)) => drawn_call(office, mark, length))
+  traffic = Traffic(calls, Filter { picks: [Pick { facet: :department, name: "0" }] })
+  expect traffic.day == Hours { from: 0, to: day_end(calls) }
+
+  var counted = 0
+  for second in 0..traffic.day.end() { counted += traffic.pool.calls_at(second) }
+  expect counted == calls.filter(it => it.department == "0").sum(it => it.end - it.start)
 }
 
 test "a plan for up to seven offices agrees with the slow model" (

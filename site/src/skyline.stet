@@ -1,29 +1,31 @@
 // The shape of the chart. A day has more seconds than a screen has pixels, so each column shows its
 // own busiest second. Every office is read at that same second, so the stack's height is a number
 // of calls that really were in progress together.
-import ./calls { Call, day, in_progress, minute }
+import ./calls { Call, hour, in_progress, minute }
+import ./hours { Hours }
 import ./plan { OfficeTraffic, Traffic }
 import ./timeline { Peak, Timeline, is_peak }
 
 pub const column_seconds = 5 * minute
-pub const column_count = day / column_seconds
+
+pub fn column_count(day: Hours) -> Int { day.end() / column_seconds }
 
 pub data Column { peak: Peak, by_office: List<Int> }
 
-pub fn column_peaks(timeline: Timeline) -> List<Peak> {
-  claim result.size * column_seconds == day
+pub fn column_peaks(timeline: Timeline, day: Hours) -> List<Peak> {
+  claim result.size * column_seconds == day.to * hour
   claim every index, peak in result {
     is_peak(timeline.calls, index * column_seconds, (index + 1) * column_seconds, peak)
   }
 
   List.filled_by(
-    column_count,
+    column_count(day),
     index => timeline.peak(index * column_seconds, (index + 1) * column_seconds),
   )
 }
 
 pub fn columns(traffic: Traffic) -> List<Column> {
-  claim result.size * column_seconds == day
+  claim result.size * column_seconds == traffic.day.to * hour
   claim every index, column in result {
     is_peak(
       traffic.selection.calls(),
@@ -43,7 +45,7 @@ pub fn columns(traffic: Traffic) -> List<Column> {
     one_second_adds_up(traffic.pool.calls, traffic.offices, column.peak.at)
   }
 
-  column_peaks(traffic.pool).map(peak => {
+  column_peaks(traffic.pool, traffic.day).map(peak => {
     Column { peak, by_office: traffic.offices.map(office => office.timeline.calls_at(peak.at)) }
   })
 }

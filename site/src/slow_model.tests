@@ -4,6 +4,13 @@ import ./calls { Call }
 
 pub data Figures { peak: Int, peak_at: Int, busy_start: Int, talk: Int, lines: Int }
 
+// The hour at which the day ends, which is 25 for 01:00 next day.
+pub fn day_end(calls: [Call]) -> Int {
+  var end = 24
+  while calls.any(call => call.end > end * 3600) { end += 1 }
+  end
+}
+
 // The hours run from one o'clock up to a later one, and the target is in hundredths of a percent.
 pub fn figures_for(calls: [Call], from: Int, to: Int, target: Int) -> Figures {
   var peak = 0, peak_at = from * 3600

@@ -27,6 +27,7 @@ pub live records: List<Call> =
 
 pub live in_hours = @records.filter(call => brush.chosen.overlaps(call))
 pub live traffic = Traffic(@records, @picked)
+pub live day = @traffic.day
 pub live sized = @traffic.plan(brush.chosen, @target)
 live office_names = Facet.office.names_in(@records)
 
@@ -41,6 +42,9 @@ tested claim match @sample {
 tested claim @sized.selection.filter == @picked
 tested claim @sized.hours == brush.chosen
 tested claim @sized.target == @target
+
+// The chosen hours never lie outside the present customer's day.
+tested claim brush.chosen.to <= @day.to
 
 // The chart and the replay are of the same calls as the plan.
 tested claim @traffic.selection == @sized.selection

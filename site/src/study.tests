@@ -3,7 +3,7 @@ import random
 import test_tabs { BrowserTab, css, open_tab }
 import ./call_file { write_calls }
 import ./helpers { at, call }
-import ./slow_model { figures_for, lines_for }
+import ./slow_model { day_end, figures_for, lines_for }
 import ./views/small_day { drop_file }
 import ./words { erlangs, exact_clock, period }
 
@@ -50,7 +50,7 @@ type Choices {
 }
 
 fn Choices.show(edit self, customer: Str, take calls: List<Call>) {
-  self = Choices { customer, calls, file: @file, chance: @chance }
+  self = Choices { customer, last: day_end(calls) - 1, calls, file: @file, chance: @chance }
 }
 
 fn Choices.selected(self) -> List<Call> {
@@ -91,7 +91,8 @@ fn undo(tab: BrowserTab, label: Str, is_chosen: Bool) {
 // `number` chooses the name, the hour, the target or the day.
 fn take_step(tab: BrowserTab, edit model: Choices, step: Step, number: Int) {
   example = copy model.calls[number % model.calls.size]
-  is_brushed = (model.first, model.last) != (0, 23)
+  last_hour = day_end(model.calls) - 1
+  is_brushed = (model.first, model.last) != (0, last_hour)
   match step {
     :office => click_name(tab, edit model.offices, example.office)
     :department => click_name(tab, edit model.departments, example.department)
@@ -104,12 +105,12 @@ fn take_step(tab: BrowserTab, edit model: Choices, step: Step, number: Int) {
       tab.type("First hour", "{model.first}")
     }
     :last_hour => {
-      model.last = 23 - number % (24 - model.first)
+      model.last = last_hour - number % (last_hour + 1 - model.first)
       tab.type("Last hour", "{model.last}")
     }
     :whole_day => {
       undo(tab, "Whole day", is_brushed)
-      (model.first, model.last) = (0, 23)
+      (model.first, model.last) = (0, last_hour)
     }
     :show_all => {
       undo(tab, "Show all", is_brushed or model.offices + model.departments + model.kinds != [])
@@ -140,7 +141,7 @@ fn open_day(tab: BrowserTab, edit model: Choices, number: Int) {
 
 fn expect_labels(tab: BrowserTab, model: Choices) {
   var parts = [model.offices, model.departments, model.kinds].map(names => names.join(", "))
-  if (model.first, model.last) != (0, 23) {
+  if (model.first, model.last) != (0, day_end(model.calls) - 1) {
     parts.push(period(at(model.first), at(model.last + 1)))
   }
 

@@ -1,11 +1,14 @@
 // Turns start and end times into the number of calls in progress at each second of the day.
-import ./calls { Call, day, in_progress, talk_time }
+import ./calls { Call, in_progress, talk_time }
+import ./hours { whole_day }
 
 // The only way to get a Timeline is to count it from calls. Two of them can't be added.
 pub type Timeline { pub readonly calls: List<Call>, counts: List<Int>, talk_before: List<Int> }
-  claim @counts.size == day and @talk_before.size == day + 1
-  claim every second in 0..day { @counts[second] == in_progress(@calls, second) }
-  claim every second in 0..=day { @talk_before[second] == talk_time(@calls, 0, second) }
+  // The counts run on until every call has ended, so nothing is in progress after them.
+  claim every call in @calls { call.end <= @counts.size }
+  claim @talk_before.size == @counts.size + 1
+  claim every second in 0..@counts.size { @counts[second] == in_progress(@calls, second) }
+  claim every second in 0..=@counts.size { @talk_before[second] == talk_time(@calls, 0, second) }
 
 pub data Peak { at: Int, calls: Int }
 
@@ -30,32 +33,32 @@ pub fn Timeline.new(take calls: List<Call>) -> Timeline {
 
 // For each second, the number of calls that start less the number that end.
 fn changes_by_second(calls: [Call]) -> List<Int> {
-  claim result.size == day
-  claim every second in 0..day {
+  claim every call in calls { call.end <= result.size }
+  claim every second in 0..result.size {
     result[second] == in_progress(calls, second) - in_progress(calls, second - 1)
   }
 
-  var changes = List.filled(day, 0)
+  var changes = List.filled(whole_day(calls).end(), 0)
   for call in calls {
     changes[call.start] += 1
-    if call.end < day { changes[call.end] -= 1 }
+    if call.end < changes.size { changes[call.end] -= 1 }
   }
 
   changes
 }
 
 pub fn Timeline.calls_at(self, second: Int) -> Int {
-  require 0 <= second < day
+  require second >= 0
   claim result == in_progress(@calls, second)
 
-  @counts[second]
+  if second < @counts.size { @counts[second] } else { 0 }
 }
 
 pub fn Timeline.talk_between(self, from: Int, to: Int) -> Int {
-  require 0 <= from <= to <= day
+  require 0 <= from <= to
   claim result == talk_time(@calls, from, to)
 
-  @talk_before[to] - @talk_before[from]
+  @talk_before[min(to, @counts.size)] - @talk_before[min(from, @counts.size)]
 }
 
 // The first second between two times that has the most calls in progress.
@@ -67,13 +70,13 @@ pub spec fn is_peak(calls: [Call], from: Int, to: Int, peak: Peak) -> Bool {
 }
 
 pub fn Timeline.peak(self, from: Int, to: Int) -> Peak {
-  require 0 <= from < to <= day
+  require 0 <= from < to
   claim is_peak(@calls, from, to, result)
 
   var at = from
-  for second in from..to {
+  for second in from..min(to, @counts.size) {
     if @counts[second] > @counts[at] { at = second }
   }
 
-  Peak { at, calls: @counts[at] }
+  Peak { at, calls: @calls_at(at) }
 }

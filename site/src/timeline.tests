@@ -1,3 +1,4 @@
+import ./calls { day }
 import ./helpers { at, call }
 
 test "a call that ends just as another starts doesn't overlap it" {
@@ -16,10 +17,12 @@ test "a peak counts the calls that began earlier, and ignores what happens outsi
   expect timeline.peak(100, 200) == Peak { at: 100, calls: 1 }
 }
 
-test "a call that runs past midnight counts until the day ends" {
+test "a call that runs past midnight counts until it ends, and not in the morning" {
   timeline = Timeline([call(at(23, 59), at(24, 5)), call(at(23, 59, 59), at(24))])
   expect timeline.peak(0, day) == Peak { at: day - 1, calls: 2 }
-  expect timeline.calls_at(0) == 0
+  expect [0, day, at(24, 4, 59), at(24, 5), at(30)].map(second => timeline.calls_at(second))
+    == [0, 1, 1, 0, 0]
+  expect timeline.peak(at(26), at(27)) == Peak { at: at(26), calls: 0 }
 }
 
 expect Timeline([]).peak(0, day) == Peak { at: 0, calls: 0 }

@@ -5,6 +5,9 @@
   font-weight: 600;
 }
 
+/* On one line, this would push the last columns out of sight. */
+.next-day { display: inline-block; width: 7.5em; line-height: 1.2; white-space: normal }
+
 .sparkline {
   position: relative;
   width: clamp(8rem, 30vw, 28rem);
@@ -13,10 +16,7 @@
 }
 .sparkline > * { position: absolute; height: 100% }
 .sparkline svg { width: 100%; fill: var(--office) }
-.sparkline span {
-  width: calc(100% / 24);
-  background: color-mix(in srgb, var(--highlight) 28%, transparent);
-}
+.sparkline span { background: color-mix(in srgb, var(--highlight) 28%, transparent) }
 
 .saving { grid-template-columns: repeat(auto-fit, minmax(13rem, 1fr)); gap: 1rem 2.5rem }
 .price { display: flex; gap: 0.35rem; align-items: center }
@@ -27,4 +27,5 @@
 @media (width < 40rem) {
   .comparison :global(tr > :is(:nth-child(2), :nth-child(4))) { display: none }
   .comparison :global(:is(td, th)) { padding-inline: 0.3rem; font-size: 0.8rem }
+  .next-day { width: auto }
 }

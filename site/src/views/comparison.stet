@@ -37,11 +37,11 @@ fn row_for(name: Str, sizing: Sizing, shape: Str, is_pool: Bool = false) -> Row 
 
 // The outlines cover the whole day, so they aren't worked out again as hours are brushed.
 live office_outlines = study.traffic.offices.map(
-  office => outline(column_peaks(office.timeline).map(peak => peak.calls))
+  office => outline(column_peaks(office.timeline, study.day).map(peak => peak.calls))
 )
 
-live pool_outline = outline(column_peaks(study.traffic.pool).map(peak => peak.calls))
-live day_peak = max(1, study.traffic.pool.peak(0, day).calls)
+live pool_outline = outline(column_peaks(study.traffic.pool, study.day).map(peak => peak.calls))
+live day_peak = max(1, study.traffic.pool.peak(0, study.day.end()).calls)
 
 live office_rows = List.filled_by(
   study.sized.offices.size,
@@ -91,7 +91,8 @@ view Cell(row: Row, field: Str) {
     </span>
     "outline" => <Sparkline row={row}/>
     "busy_start" => if row.talk > 0 {
-      {period(row.busy_start, row.busy_start + hour)}
+      end = row.busy_start + hour
+      <span class.next-day={end > day}>{period(row.busy_start, end)}</span>
     } else {
       "None"
     }
@@ -108,9 +109,16 @@ view Sparkline(row: Row) {
     aria-hidden="true"
   >
     if row.talk > 0 {
-      <span style.left="{percent_of(row.busy_start, day)}%"></span>
+      <span
+        style.left="{percent_of(row.busy_start, study.day.end())}%"
+        style.width="{percent_of(1, study.day.to)}%"
+      ></span>
     }
-    <svg class="upright" viewBox="0 0 {column_count} {@day_peak}" preserveAspectRatio="none">
+    <svg
+      class="upright"
+      viewBox="0 0 {column_count(study.day)} {@day_peak}"
+      preserveAspectRatio="none"
+    >
       <path d={row.outline}/>
     </svg>
   </div>

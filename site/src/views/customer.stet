@@ -5,13 +5,10 @@ import uploads
 import widgets/dialog
 import widgets/toasts
 import ../call_file { read_calls, write_calls }
-import ../calls { day }
 import ../samples { Sample }
 import ../study { Upload }
 
 pub view Customer() {
-  live past_midnight = study.records.count(call => call.end > day)
-
   <div class="customer">
     <label>
       "Customer"
@@ -27,11 +24,6 @@ pub view Customer() {
         "Your file stays in this tab, until it's reloaded."
       }
     </small>
-    if @past_midnight > 0 {
-      <small>
-        "{@past_midnight.with_noun("call")} ran past midnight. Talk after that isn't counted."
-      </small>
-    }
   </div>
 }
 

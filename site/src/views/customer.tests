@@ -46,15 +46,13 @@ test "one office that's spelled three ways has nobody to share with" {
   expect tab.texts(css(".offices li")) == ["Leeds"]
 }
 
-test "it says how many calls have talk after midnight, which isn't counted" {
+test "talk after midnight makes the day longer, and needs no note" {
   tab = open_small_day()
   rows = ["23:59:59", "00:00", "24:00", "00:00:01", "24:30"].map(end => "a,b,c,23:30,{end}\n")
   tab.click("Open your own")
   drop_file(tab, "late.csv", "office,department,type,start,end\n{rows.join("")}".bytes)
-  expect tab.texts(css(".customer small")) == [
-    "Your file stays in this tab, until it's reloaded.",
-    "2 calls ran past midnight. Talk after that isn't counted.",
-  ]
+  expect tab.texts(css(".customer small")) == ["Your file stays in this tab, until it's reloaded."]
+  expect tab.texts(css(".period")) == ["00:00 to 01:00 next day"]
   tab.type("Customer", "Harbor Mutual")
-  expect tab.count(css(".customer small")) == 1
+  expect tab.texts(css(".period")) == ["00:00–24:00"]
 }

@@ -26,7 +26,6 @@ svg { inset: 0; width: 100%; height: 100% }
 .busy-hour {
   z-index: -1;
   inset-block: 0;
-  width: calc(100% / 24);
   border-top: 3px solid var(--highlight);
   background: color-mix(in srgb, var(--highlight) 16%, transparent);
 }
@@ -63,6 +62,8 @@ svg { inset: 0; width: 100%; height: 100% }
   position: absolute;
   top: 0;
   left: 0.6rem;
+  width: max-content;
+  max-width: 42vw;
   margin: 0;
   padding: 0.4rem 0.6rem;
   border: 1px solid var(--border);
@@ -70,7 +71,6 @@ svg { inset: 0; width: 100%; height: 100% }
   background: var(--card);
   box-shadow: 0 4px 14px #0002;
   list-style: none;
-  white-space: nowrap;
 }
 .readout li { margin: 0 }
 .readout.late ul { right: 0.6rem; left: auto }

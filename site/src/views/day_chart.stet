@@ -1,8 +1,8 @@
 // The day's calls in progress, stacked by office, with the lines that they need drawn over them.
 import ../brush
-import ../calls { day, hour }
-import ../hours { HourOfDay, whole_day }
-import ../skyline { Column, axis_step, column_count, column_seconds, layer, outline, percent_of }
+import ../calls { hour }
+import ../hours { HourOfDay }
+import ../skyline { Column, axis_step, column_seconds, layer, outline, percent_of }
 import ../study
 import ../words { axis_clock, exact_clock }
 
@@ -12,7 +12,7 @@ pub view DayChart() {
   live stack = skyline.columns(study.traffic)
 
   // The scale suits the whole day, so that the chart holds still while hours are being chosen.
-  live day_plan = study.traffic.plan(whole_day, study.target)
+  live day_plan = study.traffic.plan(study.day, study.target)
   live top = max(@day_plan.pool.lines, @day_plan.pool.peak.calls) * 9 / 8 + 1
 
   fn move_readout(column: Int) {
@@ -37,7 +37,7 @@ pub view DayChart() {
       on.pointerdown={if event.button == 0 { brush.begin(hour_under(event), event.id) }}
       on.pointermove={
         brush.extend(hour_under(event), event.id)
-        @pointed_column = part_under(event, column_count)
+        @pointed_column = part_under(event, @stack.size)
       }
       on.pointerup={brush.finish(event.id)}
       on.pointercancel={brush.cancel()}
@@ -53,7 +53,7 @@ pub view DayChart() {
         aria-label="Time to read on the chart"
         aria-valuetext={calls_at(@stack[@focused_column else 0])}
         min="0"
-        max={column_count - 1}
+        max={@stack.size - 1}
         value={@focused_column else 0}
         on.focus={move_readout(study.sized.pool.peak.at / column_seconds)}
         on.input={move_readout(value)}
@@ -71,19 +71,24 @@ fn part_under(pointer: PointerEvent, parts: Int) -> Int {
   (pointer.x / pointer.width * F64(parts)).floor().to_int_clamped(0, parts - 1)
 }
 
-fn hour_under(pointer: PointerEvent) -> HourOfDay { part_under(pointer, 24) }
+fn hour_under(pointer: PointerEvent) -> HourOfDay { part_under(pointer, study.day.to) }
 
 view Axes(top: Int) {
   step = axis_step(top)
+  tick_hours = if study.day.to <= 30 { 3 } else { 6 }
 
   for index in 0..=top / step {
     <div class="gridline" style.bottom="{percent_of(index * step, top)}%">
       <span>{index * step}</span>
     </div>
   }
-  for index in 0..=8 {
-    <span class="tick" class.wide-only={index % 2 == 1} style.left="{percent_of(index, 8)}%">
-      {axis_clock(index * 3 * hour)}
+  for index in 0..=study.day.to / tick_hours {
+    <span
+      class="tick"
+      class.wide-only={index % 2 == 1}
+      style.left="{percent_of(index * tick_hours, study.day.to)}%"
+    >
+      {axis_clock(index * tick_hours * hour)}
     </span>
   }
 }
@@ -91,7 +96,7 @@ view Axes(top: Int) {
 view Layers(stack: List<Column>, top: Int) {
   <svg
     class="upright"
-    viewBox="0 0 {column_count} {top}"
+    viewBox="0 0 {stack.size} {top}"
     preserveAspectRatio="none"
     role="img"
     aria-label="Calls in progress through the day, stacked by office"
@@ -106,7 +111,11 @@ view Layers(stack: List<Column>, top: Int) {
 view Findings(top: Int) {
   pool = study.sized.pool
 
-  <div class="busy-hour" style.left="{percent_of(pool.busy.start, day)}%">
+  <div
+    class="busy-hour"
+    style.left="{percent_of(pool.busy.start, study.day.end())}%"
+    style.width="{percent_of(1, study.day.to)}%"
+  >
     <span>"Busiest hour"</span>
   </div>
   <div class="level" style.bottom="{percent_of(pool.lines, top)}%">
@@ -114,7 +123,7 @@ view Findings(top: Int) {
   </div>
   <div
     class="peak"
-    style.left="{percent_of(pool.peak.at, day)}%"
+    style.left="{percent_of(pool.peak.at, study.day.end())}%"
     style.bottom="{percent_of(pool.peak.calls, top)}%"
   >
     <span>"Peak {pool.peak.calls}"</span>
@@ -126,10 +135,13 @@ view Shades() {
   chosen = brush.chosen
 
   if chosen.from > 0 {
-    <div class="shade before" style.width="{percent_of(chosen.from, 24)}%"></div>
+    <div class="shade before" style.width="{percent_of(chosen.from, study.day.to)}%"></div>
   }
-  if chosen.to < 24 {
-    <div class="shade after" style.width="{percent_of(24 - chosen.to, 24)}%"></div>
+  if chosen.to < study.day.to {
+    <div
+      class="shade after"
+      style.width="{percent_of(study.day.to - chosen.to, study.day.to)}%"
+    ></div>
   }
 }
 
@@ -140,8 +152,8 @@ fn calls_at(column: Column) -> Text {
 view Readout(column: Column) {
   <div
     class="readout"
-    class.late={column.peak.at > day / 2}
-    style.left="{percent_of(column.peak.at, day)}%"
+    class.late={column.peak.at > study.day.end() / 2}
+    style.left="{percent_of(column.peak.at, study.day.end())}%"
   >
     <ul>
       <li><b>{calls_at(column)}</b></li>

@@ -43,8 +43,8 @@ pub fn open_small_day() -> BrowserTab {
 }
 
 // Moves the pointer to a time on the chart, which is given in hours.
-pub fn point_at_time(tab: BrowserTab, hours: F64) {
-  tab.point_at(css(".plot"), tab.bounding_box(css(".plot")).width * hours / 24.0, 60.0)
+pub fn point_at_time(tab: BrowserTab, hours: F64, day_hours: F64 = 24.0) {
+  tab.point_at(css(".plot"), tab.bounding_box(css(".plot")).width * hours / day_hours, 60.0)
 }
 
 // The heights of an outline's top edge at 08:55, 09:00, 09:30, 10:00, 14:00, 14:30 and 15:00.

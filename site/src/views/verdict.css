@@ -27,6 +27,7 @@
 
 .evidence { display: flex; flex-wrap: wrap; gap: 1rem 2.5rem; align-items: center }
 .figures { flex: 0 1 17.75rem; grid-template-columns: 3fr 2fr }
+.figures dd.next-day { font-size: 1rem; line-height: 1.125; white-space: normal }
 
 .line-bars {
   flex: 1 1 18rem;

@@ -2,6 +2,7 @@
 import icons { Icon }
 import widgets/toasts
 import ../advice { headline, letter, reason, scope }
+import ../calls { day }
 import ../erlang { Target }
 import ../plan { Plan, Sizing }
 import ../study
@@ -71,7 +72,7 @@ view Figures(pool: Sizing) {
   <dl class="figures">
     <div>
       <dt>"Busiest hour"</dt>
-      <dd>
+      <dd class.next-day={has_calls and pool.busy.end() > day}>
         if has_calls { {period(pool.busy.start, pool.busy.end())} } else { "None" }
       </dd>
       <dd>"{erlangs(pool.busy.talk)} erlangs"</dd>
