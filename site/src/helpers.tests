@@ -16,3 +16,8 @@ pub fn call(
 }
 
 pub const until_midnight = Hours { from: 0, to: 24 }
+
+// The whole numbers that a sentence gives, in order.
+pub fn numbers_in(sentence: Str) -> List<Int> {
+  sentence.replace(",", "").words().list().filter_map(word => word.to_int())
+}

@@ -1,7 +1,9 @@
 // The cautions beside the headline, and in the copied advice.
+import random
 import test_tabs { BrowserTab, css, open_tab }
-import ../helpers { at, call }
-import ./small_day { open_calls }
+import ../helpers { at, call, numbers_in }
+import ../slow_model { day_end, rush_numbers }
+import ./small_day { open_calls, upload_calls }
 
 with test_tabs
 
@@ -42,4 +44,29 @@ test "the clinics are told of their rush, and the insurer has none" {
     "There was a rush. On 32 lines, 15 of 507 calls in the busiest hour "
       + "would have heard a busy signal. 37 lines would have met the target.",
   ]
+}
+
+test "on any day, the advice tells of a rush just when the slow model finds one, in its numbers" {
+  set_time_limit(120s)
+  var rng = random.new(1), seen = Set<(Bool, Bool)>()
+  tab = open_tab("/")
+  for _ in 0..10 {
+    var calls = List.filled_by(rng.below(900), n => call(at(0, n), at(0, n, 1)))
+    for _ in 0..3 {
+      start = at(rng.below(24), rng.below(60))
+      calls.append(List.filled(1 + rng.below(9), call(start, start + at(0, 1 + rng.below(12)))))
+    }
+
+    calls.push(call(at(23, 40), at(24, 20)))
+    upload_calls(tab, calls)
+    for from in [0, 12] {
+      tab.type("First hour", "{from}")
+      said = advice(tab)[1..].join(" ")
+      expect numbers_in(said) == rush_numbers(calls, from, day_end(calls), 100)
+      in_all = if from == 0 { "all day" } else { "in the chosen hours" }
+      _ = seen.add((said.contains("in the busiest hour"), said.contains(in_all)))
+    }
+  }
+
+  expect seen.size == 4
 }
