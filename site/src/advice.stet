@@ -3,7 +3,9 @@ import ./erlang { busy_chance }
 import ./filter { Facet }
 import ./hours { whole_day }
 import ./plan { Plan, Sizing }
-import ./words { erlangs, exact_clock, percent, period }
+import ./replay { Demand }
+import ./rush { Rush, find_rush }
+import ./words { erlangs, exact_clock, percent, period, share }
 
 pub fn headline(sized: Plan) -> Text {
   if not sized.has_calls() { return "No calls, so no lines" }
@@ -24,6 +26,30 @@ pub fn reason(sized: Plan) -> Text {
     + "One line fewer makes that {with_fewer}, which misses the {percent(sized.target)} target."
 }
 
+// What the customer should know before acting on the headline.
+pub fn cautions(sized: Plan, demand: Demand) -> List<Text> {
+  var found = List<Text>()
+  if find_rush(demand, sized) is some(rush) { found.push(rush_caution(sized, rush)) }
+  found
+}
+
+fn rush_caution(sized: Plan, rush: Rush) -> Text {
+  var counts = List<Text>()
+  if rush.when_busiest.exceed(sized.target) {
+    counts.push("{share(rush.when_busiest)} in the busiest hour")
+  }
+
+  if rush.in_all.exceed(sized.target) {
+    stretch = if is_all_day(sized) { "all day" } else { "in the chosen hours" }
+    counts.push("{share(rush.in_all)} {stretch}")
+  }
+
+  "There was a rush. On {sized.pool.lines.with_noun("line")}, {counts.join(" and ")} would have "
+    + "heard a busy signal. {rush.enough_lines.with_noun("line")} would have met the target."
+}
+
+fn is_all_day(sized: Plan) -> Bool { sized.hours == whole_day(sized.selection.records) }
+
 // Names the calls that a recommendation is for, so that it isn't taken to cover them all.
 pub fn scope(sized: Plan) -> Text {
   (picked, chosen) = (sized.selection.filter, sized.hours)
@@ -33,16 +59,15 @@ pub fn scope(sized: Plan) -> Text {
     if not names.is_empty() { parts.push(names.join(", ")) }
   }
 
-  if chosen != whole_day(sized.selection.records) {
-    parts.push(period(chosen.start(), chosen.end()))
-  }
-
+  if not is_all_day(sized) { parts.push(period(chosen.start(), chosen.end())) }
   if parts.is_empty() { "All calls, all day" } else { "Only {parts.join(" · ")}" }
 }
 
 // The whole recommendation as plain text, to paste into a message.
-pub fn letter(subject: Str, sized: Plan) -> Text {
-  var lines: List<Text> = [subject, "{headline(sized)}.", reason(sized), ""]
+pub fn letter(subject: Str, sized: Plan, shown_cautions: [Text]) -> Text {
+  var lines: List<Text> = [subject, "{headline(sized)}.", reason(sized)]
+  lines.extend(shown_cautions)
+  lines.push("")
   for office in sized.offices { lines.push("{office.name} alone: {summary(office.sizing)}") }
   lines.push("One shared pool: {summary(sized.pool)}")
   lines.join("\n")

@@ -9,8 +9,27 @@ spec fn holds(outcome: Outcome, line: Int, second: Int) -> Bool {
   outcome.line == line and outcome.call.start <= second < outcome.call.end
 }
 
+fn by_start(calls: [Call]) -> List<Call> { calls.sorted_by(call => call.start) }
+
+spec fn is_taken(earlier: [Outcome], line: Int, second: Int) -> Bool {
+  any other in earlier { other.line == line and second < other.call.end }
+}
+
+spec fn takes_lowest_free(earlier: [Outcome], outcome: Outcome, lines: Int) -> Bool {
+  (every lower in 0..(outcome.line else lines) { is_taken(earlier, lower, outcome.call.start) })
+    and if outcome.line is some(line) {
+      0 <= line < lines and not is_taken(earlier, line, outcome.call.start)
+    }
+}
+
+pub spec fn is_replay(calls: [Call], lines: Int, outcomes: [Outcome]) -> Bool {
+  outcomes.map(outcome => outcome.call) == by_start(calls)
+    and every at, outcome in outcomes { takes_lowest_free(outcomes[..at], outcome, lines) }
+}
+
 // Gives each call, in the order that they start, the lowest line that's free.
 pub fn replay(calls: [Call], lines: Size) -> List<Outcome> {
+  claim is_replay(calls, lines, result)
   claim is_permutation(result.map(outcome => outcome.call), calls)
   claim every outcome in result {
     if outcome.line is some(line) { 0 <= line < lines }
@@ -34,8 +53,13 @@ pub fn replay(calls: [Call], lines: Size) -> List<Outcome> {
     }
   }
 
+  // Nor if there's a line for each call.
+  claim every at, outcome in result {
+    if at < lines { outcome.line is not none }
+  }
+
   var free_at = List.filled(lines, 0), outcomes = List<Outcome>()
-  in_order = calls.sorted_by(call => call.start)
+  in_order = by_start(calls)
   for at, call in in_order {
     invariant outcomes.map(outcome => outcome.call) == in_order[..at]
     invariant every done in outcomes {
@@ -46,6 +70,8 @@ pub fn replay(calls: [Call], lines: Size) -> List<Outcome> {
       free_at[used] == 0
         or any done in outcomes { done.line == used and done.call.end == free_at[used] }
     }
+
+    invariant every unused in at..lines { free_at[unused] == 0 }
 
     line = free_at.find_where(second => second <= call.start)
     if line is some(free) { free_at[free] = call.end }
@@ -70,3 +96,62 @@ pub fn losses(outcomes: [Outcome], from: Int, to: Int) -> Losses {
 }
 
 pub fn Losses.exceed(self, target: Target) -> Bool { @refused * certain > @made * target }
+
+// A replay with lines for everyone. A call takes the lowest free line, so the lower lines carry the
+// same calls however many are above them. One replay thus gives the losses on any number of lines.
+pub type Demand { pub readonly calls: List<Call>, outcomes: List<Outcome> }
+  claim is_replay(@calls, @calls.size, @outcomes)
+  claim every outcome in @outcomes { outcome.fits(@calls.size) }
+
+pub fn Demand.new(calls: [Call]) -> Demand {
+  claim result.calls == calls
+
+  Demand { calls, outcomes: replay(calls, calls.size) }
+}
+
+fn Outcome.fits(self, lines: Int) -> Bool { @line is some(line) and line < lines }
+
+pub fn Demand.losses(self, lines: Int, from: Int, to: Int) -> Losses {
+  Losses {
+    refused: @outcomes.count(it => from <= it.call.start < to and not it.fits(lines)),
+    made: @outcomes.count(it => from <= it.call.start < to),
+  }
+}
+
+// These are just the losses of a replay on that many lines.
+pub proof fn demand_agrees_with_any_replay(
+  demand: Demand,
+  lines: Size,
+  outcomes: [Outcome],
+  from: Int,
+  to: Int,
+) {
+  require is_replay(demand.calls, lines, outcomes)
+  claim demand.losses(lines, from, to) == losses(outcomes, from, to)
+
+  lower_lines_agree(demand, lines, outcomes, outcomes.size)
+}
+
+proof fn lower_lines_agree(demand: Demand, lines: Size, outcomes: [Outcome], done: Size) {
+  require is_replay(demand.calls, lines, outcomes) and done <= outcomes.size
+  claim outcomes.size == demand.outcomes.size
+  claim every at in 0..done {
+    wanted = demand.outcomes[at]
+    outcomes[at].call == wanted.call
+      and if wanted.fits(lines) {
+        outcomes[at].line == wanted.line
+      } else {
+        outcomes[at].line is none
+      }
+  }
+
+  if done > 0 {
+    last = done - 1
+    lower_lines_agree(demand, lines, outcomes, last)
+    prove outcomes[last].call == demand.outcomes[last].call
+    start = outcomes[last].call.start
+    prove every line in 0..lines {
+      is_taken(outcomes[..last], line, start) == is_taken(demand.outcomes[..last], line, start)
+    }
+  }
+}

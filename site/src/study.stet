@@ -4,6 +4,7 @@ import ./calls { Call }
 import ./erlang { Target }
 import ./filter { Facet, Filter }
 import ./plan { Traffic }
+import ./replay { Demand }
 import ./samples { Sample }
 
 pub data Upload { name: Text, calls: List<Call> }
@@ -29,6 +30,7 @@ pub live in_hours = @records.filter(call => brush.chosen.overlaps(call))
 pub live traffic = Traffic(@records, @picked)
 pub live day = @traffic.day
 pub live sized = @traffic.plan(brush.chosen, @target)
+pub live demand = Demand(@traffic.pool.calls)
 live office_names = Facet.office.names_in(@records)
 
 // A Plan's figures are proved right for what it was made for. These check, after every event of
@@ -46,8 +48,9 @@ tested claim @sized.target == @target
 // The chosen hours never lie outside the present customer's day.
 tested claim brush.chosen.to <= @day.to
 
-// The chart and the replay are of the same calls as the plan.
+// The chart, the replay and the cautions are of the same calls as the plan.
 tested claim @traffic.selection == @sized.selection
+tested claim @demand.calls == @traffic.pool.calls
 
 // No call is hidden by a pick that has no bar to click.
 tested claim @picked.picks.all(pick => pick.facet.names_in(@records).has(pick.name))

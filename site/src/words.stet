@@ -1,5 +1,6 @@
 // How times and amounts are written on the page.
 import ./calls { day, hour, minute }
+import ./replay { Losses }
 
 fn hours_and_minutes(second: Int) -> Text {
   "{(second / hour).zero_pad(2)}:{(second / minute % 60).zero_pad(2)}"
@@ -38,6 +39,10 @@ pub fn percent(chance: Int) -> Text {
 
 // The traffic of an hour that has this many seconds of talk.
 pub fn erlangs(talk: Int) -> Text { (F64(talk) / F64(hour)).to_fixed(2) }
+
+pub fn share(lost: Losses) -> Text {
+  "{lost.refused.with_commas()} of {lost.made.with_noun("call")}"
+}
 
 expect [0, 7, 50, 100, 101].map(percent) == ["0%", "0.07%", "0.5%", "1%", "1.01%"]
 expect erlangs(5400) == "1.50"

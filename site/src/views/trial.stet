@@ -4,10 +4,10 @@ import ../calls { hour, minute }
 import ../erlang { busy_chances }
 import ../hours { Hours }
 import ../plan { Sizing }
-import ../replay { Losses, Outcome, losses }
+import ../replay { Outcome, losses }
 import ../skyline { percent_of }
 import ../study
-import ../words { percent, period }
+import ../words { percent, period, share }
 import ./switchboard { Switchboard }
 
 // How many lines above and below the recommendation can be tried.
@@ -119,8 +119,4 @@ view Outcomes(outcomes: List<Outcome>, lines: Int, pool: Sizing) {
       </div>
     }
   </div>
-}
-
-fn share(lost: Losses) -> Text {
-  "{lost.refused.with_commas()} of {lost.made.with_noun("call")}"
 }

@@ -5,6 +5,15 @@
 /* The words change as hours are brushed, and the chart below mustn't move under the pointer. */
 .verdict hgroup p { max-width: 31rem; min-height: 2lh }
 
+.cautions { flex-basis: 100%; margin: 0; padding: 0; list-style: none; font-size: 0.85rem }
+.cautions li { margin: 0; padding-inline-start: 0.6rem; border-inline-start: 3px solid var(--highlight) }
+.cautions li + li { margin-top: 0.3rem }
+
+/* Here the target has room beside the headline, and the cautions run under both. */
+@media (width >= 40rem) {
+  .cautions { order: 1 }
+}
+
 .scope {
   display: flex;
   gap: 0.75rem;

@@ -12,6 +12,9 @@ const targets: List<Target> = [10, 50, 100, 200, 500, 1000]
 
 live subject = "{study.customer} · {scope(study.sized)}"
 
+// The page and the copied advice both take this one list, so they can't disagree.
+live cautions = advice.cautions(study.sized, study.demand)
+
 pub view Verdict() {
   <section class="panel verdict" aria-label="Recommendation" tabindex="-1">
     <div class="scope">
@@ -25,6 +28,9 @@ pub view Verdict() {
         <h2 aria-live="polite">{headline(study.sized)}</h2>
         <p>{reason(study.sized)}</p>
       </hgroup>
+      <ul class="cautions" aria-label="Cautions" aria-live="polite">
+        for caution in @cautions { <li>{caution}</li> }
+      </ul>
       <TargetChoice/>
     </header>
     <div class="evidence">
@@ -96,7 +102,7 @@ pub view CopyButton() {
 action copy_advice() {
   skip if running
 
-  if await Clipboard.write(letter(@subject, study.sized)) {
+  if await Clipboard.write(letter(@subject, study.sized, @cautions)) {
     toasts.show("Copied, ready to paste into a message.", kind: :success)
   } else {
     toasts.show("This browser wouldn't copy it.", kind: :error)
