@@ -1,10 +1,12 @@
 // Puts a plan into words for the customer.
+import ./calls { Call }
 import ./erlang { busy_chance }
 import ./filter { Facet }
 import ./hours { whole_day }
 import ./plan { Plan, Sizing }
 import ./replay { Demand }
 import ./rush { Rush, find_rush }
+import ./spellings { is_not_given }
 import ./words { erlangs, exact_clock, percent, period, share }
 
 pub fn headline(sized: Plan) -> Text {
@@ -28,8 +30,10 @@ pub fn reason(sized: Plan) -> Text {
 
 // What the customer should know before acting on the headline.
 pub fn cautions(sized: Plan, demand: Demand) -> List<Text> {
+  counted = demand.calls.filter(call => sized.hours.overlaps(call))
   var found = List<Text>()
   if find_rush(demand, sized) is some(rush) { found.push(rush_caution(sized, rush)) }
+  if office_caution(counted) is some(caution) { found.push(caution) }
   found
 }
 
@@ -46,6 +50,16 @@ fn rush_caution(sized: Plan, rush: Rush) -> Text {
 
   "There was a rush. On {sized.pool.lines.with_noun("line")}, {counts.join(" and ")} would have "
     + "heard a busy signal. {rush.enough_lines.with_noun("line")} would have met the target."
+}
+
+fn office_caution(counted: [Call]) -> Text? {
+  offices = Facet.office.names_in(counted)
+  no_office = try offices.first_where(name => is_not_given(name))
+  if offices.size == 1 { return none }
+  count = counted.count(call => call.office == no_office)
+  (them, their) = if count == 1 { ("it", "its") } else { ("them", "their") }
+  "{count.with_noun("call has", "calls have")} no office. "
+    + "Sizing {them} as an office of {their} own may overstate the saving."
 }
 
 fn is_all_day(sized: Plan) -> Bool { sized.hours == whole_day(sized.selection.records) }

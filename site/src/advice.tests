@@ -3,6 +3,7 @@ import ./erlang { Target }
 import ./helpers { at, call, numbers_in }
 import ./hours { Hours }
 import ./slow_model { rush_numbers }
+import ./call_file
 
 fn cautions_for(calls: [Call], from: Int = 0, to: Int = 24, target: Target = 100) -> List<Text> {
   sized = plan.Traffic(calls, filter.Filter {}).plan(Hours { from, to }, target)
@@ -41,4 +42,24 @@ test "a rush outside the busiest hour gives just the count that's over the targe
       + "would have heard a busy signal. 20 lines would have met the target.",
   ]
   expect cautions_for(calls, to: 15) == []
+}
+
+test "calls with no office are counted however the file spells that" {
+  first = each("", "not given", "NOT  GIVEN")
+  rows = [first, "", "Not given", "Leeds"].map(office => "{office},,,9:00,10:00")
+  calls = call_file.read_calls("office,department,type,start,end\n{rows.join("\n")}").calls
+  expect cautions_for(calls)
+    == ["3 calls have no office. Sizing them as an office of their own may overstate the saving."]
+}
+
+test "calls with no office get a caution only in hours that have a named office's too" {
+  calls = [
+    call(at(8), at(9), office: "Not given"),
+    call(at(8), at(10), office: "Not given"),
+    call(at(9), at(11)),
+  ]
+  said = [(8, 9), (8, 10), (9, 10), (10, 11)].map(
+    ((from, to)) => cautions_for(calls, from, to).join(" ")
+  )
+  expect said.map(it => numbers_in(it)) == [[], [2], [1], []]
 }

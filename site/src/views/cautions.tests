@@ -70,3 +70,20 @@ test "on any day, the advice tells of a rush just when the slow model finds one,
 
   expect seen.size == 4
 }
+
+test "a call with no office gets a caution while it's sized beside a named office" {
+  tab = open_calls(List.filled(10, call(at(9), at(10))) + [call(at(12), at(12, 1), office: "")])
+  expect advice(tab) == [
+    "Rent 18 shared lines instead of 20",
+    "1 call has no office. Sizing it as an office of its own may overstate the saving.",
+  ]
+  tab.click("Leeds")
+  expect advice(tab) == ["Rent 18 lines"]
+  tab.click("Show all")
+  tab.click("Not given")
+  expect advice(tab) == ["Rent 2 lines"]
+  tab.click("Show all")
+  tab.type("First hour", "9")
+  tab.type("Last hour", "9")
+  expect advice(tab) == ["Rent 18 lines"]
+}
