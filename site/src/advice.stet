@@ -1,5 +1,5 @@
 // Puts a plan into words for the customer.
-import ./calls { Call }
+import ./calls { Call, hour }
 import ./erlang { busy_chance }
 import ./filter { Facet }
 import ./hours { whole_day }
@@ -34,6 +34,7 @@ pub fn cautions(sized: Plan, demand: Demand) -> List<Text> {
   var found = List<Text>()
   if find_rush(demand, sized) is some(rush) { found.push(rush_caution(sized, rush)) }
   if office_caution(counted) is some(caution) { found.push(caution) }
+  if length_caution(counted) is some(caution) { found.push(caution) }
   found
 }
 
@@ -60,6 +61,15 @@ fn office_caution(counted: [Call]) -> Text? {
   (them, their) = if count == 1 { ("it", "its") } else { ("them", "their") }
   "{count.with_noun("call has", "calls have")} no office. "
     + "Sizing {them} as an office of {their} own may overstate the saving."
+}
+
+fn length_caution(counted: [Call]) -> Text? {
+  count = counted.count(call => call.end - call.start > 4 * hour)
+  match count {
+    0 => none
+    1 => "1 call lasts over four hours. Its end is worth checking."
+    else => "{count.with_commas()} calls last over four hours. Their ends are worth checking."
+  }
 }
 
 fn is_all_day(sized: Plan) -> Bool { sized.hours == whole_day(sized.selection.records) }

@@ -63,3 +63,13 @@ test "calls with no office get a caution only in hours that have a named office'
   )
   expect said.map(it => numbers_in(it)) == [[], [2], [1], []]
 }
+
+test "a very long call goes by its whole length, in any hours that it's in" {
+  calls = [call(at(9), at(13)), call(at(9), at(13, 0, 1)), call(at(22), at(27))]
+  expect cautions_for(calls, to: 27)
+    == ["2 calls last over four hours. Their ends are worth checking."]
+  said = [(0, 9), (13, 14), (14, 22), (26, 27)].map(
+    ((from, to)) => cautions_for(calls, from, to).join(" ")
+  )
+  expect said.map(it => numbers_in(it)) == [[], [1], [], [1]]
+}

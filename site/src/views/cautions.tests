@@ -3,7 +3,7 @@ import random
 import test_tabs { BrowserTab, css, open_tab }
 import ../helpers { at, call, numbers_in }
 import ../slow_model { day_end, rush_numbers }
-import ./small_day { open_calls, upload_calls }
+import ./small_day { drop_file, open_calls, upload_calls }
 
 with test_tabs
 
@@ -86,4 +86,18 @@ test "a call with no office gets a caution while it's sized beside a named offic
   tab.type("First hour", "9")
   tab.type("Last hour", "9")
   expect advice(tab) == ["Rent 18 lines"]
+}
+
+test "a very long call counts in full, and gets a caution while it's selected" {
+  tab = open_tab("/")
+  tab.click("Open your own")
+  rows = "Leeds,a,b,09:00,13:00\nYork,a,b,13:00,00:00"
+  drop_file(tab, "long.csv", "office,department,type,start,end\n{rows}".bytes)
+  expect tab.texts(css(".period")) == ["00:00–24:00"]
+  expect advice(tab) == [
+    "Rent 5 shared lines instead of 10",
+    "1 call lasts over four hours. Its end is worth checking.",
+  ]
+  tab.click("Leeds")
+  expect advice(tab) == ["Rent 5 lines"]
 }
