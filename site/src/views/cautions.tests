@@ -3,7 +3,7 @@ import random
 import test_tabs { BrowserTab, css, open_tab }
 import ../helpers { at, call, numbers_in }
 import ../slow_model { day_end, rush_numbers }
-import ./small_day { drop_file, open_calls, upload_calls }
+import ./small_day { drop_file, open_calls, point_at_time, upload_calls }
 
 with test_tabs
 
@@ -100,4 +100,40 @@ test "a very long call counts in full, and gets a caution while it's selected" {
   ]
   tab.click("Leeds")
   expect advice(tab) == ["Rent 5 lines"]
+}
+
+// The morning has no caution, and the afternoon has all three.
+fn open_doubtful_day() -> BrowserTab {
+  rush = List.filled(20, call(at(15), at(15, 3), office: ""))
+  open_calls(rush + [call(at(2), at(3)), call(at(14), at(20))])
+}
+
+test "the chart holds still under a drag, as cautions come and go" {
+  tab = open_doubtful_day()
+  tab.type("Last hour", each("5", "23"))
+  tab.resize(each(1280, 360), 2000)
+  point_at_time(tab, 1.5)
+  top = tab.bounding_box(css(".plot")).y
+  tab.pointer_down()
+  for (reached, cautions) in [(16.5, 3), (4.5, 0)] {
+    point_at_time(tab, reached)
+    expect tab.count(css(".cautions li")) == cautions
+    expect tab.bounding_box(css(".plot")).y == top
+  }
+
+  // Once it's let go, nothing is cut off.
+  point_at_time(tab, 16.5)
+  tab.pointer_up()
+  (panel, evidence) = (tab.bounding_box(css(".verdict")), tab.bounding_box(css(".evidence")))
+  expect evidence.y + evidence.height < panel.y + panel.height
+}
+
+test "a phone's first screen has the headline, and then all three cautions" {
+  tab = open_doubtful_day()
+  tab.resize(360, 740)
+  expect advice(tab).size == 4
+  cautions = tab.bounding_box(css(".cautions"))
+  expect tab.bounding_box(css(".verdict h2")).y < cautions.y
+    and cautions.y + cautions.height < 740.0
+  expect not tab.overflows_horizontally(css("html"))
 }

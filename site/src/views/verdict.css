@@ -1,4 +1,5 @@
 .verdict { border-top: 4px solid var(--primary) }
+.verdict.held { height: var(--held-height); align-content: start; overflow: clip }
 .verdict hgroup { flex: 1 1 19rem }
 .verdict hgroup h2 { font-size: clamp(1.3rem, 2.7vw, 2.3rem); line-height: 1.15 }
 
@@ -9,9 +10,10 @@
 .cautions li { margin: 0; padding-inline-start: 0.6rem; border-inline-start: 3px solid var(--highlight) }
 .cautions li + li { margin-top: 0.3rem }
 
-/* Here the target has room beside the headline, and the cautions run under both. */
+/* Here the target has room beside the headline, and the cautions run under both. A line is kept
+   for them, so that the usual one moves nothing. */
 @media (width >= 40rem) {
-  .cautions { order: 1 }
+  .cautions { order: 1; min-height: 1lh }
 }
 
 .scope {
@@ -36,7 +38,7 @@
 
 .evidence { display: flex; flex-wrap: wrap; gap: 1rem 2.5rem; align-items: center }
 .figures { flex: 0 1 17.75rem; grid-template-columns: 3fr 2fr }
-.figures dd.next-day { font-size: 1rem; line-height: 1.125; white-space: normal }
+.figures dd.next-day { max-width: 8.5em; font-size: 1rem; line-height: 1.125; white-space: normal }
 
 .line-bars {
   flex: 1 1 18rem;

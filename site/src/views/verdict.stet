@@ -1,7 +1,9 @@
 // The answer: how many lines to rent, and the figures that it rests on.
 import icons { Icon }
+import page
 import widgets/toasts
 import ../advice { headline, letter, reason, scope }
+import ../brush
 import ../calls { day }
 import ../erlang { Target }
 import ../plan { Plan, Sizing }
@@ -16,7 +18,22 @@ live subject = "{study.customer} · {scope(study.sized)}"
 live cautions = advice.cautions(study.sized, study.demand)
 
 pub view Verdict() {
-  <section class="panel verdict" aria-label="Recommendation" tabindex="-1">
+  var held_height: F64? = none
+
+  // Cautions come and go during a drag, and the chart below mustn't move under the pointer.
+  task hold_height {
+    restart on brush.is_dragging
+
+    @held_height = if brush.is_dragging { page.rect(".verdict")?.height } else { none }
+  }
+
+  <section
+    class="panel verdict"
+    class.held={@held_height is not none}
+    style.--held-height="{@held_height else 0.0}px"
+    aria-label="Recommendation"
+    tabindex="-1"
+  >
     <div class="scope">
       <span>{@subject}</span>
       if study.is_narrowed {
