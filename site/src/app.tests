@@ -1,7 +1,7 @@
 import test_tabs { css, open_tab }
 import ./call_file { write_calls }
-import ./helpers { call }
-import ./views/small_day { drop_file }
+import ./helpers { at, call }
+import ./views/small_day { drop_file, open_calls }
 
 with test_tabs
 
@@ -53,6 +53,18 @@ test "the largest file that's allowed can be studied" {
   expect tab.count(css(".comparison tbody tr")) == 41
   tab.click("Sales")
   expect tab.texts(css(".plot .peak")) == ["Peak 500"]
+}
+
+// One call lasts into the next day's last second. The rest come 499 at a time, for a second each.
+test "the largest file can have the longest day and the sharpest rush" {
+  set_time_limit(120s)
+  rushes =
+    List.filled_by(49_999, n => call(n / 499 * 850, n / 499 * 850 + 1, office: "Office {n % 40}"))
+  tab = open_calls([call(0, at(47, 59, 59), office: "Office 0")] + rushes)
+  expect tab.texts(css(".period")) == ["00:00 to 24:00 next day"]
+
+  // On 496 lines, a rush loses 4 of its 499 calls. Five would be over 1%.
+  expect tab.has_text(css(".cautions"), " 496 lines would have met the target.")
 }
 
 test "a file with the most names that are allowed has a bar for each" {
