@@ -1,5 +1,6 @@
 // Erlang B expects calls to come at random. This finds out whether the real ones bunched up too
 // much for the lines that it recommends.
+import ./calls { hour }
 import ./plan { Plan }
 import ./replay { Demand, Losses }
 
@@ -22,6 +23,12 @@ fn is_enough(demand: Demand, plan: Plan, lines: Int) -> Bool {
 // The demand is that of the plan's selected calls.
 pub fn find_rush(demand: Demand, plan: Plan) -> Rush? {
   claim (result is none) == is_enough(demand, plan, plan.pool.lines)
+
+  claim if result is some(rush) {
+    (lines, busy) = (plan.pool.lines, plan.pool.busy.start)
+    rush.when_busiest == demand.losses(lines, busy, busy + hour)
+      and rush.in_all == demand.losses(lines, plan.hours.from * hour, plan.hours.to * hour)
+  }
 
   // No fewer lines would do, and a customer who rents more is safe too.
   claim if result is some(rush) {
