@@ -61,7 +61,6 @@ pub fn replay(calls: [Call], lines: Size) -> List<Outcome> {
   var free_at = List.filled(lines, 0), outcomes = List<Outcome>()
   in_order = by_start(calls)
   for at, call in in_order {
-    invariant outcomes.map(outcome => outcome.call) == in_order[..at]
     invariant every done in outcomes {
       if done.line is some(used) { 0 <= used < lines and done.call.end <= free_at[used] }
     }
@@ -132,6 +131,7 @@ pub proof fn demand_agrees_with_any_replay(
   lower_lines_agree(demand, lines, outcomes, outcomes.size)
 }
 
+// If the calls so far took the same lines in both replays, the next one finds the same lines free.
 proof fn lower_lines_agree(demand: Demand, lines: Size, outcomes: [Outcome], done: Size) {
   require is_replay(demand.calls, lines, outcomes) and done <= outcomes.size
   claim outcomes.size == demand.outcomes.size
@@ -148,7 +148,6 @@ proof fn lower_lines_agree(demand: Demand, lines: Size, outcomes: [Outcome], don
   if done > 0 {
     last = done - 1
     lower_lines_agree(demand, lines, outcomes, last)
-    prove outcomes[last].call == demand.outcomes[last].call
     start = outcomes[last].call.start
     prove every line in 0..lines {
       is_taken(outcomes[..last], line, start) == is_taken(demand.outcomes[..last], line, start)

@@ -46,6 +46,7 @@ pub fn find_rush(demand: Demand, plan: Plan) -> Rush? {
     if is_enough(demand, plan, middle) { enough = middle } else { too_few = middle }
   }
 
+  // Another line never adds to the losses, so these two neighbors settle every other number.
   prove every lines: Int { is_enough(demand, plan, lines) == (lines >= enough) } by {
     more_lines_never_hurt(demand, plan, lines, too_few)
     more_lines_never_hurt(demand, plan, enough, lines)

@@ -19,6 +19,7 @@ pub fn Timeline.new(take calls: List<Call>) -> Timeline {
   for second, change in changes_by_second(calls) {
     invariant count == in_progress(calls, second - 1) and talk == talk_time(calls, 0, second)
 
+    // Each call that's in progress adds a second of talk.
     prove talk_time(calls, 0, second + 1)
       == talk_time(calls, 0, second) + in_progress(calls, second)
 
