@@ -23,15 +23,15 @@ pub spec fn is_busiest(calls: [Call], hours: Hours, busy: BusyHour) -> Bool {
 pub fn busiest_hour(timeline: Timeline, hours: Hours) -> BusyHour {
   claim is_busiest(timeline.calls, hours, result)
 
-  var busiest = hour_from(timeline, hours.start())
+  var busiest = hour_from(timeline, hours.from * 60)
   for first in hours.from * 60..(hours.to - 1) * 60 + 1 {
-    candidate = hour_from(timeline, first * minute)
+    candidate = hour_from(timeline, first)
     if candidate.talk > busiest.talk { busiest = candidate }
   }
 
   busiest
 }
 
-fn hour_from(timeline: Timeline, start: Int) -> BusyHour {
-  BusyHour { start, talk: timeline.talk_between(start, start + hour) }
+fn hour_from(timeline: Timeline, first: Int) -> BusyHour {
+  BusyHour { start: first * minute, talk: timeline.talk_in_minutes(first, first + 60) }
 }

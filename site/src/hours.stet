@@ -1,4 +1,4 @@
-import ./calls { Call, hour, talk_time }
+import ./calls { Call, hour, latest_end, talk_time }
 
 // A day can run on past 24:00, so hour 24 is the first after midnight.
 pub type HourOfDay = Int where 0 <= it < 48
@@ -22,10 +22,7 @@ pub fn whole_day(calls: [Call]) -> Hours {
   claim talk_time(calls, result.from * hour, result.to * hour)
     == calls.sum(call => call.end - call.start)
 
-  var to = 24
-  for call in calls { to = max(to, call.end.ceil_div(hour)) }
-
-  Hours { from: 0, to }
+  Hours { from: 0, to: max(24, latest_end(calls).ceil_div(hour)) }
 }
 
 pub fn Hours.start(self) -> Int { @from * hour }

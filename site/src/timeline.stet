@@ -1,65 +1,91 @@
-// Turns start and end times into the number of calls in progress at each second of the day.
-import ./calls { Call, in_progress, talk_time }
-import ./hours { whole_day }
+// Turns start and end times into the calls in progress at any second, and the talk in any minutes.
+// A month has too many seconds to keep a count for each, in each of forty offices.
+import ./calls { Call, in_progress, latest_end, minute, talk_time }
 
 // The only way to get a Timeline is to count it from calls. Two of them can't be added.
-pub type Timeline { pub readonly calls: List<Call>, counts: List<Int>, talk_before: List<Int> }
-  // The counts run on until every call has ended, so nothing is in progress after them.
-  claim every call in @calls { call.end <= @counts.size }
-  claim @talk_before.size == @counts.size + 1
-  claim every second in 0..@counts.size { @counts[second] == in_progress(@calls, second) }
-  claim every second in 0..=@counts.size { @talk_before[second] == talk_time(@calls, 0, second) }
+pub type Timeline {
+  pub readonly calls: List<Call>,
+  starts: List<Int>,
+  ends: List<Int>,
+  talk_before: List<Int>,
+}
+  claim is_in_order(@starts) and is_permutation(@starts, @calls.map(call => Int(call.start)))
+  claim is_in_order(@ends) and is_permutation(@ends, @calls.map(call => Int(call.end)))
+  // The minutes run on until every call has ended, so there's no talk after them.
+  claim @talk_before.size > 0
+  claim every call in @calls { call.end <= (@talk_before.size - 1) * minute }
+  claim every at, talk in @talk_before { talk == talk_time(@calls, 0, at * minute) }
+
+spec fn is_in_order(times: [Int]) -> Bool {
+  every later in 0..times.size {
+    every earlier in 0..later { times[earlier] <= times[later] }
+  }
+}
 
 pub data Peak { at: Int, calls: Int }
 
 pub fn Timeline.new(take calls: List<Call>) -> Timeline {
   claim result.calls == old calls
 
-  var counts = List<Int>(), talk_before: List<Int> = [0], count = 0, talk = 0
-  for second, change in changes_by_second(calls) {
-    invariant count == in_progress(calls, second - 1) and talk == talk_time(calls, 0, second)
+  var talk_before: List<Int> = [0], in_minute = 0, talk = 0
+  for at, change in changes_by_minute(calls) {
+    invariant in_minute == talk_in_minute(calls, at - 1)
+      and talk == talk_time(calls, 0, at * minute)
 
-    // Each call that's in progress adds a second of talk.
-    prove talk_time(calls, 0, second + 1)
-      == talk_time(calls, 0, second) + in_progress(calls, second)
-
-    count += change
-    talk += count
-    counts.push(count)
+    in_minute += change
+    talk += in_minute
     talk_before.push(talk)
   }
 
-  Timeline { calls, counts, talk_before }
+  starts = calls.map(call => Int(call.start)).sorted()
+  ends = calls.map(call => Int(call.end)).sorted()
+  Timeline { calls, starts, ends, talk_before }
 }
 
-// For each second, the number of calls that start less the number that end.
-fn changes_by_second(calls: [Call]) -> List<Int> {
-  claim every call in calls { call.end <= result.size }
-  claim every second in 0..result.size {
-    result[second] == in_progress(calls, second) - in_progress(calls, second - 1)
+spec fn talk_in_minute(calls: [Call], at: Int) -> Int {
+  talk_time(calls, at * minute, (at + 1) * minute)
+}
+
+// How much more talk each minute has than the one before it.
+fn changes_by_minute(calls: [Call]) -> List<Int> {
+  claim every call in calls { call.end <= result.size * minute }
+  claim every at in 0..result.size {
+    result[at] == talk_in_minute(calls, at) - talk_in_minute(calls, at - 1)
   }
 
-  var changes = List.filled(whole_day(calls).end(), 0)
+  var changes = List.filled(latest_end(calls) / minute + 2, 0)
   for call in calls {
-    changes[call.start] += 1
-    if call.end < changes.size { changes[call.end] -= 1 }
+    // A start or an end changes the rest of its own minute, and all of the next.
+    changes[call.start / minute] += minute - call.start % minute
+    changes[call.start / minute + 1] += call.start % minute
+    changes[call.end / minute] -= minute - call.end % minute
+    changes[call.end / minute + 1] -= call.end % minute
   }
 
   changes
 }
 
-pub fn Timeline.calls_at(self, second: Int) -> Int {
-  require second >= 0
-  claim result == in_progress(@calls, second)
+fn count_up_to(times: [Int], second: Int) -> Int {
+  proved require is_in_order(times)
+  claim result == times.count(time => time <= second)
+  claim every at, time in times { (time <= second) == (at < result) }
 
-  if second < @counts.size { @counts[second] } else { 0 }
+  times.partition_point(time => time <= second)
 }
 
-pub fn Timeline.talk_between(self, from: Int, to: Int) -> Int {
-  require 0 <= from <= to
-  claim result == talk_time(@calls, from, to)
+pub fn Timeline.calls_at(self, second: Int) -> Int {
+  claim result == in_progress(@calls, second)
 
-  @talk_before[min(to, @counts.size)] - @talk_before[min(from, @counts.size)]
+  count_up_to(@starts, second) - count_up_to(@ends, second)
+}
+
+// The talk from the start of one minute to the start of a later one.
+pub fn Timeline.talk_in_minutes(self, from: Int, to: Int) -> Int {
+  require 0 <= from <= to
+  claim result == talk_time(@calls, from * minute, to * minute)
+
+  last = @talk_before.size - 1
+  @talk_before[min(to, last)] - @talk_before[min(from, last)]
 }
 
 // The first second between two times that has the most calls in progress.
@@ -74,10 +100,12 @@ pub fn Timeline.peak(self, from: Int, to: Int) -> Peak {
   require 0 <= from < to
   claim is_peak(@calls, from, to, result)
 
-  var at = from
-  for second in from..min(to, @counts.size) {
-    if @counts[second] > @counts[at] { at = second }
+  // The count only rises as a call starts.
+  var peak = Peak { at: from, calls: @calls_at(from) }
+  for next in count_up_to(@starts, from)..count_up_to(@starts, to - 1) {
+    count = @calls_at(@starts[next])
+    if count > peak.calls { peak = Peak { at: @starts[next], calls: count } }
   }
 
-  Peak { at, calls: @calls_at(at) }
+  peak
 }

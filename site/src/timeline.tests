@@ -26,3 +26,14 @@ test "a call that runs past midnight counts until it ends, and not in the mornin
 }
 
 expect Timeline([]).peak(0, day) == Peak { at: 0, calls: 0 }
+
+test "calls at the same time on different days don't overlap" {
+  timeline = Timeline(List.filled_by(31, n => call(n * day + at(9), n * day + at(10))))
+  expect timeline.peak(0, 31 * day) == Peak { at: at(9), calls: 1 }
+  expect timeline.peak(30 * day, 31 * day) == Peak { at: 30 * day + at(9), calls: 1 }
+}
+
+test "a minute has just its own seconds of each call" {
+  timeline = Timeline([call(10, 25), call(50, 185), call(120, 180)])
+  expect List.filled_by(7, n => timeline.talk_in_minutes(n, n + 1)) == [25, 60, 120, 5, 0, 0, 0]
+}
