@@ -30,7 +30,7 @@ pub fn reason(sized: Plan) -> Text {
 
 // What the customer should know before acting on the headline.
 pub fn cautions(sized: Plan, demand: Demand) -> List<Text> {
-  counted = demand.calls.filter(call => sized.hours.overlaps(call))
+  counted = demand.calls.filter(call => sized.chosen.overlaps(call))
   var found = List<Text>()
   if find_rush(demand, sized) is some(rush) { found.push(rush_caution(sized, rush)) }
   if office_caution(counted) is some(caution) { found.push(caution) }
@@ -72,11 +72,11 @@ fn length_caution(counted: [Call]) -> Text? {
   }
 }
 
-fn is_all_day(sized: Plan) -> Bool { sized.hours == whole_day(sized.selection.records) }
+fn is_all_day(sized: Plan) -> Bool { sized.chosen.hours == whole_day(sized.selection.records) }
 
 // Names the calls that a recommendation is for, so that it isn't taken to cover them all.
 pub fn scope(sized: Plan) -> Text {
-  (picked, chosen) = (sized.selection.filter, sized.hours)
+  (picked, chosen) = (sized.selection.filter, sized.chosen.hours)
   var parts = List<Text>()
   for facet in Facet.all {
     names = picked.picks.filter(pick => pick.facet == facet).map(pick => pick.name)

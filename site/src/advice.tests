@@ -1,12 +1,11 @@
 import ./calls { Call }
 import ./erlang { Target }
-import ./helpers { at, call, numbers_in }
-import ./hours { Hours }
+import ./helpers { at, call, numbers_in, one_day }
 import ./slow_model { rush_numbers }
 import ./call_file
 
 fn cautions_for(calls: [Call], from: Int = 0, to: Int = 24, target: Target = 100) -> List<Text> {
-  sized = plan.Traffic(calls, filter.Filter {}).plan(Hours { from, to }, target)
+  sized = plan.Traffic(calls, filter.Filter {}).plan(one_day(from, to), target)
   cautions(sized, Demand(calls))
 }
 

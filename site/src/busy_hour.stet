@@ -1,6 +1,6 @@
 // Finds the sixty minutes that have the most talk in them.
 import ./calls { Call, hour, minute, talk_time }
-import ./hours { Hours }
+import ./chosen_time { ChosenTime, is_chosen_hour }
 import ./timeline { Timeline }
 
 // `talk` is in seconds. An erlang is one line kept busy for the hour, so it's 3,600 of them.
@@ -8,23 +8,32 @@ pub data BusyHour { start: Int, talk: Int } where talk >= 0
 
 pub fn BusyHour.end(self) -> Int { @start + hour }
 
-// It starts on a minute, lies within the hours, and no other such hour has more talk. Of several
-// that tie, it's the earliest.
-pub spec fn is_busiest(calls: [Call], hours: Hours, busy: BusyHour) -> Bool {
+// Whether all sixty minutes from this one are chosen. They touch two whole hours at most.
+pub spec fn is_unbroken(chosen: ChosenTime, first: Int) -> Bool {
+  first >= 0 and is_chosen_hour(chosen, first / 60) and is_chosen_hour(chosen, (first + 59) / 60)
+}
+
+// It starts on a minute, is all chosen time, and no other such hour has more talk. Of several that
+// tie, it's the earliest.
+pub spec fn is_busiest(calls: [Call], chosen: ChosenTime, busy: BusyHour) -> Bool {
   busy.start % minute == 0
-    and hours.from * hour <= busy.start <= (hours.to - 1) * hour
+    and is_unbroken(chosen, busy.start / minute)
     and busy.talk == talk_time(calls, busy.start, busy.start + hour)
-    and every first in hours.from * 60..=(hours.to - 1) * 60 {
+    and every first: Int {
       other = talk_time(calls, first * minute, first * minute + hour)
-      other < busy.talk or (other == busy.talk and busy.start <= first * minute)
+      if is_unbroken(chosen, first) {
+        other < busy.talk or (other == busy.talk and busy.start <= first * minute)
+      }
     }
 }
 
-pub fn busiest_hour(timeline: Timeline, hours: Hours) -> BusyHour {
-  claim is_busiest(timeline.calls, hours, result)
+pub fn busiest_hour(timeline: Timeline, chosen: ChosenTime) -> BusyHour {
+  claim is_busiest(timeline.calls, chosen, result)
 
-  var busiest = hour_from(timeline, hours.from * 60)
-  for first in hours.from * 60..(hours.to - 1) * 60 + 1 {
+  (earliest, latest) = (chosen.first_hour() * 60, chosen.last_hour() * 60)
+  var busiest = hour_from(timeline, earliest)
+  for first in earliest..latest + 1 {
+    if not chosen.has_hour(first / 60) or not chosen.has_hour((first + 59) / 60) { continue }
     candidate = hour_from(timeline, first)
     if candidate.talk > busiest.talk { busiest = candidate }
   }

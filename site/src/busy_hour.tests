@@ -1,4 +1,4 @@
-import ./helpers { at, call, until_midnight }
+import ./helpers { at, call, days_without, on, one_day, until_midnight }
 import ./hours { whole_day }
 
 test "the busiest hour needn't start on the hour" {
@@ -14,7 +14,7 @@ test "it goes by time on the line, and not by the number of calls or their peak"
 
 test "only the part of a call that's inside the chosen hours counts" {
   timeline = Timeline([call(at(8), at(9, 10)), call(at(9, 55), at(12))])
-  expect busiest_hour(timeline, Hours { from: 9, to: 10 }) == BusyHour { start: at(9), talk: 900 }
+  expect busiest_hour(timeline, one_day(9, 10)) == BusyHour { start: at(9), talk: 900 }
 }
 
 test "the last of the chosen hours can be the busiest" {
@@ -24,11 +24,25 @@ test "the last of the chosen hours can be the busiest" {
 
 test "the busiest hour may cross midnight" {
   calls = [call(at(23, 30), at(25))]
-  expect busiest_hour(Timeline(calls), whole_day(calls))
+  expect busiest_hour(Timeline(calls), one_day(0, whole_day(calls).to))
     == BusyHour { start: at(23, 30), talk: 3600 }
 }
 
 test "a tie goes to the earlier hour" {
   timeline = Timeline([call(at(15), at(16)), call(at(9), at(10))])
   expect busiest_hour(timeline, until_midnight).start == at(9)
+}
+
+test "it crosses from one day to the next only where both sides are chosen" {
+  timeline = Timeline([call(on(1, 23, 20), on(2, 0, 20))])
+  choices = [
+    days_without([], 2),
+    days_without([0], 2),
+    days_without([1], 2),
+    days_without([], 2, from: 1),
+    days_without([], 2, to: 23),
+  ]
+  found = choices.map(chosen => busiest_hour(timeline, chosen))
+  expect found.map(busy => busy.start) == [on(1, 23, 20), on(2, 0), on(1, 23), on(1, 23), on(2, 0)]
+  expect found.map(busy => busy.talk) == [3600, 1200, 2400, 2400, 1200]
 }

@@ -1,9 +1,18 @@
-import ./calls { Call, hour, minute }
+import time { Date }
+import ./calls { Call, day, hour, minute }
+import ./chosen_time { ChosenTime }
+import ./days { Days }
 import ./hours { Hours }
 
 pub fn at(hours: Int, minutes: Int = 0, seconds: Int = 0) -> Int {
   hours * hour + minutes * minute + seconds
 }
+
+// It's a Monday.
+pub const march_1 = Date { year: 2027, month: 3, day: 1 }
+
+// A time on a day of March, in records that begin on the 1st.
+pub fn on(date: Int, hours: Int, minutes: Int = 0) -> Int { (date - 1) * day + at(hours, minutes) }
 
 pub fn call(
   start: Int,
@@ -15,7 +24,17 @@ pub fn call(
   Call { office, department, kind, start, end }
 }
 
-pub const until_midnight = Hours { from: 0, to: 24 }
+pub fn one_day(from: Int, to: Int) -> ChosenTime {
+  ChosenTime { days: Days.all(1), hours: Hours { from, to } }
+}
+
+pub const until_midnight = one_day(0, 24)
+
+pub fn days_without(left_out: [Int], count: Int, from: Int = 0, to: Int = 24) -> ChosenTime {
+  var kept = Days.all(count)
+  for index in left_out { _ = kept.toggle(index) }
+  ChosenTime { days: kept, hours: Hours { from, to } }
+}
 
 // The whole numbers that a sentence gives, in order.
 pub fn numbers_in(sentence: Str) -> List<Int> {

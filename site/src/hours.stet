@@ -37,10 +37,3 @@ pub fn Hours.spanning(one: HourOfDay, other: HourOfDay) -> Hours {
 
   Hours { from: min(one, other), to: max(one, other) + 1 }
 }
-
-// Whether the call is in progress at any time in these hours.
-pub fn Hours.overlaps(self, call: Call) -> Bool {
-  claim result == (talk_time([call], @from * hour, @to * hour) > 0)
-
-  call.start < @end() and @start() < call.end
-}

@@ -1,17 +1,21 @@
 // Sizes each office alone and all of them as one pool, so that the two can be compared.
-import ./busy_hour { BusyHour, busiest_hour, is_busiest }
+import time { Date }
+import ./busy_hour { BusyHour, busiest_hour, is_busiest, is_unbroken }
 import ./calls { Call, hour, in_progress, minute, talk_time }
+import ./chosen_time { ChosenTime, is_chosen_hour, is_in_chosen_time }
+import ./days { count_days, is_day_count }
 import ./erlang {
   Target, is_fewest, less_talk_never_hurts, lines_needed, meets, sharing_never_hurts,
 }
 import ./filter { Facet, Filter, is_selected }
 import ./hours { Hours, is_whole_day, whole_day }
-import ./timeline { Peak, Timeline, is_peak }
+import ./timeline { Peak, Timeline, is_chosen_peak }
 
 part proofs/plan
 
-// All of one customer's calls, and the filter that picks some of them.
-pub data Selection { records: List<Call>, filter: Filter }
+// All of one customer's calls, and the filter that picks some of them. Dated records count their
+// seconds from the start of `first_date`.
+pub data Selection { records: List<Call>, first_date: Date?, filter: Filter }
 
 pub spec fn Selection.calls(self) -> [Call] { @records.filter(call => is_selected(@filter, call)) }
 
@@ -21,13 +25,18 @@ pub data OfficeTraffic { name: Text, timeline: Timeline }
 pub type Traffic {
   pub readonly selection: Selection,
   pub readonly day: Hours,
+  pub readonly day_count: Int,
   pub readonly pool: Timeline,
   pub readonly offices: List<OfficeTraffic>,
 }
   claim @pool.calls == @selection.calls()
-  // The day is the customer's, whatever the filter, and has every second of every selected call.
-  claim is_whole_day(@selection.records, @day)
-  claim talk_time(@pool.calls, @day.from * hour, @day.to * hour)
+  // The days are the customer's, whatever the filter, and have every second of every selected call.
+  claim if @selection.first_date is none {
+    is_whole_day(@selection.records, @day) and @day_count == 1
+  } else {
+    @day == Hours { from: 0, to: 24 } and is_day_count(@selection.records, @day_count)
+  }
+  claim talk_time(@pool.calls, @day.from * hour, ((@day_count - 1) * 24 + @day.to) * hour)
     == @pool.calls.sum(call => call.end - call.start)
   claim every office in @offices {
     office.timeline.calls == @pool.calls.filter(call => call.office == office.name)
@@ -40,8 +49,8 @@ pub type Traffic {
     every earlier in 0..later { @offices[earlier].name != @offices[later].name }
   }
 
-pub fn Traffic.new(calls: [Call], filter: Filter) -> Traffic {
-  claim result.selection == Selection { records: calls, filter }
+pub fn Traffic.new(calls: [Call], filter: Filter, first_date: Date? = none) -> Traffic {
+  claim result.selection == Selection { records: calls, first_date, filter }
 
   selected = filter.select(calls)
   names = Facet.office.names_in(calls)
@@ -61,8 +70,9 @@ pub fn Traffic.new(calls: [Call], filter: Filter) -> Traffic {
   }
 
   Traffic {
-    selection: Selection { records: calls, filter },
-    day: whole_day(calls),
+    selection: Selection { records: calls, first_date, filter },
+    day: if first_date is none { whole_day(calls) } else { Hours { from: 0, to: 24 } },
+    day_count: if first_date is none { 1 } else { count_days(calls) },
     pool: Timeline(selected),
     offices,
   }
@@ -71,39 +81,35 @@ pub fn Traffic.new(calls: [Call], filter: Filter) -> Traffic {
 pub data Sizing { peak: Peak, busy: BusyHour, lines: Int }
 
 // All that a sizing says follows from these calls, and from nothing else.
-pub spec fn is_sized(calls: [Call], hours: Hours, target: Target, sizing: Sizing) -> Bool {
-  is_peak(calls, hours.from * 3600, hours.to * 3600, sizing.peak)
-    and is_busiest(calls, hours, sizing.busy)
+pub spec fn is_sized(calls: [Call], chosen: ChosenTime, target: Target, sizing: Sizing) -> Bool {
+  is_chosen_peak(calls, chosen, sizing.peak)
+    and is_busiest(calls, chosen, sizing.busy)
     and is_fewest(sizing.busy.talk, sizing.lines, target)
 }
 
-fn size(timeline: Timeline, hours: Hours, target: Target) -> Sizing {
-  claim is_sized(timeline.calls, hours, target, result)
+fn size(timeline: Timeline, chosen: ChosenTime, target: Target) -> Sizing {
+  claim is_sized(timeline.calls, chosen, target, result)
 
-  busy = busiest_hour(timeline, hours)
-  Sizing {
-    peak: timeline.peak(hours.start(), hours.end()),
-    busy,
-    lines: lines_needed(busy.talk, target),
-  }
+  busy = busiest_hour(timeline, chosen)
+  Sizing { peak: timeline.peak_in(chosen), busy, lines: lines_needed(busy.talk, target) }
 }
 
 pub data OfficePlan { key name: Text, sizing: Sizing }
 
 // A plan keeps what it was made for. No code can pair its figures with other calls, another filter,
-// other hours or another target.
+// other days or hours, or another target.
 pub type Plan {
   pub readonly selection: Selection,
-  pub readonly hours: Hours,
+  pub readonly chosen: ChosenTime,
   pub readonly target: Target,
   pub readonly pool: Sizing,
   pub readonly offices: List<OfficePlan>,
 }
-  claim is_sized(@selection.calls(), @hours, @target, @pool)
+  claim is_sized(@selection.calls(), @chosen, @target, @pool)
   claim every office in @offices {
     is_sized(
       @selection.calls().filter(call => call.office == office.name),
-      @hours,
+      @chosen,
       @target,
       office.sizing,
     )
@@ -115,32 +121,30 @@ pub type Plan {
     every earlier in 0..later { @offices[earlier].name != @offices[later].name }
   }
 
-pub fn Traffic.plan(self, hours: Hours, target: Target) -> Plan {
-  claim result.selection == @selection and result.hours == hours and result.target == target
+pub fn Traffic.plan(self, chosen: ChosenTime, target: Target) -> Plan {
+  claim result.selection == @selection and result.chosen == chosen and result.target == target
   claim result.offices.size == @offices.size
   claim every i, office in result.offices { office.name == @offices[i].name }
 
   Plan {
     selection: @selection,
-    hours,
+    chosen,
     target,
-    pool: size(@pool, hours, target),
+    pool: size(@pool, chosen, target),
     offices: @offices.map(office => OfficePlan {
       name: office.name,
-      sizing: size(office.timeline, hours, target),
+      sizing: size(office.timeline, chosen, target),
     }),
   }
 }
 
 pub fn Plan.has_calls(self) -> Bool {
-  claim result == any call in @selection.calls() {
-    call.start < @hours.to * hour and @hours.from * hour < call.end
-  }
+  claim result == any call in @selection.calls() { is_in_chosen_time(@chosen, call) }
 
-  // A customer with a call in the chosen hours is never told to rent nothing.
+  // A customer with a call in the chosen time is never told to rent nothing.
   claim result == (@pool.lines > 0)
 
-  proof a_call_needs_a_line(@selection.calls(), @hours, @target, @pool)
+  proof a_call_needs_a_line(@selection.calls(), @chosen, @target, @pool)
   @pool.peak.calls > 0
 }
 

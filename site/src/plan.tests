@@ -1,7 +1,7 @@
 import ./filter { Pick }
-import ./helpers { at, call, until_midnight }
+import ./helpers { at, call, days_without, march_1, one_day, until_midnight }
 import ./hours { HourOfDay }
-import ./slow_model { Figures, day_end, figures_for, lines_for }
+import ./slow_model { Figures, day_end, figures_for, figures_on_days, lines_for }
 
 // Leeds has two erlangs at nine, and York has three at two.
 fn two_offices() -> List<Call> {
@@ -40,7 +40,7 @@ test "sharing never takes more lines" (
       office: if is_york { "York" } else { "Leeds" },
     )
   )
-  plan = Traffic(calls, Filter {}).plan(Hours { from, to: 48 }, target)
+  plan = Traffic(calls, Filter {}).plan(one_day(from, 48), target)
   expect 0 <= plan.split_saving().by_timing <= plan.saved_lines()
   expect plan.offices.all(office => office.sizing.lines <= plan.pool.lines)
 }
@@ -60,7 +60,7 @@ test "the saving is split promptly when 24 offices each fill an hour of their ow
   traffic = Traffic(calls, Filter {})
   for to in 1..=24 {
     for target in [10, 50, 100, 200, 500, 1000] {
-      split = traffic.plan(Hours { from: 0, to }, target).split_saving()
+      split = traffic.plan(one_day(0, to), target).split_saving()
       expect split.by_timing == lines_for(to * 500 * hour, target) - lines_for(500 * hour, target)
     }
   }
@@ -104,7 +104,8 @@ test "a plan for up to seven offices agrees with the slow model" (
   calls = drawn.map(((office, mark, length)) => drawn_call(office, mark, length))
   var filter = Filter {}
   if is_filtered { filter.toggle(:department, "0") }
-  plan = Traffic(calls, filter).plan(Hours.spanning(one, other), target)
+  plan = Traffic(calls, filter)
+    .plan(ChosenTime { ..until_midnight, hours: Hours.spanning(one, other) }, target)
 
   (from, to) = (min(one, other), max(one, other) + 1)
   kept = calls.filter(it => not is_filtered or it.department == "0")
@@ -118,4 +119,28 @@ test "a plan for up to seven offices agrees with the slow model" (
   expect (plan.separate_lines(), plan.saved_lines()) == (separate, separate - pool.lines)
   expect plan.split_saving()
     == Split { by_timing: at_once - pool.lines, by_size: separate - at_once }
+}
+
+// The calls are near the midnights of four days, and some of the first three days are left out.
+test "a plan for several days agrees with the slow model" (
+  drawn: List<(u8, u8, u8)>,
+  is_left_out: [Bool; 3],
+  edges: u8,
+  target: Target,
+) {
+  set_time_limit(120s)
+  calls = drawn.map(((office, mark, length)) => {
+    start = at(Int(mark) % 3 * 24 + 22, Int(mark) / 3 % 24 * 10, Int(office) % 3 * 29)
+    call(start, start + at(0, Int(length) % 20 * 10 + 10), office: "{office % 2}")
+  })
+
+  left_out = [0, 1, 2].filter(index => is_left_out[index])
+  kept = [0, 1, 2, 3].filter(index => not left_out.has(index))
+  (from, to) = [(0, 24), (0, 24), (1, 24), (0, 23), (0, 1), (23, 24)][edges % 6]
+  plan = Traffic(calls, Filter {}, march_1).plan(days_without(left_out, 4, from, to), target)
+  expect figures_of(plan.pool) == figures_on_days(calls, kept, from, to, target)
+  for office in plan.offices {
+    own = calls.filter(it => it.office == office.name)
+    expect figures_of(office.sizing) == figures_on_days(own, kept, from, to, target)
+  }
 }

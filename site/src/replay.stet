@@ -1,5 +1,6 @@
 // Plays the recorded calls through some lines, to see who would really have heard a busy signal.
-import ./calls { Call }
+import ./calls { Call, hour }
+import ./chosen_time { ChosenTime }
 import ./erlang { Target, certain }
 
 // A call with no line heard a busy signal. As in Erlang B, it doesn't wait or try again.
@@ -84,6 +85,8 @@ pub fn Outcome.is_refused_between(self, from: Int, to: Int) -> Bool {
   @line is none and from <= @call.start < to
 }
 
+fn Outcome.starts_in(self, chosen: ChosenTime) -> Bool { chosen.has_hour(@call.start / hour) }
+
 pub data Losses { refused: Int, made: Int }
 
 // Counts the calls that start between two times.
@@ -91,6 +94,14 @@ pub fn losses(outcomes: [Outcome], from: Int, to: Int) -> Losses {
   Losses {
     refused: outcomes.count(outcome => outcome.is_refused_between(from, to)),
     made: outcomes.count(outcome => from <= outcome.call.start < to),
+  }
+}
+
+// Counts the calls that start in the chosen time.
+pub fn losses_in(outcomes: [Outcome], chosen: ChosenTime) -> Losses {
+  Losses {
+    refused: outcomes.count(outcome => outcome.line is none and outcome.starts_in(chosen)),
+    made: outcomes.count(outcome => outcome.starts_in(chosen)),
   }
 }
 
@@ -117,6 +128,13 @@ pub fn Demand.losses(self, lines: Int, from: Int, to: Int) -> Losses {
   }
 }
 
+pub fn Demand.losses_in(self, lines: Int, chosen: ChosenTime) -> Losses {
+  Losses {
+    refused: @outcomes.count(it => not it.fits(lines) and it.starts_in(chosen)),
+    made: @outcomes.count(it => it.starts_in(chosen)),
+  }
+}
+
 // These are just the losses of a replay on that many lines.
 pub proof fn demand_agrees_with_any_replay(
   demand: Demand,
@@ -124,9 +142,11 @@ pub proof fn demand_agrees_with_any_replay(
   outcomes: [Outcome],
   from: Int,
   to: Int,
+  chosen: ChosenTime,
 ) {
   require is_replay(demand.calls, lines, outcomes)
   claim demand.losses(lines, from, to) == losses(outcomes, from, to)
+  claim demand.losses_in(lines, chosen) == losses_in(outcomes, chosen)
 
   lower_lines_agree(demand, lines, outcomes, outcomes.size)
 }

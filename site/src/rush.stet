@@ -12,7 +12,7 @@ fn losses_when_busiest(demand: Demand, plan: Plan, lines: Int) -> Losses {
 }
 
 fn losses_in_all(demand: Demand, plan: Plan, lines: Int) -> Losses {
-  demand.losses(lines, plan.hours.start(), plan.hours.end())
+  demand.losses_in(lines, plan.chosen)
 }
 
 fn is_enough(demand: Demand, plan: Plan, lines: Int) -> Bool {
@@ -27,7 +27,7 @@ pub fn find_rush(demand: Demand, plan: Plan) -> Rush? {
   claim if result is some(rush) {
     (lines, busy) = (plan.pool.lines, plan.pool.busy.start)
     rush.when_busiest == demand.losses(lines, busy, busy + hour)
-      and rush.in_all == demand.losses(lines, plan.hours.from * hour, plan.hours.to * hour)
+      and rush.in_all == demand.losses_in(lines, plan.chosen)
   }
 
   // No fewer lines would do, and a customer who rents more is safe too.

@@ -11,21 +11,41 @@ pub fn day_end(calls: [Call]) -> Int {
   end
 }
 
-// The hours run from one o'clock up to a later one, and the target is in hundredths of a percent.
-pub fn figures_for(calls: [Call], from: Int, to: Int, target: Int) -> Figures {
-  var peak = 0, peak_at = from * 3600
-
-  // The count only rises as a call starts.
-  for second in calls.map(call => max(Int(call.start), from * 3600)).sorted() {
-    count = calls.count(call => call.start <= second and second < call.end)
-    if second < to * 3600 and count > peak { (peak, peak_at) = (count, second) }
+// The unbroken stretches of chosen time, in seconds. The days are in order, and the first is day 0.
+fn stretches(days: [Int], from: Int, to: Int) -> List<(Int, Int)> {
+  var found = List<(Int, Int)>()
+  for day in days {
+    (start, end) = ((day * 24 + from) * 3600, (day * 24 + to) * 3600)
+    if found.size > 0 and found[found.size - 1].1 == start {
+      found[found.size - 1].1 = end
+    } else {
+      found.push((start, end))
+    }
   }
 
-  var talk = 0, busy_start = from * 3600
-  for start in from * 3600..=(to - 1) * 3600 by 60 {
-    seconds =
-      calls.sum(call => max(0, min(Int(call.end), start + 3600) - max(Int(call.start), start)))
-    if seconds > talk { (talk, busy_start) = (seconds, start) }
+  found
+}
+
+// The hours run from one o'clock up to a later one, and the target is in hundredths of a percent.
+pub fn figures_for(calls: [Call], from: Int, to: Int, target: Int) -> Figures {
+  figures_on_days(calls, [0], from, to, target)
+}
+
+pub fn figures_on_days(calls: [Call], days: [Int], from: Int, to: Int, target: Int) -> Figures {
+  chosen = stretches(days, from, to)
+  var peak = 0, peak_at = chosen[0].0, talk = 0, busy_start = chosen[0].0
+  for (opens, closes) in chosen {
+    // The count only rises as a call starts.
+    for second in calls.map(call => max(Int(call.start), opens)).sorted() {
+      count = calls.count(call => call.start <= second and second < call.end)
+      if second < closes and count > peak { (peak, peak_at) = (count, second) }
+    }
+
+    for start in opens..=closes - 3600 by 60 {
+      seconds =
+        calls.sum(call => max(0, min(Int(call.end), start + 3600) - max(Int(call.start), start)))
+      if seconds > talk { (talk, busy_start) = (seconds, start) }
+    }
   }
 
   Figures { peak, peak_at, busy_start, talk, lines: lines_for(talk, target) }

@@ -1,6 +1,8 @@
 // The page's state: whose calls are open, what's selected, and what follows from that.
 import ./brush
 import ./calls { Call }
+import ./chosen_time { ChosenTime }
+import ./days { Days }
 import ./erlang { Target }
 import ./filter { Facet, Filter }
 import ./plan { Traffic }
@@ -13,6 +15,7 @@ pub data Upload { name: Text, calls: List<Call> }
 pub var sample: Sample? = Sample.insurer
 pub var upload: Upload? = none
 pub var picked = Filter {}
+pub var chosen_days = Days.all(1)
 pub var target: Target = 100
 
 pub live customer: Text = if @sample is some(open) {
@@ -26,10 +29,11 @@ pub live is_narrowed = not @picked.picks.is_empty() or not brush.is_whole_day
 pub live records: List<Call> =
   @sample?.calls() else (@upload?.calls else panic("with no sample, there's an upload"))
 
-pub live in_hours = @records.filter(call => brush.chosen.overlaps(call))
+pub live chosen = ChosenTime { days: @chosen_days, hours: brush.chosen }
+pub live in_chosen_time = @records.filter(call => @chosen.overlaps(call))
 pub live traffic = Traffic(@records, @picked)
 pub live day = @traffic.day
-pub live sized = @traffic.plan(brush.chosen, @target)
+pub live sized = @traffic.plan(@chosen, @target)
 pub live demand = Demand(@traffic.pool.calls)
 live office_names = Facet.office.names_in(@records)
 
@@ -42,7 +46,7 @@ tested claim match @sample {
 }
 
 tested claim @sized.selection.filter == @picked
-tested claim @sized.hours == brush.chosen
+tested claim @sized.chosen.hours == brush.chosen
 tested claim @sized.target == @target
 
 // The chosen hours never lie outside the present customer's day.

@@ -1,6 +1,7 @@
 // Turns start and end times into the calls in progress at any second, and the talk in any minutes.
 // A month has too many seconds to keep a count for each, in each of forty offices.
-import ./calls { Call, in_progress, latest_end, minute, talk_time }
+import ./calls { Call, hour, in_progress, latest_end, minute, talk_time }
+import ./chosen_time { ChosenTime, is_chosen_hour }
 
 // The only way to get a Timeline is to count it from calls. Two of them can't be added.
 pub type Timeline {
@@ -108,4 +109,31 @@ pub fn Timeline.peak(self, from: Int, to: Int) -> Peak {
   }
 
   peak
+}
+
+// The first chosen second that has the most calls in progress.
+pub spec fn is_chosen_peak(calls: [Call], chosen: ChosenTime, peak: Peak) -> Bool {
+  peak.at >= 0
+    and is_chosen_hour(chosen, peak.at / hour)
+    and peak.calls == in_progress(calls, peak.at)
+    and every second: Int {
+      count = in_progress(calls, second)
+      if second >= 0 and is_chosen_hour(chosen, second / hour) {
+        count < peak.calls or (count == peak.calls and peak.at <= second)
+      }
+    }
+}
+
+pub fn Timeline.peak_in(self, chosen: ChosenTime) -> Peak {
+  claim is_chosen_peak(@calls, chosen, result)
+
+  first = chosen.first_hour()
+  var highest = @peak(first * hour, (first + 1) * hour)
+  for at in first + 1..chosen.last_hour() + 1 {
+    if not chosen.has_hour(at) { continue }
+    candidate = @peak(at * hour, (at + 1) * hour)
+    if candidate.calls > highest.calls { highest = candidate }
+  }
+
+  highest
 }

@@ -54,8 +54,8 @@ proof fn the_pool_is_no_busier(plan: Plan) {
   prove plan.pool.busy.talk == plan.offices.sum(office => office_talk(calls, office.name, from))
 }
 
-proof fn no_hour_is_busier(calls: [Call], hours: Hours, busy: BusyHour, first: Int) {
-  require is_busiest(calls, hours, busy) and hours.from * 60 <= first <= (hours.to - 1) * 60
+proof fn no_hour_is_busier(calls: [Call], chosen: ChosenTime, busy: BusyHour, first: Int) {
+  require is_busiest(calls, chosen, busy) and is_unbroken(chosen, first)
   claim talk_time(calls, first * minute, first * minute + hour) <= busy.talk
 }
 
@@ -64,23 +64,14 @@ proof fn an_office_needs_no_more(plan: Plan, office: OfficePlan) {
   claim office.sizing.lines <= plan.pool.lines
 
   (calls, busy) = (plan.selection.calls(), office.sizing.busy)
-  no_hour_is_busier(calls, plan.hours, plan.pool.busy, busy.start / minute)
+  no_hour_is_busier(calls, plan.chosen, plan.pool.busy, busy.start / minute)
   less_talk_never_hurts(busy.talk, plan.pool.busy.talk, plan.pool.lines, plan.target)
 }
 
-proof fn a_call_needs_a_line(calls: [Call], hours: Hours, target: Target, sizing: Sizing) {
-  require is_sized(calls, hours, target, sizing)
-  claim (sizing.peak.calls > 0) == any call in calls {
-    call.start < hours.to * hour and hours.from * hour < call.end
-  }
-
+proof fn a_call_needs_a_line(calls: [Call], chosen: ChosenTime, target: Target, sizing: Sizing) {
+  require is_sized(calls, chosen, target, sizing)
+  claim (sizing.peak.calls > 0) == any call in calls { is_in_chosen_time(chosen, call) }
   claim (sizing.peak.calls > 0) == (sizing.lines > 0)
 
-  if calls.first_where(call => call.start < hours.to * hour and hours.from * hour < call.end)
-      is some(found) {
-    second = max(found.start, hours.from * hour)
-    prove in_progress(calls, second) > 0
-    first = second / hour * 60
-    no_hour_is_busier(calls, hours, sizing.busy, first)
-  }
+  no_hour_is_busier(calls, chosen, sizing.busy, sizing.peak.at / hour * 60)
 }

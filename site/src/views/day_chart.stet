@@ -1,6 +1,7 @@
 // The day's calls in progress, stacked by office, with the lines that they need drawn over them.
 import ../brush
 import ../calls { hour }
+import ../chosen_time { ChosenTime }
 import ../hours { HourOfDay }
 import ../skyline { Column, axis_step, column_seconds, layer, outline, percent_of }
 import ../study
@@ -12,7 +13,7 @@ pub view DayChart() {
   live stack = skyline.columns(study.traffic)
 
   // The scale suits the whole day, so that the chart holds still while hours are being chosen.
-  live day_plan = study.traffic.plan(study.day, study.target)
+  live day_plan = study.traffic.plan(ChosenTime { days: study.chosen_days, hours: study.day }, study.target)
   live top = max(@day_plan.pool.lines, @day_plan.pool.peak.calls) * 9 / 8 + 1
 
   fn move_readout(column: Int) {

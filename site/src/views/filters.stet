@@ -23,7 +23,7 @@ view FacetBars(facet: Facet) {
   // Offices stay in the order of the chart's layers.
   live found = facet.names_in(study.records)
   live names = if facet == :office { @found } else { @found.sorted() }
-  live tallies = study.picked.tally(study.in_hours, facet, @names)
+  live tallies = study.picked.tally(study.in_chosen_time, facet, @names)
   live most = @tallies.map(tally => tally.calls).max() else 0
 
   <section class="facet-{facet.name}" aria-label={facet.title} tabindex="-1">

@@ -46,7 +46,7 @@ pub view RecordsButton() {
 }
 
 view RecordsDialog(on.close) {
-  live selected = study.picked.select(study.in_hours).sorted_by(call => call.start)
+  live selected = study.picked.select(study.in_chosen_time).sorted_by(call => call.start)
   live rows = List.filled_by(@selected.size, id => record_of(id, @selected[id]))
   live columns = [
     data_table.column("office", "Office"),

@@ -4,7 +4,7 @@ import ../calls { hour, minute }
 import ../erlang { busy_chances }
 import ../hours { Hours }
 import ../plan { Sizing }
-import ../replay { Outcome, losses }
+import ../replay { Outcome, losses, losses_in }
 import ../skyline { percent_of }
 import ../study
 import ../words { percent, period, share }
@@ -91,7 +91,7 @@ view Chances(pool: Sizing, edit tried: Int) {
 
 view Outcomes(outcomes: List<Outcome>, lines: Int, pool: Sizing) {
   (from, to) = (brush.chosen.start(), brush.chosen.end())
-  in_all = losses(outcomes, from, to)
+  in_all = losses_in(outcomes, study.chosen)
   when_busiest = losses(outcomes, pool.busy.start, pool.busy.end())
 
   <div>
