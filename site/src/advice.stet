@@ -2,7 +2,6 @@
 import ./calls { Call, hour }
 import ./erlang { busy_chance }
 import ./filter { Facet }
-import ./hours { whole_day }
 import ./plan { Plan, Sizing }
 import ./replay { Demand }
 import ./rush { Rush, find_rush }
@@ -72,7 +71,7 @@ fn length_caution(counted: [Call]) -> Text? {
   }
 }
 
-fn is_all_day(sized: Plan) -> Bool { sized.chosen.hours == whole_day(sized.selection.records) }
+fn is_all_day(sized: Plan) -> Bool { sized.chosen.hours == sized.selection.day() }
 
 // Names the calls that a recommendation is for, so that it isn't taken to cover them all.
 pub fn scope(sized: Plan) -> Text {

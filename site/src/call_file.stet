@@ -1,15 +1,15 @@
-// Reads and writes one day of call records as CSV.
+// Reads and writes call records as CSV.
 import csv
+import time { Date, days_between }
 import unicode
-import ./calls { Call, day, hour, minute }
+import ./calls { Call, day, hour, latest_end, max_dates, minute }
 import ./filter { Facet }
-import ./hours { whole_day }
 import ./spellings { Spellings }
 import ./timeline { Timeline }
-import ./words { running_clock }
+import ./words { file_clock }
 
 // Past these limits, the page would stall at every click.
-const max_calls = 50_000
+const max_calls = 100_000
 const max_calls_at_once = 500
 
 table max_names(facet: Facet) -> Int {
@@ -22,7 +22,10 @@ const column_names: List<Text> = ["office", "department", "type", "start", "end"
 pub data Unreadable { reason: Text }
 
 // `unanswered` counts the rows that were left out because they end as they start.
-pub data CallFile { calls: List<Call> = [], unanswered: Int = 0 }
+pub data CallFile { calls: List<Call> = [], first_date: Date? = none, unanswered: Int = 0 }
+
+// A start or an end, as a row gives it.
+data Time { date: Date?, second: Int }
 
 pub fn read_calls(text: Str) -> CallFile {
   file = read_rows(with_blank_lines_emptied(text)) catch csv.ParseError(error) {
@@ -43,7 +46,7 @@ fn refusal(calls: [Call]) -> Text? {
     }
   }
 
-  if Timeline(calls).peak(0, whole_day(calls).end()).calls > max_calls_at_once {
+  if Timeline(calls).peak(0, latest_end(calls)).calls > max_calls_at_once {
     return "It has more than {max_calls_at_once} calls in progress at once."
   }
 
@@ -73,33 +76,75 @@ fn read_rows(text: Str) -> CallFile {
   separator = csv.guess_separator(text)
   repaired = csv.repair(text, separator)  // A Mac's spreadsheet may end its lines in a lone CR.
   var reader = csv.named_reader(repaired, separator), file = CallFile {}, spellings = Spellings()
+  var dates = List<Date>(), has_dates = false, first_undated_row: Int? = none
   reader.rename_columns(name => unicode.name_key(name))
   while reader.next() {
     // A spreadsheet saves an empty row as ",,,,".
     if reader.row.all(it => looks_empty(it)) { continue }
-    if read_call(reader, edit spellings) is some(call) {
+
+    // Rows are numbered as in a spreadsheet, which counts the columns' names and any empty lines.
+    row = reader.row_number
+    (start, end) = (start_in(reader, row), time_in(reader, "end", row))
+    if start.date is none and end.date is not none { fail undated_start(row) }
+    if start.date is none {
+      first_undated_row = first_undated_row else row
+    } else {
+      has_dates = true
+    }
+
+    if has_dates and first_undated_row is some(undated) { fail undated_start(undated) }
+
+    if read_call(reader, start, end, edit spellings) is some(call) {
       file.calls.push(call)
+      if start.date is some(date) { dates.push(date) }
     } else {
       file.unanswered += 1
     }
   }
 
+  file.move_to_dates(dates)
   file
 }
 
-fn read_call(reader: csv.Reader, edit spellings: Spellings) -> Call? {
-  // Rows are numbered as in a spreadsheet, which counts the columns' names and any empty lines.
+fn undated_start(row: Int) -> Unreadable {
+  Unreadable { reason: "The start in row {row} has no date, though the file has dates." }
+}
+
+// Each call is read as if its own date were the first, since rows come in any order.
+fn CallFile.move_to_dates(edit self, dates: [Date]) {
+  first = dates.min() else return
+  for index, date in dates {
+    days_later = days_between(first, date)
+    if days_later >= max_dates {
+      fail Unreadable {
+        reason: "Its starts span more than {max_dates} dates: one is on {first}, and one on {date}.",
+      }
+    }
+
+    (call, shift) = (@calls[index], days_later * day)
+    @calls[index] = Call { ..call, start: call.start + shift, end: call.end + shift }
+  }
+
+  @first_date = first
+}
+
+fn read_call(reader: csv.Reader, from: Time, to: Time, edit spellings: Spellings) -> Call? {
   row = reader.row_number
-  start = time_in(reader, "start", row)
-  var end = time_in(reader, "end", row)
+  (start, end) = (from.second, end_second(from, to))
   if start >= day {
     fail Unreadable { reason: "Row {row} starts after the day is over." }
   }
 
-  // A call from 23:58 to 00:03 ran past midnight, but one from 10:05 to 10:00 is a mistake.
-  if start - end > day / 2 { end += day }
+  if end >= 2 * day {
+    fail Unreadable { reason: "Row {row} ends later than the date after its start." }
+  }
+
   if end < start {
     fail Unreadable { reason: "Row {row} ends before it starts." }
+  }
+
+  if from.date is some(date) and date.plus_days(end / day) is none {
+    fail Unreadable { reason: "Row {row} ends after the year 9999." }
   }
 
   if end == start { return none }
@@ -113,6 +158,16 @@ fn read_call(reader: csv.Reader, edit spellings: Spellings) -> Call? {
   }
 }
 
+// It counts from the midnight before the start.
+fn end_second(start: Time, end: Time) -> Int {
+  if start.date is some(first) and end.date is some(last) {
+    return days_between(first, last) * day + end.second
+  }
+
+  // A call from 23:58 to 00:03 ran past midnight, but one from 10:05 to 10:00 is a mistake.
+  if start.second - end.second > day / 2 { end.second + day } else { end.second }
+}
+
 fn cell(reader: csv.Reader, column: Str) -> Text {
   text = reader.get(column) else fail Unreadable { reason: "It has no “{column}” column." }
   unicode.trim(text)
@@ -123,9 +178,37 @@ fn name_in(reader: csv.Reader, column: Str) -> Text {
   csv.unescape_formula(cell(reader, column))
 }
 
-fn time_in(reader: csv.Reader, column: Str, row: Int) -> Int {
-  parse_time(cell(reader, column))
-    else fail Unreadable { reason: "The {column} in row {row} isn't a time such as 09:30:15." }
+// A start may be dated by itself, by the `date` column, or by both.
+fn start_in(reader: csv.Reader, row: Int) -> Time {
+  start = time_in(reader, "start", row)
+  written = unicode.trim(reader.get("date") else return start)
+  if written.is_empty() { return start }
+  date = Date.parse(written)
+    else fail Unreadable { reason: "The date in row {row} isn't a real date such as 2027-03-01." }
+  if start.date is some(own) and own != date {
+    fail Unreadable { reason: "The start in row {row} disagrees with its date." }
+  }
+
+  Time { ..start, date }
+}
+
+fn time_in(reader: csv.Reader, column: Str, row: Int) -> Time {
+  text = cell(reader, column)
+  if parse_time(text) is some(second) { return Time { date: none, second } }
+  if parse_dated_time(text) is some(dated) { return dated }
+  looks_dated = text.bytes.count(byte => byte is '-' | '/' | '.') >= 2
+  wanted = if looks_dated {
+    "a real date and time such as 2027-03-01 09:30:15, with no time zone"
+  } else {
+    "a time such as 09:30:15"
+  }
+
+  fail Unreadable { reason: "The {column} in row {row} isn't {wanted}." }
+}
+
+fn parse_dated_time(text: Str) -> Time? {
+  (date_text, some(time_text)) = text.cut(if text.has('T') { 'T' } else { ' ' }) else return none
+  Time { date: try Date.parse(date_text), second: try parse_time(time_text) }
 }
 
 fn parse_time(text: Str) -> Int? {
@@ -142,7 +225,7 @@ fn number_below(limit: Int, digits: Str) -> Int? {
   if number < limit { Int(number) } else { none }
 }
 
-pub fn write_calls(calls: [Call]) -> Text {
+pub fn write_calls(calls: [Call], first_date: Date? = none) -> Text {
   var writer = csv.Writer.for_people(',')
   writer.write_row(column_names)
   for call in calls {
@@ -150,8 +233,8 @@ pub fn write_calls(calls: [Call]) -> Text {
       call.office,
       call.department,
       call.kind,
-      running_clock(call.start),
-      running_clock(call.end),
+      file_clock(first_date, call.start),
+      file_clock(first_date, call.end),
     ])
   }
 

@@ -1,4 +1,4 @@
-import ./helpers { at, call }
+import ./helpers { at, call, march_1, on }
 import ./samples { Sample }
 
 const header = "office,department,type,start,end\n"
@@ -84,10 +84,11 @@ test "a mistake is explained, with its row" {
   expect reason_for("{before}24:00,24:05") == "Row 3 starts after the day is over."
   expect reason_for("{before}9:00").starts_with("Line 3 isn't valid CSV")
   expect reason_for("office,start,end\na,1:00,2:00") == "It has no “department” column."
+  expect reason_for("{before}1:00,2027-01-08 09:00")
+    == "The start in row 3 has no date, though the file has dates."
   expect reason_for(header) == "It has no calls."
 
-  time =
-    each("", "9", "9:60", "9:00:60", "-9:00", "48:00", "9:00 PM", "9:00:00:00", "2027-01-08 09:00")
+  time = each("", "9", "9:60", "9:00:60", "-9:00", "48:00", "9:00 PM", "9:00:00:00")
   expect reason_for("{before}1:00,{time}") == "The end in row 3 isn't a time such as 09:30:15."
 }
 
@@ -203,7 +204,8 @@ test "a file that would stall the page is refused" {
     == "It has more than 500 calls in progress at once."
   expect refusal(List.filled_by(41, n => call(0, 9, office: "{n}")))
     == "It has more than 40 offices."
-  expect refusal(List.filled_by(50_001, n => call(n, n + 1))) == "It has more than 50,000 calls."
+  expect refusal(List.filled_by(100_000, n => call(n, n + 1))) is none
+  expect refusal(List.filled_by(100_001, n => call(n, n + 1))) == "It has more than 100,000 calls."
 }
 
 test "a file whose type column holds each call's own number is refused" {
@@ -226,4 +228,88 @@ test "every group of bars has a limit, which a file may reach but not pass" {
     expect refusal(with_names(facet, count))
       == "It has more than {most.with_commas()} {facet.plural}."
   }
+}
+
+// Each row is a date, a start and an end.
+fn dated(rows: [Text]) -> Text {
+  "office,department,type,Date,start,end\n{rows.map(row => "Leeds,Sales,Inbound,{row}\n").join("")}"
+}
+
+test "a start may be dated by its column or by itself, and its end may be dated too" {
+  start = each(
+    "2027-03-01,23:58",
+    ",2027-03-01 23:58",
+    ",2027-03-01T23:58:00",
+    " 2027-03-01 ,2027-03-01 23:58",
+  )
+  end = each("00:03", "24:03", "2027-03-02 00:03", "2027-03-02T0:03:00")
+  expect read_calls(dated(["{start},{end}"]))
+    == CallFile { calls: [call(on(1, 23, 58), on(2, 0, 3))], first_date: march_1 }
+}
+
+test "the first date is that of the earliest call, in any row" {
+  file = read_calls(dated(["2027-03-03,9:00,9:05", "2027-01-01,9:00,9:00", "2027-03-01,8:00,8:05"]))
+  calls = [call(on(3, 9), on(3, 9, 5)), call(on(1, 8), on(1, 8, 5))]
+  expect file == CallFile { calls, first_date: march_1, unanswered: 1 }
+}
+
+test "any month reads back with the same dates" (drawn: List<(u32, u32)>, days_later: u16) {
+  first_date = march_1.plus_days(days_later) else panic("it's within two centuries")
+  calls = drawn.map(((mark, length)) => {
+    start = Int(mark) * 7919 % (31 * day)
+    call(start, start + Int(length) * 7919 % day + 1)
+  }) + [call(0, day)]
+
+  expect read_calls(write_calls(calls, first_date)) == CallFile { calls, first_date }
+}
+
+test "a mistake in a date is explained, with its row" {
+  bad_date = "The date in row 3 isn't a real date such as 2027-03-01."
+  bad_time = "in row 3 isn't a real date and time such as 2027-03-01 09:30:15, with no time zone."
+  mistakes: List<(Text, Text)> = [
+    ("2027-02-29,09:00,10:00", bad_date),
+    ("01/03/2027,09:00,10:00", bad_date),
+    ("2027-3-1,09:00,10:00", bad_date),
+    (",2027-02-29 09:00,10:00", "The start {bad_time}"),
+    (",01/03/2027 09:00,10:00", "The start {bad_time}"),
+    (",2027-03-01T09:00:00Z,10:00", "The start {bad_time}"),
+    (",2027-03-01 09:00,2027-03-01 10:00+01:00", "The end {bad_time}"),
+    (",2027-03-01 09:00,2027-03-01 10:00 UTC", "The end {bad_time}"),
+    ("2027-03-01,09:00-05,10:00", "The start in row 3 isn't a time such as 09:30:15."),
+    ("2027-03-01,2027-03-02 09:00,10:00", "The start in row 3 disagrees with its date."),
+    (",09:00,10:00", "The start in row 3 has no date, though the file has dates."),
+    ("2027-03-01,24:00,24:05", "Row 3 starts after the day is over."),
+    ("2027-03-01,10:05,10:00", "Row 3 ends before it starts."),
+    (",2027-03-01 23:58,2027-03-01 00:03", "Row 3 ends before it starts."),
+    (",2027-03-02 09:00,2027-03-01 10:00", "Row 3 ends before it starts."),
+    (",2027-03-01 09:00,2027-03-03 09:00", "Row 3 ends later than the date after its start."),
+    (",2027-03-01 09:00,2027-03-03 00:00", "Row 3 ends later than the date after its start."),
+    ("9999-12-31,23:58,00:00", "Row 3 ends after the year 9999."),
+  ]
+  for (row, reason) in mistakes {
+    expect reason_for(dated(["2027-03-01,9:00,9:05", row])) == reason
+  }
+}
+
+test "the first undated start is named, even if the dates come after it" {
+  expect reason_for(dated([",9:00,9:05", ",9:00,9:05", "2027-03-01,9:00,9:00"]))
+    == "The start in row 2 has no date, though the file has dates."
+}
+
+test "a file whose date column is empty has no dates" {
+  expect read_calls(dated([",9:00,9:05"])) == CallFile { calls: [call(at(9), at(9, 5))] }
+}
+
+test "starts may span 31 dates, and no more" {
+  rows: List<Text> = ["2027-03-31,23:58,2027-04-01 23:59:59", "2027-03-01,9:00,9:05"]
+  expect reason_for(dated(rows)) == "It was read."
+  expect reason_for(dated(rows + ["2027-04-01,0:00,0:05"]))
+    == "Its starts span more than 31 dates: one is on 2027-03-01, and one on 2027-04-01."
+}
+
+test "the limit on calls at once goes by their dates" {
+  calls = List.filled(500, call(on(1, 23), on(2, 1))) + List.filled(500, call(on(2, 23), on(3, 1)))
+  expect reason_for(write_calls(calls, march_1)) == "It was read."
+  expect reason_for(write_calls(calls + [call(on(3, 0), on(3, 2))], march_1))
+    == "It has more than 500 calls in progress at once."
 }

@@ -19,6 +19,11 @@ pub data Selection { records: List<Call>, first_date: Date?, filter: Filter }
 
 pub spec fn Selection.calls(self) -> [Call] { @records.filter(call => is_selected(@filter, call)) }
 
+// The hours that a day has.
+pub fn Selection.day(self) -> Hours {
+  if @first_date is none { whole_day(@records) } else { Hours { from: 0, to: 24 } }
+}
+
 pub data OfficeTraffic { name: Text, timeline: Timeline }
 
 // The selected calls, counted once as a pool and once for each office.
@@ -69,9 +74,10 @@ pub fn Traffic.new(calls: [Call], filter: Filter, first_date: Date? = none) -> T
     offices.push(OfficeTraffic { name, timeline })
   }
 
+  selection = Selection { records: calls, first_date, filter }
   Traffic {
-    selection: Selection { records: calls, first_date, filter },
-    day: if first_date is none { whole_day(calls) } else { Hours { from: 0, to: 24 } },
+    day: selection.day(),
+    selection,
     day_count: if first_date is none { 1 } else { count_days(calls) },
     pool: Timeline(selected),
     offices,

@@ -1,4 +1,5 @@
 // The page's state: whose calls are open, what's selected, and what follows from that.
+import time { Date }
 import ./brush
 import ./calls { Call }
 import ./chosen_time { ChosenTime }
@@ -9,7 +10,7 @@ import ./plan { Traffic }
 import ./replay { Demand }
 import ./samples { Sample }
 
-pub data Upload { name: Text, calls: List<Call> }
+pub data Upload { name: Text, calls: List<Call>, first_date: Date? }
 
 // With no sample, the page shows the upload. That's kept while a sample is open, to come back to.
 pub var sample: Sample? = Sample.insurer
@@ -29,24 +30,29 @@ pub live is_narrowed = not @picked.picks.is_empty() or not brush.is_whole_day
 pub live records: List<Call> =
   @sample?.calls() else (@upload?.calls else panic("with no sample, there's an upload"))
 
+// Undated records have none.
+pub live first_date: Date? = if @sample is none { @upload?.first_date } else { none }
+
 pub live chosen = ChosenTime { days: @chosen_days, hours: brush.chosen }
 pub live in_chosen_time = @records.filter(call => @chosen.overlaps(call))
-pub live traffic = Traffic(@records, @picked)
+pub live traffic = Traffic(@records, @picked, @first_date)
 pub live day = @traffic.day
 pub live sized = @traffic.plan(@chosen, @target)
 pub live demand = Demand(@traffic.pool.calls)
 live office_names = Facet.office.names_in(@records)
 
 // A Plan's figures are proved right for what it was made for. These check, after every event of
-// every page test, that it was made for the present customer, filter, hours and target.
+// every page test, that it was made for the present customer, filter, days, hours and target.
 tested claim match @sample {
   some(open) => @customer == open.title and @sized.selection.records == open.calls()
   none =>
     @upload is some(file) and @customer == file.name and @sized.selection.records == file.calls
+      and @sized.selection.first_date == file.first_date
 }
 
 tested claim @sized.selection.filter == @picked
 tested claim @sized.chosen.hours == brush.chosen
+tested claim @sized.chosen.days == @chosen_days and @chosen_days.count() == @traffic.day_count
 tested claim @sized.target == @target
 
 // The chosen hours never lie outside the present customer's day.
@@ -75,7 +81,10 @@ pub fn switch_to(chosen: Sample?) {
 pub fn clear_selection() {
   @picked = Filter {}
   brush.clear()
+  choose_all_days()
 }
+
+pub fn choose_all_days() { @chosen_days = Days.all(@traffic.day_count) }
 
 pub fn open_upload(take opened: Upload) {
   @upload = opened

@@ -1,4 +1,5 @@
 // How times and amounts are written on the page.
+import time { Date }
 import ./calls { day, hour, minute }
 import ./replay { Losses }
 
@@ -6,9 +7,19 @@ fn hours_and_minutes(second: Int) -> Text {
   "{(second / hour).zero_pad(2)}:{(second / minute % 60).zero_pad(2)}"
 }
 
-// Counts on past midnight, as in "24:30:00". That suits a file, and sorts in the order of time.
+// Counts on past midnight, as in "24:30:00".
 pub fn running_clock(second: Int) -> Text {
   "{hours_and_minutes(second)}:{(second % minute).zero_pad(2)}"
+}
+
+fn date_of(first_date: Date, index: Int) -> Date {
+  first_date.plus_days(index) else panic("a file that runs past the year 9999 is refused")
+}
+
+// A time as a file has it, with its date if the records have dates. It sorts in the order of time.
+pub fn file_clock(first_date: Date?, second: Int) -> Text {
+  first = first_date else return running_clock(second)
+  "{date_of(first, second / day)} {running_clock(second % day)}"
 }
 
 fn clock(second: Int) -> Text {

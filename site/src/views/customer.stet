@@ -5,6 +5,7 @@ import uploads
 import widgets/dialog
 import widgets/toasts
 import ../call_file { read_calls, write_calls }
+import ../calls { max_dates }
 import ../samples { Sample }
 import ../study { Upload }
 
@@ -55,16 +56,17 @@ view OpenDialog(on.close) {
     }
 
     toasts.show(opened_notice(found.calls.size, found.unanswered), kind: :success)
-    study.open_upload(Upload { name, calls: found.calls })
+    study.open_upload(Upload { name, calls: found.calls, first_date: found.first_date })
     await on.close()
   }
 
   <dialog.Dialog aria-labelledby="open-title" on.close={on.close()}>
     <h2 id="open-title">"Open your own call records"</h2>
     <p>
-      "Use a CSV file of one day's calls, with every time on the same clock. It isn't sent anywhere."
+      "Use a CSV file of up to {max_dates} days' calls, with every time on the same clock. "
+      "One day needs no dates. The file isn't sent anywhere."
     </p>
-    <pre>"office,department,type,start,end\nLeeds,Sales,Inbound,09:30:15,09:34:02"</pre>
+    <pre>"office,department,type,date,start,end\nLeeds,Sales,Inbound,2027-03-01,09:30:15,09:34:02"</pre>
     <uploads.DropZone class="empty" on.files={open_first(value)}>
       <uploads.FileButton
         class="primary"

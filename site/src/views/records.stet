@@ -79,7 +79,7 @@ view RecordsDialog(on.close) {
     <footer>
       <button
         disabled={@selected.is_empty()}
-        on.click={Files.download(File([write_calls(@selected)], "calls.csv"))}
+        on.click={Files.download(File([write_calls(@selected, study.first_date)], "calls.csv"))}
       >
         <Icon name={icons.download}/>"Download {@selected.size.with_noun("call")}"
       </button>

@@ -6,6 +6,7 @@
 import test_tabs { BrowserTab, css, open_tab }
 import ../call_file { write_calls }
 import ../calls { Call }
+import ../helpers { march_1 }
 
 const small_day = """
   office,department,type,start,end
@@ -34,6 +35,15 @@ pub fn open_calls(calls: [Call]) -> BrowserTab {
   upload_calls(tab, calls)
   tab
 }
+
+pub fn open_text(text: Str) -> BrowserTab {
+  tab = open_tab("/")
+  tab.click("Open your own")
+  drop_file(tab, "calls.csv", text.bytes)
+  tab
+}
+
+pub fn open_march(calls: [Call]) -> BrowserTab { open_text(write_calls(calls, march_1)) }
 
 pub fn open_small_day() -> BrowserTab {
   tab = open_tab("/")
