@@ -1,4 +1,5 @@
 // Puts a plan into words for the customer.
+import time { Date }
 import ./calls { Call, hour }
 import ./erlang { busy_chance }
 import ./filter { Facet }
@@ -6,7 +7,7 @@ import ./plan { Plan, Sizing }
 import ./replay { Demand }
 import ./rush { Rush, find_rush }
 import ./spellings { is_not_given }
-import ./words { erlangs, exact_clock, percent, period, share }
+import ./words { dated_clock, dated_hour, erlangs, percent, period, share }
 
 pub fn headline(sized: Plan) -> Text {
   if not sized.has_calls() { return "No calls, so no lines" }
@@ -44,7 +45,7 @@ fn rush_caution(sized: Plan, rush: Rush) -> Text {
   }
 
   if rush.in_all.exceed(sized.target) {
-    stretch = if is_all_day(sized) { "all day" } else { "in the chosen hours" }
+    stretch = if sized.selection.first_date is not none { "in the chosen time" } else if is_all_day(sized) { "all day" } else { "in the chosen hours" }
     counts.push("{share(rush.in_all)} {stretch}")
   }
 
@@ -88,17 +89,19 @@ pub fn scope(sized: Plan) -> Text {
 
 // The whole recommendation as plain text, to paste into a message.
 pub fn letter(subject: Str, sized: Plan, shown_cautions: [Text]) -> Text {
+  first_date = sized.selection.first_date
   var lines: List<Text> = [subject, "{headline(sized)}.", reason(sized)]
   lines.extend(shown_cautions)
   lines.push("")
-  for office in sized.offices { lines.push("{office.name} alone: {summary(office.sizing)}") }
-  lines.push("One shared pool: {summary(sized.pool)}")
+  for office in sized.offices { lines.push("{office.name} alone: {summary(office.sizing, first_date)}") }
+  lines.push("One shared pool: {summary(sized.pool, first_date)}")
   lines.join("\n")
 }
 
-fn summary(sizing: Sizing) -> Text {
+fn summary(sizing: Sizing, first_date: Date?) -> Text {
   if sizing.lines == 0 { return "no calls" }
   (busy, peak) = (sizing.busy, sizing.peak)
   "{sizing.lines.with_noun("line")} for {erlangs(busy.talk)} erlangs "
-    + "in {period(busy.start, busy.end())}, with a peak of {peak.calls} at {exact_clock(peak.at)}"
+    + "in {dated_hour(first_date, busy.start)}, "
+    + "with a peak of {peak.calls} at {dated_clock(first_date, peak.at)}"
 }

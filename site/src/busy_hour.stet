@@ -44,3 +44,15 @@ pub fn busiest_hour(timeline: Timeline, chosen: ChosenTime) -> BusyHour {
 fn hour_from(timeline: Timeline, first: Int) -> BusyHour {
   BusyHour { start: first * minute, talk: timeline.talk_in_minutes(first, first + 60) }
 }
+
+// The start of sixty minutes of chosen time that have this second as near their middle as can be.
+pub fn hour_around(second: Int, chosen: ChosenTime) -> Int {
+  require second >= 0 and chosen.has_hour(second / hour)
+  claim result <= second < result + hour and result % minute == 0
+  claim is_unbroken(chosen, result / minute)
+
+  own = second / hour
+  earliest = if chosen.has_hour(own - 1) { own - 1 } else { own }
+  latest = if chosen.has_hour(own + 1) { own + 1 } else { own }
+  (second / minute * minute - hour / 2).clamp(earliest * hour, latest * hour)
+}

@@ -1,5 +1,6 @@
 // How times and amounts are written on the page.
 import time { Date }
+import zone
 import ./calls { day, hour, minute }
 import ./replay { Losses }
 
@@ -42,6 +43,24 @@ pub fn period(from: Int, to: Int) -> Text {
   if to > day { "{clock(from)} to {clock(to)}" } else { "{clock(from)}–{clock(to)}" }
 }
 
+// A day of dated records, as in "Mon 1 Mar".
+pub fn day_name(first_date: Date, index: Int, pattern: Str = "%a %-d %b") -> Text {
+  zone.format(pattern, date_of(first_date, index).start_of_day())
+}
+
+// These two give the date too, if the records have dates.
+pub fn dated_clock(first_date: Date?, second: Int) -> Text {
+  first = first_date else return exact_clock(second)
+  "{exact_clock(second % day)} on {day_name(first, second / day)}"
+}
+
+pub fn dated_hour(first_date: Date?, start: Int) -> Text {
+  first = first_date else return period(start, start + hour)
+  (index, from, to) = (start / day, start % day, start % day + hour)
+  if to <= day { return "{period(from, to)} on {day_name(first, index)}" }
+  "{clock(from)} on {day_name(first, index)} to {clock(to - day)} on {day_name(first, index + 1)}"
+}
+
 // A chance is in hundredths of a percent.
 pub fn percent(chance: Int) -> Text {
   if chance % 100 == 0 { return "{chance / 100}%" }
@@ -63,3 +82,10 @@ expect period(day, day + hour) == "24:00 to 01:00 next day"
 expect period(day + minute, 2 * day) == "00:01 next day to 24:00 next day"
 expect [day, day + 1].map(exact_clock) == ["24:00:00", "00:00:01 next day"]
 expect [day, day + 3 * hour].map(axis_clock) == ["24:00", "03:00⁺¹"]
+
+test "an hour that crosses midnight has both its dates" {
+  eve = Date { year: 2027, month: 12, day: 31 }
+  expect dated_hour(eve, 23 * hour) == "23:00–24:00 on Fri 31 Dec"
+  expect dated_hour(eve, 23 * hour + minute) == "23:01 on Fri 31 Dec to 00:01 on Sat 1 Jan"
+  expect dated_hour(eve, day) == "00:00–01:00 on Sat 1 Jan"
+}

@@ -5,8 +5,9 @@
   font-weight: 600;
 }
 
-/* On one line, this would push the last columns out of sight. */
-.next-day { display: inline-block; width: 7.5em; line-height: 1.2; white-space: normal }
+/* On one line, these would push the last columns out of sight. */
+.comparison :global(.next-day) { display: inline-block; width: 7.5em; line-height: 1.2; white-space: normal }
+.comparison :global(.date) { display: block; color: var(--muted-foreground); font-size: 0.8rem }
 
 .sparkline {
   position: relative;
@@ -27,5 +28,5 @@
 @media (width < 40rem) {
   .comparison :global(tr > :is(:nth-child(2), :nth-child(4))) { display: none }
   .comparison :global(:is(td, th)) { padding-inline: 0.3rem; font-size: 0.8rem }
-  .next-day { width: auto }
+  .comparison :global(.next-day) { width: auto }
 }

@@ -2,11 +2,11 @@
 import fields
 import locale
 import extra/data_table { Query }
-import ../calls { day, hour }
 import ../plan { Sizing }
 import ../skyline { column_count, column_peaks, outline, percent_of }
 import ../study
-import ../words { erlangs, period }
+import ../words { erlangs }
+import ./busy_hour { BusyHourText }
 
 type Usd = Decimal(2)
 type Price = Usd where 0 <= it <= 100_000, "Enter a price from 0 to 100,000."
@@ -91,8 +91,7 @@ view Cell(row: Row, field: Str) {
     </span>
     "outline" => <Sparkline row={row}/>
     "busy_start" => if row.talk > 0 {
-      end = row.busy_start + hour
-      <span class.next-day={end > day}>{period(row.busy_start, end)}</span>
+      <BusyHourText start={row.busy_start}/>
     } else {
       "None"
     }

@@ -2,16 +2,17 @@
 import browser
 import fields
 import icons { Icon }
+import time { Date }
 import extra/data_table
 import widgets/dialog
 import ../advice { scope }
 import ../call_file { write_calls }
 import ../calls { Call }
 import ../study
-import ../words { exact_clock, running_clock }
+import ../words { dated_clock, file_clock }
 
-// The times are text, so that a search for "14:50" finds them. The End column sorts by `end`, where
-// the next day comes last.
+// The times are text, so that a search for "14:50" finds them. Their columns sort by `start` and
+// `end`, which are in the order of time.
 pub data Record {
   id: Int,
   office: Text,
@@ -19,21 +20,23 @@ pub data Record {
   kind: Text,
   start: Text,
   end: Text,
+  shown_start: Text,
   shown_end: Text,
   seconds: Int,
 }
 
 pub Record is fields.Fields
 
-fn record_of(id: Int, call: Call) -> Record {
+fn record_of(id: Int, call: Call, first_date: Date?) -> Record {
   Record {
     id,
     office: call.office,
     department: call.department,
     kind: call.kind,
-    start: exact_clock(call.start),
-    end: running_clock(call.end),
-    shown_end: exact_clock(call.end),
+    start: file_clock(first_date, call.start),
+    end: file_clock(first_date, call.end),
+    shown_start: dated_clock(first_date, call.start),
+    shown_end: dated_clock(first_date, call.end),
     seconds: call.end - call.start,
   }
 }
@@ -47,12 +50,12 @@ pub view RecordsButton() {
 
 view RecordsDialog(on.close) {
   live selected = study.picked.select(study.in_chosen_time).sorted_by(call => call.start)
-  live rows = List.filled_by(@selected.size, id => record_of(id, @selected[id]))
+  live rows = List.filled_by(@selected.size, id => record_of(id, @selected[id], study.first_date))
   live columns = [
     data_table.column("office", "Office"),
     data_table.column("department", "Department"),
     data_table.column("kind", "Type"),
-    data_table.column("start", "Start"),
+    data_table.column("start", "Start", also_shows: ["shown_start"]),
     data_table.column("end", "End", also_shows: ["shown_end"]),
     data_table.column("seconds", "Seconds"),
   ]
@@ -72,7 +75,11 @@ view RecordsDialog(on.close) {
       style.max-height="50vh"
     >
       view cell(row, field) {
-        if field == "end" { {row.shown_end} } else { {@table.cell_text(row, field)} }
+        match field {
+          "start" => "{row.shown_start}"
+          "end" => "{row.shown_end}"
+          else => "{@table.cell_text(row, field)}"
+        }
       }
     </data_table.Table>
     <data_table.Footer table={@table}/>

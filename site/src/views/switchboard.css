@@ -28,6 +28,6 @@
 
 .line-labels, .times { display: flex; justify-content: space-between }
 .line-labels { flex-direction: column }
-.times { grid-column: 2 }
+.dates, .times { grid-column: 2 }
 
 .listing { justify-self: end; font-size: 0.85rem }

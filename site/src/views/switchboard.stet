@@ -1,25 +1,29 @@
 // One hour of a replay, with a row for each line and a bar for each call.
 import fields
+import time { Date }
 import extra/data_table
 import widgets/dialog
-import ../calls { Call, hour }
+import ../calls { Call, day, hour }
 import ../replay { Outcome }
 import ../skyline { percent_of }
 import ../study
-import ../words { axis_clock, exact_clock, period, running_clock }
+import ../words { axis_clock, dated_clock, dated_hour, file_clock }
 
 pub view Switchboard(outcomes: List<Outcome>, lines: Int, start: Int) {
   var is_listing = false
 
   live end = start + hour
+  live period = dated_hour(study.first_date, start)
+  live time_of_day = if study.first_date is none { start } else { start % day }
   live refused = outcomes.filter(outcome => outcome.is_refused_between(start, @end))
   live in_view = outcomes.filter(outcome => outcome.call.start < @end and start < outcome.call.end)
 
   <div
     class="switchboard"
     role="img"
-    aria-label="The calls on each line in {period(start, @end)}, with {@refused.size} turned away"
+    aria-label="The calls on each line in {@period}, with {@refused.size} turned away"
   >
+    if study.first_date is not none { <span class="dates">{@period}</span> }
     <span class="busy-label">"{@refused.size} busy"</span>
     <div class="busy-signals">
       for index, outcome in @refused key index {
@@ -41,13 +45,13 @@ pub view Switchboard(outcomes: List<Outcome>, lines: Int, start: Int) {
       }
     </div>
     <div class="times">
-      for quarter in 0..=4 { <span>{axis_clock(start + quarter * hour / 4)}</span> }
+      for quarter in 0..=4 { <span>{axis_clock(@time_of_day + quarter * hour / 4)}</span> }
     </div>
   </div>
   <button class="link listing" on.click={@is_listing = true}>"List these calls"</button>
   if @is_listing {
     <Listing
-      title="{period(start, @end)} on {lines.with_noun("line")}"
+      title="{@period} on {lines.with_noun("line")}"
       outcomes={@refused + @in_view.filter(outcome => outcome.line is not none)}
       on.close={@is_listing = false}
     />
@@ -66,10 +70,11 @@ view CallBar(call: Call, line: Int, lines: Int, start: Int) {
 }
 
 fn describe(call: Call) -> Text {
-  "{call.office}, {call.department}, {call.kind}, {exact_clock(call.start)}–{exact_clock(call.end)}"
+  (start, end) = (dated_clock(study.first_date, call.start), dated_clock(study.first_date, call.end))
+  "{call.office}, {call.department}, {call.kind}, {start}–{end}"
 }
 
-// The End column sorts by `end`, where the next day comes last.
+// The times' columns sort by `start` and `end`, which are in the order of time.
 pub data Row {
   id: Int,
   office: Text,
@@ -77,29 +82,31 @@ pub data Row {
   kind: Text,
   start: Text,
   end: Text,
+  shown_start: Text,
   shown_end: Text,
   line: Text,
 }
 
 pub Row is fields.Fields
 
-fn row_of(id: Int, outcome: Outcome) -> Row {
+fn row_of(id: Int, outcome: Outcome, first_date: Date?) -> Row {
   call = outcome.call
   Row {
     id,
     office: call.office,
     department: call.department,
     kind: call.kind,
-    start: exact_clock(call.start),
-    end: running_clock(call.end),
-    shown_end: exact_clock(call.end),
+    start: file_clock(first_date, call.start),
+    end: file_clock(first_date, call.end),
+    shown_start: dated_clock(first_date, call.start),
+    shown_end: dated_clock(first_date, call.end),
     line: if outcome.line is some(line) { "{line + 1}" } else { "Busy signal" },
   }
 }
 
 // All that the drawing's tooltips say, for someone who has no mouse.
 view Listing(title: Text, outcomes: List<Outcome>, on.close) {
-  live rows = List.filled_by(outcomes.size, id => row_of(id, outcomes[id]))
+  live rows = List.filled_by(outcomes.size, id => row_of(id, outcomes[id], study.first_date))
   live columns = [
     data_table.column("office", "Office"),
     data_table.column("department", "Department"),
@@ -120,7 +127,11 @@ view Listing(title: Text, outcomes: List<Outcome>, on.close) {
       style.max-height="50vh"
     >
       view cell(row, field) {
-        if field == "end" { {row.shown_end} } else { {@table.cell_text(row, field)} }
+        match field {
+          "start" => "{row.shown_start}"
+          "end" => "{row.shown_end}"
+          else => "{@table.cell_text(row, field)}"
+        }
       }
     </data_table.Table>
     <data_table.Footer table={@table}/>

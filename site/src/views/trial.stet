@@ -1,8 +1,7 @@
 // Tries other numbers of lines: what Erlang B expects of each, and what the real calls would do.
-import ../brush
-import ../calls { hour, minute }
+import ../busy_hour { hour_around }
+import ../chosen_time { ChosenTime }
 import ../erlang { busy_chances }
-import ../hours { Hours }
 import ../plan { Sizing }
 import ../replay { Outcome, losses, losses_in }
 import ../skyline { percent_of }
@@ -55,13 +54,13 @@ view Experiment(pool: Sizing, edit close_up: CloseUp) {
       }
     </div>
   </div>
-  <Switchboard outcomes={@outcomes} lines={@lines} start={start_of(@close_up, pool, brush.chosen)}/>
+  <Switchboard outcomes={@outcomes} lines={@lines} start={start_of(@close_up, pool, study.chosen)}/>
 }
 
-fn start_of(close_up: CloseUp, pool: Sizing, chosen: Hours) -> Int {
+fn start_of(close_up: CloseUp, pool: Sizing, chosen: ChosenTime) -> Int {
   match close_up {
     :busiest => pool.busy.start
-    :peak => (pool.peak.at / minute * minute - hour / 2).clamp(chosen.start(), chosen.end() - hour)
+    :peak => hour_around(pool.peak.at, chosen)
   }
 }
 
@@ -90,18 +89,20 @@ view Chances(pool: Sizing, edit tried: Int) {
 }
 
 view Outcomes(outcomes: List<Outcome>, lines: Int, pool: Sizing) {
-  (from, to) = (brush.chosen.start(), brush.chosen.end())
+  hours = period(study.chosen.hours.start(), study.chosen.hours.end())
+  is_dated = study.first_date is not none
+  chosen_time = if is_dated { "{hours} on a chosen day" } else { hours }
   in_all = losses_in(outcomes, study.chosen)
   when_busiest = losses(outcomes, pool.busy.start, pool.busy.end())
 
   <div>
     if in_all.made == 0 {
-      <p>"No call began in {period(from, to)}."</p>
+      <p>"No call began in {chosen_time}."</p>
     } else {
       <p>
         "On {lines.with_noun("line")}, "
         <b>{share(in_all)}</b>
-        " that began in {period(from, to)} would have heard a busy signal."
+        " that began in {chosen_time} would have heard a busy signal."
       </p>
       <small class="muted">
         if when_busiest.made == 0 {
@@ -114,8 +115,9 @@ view Outcomes(outcomes: List<Outcome>, lines: Int, pool: Sizing) {
     // A rush of short calls can fill every line in an hour that isn't the busiest.
     if lines >= pool.lines and (in_all.exceed(study.target) or when_busiest.exceed(study.target)) {
       <div class="alert warning">
-        "That's over the {percent(study.target)} target. This day's calls bunch up more than "
-        "Erlang B expects, so consider some spare lines."
+        "That's over the {percent(study.target)} target. "
+        if is_dated { "These calls" } else { "This day's calls" }
+        " bunch up more than Erlang B expects, so consider some spare lines."
       </div>
     }
   </div>

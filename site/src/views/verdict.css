@@ -38,7 +38,14 @@
 
 .evidence { display: flex; flex-wrap: wrap; gap: 1rem 2.5rem; align-items: center }
 .figures { flex: 0 1 17.75rem; grid-template-columns: 3fr 2fr }
-.figures dd.next-day { max-width: 8.5em; font-size: 1rem; line-height: 1.125; white-space: normal }
+.figures :global(.next-day) {
+  display: block;
+  max-width: 8.5em;
+  font-size: 1rem;
+  line-height: 1.125;
+  white-space: normal;
+}
+.figures :global(.date) { display: block; font-size: 0.85rem }
 
 .line-bars {
   flex: 1 1 18rem;

@@ -4,11 +4,11 @@ import page
 import widgets/toasts
 import ../advice { headline, letter, reason, scope }
 import ../brush
-import ../calls { day }
 import ../erlang { Target }
 import ../plan { Plan, Sizing }
 import ../study
-import ../words { erlangs, exact_clock, percent, period }
+import ../words { dated_clock, erlangs, percent }
+import ./busy_hour { BusyHourText }
 
 const targets: List<Target> = [10, 50, 100, 200, 500, 1000]
 
@@ -95,8 +95,8 @@ view Figures(pool: Sizing) {
   <dl class="figures">
     <div>
       <dt>"Busiest hour"</dt>
-      <dd class.next-day={has_calls and pool.busy.end() > day}>
-        if has_calls { {period(pool.busy.start, pool.busy.end())} } else { "None" }
+      <dd>
+        if has_calls { <BusyHourText start={pool.busy.start}/> } else { "None" }
       </dd>
       <dd>"{erlangs(pool.busy.talk)} erlangs"</dd>
     </div>
@@ -104,7 +104,7 @@ view Figures(pool: Sizing) {
       <dt>"Peak"</dt>
       <dd>{pool.peak.calls.with_noun("call")}</dd>
       <dd>
-        if has_calls { "at {exact_clock(pool.peak.at)}" }
+        if has_calls { "at {dated_clock(study.first_date, pool.peak.at)}" }
       </dd>
     </div>
   </dl>
