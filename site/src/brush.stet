@@ -3,7 +3,7 @@ import widgets/range_slider { Range }
 import ./hours { HourOfDay, Hours }
 import ./study
 
-data Drag { pointer: Int, anchor: HourOfDay, before: Hours, has_moved: Bool = false }
+data Drag { pointer: Int, anchor: HourOfDay, before: Hours, day: Int, has_moved: Bool = false }
 
 // The first and the last hour, as the slider holds them. They're equal when one hour is chosen.
 var ends = Range { low: 0, high: study.day.to - 1 }
@@ -12,6 +12,7 @@ var drag: Drag? = none
 pub live chosen = Hours.spanning(@ends.low, @ends.high)
 pub live is_whole_day = @chosen == study.day
 pub live is_dragging = @drag is not none
+pub live dragged_day = @drag?.day
 
 fn choose(wanted: Hours) { @ends = Range { low: wanted.from, high: wanted.to - 1 } }
 
@@ -23,7 +24,7 @@ pub fn clear() {
 // Nothing is chosen yet, since a finger that lands on the chart may only be scrolling the page.
 pub fn begin(anchor: HourOfDay, pointer: Int) {
   cancel()
-  @drag = Drag { pointer, anchor, before: @chosen }
+  @drag = Drag { pointer, anchor, before: @chosen, day: study.shown_day }
 }
 
 pub fn extend(reached: HourOfDay, pointer: Int) {

@@ -36,6 +36,13 @@ pub fn days_without(left_out: [Int], count: Int, from: Int = 0, to: Int = 24) ->
   ChosenTime { days: kept, hours: Hours { from, to } }
 }
 
+// At 1%, the three days need 18, 30 and 11 lines.
+pub fn freak_tuesday() -> List<Call> {
+  List.filled(10, call(on(1, 9), on(1, 10)))
+    + List.filled(20, call(on(2, 9), on(2, 10)))
+    + List.filled(5, call(on(3, 14), on(3, 15)))
+}
+
 // The whole numbers that a sentence gives, in order.
 pub fn numbers_in(sentence: Str) -> List<Int> {
   sentence.replace(",", "").words().list().filter_map(word => word.to_int())

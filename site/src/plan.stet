@@ -93,7 +93,7 @@ pub spec fn is_sized(calls: [Call], chosen: ChosenTime, target: Target, sizing: 
     and is_fewest(sizing.busy.talk, sizing.lines, target)
 }
 
-fn size(timeline: Timeline, chosen: ChosenTime, target: Target) -> Sizing {
+pub fn size(timeline: Timeline, chosen: ChosenTime, target: Target) -> Sizing {
   claim is_sized(timeline.calls, chosen, target, result)
 
   busy = busiest_hour(timeline, chosen)

@@ -12,27 +12,25 @@ pub fn column_count(day: Hours) -> Int { day.end() / column_seconds }
 
 pub data Column { peak: Peak, by_office: List<Int> }
 
-pub fn column_peaks(timeline: Timeline, day: Hours) -> List<Peak> {
+// The day that's drawn begins at the second `start`.
+pub fn column_peaks(timeline: Timeline, day: Hours, start: Size) -> List<Peak> {
   claim result.size * column_seconds == day.to * hour
   claim every index, peak in result {
-    is_peak(timeline.calls, index * column_seconds, (index + 1) * column_seconds, peak)
+    from = start + index * column_seconds
+    is_peak(timeline.calls, from, from + column_seconds, peak)
   }
 
-  List.filled_by(
-    column_count(day),
-    index => timeline.peak(index * column_seconds, (index + 1) * column_seconds),
-  )
+  List.filled_by(column_count(day), index => {
+    from = start + index * column_seconds
+    timeline.peak(from, from + column_seconds)
+  })
 }
 
-pub fn columns(traffic: Traffic) -> List<Column> {
+pub fn columns(traffic: Traffic, start: Size) -> List<Column> {
   claim result.size * column_seconds == traffic.day.to * hour
   claim every index, column in result {
-    is_peak(
-      traffic.selection.calls(),
-      index * column_seconds,
-      (index + 1) * column_seconds,
-      column.peak,
-    )
+    from = start + index * column_seconds
+    is_peak(traffic.selection.calls(), from, from + column_seconds, column.peak)
   }
 
   claim every column in result {
@@ -45,7 +43,7 @@ pub fn columns(traffic: Traffic) -> List<Column> {
     one_second_adds_up(traffic.pool.calls, traffic.offices, column.peak.at)
   }
 
-  column_peaks(traffic.pool, traffic.day).map(peak => {
+  column_peaks(traffic.pool, traffic.day, start).map(peak => {
     Column { peak, by_office: traffic.offices.map(office => office.timeline.calls_at(peak.at)) }
   })
 }

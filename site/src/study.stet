@@ -17,6 +17,7 @@ pub var sample: Sample? = Sample.insurer
 pub var upload: Upload? = none
 pub var picked = Filter {}
 pub var chosen_days = Days.all(1)
+var looked_at: Int? = none
 pub var target: Target = 100
 
 pub live customer: Text = if @sample is some(open) {
@@ -39,6 +40,10 @@ pub live traffic = Traffic(@records, @picked, @first_date)
 pub live day = @traffic.day
 pub live sized = @traffic.plan(@chosen, @target)
 pub live demand = Demand(@traffic.pool.calls)
+
+// The chart follows the busiest hour until a date is picked, but never changes date under a drag.
+pub live shown_day = (@looked_at else brush.dragged_day) else day_of(@sized.pool.busy.start)
+
 live office_names = Facet.office.names_in(@records)
 
 // A Plan's figures are proved right for what it was made for. These check, after every event of
@@ -55,8 +60,9 @@ tested claim @sized.chosen.hours == brush.chosen
 tested claim @sized.chosen.days == @chosen_days and @chosen_days.count() == @traffic.day_count
 tested claim @sized.target == @target
 
-// The chosen hours never lie outside the present customer's day.
+// The chosen hours never lie outside the present customer's day, nor the chart outside their days.
 tested claim brush.chosen.to <= @day.to
+tested claim 0 <= @shown_day < @traffic.day_count
 
 // The chart, the replay and the cautions are of the same calls as the plan.
 tested claim @traffic.selection == @sized.selection
@@ -64,6 +70,11 @@ tested claim @demand.calls == @traffic.pool.calls
 
 // No call is hidden by a pick that has no bar to click.
 tested claim @picked.picks.all(pick => pick.facet.names_in(@records).has(pick.name))
+
+// An undated day runs on past midnight.
+pub fn day_of(second: Int) -> Int {
+  if @first_date is none { 0 } else { second / calls.day }
+}
 
 const color_count = 8
 
@@ -80,6 +91,7 @@ pub fn switch_to(chosen: Sample?) {
 
 pub fn clear_selection() {
   @picked = Filter {}
+  @looked_at = none
   brush.clear()
   choose_all_days()
 }
@@ -90,6 +102,9 @@ pub fn open_upload(take opened: Upload) {
   @upload = opened
   switch_to(none)
 }
+
+// With none, the chart goes back to the busiest hour's date.
+pub fn look_at(index: Int?) { @looked_at = index }
 
 pub fn aim_for(chance: Target) { @target = chance }
 

@@ -5,10 +5,9 @@ import ../words { dated_hour }
 
 pub view BusyHourText(start: Int) {
   text = dated_hour(study.first_date, start)
-  time_of_day = if study.first_date is none { start } else { start % day }
   (times, date) = text.cut_text(" on ")
 
-  if time_of_day + hour > day {
+  if start + hour > (study.day_of(start) + 1) * day {
     <span class="next-day">{text}</span>
   } else {
     {times}

@@ -14,6 +14,7 @@
   width: clamp(8rem, 30vw, 28rem);
   height: 2.6rem;
   margin-block: -0.4rem;
+  overflow: clip;
 }
 .sparkline > * { position: absolute; height: 100% }
 .sparkline svg { width: 100%; fill: var(--office) }

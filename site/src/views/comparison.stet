@@ -2,9 +2,11 @@
 import fields
 import locale
 import extra/data_table { Query }
+import ../calls { day }
 import ../plan { Sizing }
 import ../skyline { column_count, column_peaks, outline, percent_of }
 import ../study
+import ../timeline { Timeline }
 import ../words { erlangs }
 import ./busy_hour { BusyHourText }
 
@@ -19,11 +21,14 @@ pub data Row {
   peak: Int,
   lines: Int,
   outline: Text,
+  height: Int,
 }
 
 pub Row is fields.Fields
 
-fn row_for(name: Str, sizing: Sizing, shape: Str, is_pool: Bool = false) -> Row {
+fn row_for(name: Str, sizing: Sizing, timeline: Timeline, is_pool: Bool = false) -> Row {
+  // Each row draws the day on which its own busiest hour starts.
+  day_start = study.day_of(sizing.busy.start) * day
   Row {
     name,
     is_pool,
@@ -31,35 +36,32 @@ fn row_for(name: Str, sizing: Sizing, shape: Str, is_pool: Bool = false) -> Row 
     talk: sizing.busy.talk,
     peak: sizing.peak.calls,
     lines: sizing.lines,
-    outline: shape,
+    outline: outline(column_peaks(timeline, study.day, day_start).map(peak => peak.calls)),
+    height: timeline.peak(day_start, day_start + study.day.end()).calls,
   }
 }
-
-// The outlines cover the whole day, so they aren't worked out again as hours are brushed.
-live office_outlines = study.traffic.offices.map(
-  office => outline(column_peaks(office.timeline, study.day).map(peak => peak.calls))
-)
-
-live pool_outline = outline(column_peaks(study.traffic.pool, study.day).map(peak => peak.calls))
-live day_peak = max(1, study.traffic.pool.peak(0, study.day.end()).calls)
 
 live office_rows = List.filled_by(
   study.sized.offices.size,
   index => row_for(
     study.sized.offices[index].name,
     study.sized.offices[index].sizing,
-    @office_outlines[index],
+    study.traffic.offices[index].timeline,
   ),
 )
 
 live rows =
-  @office_rows + [row_for("One shared pool", study.sized.pool, @pool_outline, is_pool: true)]
+  @office_rows + [row_for("One shared pool", study.sized.pool, study.traffic.pool, is_pool: true)]
+
+live tallest = max(1, @rows.map(row => row.height).max() else panic("the pool has a row"))
 
 pub view Comparison() {
+  live day_title = if study.first_date is none { "Its day" } else { "The day of its busiest hour" }
+
   // Nothing sorts, so that the pool stays below the offices.
   live columns = [
     data_table.column("name", "Office", sortable: false),
-    data_table.column("outline", "Its day", sortable: false),
+    data_table.column("outline", @day_title, sortable: false),
     data_table.column("busy_start", "Busiest hour", sortable: false),
     data_table.column("talk", "Erlangs", sortable: false),
     data_table.column("peak", "Peak", sortable: false),
@@ -109,13 +111,13 @@ view Sparkline(row: Row) {
   >
     if row.talk > 0 {
       <span
-        style.left="{percent_of(row.busy_start, study.day.end())}%"
+        style.left="{percent_of(row.busy_start - study.day_of(row.busy_start) * day, study.day.end())}%"
         style.width="{percent_of(1, study.day.to)}%"
       ></span>
     }
     <svg
       class="upright"
-      viewBox="0 0 {column_count(study.day)} {@day_peak}"
+      viewBox="0 0 {column_count(study.day)} {@tallest}"
       preserveAspectRatio="none"
     >
       <path d={row.outline}/>

@@ -1,3 +1,6 @@
+.date-choice { display: flex; gap: 0.4rem; align-items: center }
+.date-choice select { width: 10.5rem; min-width: 0 }
+
 .plot {
   position: relative;
   isolation: isolate;
@@ -56,6 +59,8 @@ svg { inset: 0; width: 100%; height: 100% }
 .shade { inset-block: 0; background: color-mix(in srgb, var(--paper) 76%, transparent) }
 .shade.before { left: 0; border-right: 2px solid }
 .shade.after { right: 0; border-left: 2px solid }
+.shade.whole { inset-inline: 0 }
+.shade.whole span { right: 0.5rem; top: 0.3rem; font-weight: 600 }
 
 .readout { inset-block: 0; border-left: 1px dashed }
 .readout ul {

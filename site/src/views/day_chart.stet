@@ -1,20 +1,28 @@
-// The day's calls in progress, stacked by office, with the lines that they need drawn over them.
+// One day's calls in progress, stacked by office, with the lines that they need drawn over them.
+import icons { Icon }
+import time { Date }
 import ../brush
-import ../calls { hour }
+import ../calls { day, hour }
 import ../chosen_time { ChosenTime }
 import ../hours { HourOfDay }
+import ../plan { size }
 import ../skyline { Column, axis_step, column_seconds, layer, outline, percent_of }
 import ../study
-import ../words { axis_clock, exact_clock }
+import ../words { axis_clock, dated_clock, day_name }
+
+live day_start = study.shown_day * day
 
 pub view DayChart() {
   var pointed_column: Int? = none
   var focused_column: Int? = none
-  live stack = skyline.columns(study.traffic)
+  live stack = skyline.columns(study.traffic, @day_start)
 
-  // The scale suits the whole day, so that the chart holds still while hours are being chosen.
-  live day_plan = study.traffic.plan(ChosenTime { days: study.chosen_days, hours: study.day }, study.target)
-  live top = max(@day_plan.pool.lines, @day_plan.pool.peak.calls) * 9 / 8 + 1
+  // The scale suits whole days, so that the chart holds still while hours are being chosen. Only a
+  // day that's left out can need a taller one.
+  live whole_days =
+    size(study.traffic.pool, ChosenTime { days: study.chosen_days, hours: study.day }, study.target)
+  live shown_peak = study.traffic.pool.peak(@day_start, @day_start + study.day.end())
+  live top = max(@whole_days.lines, max(@whole_days.peak.calls, @shown_peak.calls)) * 9 / 8 + 1
 
   fn move_readout(column: Int) {
     @focused_column = column
@@ -27,6 +35,7 @@ pub view DayChart() {
         <h2 id="day-title">"Calls in progress"</h2>
         <p>"The busiest second of every five minutes. Drag across the chart to choose hours."</p>
       </hgroup>
+      if study.first_date is some(first_date) { <DateChoice first_date={first_date}/> }
       <ul class="legend offices">
         for office in study.traffic.offices key office.name {
           <li class="keyed office-{study.color_of(office.name)}">{office.name}</li>
@@ -56,7 +65,7 @@ pub view DayChart() {
         min="0"
         max={@stack.size - 1}
         value={@focused_column else 0}
-        on.focus={move_readout(study.sized.pool.peak.at / column_seconds)}
+        on.focus={move_readout(peak_column(@stack))}
         on.input={move_readout(value)}
         on.blur={@focused_column = none}
       />
@@ -65,6 +74,45 @@ pub view DayChart() {
       }
     </div>
   </section>
+}
+
+view DateChoice(first_date: Date) {
+  count = study.chosen_days.count()
+
+  <div class="date-choice">
+    <button
+      class="icon"
+      aria-label="Previous date"
+      on.click={study.look_at((study.shown_day - 1).floor_mod(count))}
+    >
+      <Icon name={icons.chevron_left}/>
+    </button>
+    <select aria-label="Date to show" value={study.shown_day} on.change={study.look_at(value)}>
+      for index, is_chosen in study.chosen_days.chosen key index {
+        <option value="{index}">
+          "{day_name(first_date, index)}{if is_chosen { "" } else { " (left out)" }}"
+        </option>
+      }
+    </select>
+    <button
+      class="icon"
+      aria-label="Next date"
+      on.click={study.look_at((study.shown_day + 1) % count)}
+    >
+      <Icon name={icons.chevron_right}/>
+    </button>
+    <button class="link" aria-label="Busiest date" on.click={study.look_at(none)}>"Busiest"</button>
+  </div>
+}
+
+// The first of the tallest columns in the chosen hours.
+fn peak_column(stack: [Column]) -> Int {
+  var tallest = brush.chosen.start() / column_seconds
+  for index in tallest..brush.chosen.end() / column_seconds {
+    if stack[index].peak.calls > stack[tallest].peak.calls { tallest = index }
+  }
+
+  tallest
 }
 
 // Which of some equal parts of the chart's width the pointer is in. A drag may leave the chart.
@@ -110,31 +158,43 @@ view Layers(stack: List<Column>, top: Int) {
 }
 
 view Findings(top: Int) {
-  pool = study.sized.pool
+  (pool, width) = (study.sized.pool, study.day.end())
 
-  <div
-    class="busy-hour"
-    style.left="{percent_of(pool.busy.start, study.day.end())}%"
-    style.width="{percent_of(1, study.day.to)}%"
-  >
-    <span>"Busiest hour"</span>
-  </div>
+  // Some or all of the busiest hour may be on another date, and so may the peak.
+  (from, to) = (max(pool.busy.start - @day_start, 0), min(pool.busy.end() - @day_start, width))
+  peak_at = pool.peak.at - @day_start
+
+  if from < to {
+    <div
+      class="busy-hour"
+      style.left="{percent_of(from, width)}%"
+      style.width="{percent_of(to - from, width)}%"
+    >
+      <span>"Busiest hour"</span>
+    </div>
+  }
   <div class="level" style.bottom="{percent_of(pool.lines, top)}%">
     <span>{pool.lines.with_noun("line")} " to rent"</span>
   </div>
-  <div
-    class="peak"
-    style.left="{percent_of(pool.peak.at, study.day.end())}%"
-    style.bottom="{percent_of(pool.peak.calls, top)}%"
-  >
-    <span>"Peak {pool.peak.calls}"</span>
-  </div>
+  if 0 <= peak_at < width {
+    <div
+      class="peak"
+      style.left="{percent_of(peak_at, width)}%"
+      style.bottom="{percent_of(pool.peak.calls, top)}%"
+    >
+      <span>"Peak {pool.peak.calls}"</span>
+    </div>
+  }
 }
 
-// Fades the hours that aren't chosen.
+// Fades the time that isn't chosen.
 view Shades() {
   chosen = brush.chosen
 
+  if not study.chosen_days.chosen[study.shown_day] {
+    <div class="shade whole"><span>"This day is left out"</span></div>
+    return
+  }
   if chosen.from > 0 {
     <div class="shade before" style.width="{percent_of(chosen.from, study.day.to)}%"></div>
   }
@@ -147,14 +207,14 @@ view Shades() {
 }
 
 fn calls_at(column: Column) -> Text {
-  "{column.peak.calls.with_noun("call")} at {exact_clock(column.peak.at)}"
+  "{column.peak.calls.with_noun("call")} at {dated_clock(study.first_date, column.peak.at)}"
 }
 
 view Readout(column: Column) {
   <div
     class="readout"
-    class.late={column.peak.at > study.day.end() / 2}
-    style.left="{percent_of(column.peak.at, study.day.end())}%"
+    class.late={column.peak.at - @day_start > study.day.end() / 2}
+    style.left="{percent_of(column.peak.at - @day_start, study.day.end())}%"
   >
     <ul>
       <li><b>{calls_at(column)}</b></li>

@@ -1,8 +1,8 @@
 // Dated records, in each part of the page.
 import test_tabs { becomes_true, css }
 import ../calls { Call }
-import ../helpers { call, on }
-import ./small_day { drop_file, open_march, open_text }
+import ../helpers { call, freak_tuesday, on }
+import ./small_day { drop_file, heights, open_march, open_text, point_at_time, positions }
 
 with test_tabs
 
@@ -98,4 +98,53 @@ test "Records finds a date as it's shown, or as a file has it" {
     1s,
     () => tab.texts(css("dialog tbody tr > :nth-child(4)")) == ["23:30:00 on Mon 1 Mar"],
   )
+}
+
+test "the chart opens on the busiest hour's date, and looking at another changes no advice" {
+  tab = open_march(freak_tuesday())
+  expect tab.value("Date to show") == "1"
+  expect heights(tab, ".layer").join(" ") == "0 20 20 0 0 0 0"
+  expect tab.texts(css(".plot :is(.busy-hour, .level, .peak)"))
+    == ["Busiest hour", "30 lines to rent", "Peak 20"]
+  tab.click("Copy advice")
+  advice = tab.copied()
+
+  tab.click("Next date")
+  expect heights(tab, ".layer").join(" ") == "0 0 0 0 5 5 0"
+  expect tab.texts(css(".plot :is(.busy-hour, .level, .peak)")) == ["30 lines to rent"]
+  tab.focus("Time to read on the chart")
+  expect tab.texts(css(".readout li")) == ["5 calls at 14:00:00 on Wed 3 Mar", "5 in Leeds"]
+  tab.type("Date to show", "Mon 1 Mar")
+  expect heights(tab, ".layer").join(" ") == "0 10 10 0 0 0 0"
+  tab.click("Copy advice")
+  expect tab.copied() == advice
+
+  tab.click("Previous date")
+  expect tab.value("Date to show") == "2"
+  tab.click("Busiest date")
+  expect tab.value("Date to show") == "1"
+}
+
+test "each date marks its own part of a busiest hour that crosses midnight" {
+  tab = open_march(two_night_desks())
+  expect positions(tab, ".plot :is(.busy-hour, .peak)", ".plot", 96.0) == ["95.0"]
+  tab.click("Next date")
+  expect positions(tab, ".plot :is(.busy-hour, .peak)", ".plot", 96.0) == ["1.0", "0.0"]
+}
+
+test "the chart keeps its date until a drag ends" {
+  tab = open_march(freak_tuesday())
+  point_at_time(tab, 13.5)
+  tab.pointer_down()
+  point_at_time(tab, 15.5)
+  expect tab.texts(css(".verdict h2")) == ["Rent 11 lines"] and tab.value("Date to show") == "1"
+  tab.pointer_up()
+  expect tab.value("Date to show") == "2"
+}
+
+test "each row of the table draws the day of its own busiest hour" {
+  tab = open_march(freak_tuesday() + [call(on(3, 14), on(3, 15), office: "York")])
+  drawn = [1, 2].map(row => heights(tab, "tr:nth-child({row}) .sparkline path").join(" "))
+  expect drawn == ["0 20 20 0 0 0 0", "0 0 0 0 1 1 0"]
+  expect positions(tab, ".sparkline span", ".sparkline", 24.0) == ["9.5", "14.5", "9.5"]
 }

@@ -14,7 +14,7 @@ pub view Switchboard(outcomes: List<Outcome>, lines: Int, start: Int) {
 
   live end = start + hour
   live period = dated_hour(study.first_date, start)
-  live time_of_day = if study.first_date is none { start } else { start % day }
+  live time_of_day = start - study.day_of(start) * day
   live refused = outcomes.filter(outcome => outcome.is_refused_between(start, @end))
   live in_view = outcomes.filter(outcome => outcome.call.start < @end and start < outcome.call.end)
 
