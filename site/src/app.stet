@@ -5,6 +5,7 @@ import ./brush
 import ./study
 import ./views/comparison { Comparison }
 import ./views/customer { Customer, OpenButton }
+import ./views/day_by_day { DayByDay }
 import ./views/day_chart { DayChart }
 import ./views/filters { Filters }
 import ./views/method { Method }
@@ -28,6 +29,9 @@ view Page() {
     </aside>
     <main>
       <Verdict/>
+      if study.first_date is some(first_date) {
+        <DayByDay key={study.traffic.day_count} first_date={first_date}/>
+      }
       // The key drops the readout, whose time may not be in another day.
       <DayChart key={study.day.to}/>
       <Comparison/>

@@ -36,6 +36,8 @@ pub fn Days.alone(wanted: Int, count: Int) -> Days {
 // How many days there are, chosen or not.
 pub fn Days.count(self) -> Int { @chosen.size }
 
+pub fn Days.are_all_chosen(self) -> Bool { not @chosen.has(false) }
+
 // Leaves a day out, or puts it back. It returns false if that's the only chosen day, which stays.
 pub fn Days.toggle(edit self, wanted: Int) -> Bool {
   require 0 <= wanted < @chosen.size

@@ -26,7 +26,7 @@ pub live customer: Text = if @sample is some(open) {
   @upload?.name else panic("with no sample, there's an upload")
 }
 
-pub live is_narrowed = not @picked.picks.is_empty() or not brush.is_whole_day
+pub live is_narrowed = not @picked.picks.is_empty() or not brush.is_whole_day or not @chosen_days.are_all_chosen()
 
 pub live records: List<Call> =
   @sample?.calls() else (@upload?.calls else panic("with no sample, there's an upload"))
@@ -97,6 +97,14 @@ pub fn clear_selection() {
 }
 
 pub fn choose_all_days() { @chosen_days = Days.all(@traffic.day_count) }
+
+// Returns false if it's the only chosen day, which stays.
+pub fn toggle_day(index: Int) -> Bool { @chosen_days.toggle(index) }
+
+pub fn choose_day_alone(index: Int) {
+  @chosen_days = Days.alone(index, @traffic.day_count)
+  @looked_at = none
+}
 
 pub fn open_upload(take opened: Upload) {
   @upload = opened

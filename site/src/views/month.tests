@@ -54,6 +54,28 @@ test "a call past midnight overlaps the next date's calls" {
   expect advice.ends_with("15.00 erlangs in {across}, with a peak of 20 at 00:00:00 on Tue 2 Mar")
 }
 
+test "a call that crosses into a chosen day counts for the part that's inside" {
+  tab = open_march(two_night_desks())
+  expect tab.texts(css(".day b")) == ["11", "24"]
+  tab.click("Mon 1 Mar")
+  expect tab.texts(css(".verdict h2")) == ["Rent 24 shared lines instead of 29"]
+  expect tab.texts(css(".verdict dd"))[2] == "20 calls"
+  expect tab.texts(css(".facet-office .count")) == ["10", "10"]
+  expect tab.texts(css(".caption b")) == ["0 of 10 calls"]
+  tab.click("Records")
+  expect tab.is_visible("Download 20 calls")
+  tab.click("Close")
+
+  // The replay runs through the day that's left out, so the calls from Leeds hold ten lines.
+  tab.click("Try 17 lines")
+  expect tab.texts(css(".caption b")) == ["3 of 10 calls"]
+
+  tab.click("Only Mon 1 Mar")
+  expect tab.texts(css(".facet-office .count")) == ["10", "0"]
+  tab.click("Records")
+  expect tab.is_visible("Download 10 calls")
+}
+
 test "the replay names its dates, and crosses midnight only where both sides are chosen" {
   tab = open_march(two_night_desks())
   tab.click("Around the peak")

@@ -1,0 +1,53 @@
+// What the pool would need if other days were chosen.
+import ./chosen_time { ChosenTime }
+import ./days { Days }
+import ./erlang { Target, less_talk_never_hurts }
+import ./hours { Hours }
+import ./plan { Plan, Sizing, Traffic, is_sized, size }
+
+// The pool's sizing with each day alone chosen.
+pub fn size_each_day(traffic: Traffic, hours: Hours, target: Target) -> List<Sizing> {
+  claim result.size == traffic.day_count
+  claim every index, sizing in result {
+    is_sized(traffic.selection.calls(), alone(index, traffic, hours), target, sizing)
+  }
+
+  List.filled_by(traffic.day_count, index => size(traffic.pool, alone(index, traffic, hours), target))
+}
+
+fn alone(index: Int, traffic: Traffic, hours: Hours) -> ChosenTime {
+  ChosenTime { days: Days.alone(index, traffic.day_count), hours }
+}
+
+// The two have the same hours, and the first has no day that the second leaves out.
+pub spec fn has_no_more_days(fewer: ChosenTime, more: ChosenTime) -> Bool {
+  fewer.hours == more.hours
+    and fewer.days.chosen.size == more.days.chosen.size
+    and every index, is_chosen in fewer.days.chosen { if is_chosen { more.days.chosen[index] } }
+}
+
+pub proof fn leaving_days_out_never_raises_the_lines(before: Plan, after: Plan) {
+  require after.selection == before.selection and after.target == before.target
+  require has_no_more_days(after.chosen, before.chosen)
+  claim after.pool.lines <= before.pool.lines
+
+  fewer_days_need_no_more(before, after.chosen, after.pool)
+}
+
+pub proof fn no_chosen_day_needs_more(traffic: Traffic, plan: Plan, index: Size) {
+  require traffic.selection == plan.selection and traffic.day_count == plan.chosen.days.chosen.size
+  require index < traffic.day_count and plan.chosen.days.chosen[index]
+  claim size_each_day(traffic, plan.chosen.hours, plan.target)[index].lines <= plan.pool.lines
+
+  sizing = size_each_day(traffic, plan.chosen.hours, plan.target)[index]
+  fewer_days_need_no_more(plan, alone(index, traffic, plan.chosen.hours), sizing)
+}
+
+// The busiest hour of fewer days is one of those that the plan chose among.
+proof fn fewer_days_need_no_more(plan: Plan, fewer: ChosenTime, sizing: Sizing) {
+  require has_no_more_days(fewer, plan.chosen)
+  require is_sized(plan.selection.calls(), fewer, plan.target, sizing)
+  claim sizing.lines <= plan.pool.lines
+
+  less_talk_never_hurts(sizing.busy.talk, plan.pool.busy.talk, plan.pool.lines, plan.target)
+}

@@ -1,0 +1,126 @@
+import test_tabs { BrowserTab, css }
+import ../calls { Call }
+import ../helpers { call, freak_tuesday, on }
+import ./small_day { drop_file, open_march, open_text }
+
+with test_tabs
+
+fn needs(tab: BrowserTab) -> Text { tab.texts(css(".day b")).join(" ") }
+
+fn headline(tab: BrowserTab) -> Text { tab.texts(css(".verdict h2")).join("") }
+
+fn left_out(tab: BrowserTab) -> List<Text> {
+  tab.texts(css(".day[aria-pressed=false] .day-of-month"))
+}
+
+test "every date has a day, whatever the filter, and each office is sized for its own" {
+  tab = open_march(
+    List.filled(10, call(on(1, 9), on(1, 10)))
+      + List.filled(10, call(on(3, 9), on(3, 10), office: "York"))
+  )
+  expect headline(tab) == "Rent 18 shared lines instead of 36"
+  expect tab.texts(css(".saving dt + dd"))[..2] == ["12 lines", "6 lines"]
+  expect needs(tab) == "18 0 18"
+  expect tab.texts(css(".day :is(small, .day-of-month)")).join(" ")
+    == "Mon 1 Mar Tue 2 Mar Wed 3 Mar"
+
+  tab.click("Mon 1 Mar")
+  expect headline(tab) == "Rent 18 lines" and tab.count(css(".cautions li")) == 0
+  expect needs(tab) == "18 0 18" and left_out(tab) == ["1 Mar"]
+  tab.click("Mon 1 Mar")
+  expect headline(tab) == "Rent 18 shared lines instead of 36"
+  tab.click("York")
+  expect needs(tab) == "0 0 18"
+  tab.click("Leeds")
+  tab.click("York")
+  tab.click("10%")
+  expect needs(tab) == "13 0 0"
+}
+
+test "two days together can need more than either does alone" {
+  tab = open_march(
+    List.filled(10, call(on(1, 23, 30), on(2, 0))) + List.filled(10, call(on(2, 0), on(2, 0, 30)))
+  )
+  expect headline(tab) == "Rent 18 lines" and needs(tab) == "11 11"
+  expect tab.texts(css(".verdict dd"))[2] == "10 calls"
+}
+
+test "leaving a day out doesn't join the days on either side" {
+  tab = open_march(
+    List.filled(10, call(on(1, 23, 30), on(2, 0))) + List.filled(10, call(on(3, 0), on(3, 0, 30)))
+  )
+  expect headline(tab) == "Rent 11 lines"
+  tab.click("Tue 2 Mar")
+  expect headline(tab) == "Rent 11 lines" and left_out(tab) == ["2 Mar"]
+}
+
+test "a day can be chosen alone, and then can't be left out" {
+  tab = open_march(freak_tuesday())
+  tab.click("Previous date")
+  tab.click("Only Wed 3 Mar")
+  expect headline(tab) == "Rent 11 lines" and tab.value("Date to show") == "2"
+  tab.click("Wed 3 Mar")
+  expect left_out(tab) == ["1 Mar", "2 Mar"]
+  expect tab.is_visible("At least one day has to stay chosen.")
+
+  expect not tab.is_visible("This day is left out")
+  tab.type("Date to show", "Tue 2 Mar (left out)")
+  expect tab.is_visible("This day is left out") and headline(tab) == "Rent 11 lines"
+}
+
+test "all the days come back on request, or with another customer" {
+  tab = open_march(freak_tuesday())
+  for label in ["All days", "Show all"] {
+    tab.click("Only Mon 1 Mar")
+    tab.click(label)
+    expect left_out(tab) == [] and headline(tab) == "Rent 30 lines"
+  }
+
+  tab.click("Tue 2 Mar")
+  tab.click("Previous date")
+  tab.type("Customer", "Meridian Travel")
+  expect tab.count(css(".day-by-day, .date-choice")) == 0
+  tab.type("Customer", "calls.csv")
+  expect tab.count(css(".day-by-day, .date-choice")) == 2
+  expect left_out(tab) == [] and tab.value("Date to show") == "1"
+}
+
+test "the last day is the last date with talk" {
+  file =
+    "office,department,type,date,start,end\na,b,c,2027-03-01,9:00,9:05\na,b,c,2027-03-31,23:58,"
+  tab = open_text("{file}00:03")
+  expect tab.count(css(".day")) == 32
+  expect tab.attribute(css(".days li:last-child .day"), "aria-label") == "Thu 1 Apr"
+  tab.click("Thu 1 Apr")
+  tab.click("Open your own")
+  drop_file(tab, "march.csv", "{file}00:00".bytes)
+  expect tab.count(css(".day")) == 31 and tab.count(css(".day[tabindex='0']")) == 1
+}
+
+fn longest_month() -> List<Call> { List.filled_by(31, n => call(on(n + 1, 23), on(n + 2, 1))) }
+
+test "a month takes two presses of Tab, and the arrow keys reach every day" {
+  tab = open_march(longest_month())
+  tab.press_in("10%", "tab")
+  for key in ["left", "up", "down", "right", "space", "end", "down", "up", "enter"] {
+    tab.press(key)
+  }
+
+  expect left_out(tab) == ["9 Mar", "25 Mar"]
+  for key in ["tab", "left", "enter"] { tab.press(key) }
+  expect tab.texts(css(".day[aria-pressed=true] .day-of-month")) == ["24 Mar"]
+  tab.press("tab")
+  expect tab.is_focused("Previous date")
+}
+
+test "a phone has a week to a row, with room for a finger" {
+  tab = open_march(longest_month()[2..])
+  tab.resize(360, 740)
+  boxes = tab.bounding_boxes(css(".day"))
+
+  // The first is a Wednesday.
+  expect boxes[4].y == boxes[0].y and boxes[5].y > boxes[0].y and boxes[7].x == boxes[0].x
+  expect tab.bounding_boxes(css(".days button"))
+    .all(box => box.width >= 40.0 and box.height >= 28.0)
+  expect not tab.overflows_horizontally(css("html"))
+}
