@@ -1,13 +1,15 @@
 // Puts a plan into words for the customer.
 import time { Date }
-import ./calls { Call, hour }
+import ./calls { Call, day, hour }
+import ./days { Days }
 import ./erlang { busy_chance }
 import ./filter { Facet }
-import ./plan { Plan, Sizing }
+import ./other_days { more_for_all_days }
+import ./plan { Plan, Sizing, Traffic }
 import ./replay { Demand }
 import ./rush { Rush, find_rush }
 import ./spellings { is_not_given }
-import ./words { dated_clock, dated_hour, erlangs, percent, period, share }
+import ./words { dated_clock, dated_hour, day_name, erlangs, percent, period, share, short_date }
 
 pub fn headline(sized: Plan) -> Text {
   if not sized.has_calls() { return "No calls, so no lines" }
@@ -19,7 +21,8 @@ pub fn headline(sized: Plan) -> Text {
 pub fn reason(sized: Plan) -> Text {
   pool = sized.pool
   if pool.lines == 0 {
-    return "No call matches this selection. Clear a filter, or choose more hours."
+    more = if sized.chosen.days.are_all_chosen() { "hours" } else { "days or hours" }
+    return "No call matches this selection. Clear a filter, or choose more {more}."
   }
 
   chance = percent(busy_chance(pool.busy.talk, pool.lines))
@@ -29,13 +32,21 @@ pub fn reason(sized: Plan) -> Text {
 }
 
 // What the customer should know before acting on the headline.
-pub fn cautions(sized: Plan, demand: Demand) -> List<Text> {
+pub fn cautions(traffic: Traffic, sized: Plan, demand: Demand) -> List<Text> {
   counted = demand.calls.filter(call => sized.chosen.overlaps(call))
   var found = List<Text>()
+  if days_caution(traffic, sized) is some(caution) { found.push(caution) }
   if find_rush(demand, sized) is some(rush) { found.push(rush_caution(sized, rush)) }
   if office_caution(counted) is some(caution) { found.push(caution) }
   if length_caution(counted) is some(caution) { found.push(caution) }
   found
+}
+
+fn days_caution(traffic: Traffic, sized: Plan) -> Text? {
+  first_date = try sized.selection.first_date
+  all_days = try more_for_all_days(traffic, sized)
+  "With no day left out, it would take {all_days.lines.with_noun("line")}, "
+    + "for a busiest hour that starts on {day_name(first_date, all_days.busy.start / day)}."
 }
 
 fn rush_caution(sized: Plan, rush: Rush) -> Text {
@@ -45,7 +56,14 @@ fn rush_caution(sized: Plan, rush: Rush) -> Text {
   }
 
   if rush.in_all.exceed(sized.target) {
-    stretch = if sized.selection.first_date is not none { "in the chosen time" } else if is_all_day(sized) { "all day" } else { "in the chosen hours" }
+    stretch = if sized.selection.first_date is not none {
+      "in the chosen time"
+    } else if is_all_day(sized) {
+      "all day"
+    } else {
+      "in the chosen hours"
+    }
+
     counts.push("{share(rush.in_all)} {stretch}")
   }
 
@@ -84,7 +102,40 @@ pub fn scope(sized: Plan) -> Text {
   }
 
   if not is_all_day(sized) { parts.push(period(chosen.start(), chosen.end())) }
+  if sized.selection.first_date is some(first_date) and not sized.chosen.days.are_all_chosen() {
+    parts.push(some_days(first_date, sized.chosen.days))
+  }
+
   if parts.is_empty() { "All calls, all day" } else { "Only {parts.join(" · ")}" }
+}
+
+fn some_days(first_date: Date, days: Days) -> Text {
+  count = days.chosen.count(it => it)
+  if count == 1 and days.chosen.find(true) is some(only) { return day_name(first_date, only) }
+  "{count} of {days.count()} days"
+}
+
+// Which dates the records cover, and which are left out. Undated records have neither.
+pub fn coverage(sized: Plan) -> Text? {
+  (first_date, days) = (try sized.selection.first_date, sized.chosen.days)
+  covered = "The records cover {date_range(first_date, 0, days.count() - 1, "%a %-d %b %Y")}."
+  if days.are_all_chosen() { return "{covered} No day is left out." }
+
+  var left_out = List<Text>(), from = 0
+  for index, is_chosen in days.chosen {
+    if is_chosen {
+      from = index + 1
+    } else if index + 1 == days.count() or days.chosen[index + 1] {
+      left_out.push(date_range(first_date, from, index, short_date))
+    }
+  }
+
+  "{covered} Left out: {left_out.join(", ")}."
+}
+
+fn date_range(first_date: Date, from: Int, through: Int, pattern: Str) -> Text {
+  first = day_name(first_date, from, pattern)
+  if from == through { first } else { "{first} to {day_name(first_date, through, pattern)}" }
 }
 
 // The whole recommendation as plain text, to paste into a message.
@@ -93,7 +144,11 @@ pub fn letter(subject: Str, sized: Plan, shown_cautions: [Text]) -> Text {
   var lines: List<Text> = [subject, "{headline(sized)}.", reason(sized)]
   lines.extend(shown_cautions)
   lines.push("")
-  for office in sized.offices { lines.push("{office.name} alone: {summary(office.sizing, first_date)}") }
+  if coverage(sized) is some(dates) { lines.push(dates) }
+  for office in sized.offices {
+    lines.push("{office.name} alone: {summary(office.sizing, first_date)}")
+  }
+
   lines.push("One shared pool: {summary(sized.pool, first_date)}")
   lines.join("\n")
 }

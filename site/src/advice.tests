@@ -1,12 +1,18 @@
 import ./calls { Call }
 import ./erlang { Target }
-import ./helpers { at, call, numbers_in, one_day }
-import ./slow_model { rush_numbers }
+import ./helpers { at, call, days_without, march_1, numbers_in, on, one_day }
+import ./slow_model { figures_on_days, rush_numbers }
 import ./call_file
 
 fn cautions_for(calls: [Call], from: Int = 0, to: Int = 24, target: Target = 100) -> List<Text> {
-  sized = plan.Traffic(calls, filter.Filter {}).plan(one_day(from, to), target)
-  cautions(sized, Demand(calls))
+  traffic = Traffic(calls, filter.Filter {})
+  cautions(traffic, traffic.plan(one_day(from, to), target), Demand(calls))
+}
+
+fn march_cautions(calls: [Call], left_out: [Int], from: Int = 0, to: Int = 24) -> List<Text> {
+  traffic = Traffic(calls, filter.Filter {}, march_1)
+  chosen = days_without(left_out, traffic.day_count, from, to)
+  cautions(traffic, traffic.plan(chosen, 100), Demand(calls))
 }
 
 // The calls come in bursts that often touch or overlap, and some begin before the chosen hours.
@@ -71,4 +77,43 @@ test "a very long call goes by its whole length, in any hours that it's in" {
     ((from, to)) => cautions_for(calls, from, to).join(" ")
   )
   expect said.map(it => numbers_in(it)) == [[], [1], [], [1]]
+}
+
+test "calls with no office and very long calls count only in the chosen time" {
+  calls = [call(on(1, 20), on(2, 1), office: "Not given"), call(on(2, 9), on(2, 10))]
+  expect march_cautions(calls, [0]).size == 2
+  expect march_cautions(calls, [0], from: 1) == []
+  expect march_cautions(calls, [1]) == ["1 call lasts over four hours. Its end is worth checking."]
+}
+
+type Bursts = List<(u8, u8, u8)> where it.size <= 12
+
+// The bursts come near the two midnights between three days.
+test "the cautions for several days agree with the slow model" (
+  drawn: Bursts,
+  days: u8,
+  edges: u8,
+) {
+  set_time_limit(120s)
+  calls = drawn.flat_map(((mark, length, size)) => {
+    start = on(Int(mark) % 2 + 1, 23, 40 + Int(mark) / 2 % 20 * 2)
+    List.filled(Int(size) % 9 + 1, call(start, start + at(0, Int(length) % 6 + 1)))
+  }) + [call(on(3, 12), on(3, 12, 1))]
+
+  kept = [0, 1, 2].filter(index => ((Int(days) % 7 + 1) >> index) % 2 == 1)
+  (from, to) = [(0, 24), (0, 24), (1, 24), (0, 23)][edges % 4]
+  said = march_cautions(calls, [0, 1, 2].filter(index => not kept.has(index)), from, to).join(" ")
+
+  all_days = figures_on_days(calls, [0, 1, 2], from, to, 100)
+  is_lowered = figures_on_days(calls, kept, from, to, 100).lines < all_days.lines
+  lowered: List<Int> = if is_lowered { [all_days.lines, all_days.busy_start / day + 1] } else { [] }
+  expect numbers_in(said) == lowered + rush_numbers(calls, from, to, 100, days: kept)
+}
+
+test "days that are left out together are named as a range, and both years are given" {
+  traffic =
+    Traffic([call(on(7, 9), on(7, 10))], filter.Filter {}, Date { year: 2027, month: 12, day: 28 })
+  expect coverage(traffic.plan(days_without([0, 1, 2, 4, 6], 7), 100))
+    == "The records cover Tue 28 Dec 2027 to Mon 3 Jan 2028. "
+      + "Left out: Tue 28 Dec to Thu 30 Dec, Sat 1 Jan, Mon 3 Jan."
 }

@@ -43,6 +43,11 @@ pub fn freak_tuesday() -> List<Call> {
     + List.filled(5, call(on(3, 14), on(3, 15)))
 }
 
+pub fn two_night_desks() -> List<Call> {
+  List.filled(10, call(on(1, 23, 30), on(2, 0, 30)))
+    + List.filled(10, call(on(2, 0), on(2, 1), office: "York"))
+}
+
 // The whole numbers that a sentence gives, in order.
 pub fn numbers_in(sentence: Str) -> List<Int> {
   sentence.replace(",", "").words().list().filter_map(word => word.to_int())

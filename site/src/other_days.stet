@@ -19,6 +19,29 @@ fn alone(index: Int, traffic: Traffic, hours: Hours) -> ChosenTime {
   ChosenTime { days: Days.alone(index, traffic.day_count), hours }
 }
 
+// The pool's sizing with all the days chosen, if that takes more lines than the plan recommends.
+pub fn more_for_all_days(traffic: Traffic, plan: Plan) -> Sizing? {
+  claim if result is some(sizing) {
+    is_sized(traffic.selection.calls(), with_all_days(plan.chosen), plan.target, sizing)
+      and sizing.lines > plan.pool.lines
+  }
+
+  // With no caution, the recommendation is enough for all the days.
+  claim if result is none {
+    any sizing: Sizing {
+      is_sized(traffic.selection.calls(), with_all_days(plan.chosen), plan.target, sizing)
+        and sizing.lines <= plan.pool.lines
+    }
+  }
+
+  all_days = size(traffic.pool, with_all_days(plan.chosen), plan.target)
+  if all_days.lines > plan.pool.lines { all_days } else { none }
+}
+
+fn with_all_days(chosen: ChosenTime) -> ChosenTime {
+  ChosenTime { ..chosen, days: Days.all(chosen.days.count()) }
+}
+
 // The two have the same hours, and the first has no day that the second leaves out.
 pub spec fn has_no_more_days(fewer: ChosenTime, more: ChosenTime) -> Bool {
   fewer.hours == more.hours

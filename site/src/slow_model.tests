@@ -63,15 +63,15 @@ pub fn lines_for(talk: Int, target: Int) -> Int {
   lines
 }
 
-// Of the calls that begin between two seconds, how many find every line busy, and how many there
+// Of the calls that begin in some stretches, how many find every line busy, and how many there
 // are. Calls that begin together are tried in the file's order.
-pub fn turned_away(calls: [Call], lines: Int, from: Int, to: Int) -> (Int, Int) {
+pub fn turned_away(calls: [Call], lines: Int, counted: [(Int, Int)]) -> (Int, Int) {
   var ends = List<Int>(), refused = 0, made = 0
   for call in calls.sorted_by(it => it.start) {
     ends.retain(end => end > call.start)
     is_busy = ends.size == lines
     if not is_busy { ends.push(call.end) }
-    if from <= call.start and call.start < to {
+    if counted.any(((from, to)) => from <= call.start and call.start < to) {
       made += 1
       if is_busy { refused += 1 }
     }
@@ -82,9 +82,9 @@ pub fn turned_away(calls: [Call], lines: Int, from: Int, to: Int) -> (Int, Int) 
 
 // The numbers in the caution of a rush, or none if there's no rush. They're the recommended lines,
 // each count that's over the target, and the fewest lines on which neither is.
-pub fn rush_numbers(calls: [Call], from: Int, to: Int, target: Int) -> List<Int> {
-  pool = figures_for(calls, from, to, target)
-  periods = [(pool.busy_start, pool.busy_start + 3600), (from * 3600, to * 3600)]
+pub fn rush_numbers(calls: [Call], from: Int, to: Int, target: Int, days: [Int] = [0]) -> List<Int> {
+  pool = figures_on_days(calls, days, from, to, target)
+  periods: List<List<(Int, Int)>> = [[(pool.busy_start, pool.busy_start + 3600)], stretches(days, from, to)]
   over = counts_over(calls, pool.lines, periods, target)
   if over.is_empty() { return [] }
 
@@ -93,10 +93,10 @@ pub fn rush_numbers(calls: [Call], from: Int, to: Int, target: Int) -> List<Int>
   [pool.lines] + over + [enough]
 }
 
-fn counts_over(calls: [Call], lines: Int, periods: [(Int, Int)], target: Int) -> List<Int> {
+fn counts_over(calls: [Call], lines: Int, periods: [List<(Int, Int)>], target: Int) -> List<Int> {
   var over = List<Int>()
-  for (from, to) in periods {
-    (refused, made) = turned_away(calls, lines, from, to)
+  for counted in periods {
+    (refused, made) = turned_away(calls, lines, counted)
     if refused * 10_000 > made * target { over.append([refused, made]) }
   }
 

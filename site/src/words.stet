@@ -43,8 +43,10 @@ pub fn period(from: Int, to: Int) -> Text {
   if to > day { "{clock(from)} to {clock(to)}" } else { "{clock(from)}–{clock(to)}" }
 }
 
-// A day of dated records, as in "Mon 1 Mar".
-pub fn day_name(first_date: Date, index: Int, pattern: Str = "%a %-d %b") -> Text {
+// As in "Mon 1 Mar".
+pub const short_date = "%a %-d %b"
+
+pub fn day_name(first_date: Date, index: Int, pattern: Str = short_date) -> Text {
   zone.format(pattern, date_of(first_date, index).start_of_day())
 }
 

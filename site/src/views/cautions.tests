@@ -1,9 +1,9 @@
 // The cautions beside the headline, and in the copied advice.
 import random
 import test_tabs { BrowserTab, css, open_tab }
-import ../helpers { at, call, numbers_in }
+import ../helpers { at, call, freak_tuesday, numbers_in, on, two_night_desks }
 import ../slow_model { day_end, rush_numbers }
-import ./small_day { drop_file, open_calls, point_at_time, upload_calls }
+import ./small_day { drop_file, open_calls, open_march, point_at_time, upload_calls }
 
 with test_tabs
 
@@ -136,4 +136,35 @@ test "a phone's first screen has the headline, and then all three cautions" {
   expect tab.bounding_box(css(".verdict h2")).y < cautions.y
     and cautions.y + cautions.height < 740.0
   expect not tab.overflows_horizontally(css("html"))
+}
+
+test "leaving out the busiest day gets a caution, until the hours make it harmless" {
+  tab = open_march(freak_tuesday())
+  covered = "The records cover Mon 1 Mar 2027 to Wed 3 Mar 2027."
+  expect advice(tab) == ["Rent 30 lines"] and tab.texts(css(".day b")) == ["18", "30", "11"]
+  expect tab.texts(css(".coverage")) == ["{covered} No day is left out."]
+
+  tab.click("Tue 2 Mar")
+  expect advice(tab) == [
+    "Rent 18 lines",
+    "With no day left out, it would take 30 lines, for a busiest hour that starts on Tue 2 Mar.",
+  ]
+  expect tab.texts(css(".coverage")) == ["{covered} Left out: Tue 2 Mar."]
+  letter = tab.copied() else panic("the advice was copied")
+  expect letter.starts_with("calls.csv · Only 2 of 3 days\n")
+  expect letter.contains("\n{covered} Left out: Tue 2 Mar.\n")
+
+  tab.type("First hour", "14")
+  tab.type("Last hour", "14")
+  expect advice(tab) == ["Rent 11 lines"] and tab.texts(css(".day b")) == ["0", "0", "11"]
+}
+
+test "that caution names the date on which the busiest hour starts, even if it's chosen" {
+  tab = open_march(two_night_desks())
+  tab.click("Tue 2 Mar")
+  expect tab.texts(css(".scope span")) == ["calls.csv · Only Mon 1 Mar"]
+  expect advice(tab) == [
+    "Rent 11 lines",
+    "With no day left out, it would take 24 lines, for a busiest hour that starts on Mon 1 Mar.",
+  ]
 }

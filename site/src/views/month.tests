@@ -1,7 +1,7 @@
 // Dated records, in each part of the page.
 import test_tabs { becomes_true, css }
 import ../calls { Call }
-import ../helpers { call, freak_tuesday, on }
+import ../helpers { call, freak_tuesday, on, two_night_desks }
 import ./small_day { drop_file, heights, open_march, open_text, point_at_time, positions }
 
 with test_tabs
@@ -33,11 +33,6 @@ test "a week isn't stacked into one day, however its file is written" {
   drop_file(tab, "again.csv", tab.downloads()[0].body)
   expect tab.has_text(css(".scope"), "again.csv")
   expect tab.texts(css(".verdict :is(h2, dd)")) == answers
-}
-
-fn two_night_desks() -> List<Call> {
-  List.filled(10, call(on(1, 23, 30), on(2, 0, 30)))
-    + List.filled(10, call(on(2, 0), on(2, 1), office: "York"))
 }
 
 test "a call past midnight overlaps the next date's calls" {

@@ -68,3 +68,5 @@
 .marks .saved {
   box-shadow: inset 0 0 0 1px color-mix(in srgb, var(--primary-text) 35%, transparent);
 }
+
+.coverage { margin-top: -0.5rem; font-size: 0.85rem }

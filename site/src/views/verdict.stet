@@ -2,7 +2,7 @@
 import icons { Icon }
 import page
 import widgets/toasts
-import ../advice { headline, letter, reason, scope }
+import ../advice { coverage, headline, letter, reason, scope }
 import ../brush
 import ../erlang { Target }
 import ../plan { Plan, Sizing }
@@ -15,7 +15,7 @@ const targets: List<Target> = [10, 50, 100, 200, 500, 1000]
 live subject = "{study.customer} · {scope(study.sized)}"
 
 // The page and the copied advice both take this one list, so they can't disagree.
-live cautions = advice.cautions(study.sized, study.demand)
+live cautions = advice.cautions(study.traffic, study.sized, study.demand)
 
 pub view Verdict() {
   var held_height: F64? = none
@@ -54,6 +54,7 @@ pub view Verdict() {
       <LineBars sized={study.sized}/>
       <Figures pool={study.sized.pool}/>
     </div>
+    if coverage(study.sized) is some(dates) { <div class="coverage muted">{dates}</div> }
   </section>
 }
 
