@@ -31,22 +31,26 @@ pub fn reason(sized: Plan) -> Text {
     + "One line fewer makes that {with_fewer}, which misses the {percent(sized.target)} target."
 }
 
+// `lines` is the number that it names beside the recommendation, if there is one.
+pub data Caution { text: Text, lines: Int? = none }
+
 // What the customer should know before acting on the headline.
-pub fn cautions(traffic: Traffic, sized: Plan, demand: Demand) -> List<Text> {
+pub fn cautions(traffic: Traffic, sized: Plan, demand: Demand) -> List<Caution> {
   counted = demand.calls.filter(call => sized.chosen.overlaps(call))
-  var found = List<Text>()
+  var found = List<Caution>()
   if days_caution(traffic, sized) is some(caution) { found.push(caution) }
-  if find_rush(demand, sized) is some(rush) { found.push(rush_caution(sized, rush)) }
-  if office_caution(counted) is some(caution) { found.push(caution) }
-  if length_caution(counted) is some(caution) { found.push(caution) }
+  if find_rush(demand, sized) is some(rush) { found.push(Caution { text: rush_caution(sized, rush), lines: rush.enough_lines }) }
+  if office_caution(counted) is some(text) { found.push(Caution { text }) }
+  if length_caution(counted) is some(text) { found.push(Caution { text }) }
   found
 }
 
-fn days_caution(traffic: Traffic, sized: Plan) -> Text? {
+fn days_caution(traffic: Traffic, sized: Plan) -> Caution? {
   first_date = try sized.selection.first_date
   all_days = try more_for_all_days(traffic, sized)
-  "With no day left out, it would take {all_days.lines.with_noun("line")}, "
+  text = "With no day left out, it would take {all_days.lines.with_noun("line")}, "
     + "for a busiest hour that starts on {day_name(first_date, all_days.busy.start / day)}."
+  Caution { text, lines: all_days.lines }
 }
 
 fn rush_caution(sized: Plan, rush: Rush) -> Text {

@@ -6,13 +6,13 @@ import ./call_file
 
 fn cautions_for(calls: [Call], from: Int = 0, to: Int = 24, target: Target = 100) -> List<Text> {
   traffic = Traffic(calls, filter.Filter {})
-  cautions(traffic, traffic.plan(one_day(from, to), target), Demand(calls))
+  cautions(traffic, traffic.plan(one_day(from, to), target), Demand(calls)).map(it => it.text)
 }
 
 fn march_cautions(calls: [Call], left_out: [Int], from: Int = 0, to: Int = 24) -> List<Text> {
   traffic = Traffic(calls, filter.Filter {}, march_1)
   chosen = days_without(left_out, traffic.day_count, from, to)
-  cautions(traffic, traffic.plan(chosen, 100), Demand(calls))
+  cautions(traffic, traffic.plan(chosen, 100), Demand(calls)).map(it => it.text)
 }
 
 // The calls come in bursts that often touch or overlap, and some begin before the chosen hours.

@@ -1,5 +1,6 @@
 // The page's state: whose calls are open, what's selected, and what follows from that.
 import time { Date }
+import ./advice
 import ./brush
 import ./calls { Call }
 import ./chosen_time { ChosenTime }
@@ -40,6 +41,9 @@ pub live traffic = Traffic(@records, @picked, @first_date)
 pub live day = @traffic.day
 pub live sized = @traffic.plan(@chosen, @target)
 pub live demand = Demand(@traffic.pool.calls)
+
+// The page, the copied advice and the lines to try all take this one list, so they can't disagree.
+pub live cautions = advice.cautions(@traffic, @sized, @demand)
 
 // The chart follows the busiest hour until a date is picked, but never changes date under a drag.
 pub live shown_day = (@looked_at else brush.dragged_day) else day_of(@sized.pool.busy.start)

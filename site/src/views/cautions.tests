@@ -168,3 +168,32 @@ test "that caution names the date on which the busiest hour starts, even if it's
     "With no day left out, it would take 24 lines, for a busiest hour that starts on Mon 1 Mar.",
   ]
 }
+
+test "the lines that a rush's caution names can be tried, until its day is left out" {
+  tab = open_march(
+    List.filled(2, call(on(1, 9), on(1, 10))) + List.filled(20, call(on(2, 9), on(2, 9, 3)))
+  )
+  expect advice(tab) == [
+    "Rent 7 lines",
+    "There was a rush. On 7 lines, 13 of 22 calls in the chosen time "
+      + "would have heard a busy signal. 20 lines would have met the target.",
+  ]
+  tab.click("Try 20 lines")
+  expect tab.has_text(css(".caption p"), "On 20 lines, 0 of 22 calls")
+  tab.click("Tue 2 Mar")
+  expect advice(tab) == ["Rent 7 lines"]
+  expect tab.has_text(css(".caption p"), "On 7 lines, 0 of 2 calls")
+}
+
+// The first day's rush is one erlang. The second day's twenty erlangs take 30 lines.
+test "each number that the cautions name is offered once, in order" {
+  (rush, last_three) = each((20, "15 20 30"), (30, "14 15 30"), (60, "15 30 60"))
+  tab = open_march(
+    List.filled(rush, call(at(9), at(9) + 3600 / rush)) + List.filled(20, call(on(2, 9), on(2, 10)))
+  )
+  tab.click("Tue 2 Mar")
+  offered = tab.texts(css(".chances b"))
+  expect offered[offered.size - 3..].join(" ") == last_three
+  tab.click("Try 30 lines")
+  expect tab.has_text(css(".caption p"), "On 30 lines, {max(0, rush - 30)} of {rush} calls")
+}

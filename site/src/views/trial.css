@@ -17,6 +17,7 @@
 }
 .chances button:hover, .chances [aria-pressed="true"] { background: var(--paper) }
 .chances [aria-pressed="true"] { box-shadow: inset 0 0 0 1.5px var(--foreground) }
+.chances .apart { border-inline-start: 1px dashed var(--muted-foreground); border-radius: 0 8px 8px 0 }
 .column { width: 65%; min-height: 2px; border-radius: 3px 3px 0 0; background: var(--office) }
 
 .caption {

@@ -1,7 +1,7 @@
 // Tries other numbers of lines: what Erlang B expects of each, and what the real calls would do.
 import ../busy_hour { hour_around }
 import ../chosen_time { ChosenTime }
-import ../erlang { busy_chances }
+import ../erlang { busy_chance, busy_chances }
 import ../plan { Sizing }
 import ../replay { Outcome, losses, losses_in }
 import ../skyline { percent_of }
@@ -9,7 +9,7 @@ import ../study
 import ../words { percent, period, share }
 import ./switchboard { Switchboard }
 
-// How many lines above and below the recommendation can be tried.
+// How many lines above and below the recommendation can be tried, besides those in a caution.
 const reach = 7
 
 table CloseUp | label: Str {
@@ -39,11 +39,14 @@ pub view Trial(pool: Sizing) {
 }
 
 view Experiment(pool: Sizing, edit close_up: CloseUp) {
-  var lines = pool.lines
+  var wanted = pool.lines
 
+  // A number that only a caution offered goes when the caution does.
+  live offered = offers(pool, study.cautions.filter_map(caution => caution.lines))
+  live lines = if @offered.any(offer => offer.lines == @wanted) { @wanted } else { pool.lines }
   live outcomes = replay.replay(study.traffic.pool.calls, @lines)
 
-  <Chances pool={pool} tried={edit @lines}/>
+  <Chances offered={@offered} tried={@lines} on.pick={@wanted = value}/>
   <div class="caption">
     <Outcomes outcomes={@outcomes} lines={@lines} pool={pool}/>
     <div class="segmented" role="group" aria-label="Hour to show">
@@ -64,24 +67,43 @@ fn start_of(close_up: CloseUp, pool: Sizing, chosen: ChosenTime) -> Int {
   }
 }
 
-view Chances(pool: Sizing, edit tried: Int) {
-  live fewest = max(1, pool.lines - reach)
-  live chances = busy_chances(pool.busy.talk, @fewest, @fewest + 2 * reach)
+data Offer { lines: Int, chance: Int, is_apart: Bool = false }
 
+// A caution never names fewer lines than are recommended.
+fn offers(pool: Sizing, named: [Int]) -> List<Offer> {
+  fewest = max(1, pool.lines - reach)
+  chances = busy_chances(pool.busy.talk, fewest, fewest + 2 * reach)
+  var found =
+    List.filled_by(chances.size, extra => Offer { lines: fewest + extra, chance: chances[extra] })
+  for lines in named.sorted() {
+    most = found[found.size - 1].lines
+    if lines <= most { continue }
+    found.push(Offer {
+      lines,
+      chance: busy_chance(pool.busy.talk, lines),
+      is_apart: lines > most + 1,
+    })
+  }
+
+  found
+}
+
+view Chances(offered: List<Offer>, tried: Int, on.pick: Int) {
   <div class="chances" role="group" aria-label="Lines to try">
-    for extra, chance in @chances key extra {
-      lines = @fewest + extra
+    for place, offer in offered key place {
+      (lines, chance) = (offer.lines, offer.chance)
       <button
         class="plain"
         class.meets={chance <= study.target}
         class.misses={chance > study.target}
+        class.apart={offer.is_apart}
         aria-label="Try {lines.with_noun("line")}"
         aria-description={percent(chance)}
-        aria-pressed={lines == @tried}
-        on.click={@tried = lines}
+        aria-pressed={lines == tried}
+        on.click={on.pick(lines)}
       >
         <small class="wide-only">{percent(chance)}</small>
-        <span class="column" style.height="{percent_of(chance, @chances[0]) * 0.55}%"></span>
+        <span class="column" style.height="{percent_of(chance, offered[0].chance) * 0.55}%"></span>
         <b>{lines}</b>
       </button>
     }

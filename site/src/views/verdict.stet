@@ -13,9 +13,7 @@ import ./busy_hour { BusyHourText }
 const targets: List<Target> = [10, 50, 100, 200, 500, 1000]
 
 live subject = "{study.customer} · {scope(study.sized)}"
-
-// The page and the copied advice both take this one list, so they can't disagree.
-live cautions = advice.cautions(study.traffic, study.sized, study.demand)
+live cautions = study.cautions.map(caution => caution.text)
 
 pub view Verdict() {
   var held_height: F64? = none
