@@ -27,7 +27,8 @@ pub live customer: Text = if @sample is some(open) {
   @upload?.name else panic("with no sample, there's an upload")
 }
 
-pub live is_narrowed = not @picked.picks.is_empty() or not brush.is_whole_day or not @chosen_days.are_all_chosen()
+pub live is_narrowed =
+  not @picked.picks.is_empty() or not brush.is_whole_day or not @chosen_days.are_all_chosen()
 
 pub live records: List<Call> =
   @sample?.calls() else (@upload?.calls else panic("with no sample, there's an upload"))
@@ -54,9 +55,10 @@ live office_names = Facet.office.names_in(@records)
 // every page test, that it was made for the present customer, filter, days, hours and target.
 tested claim match @sample {
   some(open) => @customer == open.title and @sized.selection.records == open.calls()
-  none =>
-    @upload is some(file) and @customer == file.name and @sized.selection.records == file.calls
-      and @sized.selection.first_date == file.first_date
+  none => @upload is some(file)
+    and @customer == file.name
+    and @sized.selection.records == file.calls
+    and @sized.selection.first_date == file.first_date
 }
 
 tested claim @sized.selection.filter == @picked

@@ -165,7 +165,7 @@ fn expect_figures(tab: BrowserTab, model: Choices) {
   }
 
   expect tab.texts(css(".comparison tbody tr > :is(:first-child, :nth-child(n+5))"))
-    == rows + ["One shared pool", "{pool.peak}", "{pool.lines}"]
+    == rows + ["Separate total", "", "{separate}", "One shared pool", "{pool.peak}", "{pool.lines}"]
 
   (saved, at_once) = (separate - pool.lines, lines_for(talk_at_once, chance))
   expect tab.texts(css(".line-bars b"))

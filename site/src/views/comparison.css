@@ -1,4 +1,5 @@
 .comparison :global(tr) { --row-background: var(--card) }
+.comparison .total { font-weight: 600 }
 .comparison .pool { --office: var(--primary-text) }
 .comparison :global(tr:has(.pool)) {
   --row-background: color-mix(in srgb, var(--primary) 9%, var(--card));

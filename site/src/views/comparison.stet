@@ -1,4 +1,4 @@
-// A row for each office and one for the pool, and where the saving comes from.
+// A row for each office, one for their total and one for the pool, and where the saving comes from.
 import fields
 import locale
 import extra/data_table { Query }
@@ -15,13 +15,14 @@ type Price = Usd where 0 <= it <= 100_000, "Enter a price from 0 to 100,000."
 
 pub data Row {
   name: Text,
-  is_pool: Bool,
-  busy_start: Int,
-  talk: Int,
-  peak: Int,
+  is_pool: Bool = false,
+  is_total: Bool = false,
+  busy_start: Int = 0,
+  talk: Int = 0,
+  peak: Int = 0,
   lines: Int,
-  outline: Text,
-  height: Int,
+  outline: Text = "",
+  height: Int = 0,
 }
 
 pub Row is fields.Fields
@@ -50,8 +51,10 @@ live office_rows = List.filled_by(
   ),
 )
 
-live rows =
-  @office_rows + [row_for("One shared pool", study.sized.pool, study.traffic.pool, is_pool: true)]
+live rows = @office_rows + [
+  Row { name: "Separate total", is_total: true, lines: study.sized.separate_lines() },
+  row_for("One shared pool", study.sized.pool, study.traffic.pool, is_pool: true),
+]
 
 live tallest = max(1, @rows.map(row => row.height).max() else panic("the pool has a row"))
 
@@ -67,8 +70,12 @@ pub view Comparison() {
     data_table.column("peak", "Peak", sortable: false),
     data_table.column("lines", "Lines", sortable: false),
   ]
-  live table =
-    data_table.table(@rows, row => "{row.is_pool} {row.name}", @columns, Query { page_size: 100 })
+  live table = data_table.table(
+    @rows,
+    row => "{row.is_pool} {row.is_total} {row.name}",
+    @columns,
+    Query { page_size: 100 },
+  )
 
   <section class="panel comparison" aria-labelledby="comparison-title">
     <header>
@@ -80,10 +87,22 @@ pub view Comparison() {
       </hgroup>
     </header>
     <data_table.Table table={@table} label="Lines for each office, and for one pool" cards={false}>
-      view cell(row, field) { <Cell row={row} field={field}/> }
+      view cell(row, field) {
+        if row.is_total {
+          <TotalCell row={row} field={field}/>
+        } else {
+          <Cell row={row} field={field}/>
+        }
+      }
     </data_table.Table>
     <Saving/>
   </section>
+}
+
+// Only the lines add up. Peaks don't, and nor do hours that came at different times.
+view TotalCell(row: Row, field: Str) {
+  if field == "name" { <span class="total">{row.name}</span> }
+  if field == "lines" { <b>{row.lines}</b> }
 }
 
 view Cell(row: Row, field: Str) {

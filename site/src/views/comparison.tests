@@ -9,16 +9,16 @@ fn column(tab: BrowserTab, number: Int) -> List<Text> {
 
 test "each office has its own busiest hour, and the pool's peak isn't the sum of theirs" {
   tab = open_small_day()
-  expect column(tab, 1) == ["Leeds", "York", "One shared pool"]
-  expect column(tab, 3) == ["09:00–10:00", "14:00–15:00", "14:00–15:00"]
-  expect column(tab, 4) == ["2.50", "3.00", "3.25"]
-  expect column(tab, 5) == ["3", "3", "4"]
-  expect column(tab, 6) == ["7", "8", "9"]
+  expect column(tab, 1) == ["Leeds", "York", "Separate total", "One shared pool"]
+  expect column(tab, 3) == ["09:00–10:00", "14:00–15:00", "", "14:00–15:00"]
+  expect column(tab, 4) == ["2.50", "3.00", "", "3.25"]
+  expect column(tab, 5) == ["3", "3", "", "4"]
+  expect column(tab, 6) == ["7", "8", "15", "9"]
 }
 
 test "each row draws its own day" {
   tab = open_small_day()
-  drawn = [1, 2, 3].map(row => heights(tab, "tr:nth-child({row}) .sparkline path").join(" "))
+  drawn = [1, 2, 4].map(row => heights(tab, "tr:nth-child({row}) .sparkline path").join(" "))
   expect drawn == ["0 2 3 0 0 1 0", "0 0 0 1 3 3 0", "0 2 3 1 3 4 0"]
   expect positions(tab, ".sparkline span", ".sparkline", 24.0) == ["9.5", "14.5", "14.5"]
 }
@@ -26,8 +26,8 @@ test "each row draws its own day" {
 test "an office with no selected calls needs no lines" {
   tab = open_small_day()
   tab.click("Outbound")
-  expect column(tab, 3) == ["09:00–10:00", "None", "09:00–10:00"]
-  expect column(tab, 6) == ["5", "0", "5"]
+  expect column(tab, 3) == ["09:00–10:00", "None", "", "09:00–10:00"]
+  expect column(tab, 6) == ["5", "0", "5", "5"]
 }
 
 // If both offices were busiest at once, their 5.5 erlangs would take 12 lines at 1%, and 8 at 10%.
