@@ -13,6 +13,16 @@ test "each customer's chart has a layer for each of its offices" {
   expect tab.count(css(".layer")) == 7
 }
 
+test "a laptop's first screen has the clinics' Hours slider, and all their bars" {
+  tab = open_tab("/")
+  tab.resize(1280, 800)
+  tab.type("Customer", "Elm Valley Clinics")
+  for part in ["[aria-label=Hours]", ".filters"] {
+    box = tab.bounding_box(css(part))
+    expect box.y > 0.0 and box.y + box.height <= 800.0
+  }
+}
+
 test "a phone has room for the page, and keeps its filters behind a button" {
   tab = open_tab("/")
   tab.resize(360, 740)

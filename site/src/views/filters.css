@@ -42,4 +42,10 @@ section:not(.facet-office) .choice { --office: light-dark(#7f9a98, #6b8785) }
 .period { text-align: center }
 
 @media (width < 60rem) { .filters.folded { display: none } }
+/* Closer together, all the clinics' bars fit on a laptop's screen too. */
+@media (width >= 60rem) {
+  .filters { row-gap: 0.5rem }
+  .choice { padding-block: 0.15rem 0.25rem; line-height: 1.25 }
+}
+
 @media (width >= 60rem), print { .unfold { display: none } }

@@ -14,8 +14,9 @@ pub view Filters() {
     <Icon name={icons.sliders_horizontal}/>"Filter the calls"
   </button>
   <div class="filters" class.folded={not @is_unfolded}>
-    for facet in Facet.all { <FacetBars facet={facet}/> }
+    // The hours come first, where no number of bars can push them out of view.
     <HoursChoice/>
+    for facet in Facet.all { <FacetBars facet={facet}/> }
   </div>
 }
 
