@@ -121,8 +121,7 @@ fn CallFile.move_to_dates(edit self, dates: [Date]) {
       }
     }
 
-    (call, shift) = (@calls[index], days_later * day)
-    @calls[index] = Call { ..call, start: call.start + shift, end: call.end + shift }
+    @calls[index] = @calls[index].days_later(days_later)
   }
 
   @first_date = first

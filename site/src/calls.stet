@@ -14,6 +14,10 @@ pub type Second = Int where 0 <= it <= (max_dates + 1) * day
 pub data Call { office: Text, department: Text, kind: Text, start: Second, end: Second }
   where start < end
 
+pub fn Call.days_later(self, days: Int) -> Call {
+  Call { ..self, start: @start + days * day, end: @end + days * day }
+}
+
 // A call has its line from its start up to its end, but not at its end.
 pub spec fn in_progress(calls: [Call], second: Int) -> Int {
   calls.count(call => call.start <= second < call.end)

@@ -1,21 +1,23 @@
-// Makes up a day of calls for each of three customers. The seed is fixed, so everyone sees the same
-// calls.
+// Makes up a day of calls for each of three customers, and four weeks for a fourth. The seed is
+// fixed, so everyone sees the same calls.
 import random
+import time { Date }
 import ./calls { Call, day, hour }
 
 pub table Sample | title: Str           | story: Str {
   insurer        | "Harbor Mutual"      | "An insurer with five offices from coast to coast. Times are Eastern."
   clinics        | "Elm Valley Clinics" | "Seven small clinics, whose patients all ring as the doors open."
   travel         | "Meridian Travel"    | "A travel agency whose five desks follow the sun. Times are UTC."
+  water          | "Calder Water"       | "Four weeks at a water company with a night desk. A main burst on 18 Nov."
 }
 
 // `hours_behind` is how far the office's own clock is behind the one in the records.
-data Office { name: Text, calls: Int, hours_behind: F64 = 0.0 }
+data Office { name: Text, calls: Int, hours_behind: F64 = 0.0, is_night_desk: Bool = false }
 
 // A department's calls cluster around a few times of day, which are in hours on the local clock.
 data Rush { at: F64, spread: F64, share: F64 }
 
-type Habit = mornings | afternoons | at_opening | all_day
+type Habit = mornings | afternoons | at_opening | all_day | nights
 
 // `share` is the department's part of an office's calls. `outbound` and `conference` are parts of
 // its own, and the rest of those are inbound.
@@ -30,6 +32,8 @@ table Department | label: Str | share: F64 | habit: Habit | seconds: F64 | outbo
   pharmacy     | "Pharmacy"     | 0.18 | :mornings   | 100.0 | 0.30 | 0.00
   bookings     | "Bookings"     | 0.55 | :mornings   | 280.0 | 0.15 | 0.00
   corporate    | "Corporate"    | 0.25 | :afternoons | 300.0 | 0.50 | 0.05
+  repairs      | "Repairs"      | 0.35 | :mornings   | 240.0 | 0.20 | 0.01
+  emergencies  | "Emergencies"  | 1.00 | :nights     | 330.0 | 0.25 | 0.01
 }
 
 table CallKind | label: Str   | length_factor: F64 {
@@ -63,6 +67,12 @@ fn Sample.offices(self) -> List<Office> {
       Office { name: "New York", calls: 640, hours_behind: 5.0 },
       Office { name: "Vancouver", calls: 460, hours_behind: 8.0 },
     ]
+    :water => [
+      Office { name: "Halifax", calls: 330 },
+      Office { name: "Brighouse", calls: 210 },
+      Office { name: "Todmorden", calls: 120 },
+      Office { name: "Night desk", calls: 50, is_night_desk: true },
+    ]
   }
 }
 
@@ -71,6 +81,7 @@ fn Sample.departments(self) -> List<Department> {
     :insurer => [:claims, :sales, :support, :billing]
     :clinics => [:appointments, :nurses, :pharmacy]
     :travel => [:bookings, :corporate, :support]
+    :water => [:repairs, :billing, :support]
   }
 }
 
@@ -89,19 +100,43 @@ fn Habit.rushes(self) -> List<Rush> {
       Rush { at: 13.2, spread: 2.2, share: 0.5 },
     ]
     :all_day => [Rush { at: 12.5, spread: 3.0, share: 1.0 }]
+    :nights => [Rush { at: 23.8, spread: 2.0, share: 1.0 }]
   }
+}
+
+// The four weeks begin on a Monday.
+pub fn Sample.first_date(self) -> Date? {
+  if self == :water { Date { year: 2026, month: 11, day: 2 } } else { none }
+}
+
+const percent_by_weekday = [140, 105, 100, 95, 90, 30, 20]
+const freak_day = 16
+
+// Each day's calls, as a percentage of an office's usual number.
+fn Sample.daily_percents(self) -> List<Int> {
+  if @first_date() is none { return [100] }
+  List.filled_by(28, index => if index == freak_day { 260 } else { percent_by_weekday[index % 7] })
 }
 
 pub fn Sample.calls(self) -> List<Call> {
   var rng = random.new(1917), calls = List<Call>()
-  departments = @departments()
   for office in @offices() {
-    for _ in 0..office.calls {
-      department = departments[pick(edit rng, departments.map(it => it.share))]
-      calls.push(make_call(edit rng, office, department))
+    departments: List<Department> = if office.is_night_desk {
+      [:emergencies]
+    } else {
+      @departments()
+    }
+
+    for index, percent in @daily_percents() {
+      for _ in 0..office.calls * percent / 100 {
+        department = departments[pick(edit rng, departments.map(it => it.share))]
+        calls.push(make_call(edit rng, office, department).days_later(index))
+      }
     }
   }
 
+  // A call past the last midnight would add a day to the four weeks.
+  if @first_date() is not none { calls.retain(call => call.end <= 28 * day) }
   calls
 }
 
@@ -124,5 +159,5 @@ fn pick(edit rng: random.Rng, shares: [F64]) -> Int {
   rng.weighted(shares) else panic("some share is above zero")
 }
 
-expect Sample.all.map(sample => sample.calls().size) == [3770, 1830, 3000]
+expect Sample.all.map(sample => sample.calls().size) == [3770, 1830, 3000, 17_596]
 expect Sample.insurer.calls() == Sample.insurer.calls()
