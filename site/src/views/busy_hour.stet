@@ -5,12 +5,14 @@ import ../words { dated_hour }
 
 pub view BusyHourText(start: Int) {
   text = dated_hour(study.first_date, start)
-  (times, date) = text.cut_text(" on ")
+  crosses_midnight = start + hour > (study.day_of(start) + 1) * day
 
-  if start + hour > (study.day_of(start) + 1) * day {
-    <span class="next-day">{text}</span>
-  } else {
-    {times}
-    if date is some(name) { " " <span class="date">"on {name}"</span> }
+  if study.first_date is none {
+    <span class.next-day={crosses_midnight}>{text}</span>
+  } else if text.cut_text(" to ") is (from, some(to)) {
+    <span class="two-dates"><span>{from}</span>" "<span>"to {to}"</span></span>
+  } else if text.cut_text(" on ") is (times, some(date)) {
+    "{times} "
+    <span class="date">"on {date}"</span>
   }
 }

@@ -8,7 +8,8 @@
 
 /* On one line, these would push the last columns out of sight. */
 .comparison :global(.next-day) { display: inline-block; width: 7.5em; line-height: 1.2; white-space: normal }
-.comparison :global(.date) { display: block; color: var(--muted-foreground); font-size: 0.8rem }
+.comparison :global(.date) { color: var(--muted-foreground); font-size: 0.8rem }
+.comparison :global(.two-dates span) { font-size: 0.8rem; white-space: nowrap }
 
 .sparkline {
   position: relative;
@@ -31,4 +32,5 @@
   .comparison :global(tr > :is(:nth-child(2), :nth-child(4))) { display: none }
   .comparison :global(:is(td, th)) { padding-inline: 0.3rem; font-size: 0.8rem }
   .comparison :global(.next-day) { width: auto }
+  .comparison :global(.two-dates span) { margin-inline-start: auto; width: 5.8em; white-space: normal }
 }

@@ -7,7 +7,7 @@
 .days {
   display: grid;
   grid-template-columns: repeat(7, minmax(0, 1fr));
-  gap: 0.35rem 0;
+  gap: 0.6rem 0;
   margin: 0;
   padding: 0;
   list-style: none;
@@ -20,7 +20,15 @@
 .days button { min-width: 0; border-radius: 6px; text-align: center; cursor: pointer }
 .days button:hover { background: var(--paper) }
 
-.day { display: flex; flex-direction: column; align-items: center; justify-content: end; height: 4.6rem }
+.day {
+  display: flex;
+  flex-direction: column;
+  gap: 0;
+  align-items: center;
+  justify-content: end;
+  height: 4.8rem;
+  line-height: 1.2;
+}
 .day b { font-size: 0.8rem }
 .day small { color: var(--muted-foreground); font-size: inherit }
 
@@ -45,8 +53,8 @@
 @container (width >= 52rem) {
   .days { grid-template-columns: none; grid-auto-flow: column; grid-auto-columns: minmax(0, 5rem) }
   .days li:first-child { grid-column-start: auto }
-  .day { height: 7.2rem }
-  .column { font-size: 3.2rem }
+  .day { height: 8.6rem }
+  .column { font-size: 4.5rem }
   .day-of-month { width: min-content }
   .only { height: 1.5rem }
 }

@@ -122,5 +122,6 @@ test "a phone has a week to a row, with room for a finger" {
   expect boxes[4].y == boxes[0].y and boxes[5].y > boxes[0].y and boxes[7].x == boxes[0].x
   expect tab.bounding_boxes(css(".days button"))
     .all(box => box.width >= 40.0 and box.height >= 28.0)
+  expect tab.bounding_boxes(css(".day b"))[1].y >= boxes[1].y
   expect not tab.overflows_horizontally(css("html"))
 }

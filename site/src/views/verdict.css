@@ -45,7 +45,6 @@
   line-height: 1.125;
   white-space: normal;
 }
-.figures :global(.date) { display: block; font-size: 0.85rem }
 
 .line-bars {
   flex: 1 1 18rem;
