@@ -1,7 +1,7 @@
 import test_tabs { css, open_tab }
 import ./call_file { write_calls }
 import ./helpers { at, call }
-import ./views/small_day { drop_file, open_calls }
+import ./views/small_day { drop_file, open_calls, open_march }
 
 with test_tabs
 
@@ -52,21 +52,42 @@ test "clicking about at random breaks nothing" {
   open_tab("/").run_random_steps(60)
 }
 
+test "clicking about a month at random breaks nothing" {
+  set_time_limit(240s)
+  tab = open_tab("/")
+  tab.type("Customer", "Calder Water")
+  expect tab.count(css(".day")) == 28
+  tab.run_random_steps(40)
+}
+
 // A call starts every second and lasts for 500. The tables give 527 lines for 500 erlangs at 1%.
-test "the largest file that's allowed can be studied" {
+test "a day that's full of calls can be studied" {
   set_time_limit(120s)
   largest = List.filled_by(50_000, n => call(n, n + 500, office: "Office {n % 40}"))
   tab = open_tab("/")
   tab.click("Open your own")
   drop_file(tab, "largest.csv", write_calls(largest).bytes)
   expect tab.has_text(css(".verdict h2"), "Rent 527 shared lines")
-  expect tab.count(css(".comparison tbody tr")) == 41
+  expect tab.count(css(".comparison tbody tr")) == 42
   tab.click("Sales")
   expect tab.texts(css(".plot .peak")) == ["Peak 500"]
 }
 
+// A call starts every 26 seconds, into the 31st, and lasts until 500 more have started.
+test "the largest file that's allowed can be studied" {
+  set_time_limit(240s)
+  tab = open_march(
+    List.filled_by(100_000, n => call(n * 26, (n + 500) * 26, office: "Office {n % 40}"))
+  )
+  expect tab.has_text(css(".verdict h2"), "Rent 527 shared lines")
+  expect tab.texts(css(".day b")) == List.filled(31, Text("527"))
+  tab.click("Mon 1 Mar")
+  expect tab.texts(css(".verdict dd"))
+    == ["00:00–01:00 on Tue 2 Mar", "500.00 erlangs", "500 calls", "at 00:00:00 on Tue 2 Mar"]
+}
+
 // One call lasts into the next day's last second. The rest come 499 at a time, for a second each.
-test "the largest file can have the longest day and the sharpest rush" {
+test "a large file can have the longest day and the sharpest rush" {
   set_time_limit(120s)
   rushes =
     List.filled_by(49_999, n => call(n / 499 * 850, n / 499 * 850 + 1, office: "Office {n % 40}"))

@@ -1,6 +1,8 @@
+import random
 import test_tabs { BrowserTab, css }
 import ../calls { Call }
 import ../helpers { call, freak_tuesday, on }
+import ../slow_model { figures_on_days }
 import ./small_day { drop_file, open_march, open_text }
 
 with test_tabs
@@ -95,6 +97,46 @@ test "the last day is the last date with talk" {
   tab.click("Open your own")
   drop_file(tab, "march.csv", "{file}00:00".bytes)
   expect tab.count(css(".day")) == 31 and tab.count(css(".day[tabindex='0']")) == 1
+}
+
+test "after any run of clicks, the lines are the slow model's for the days that look chosen" {
+  set_time_limit(120s)
+  var rng = random.new(1), kept: List<Int> = [0, 1, 2, 3, 4], from = 0
+  calls = List.filled_by(80, n => {
+    start = on(n % 4 + 1, 22, rng.below(240))
+    call(start, start + 1 + rng.below(5400), office: "{n % 3}")
+  })
+
+  tab = open_march(calls)
+  for _ in 0..40 {
+    index = rng.below(5)
+    match rng.below(8) {
+      0 => {
+        tab.click(css(".days li:nth-child({index + 1}) .only"))
+        kept = [index]
+      }
+      1 => {
+        from = 1 - from
+        tab.type("First hour", "{from}")
+      }
+      else => {
+        tab.click(css(".days li:nth-child({index + 1}) .day"))
+        if kept != [index] {
+          kept = [0, 1, 2, 3, 4].filter(it => kept.has(it) != (it == index))
+        }
+      }
+    }
+
+    pool = figures_on_days(calls, kept, from, 24, 100).lines
+    separate = ["0", "1", "2"].sum(
+      name => figures_on_days(calls.filter(it => it.office == name), kept, from, 24, 100).lines
+    )
+    expect tab.texts(css(".line-bars b"))
+      == ["{separate} lines", "{pool} lines, {separate - pool} saved"]
+    expect tab.texts(css(".day b"))
+      == List.filled_by(5, n => "{figures_on_days(calls, [n], from, 24, 100).lines}")
+    expect tab.texts(css(".day[aria-pressed=true] .day-of-month")) == kept.map(n => "{n + 1} Mar")
+  }
 }
 
 fn longest_month() -> List<Call> { List.filled_by(31, n => call(on(n + 1, 23), on(n + 2, 1))) }
