@@ -8,10 +8,13 @@ pub type Timeline {
   pub readonly calls: List<Call>,
   starts: List<Int>,
   ends: List<Int>,
+  calls_at_start: List<Int>,
   talk_before: List<Int>,
 }
   claim is_in_order(@starts) and is_permutation(@starts, @calls.map(call => Int(call.start)))
   claim is_in_order(@ends) and is_permutation(@ends, @calls.map(call => Int(call.end)))
+  claim @calls_at_start.size == @starts.size
+  claim every at, start in @starts { @calls_at_start[at] == in_progress(@calls, start) }
   // The minutes run on until every call has ended, so there's no talk after them.
   claim @talk_before.size > 0
   claim every call in @calls { call.end <= (@talk_before.size - 1) * minute }
@@ -40,7 +43,8 @@ pub fn Timeline.new(take calls: List<Call>) -> Timeline {
 
   starts = calls.map(call => Int(call.start)).sorted()
   ends = calls.map(call => Int(call.end)).sorted()
-  Timeline { calls, starts, ends, talk_before }
+  calls_at_start = starts.map(start => count_up_to(starts, start) - count_up_to(ends, start))
+  Timeline { calls, starts, ends, calls_at_start, talk_before }
 }
 
 spec fn talk_in_minute(calls: [Call], at: Int) -> Int {
@@ -104,7 +108,7 @@ pub fn Timeline.peak(self, from: Int, to: Int) -> Peak {
   // The count only rises as a call starts.
   var peak = Peak { at: from, calls: @calls_at(from) }
   for next in count_up_to(@starts, from)..count_up_to(@starts, to - 1) {
-    count = @calls_at(@starts[next])
+    count = @calls_at_start[next]
     if count > peak.calls { peak = Peak { at: @starts[next], calls: count } }
   }
 
