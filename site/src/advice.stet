@@ -39,7 +39,10 @@ pub fn cautions(traffic: Traffic, sized: Plan, demand: Demand) -> List<Caution> 
   counted = demand.calls.filter(call => sized.chosen.overlaps(call))
   var found = List<Caution>()
   if days_caution(traffic, sized) is some(caution) { found.push(caution) }
-  if find_rush(demand, sized) is some(rush) { found.push(Caution { text: rush_caution(sized, rush), lines: rush.enough_lines }) }
+  if find_rush(demand, sized) is some(rush) {
+    found.push(Caution { text: rush_caution(sized, rush), lines: rush.enough_lines })
+  }
+
   if office_caution(counted) is some(text) { found.push(Caution { text }) }
   if length_caution(counted) is some(text) { found.push(Caution { text }) }
   found

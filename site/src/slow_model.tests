@@ -82,9 +82,18 @@ pub fn turned_away(calls: [Call], lines: Int, counted: [(Int, Int)]) -> (Int, In
 
 // The numbers in the caution of a rush, or none if there's no rush. They're the recommended lines,
 // each count that's over the target, and the fewest lines on which neither is.
-pub fn rush_numbers(calls: [Call], from: Int, to: Int, target: Int, days: [Int] = [0]) -> List<Int> {
+pub fn rush_numbers(
+  calls: [Call],
+  from: Int,
+  to: Int,
+  target: Int,
+  days: [Int] = [0],
+) -> List<Int> {
   pool = figures_on_days(calls, days, from, to, target)
-  periods: List<List<(Int, Int)>> = [[(pool.busy_start, pool.busy_start + 3600)], stretches(days, from, to)]
+  periods: List<List<(Int, Int)>> = [
+    [(pool.busy_start, pool.busy_start + 3600)],
+    stretches(days, from, to),
+  ]
   over = counts_over(calls, pool.lines, periods, target)
   if over.is_empty() { return [] }
 

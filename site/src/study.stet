@@ -34,7 +34,11 @@ pub live records: List<Call> =
   @sample?.calls() else (@upload?.calls else panic("with no sample, there's an upload"))
 
 // Undated records have none.
-pub live first_date: Date? = if @sample is none { @upload?.first_date } else { @sample?.first_date() }
+pub live first_date: Date? = if @sample is none {
+  @upload?.first_date
+} else {
+  @sample?.first_date()
+}
 
 pub live chosen = ChosenTime { days: @chosen_days, hours: brush.chosen }
 pub live in_chosen_time = @records.filter(call => @chosen.overlaps(call))
@@ -54,7 +58,9 @@ live office_names = Facet.office.names_in(@records)
 // A Plan's figures are proved right for what it was made for. These check, after every event of
 // every page test, that it was made for the present customer, filter, days, hours and target.
 tested claim match @sample {
-  some(open) => @customer == open.title and @sized.selection.records == open.calls() and @sized.selection.first_date == open.first_date()
+  some(open) => @customer == open.title
+    and @sized.selection.records == open.calls()
+    and @sized.selection.first_date == open.first_date()
   none => @upload is some(file)
     and @customer == file.name
     and @sized.selection.records == file.calls

@@ -66,7 +66,9 @@ view OpenDialog(on.close) {
       "Use a CSV file of up to {max_dates} days' calls, with every time on the same clock. "
       "One day needs no dates. The file isn't sent anywhere."
     </p>
-    <pre>"office,department,type,date,start,end\nLeeds,Sales,Inbound,2027-03-01,09:30:15,09:34:02"</pre>
+    <pre>
+      "office,department,type,date,start,end\nLeeds,Sales,Inbound,2027-03-01,09:30:15,09:34:02"
+    </pre>
     <uploads.DropZone class="empty" on.files={open_first(value)}>
       <uploads.FileButton
         class="primary"

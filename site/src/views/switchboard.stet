@@ -45,7 +45,9 @@ pub view Switchboard(outcomes: List<Outcome>, lines: Int, start: Int) {
       }
     </div>
     <div class="times">
-      for quarter in 0..=4 { <span>{axis_clock(@time_of_day + quarter * hour / 4)}</span> }
+      for quarter in 0..=4 {
+        <span>{axis_clock(@time_of_day + quarter * hour / 4)}</span>
+      }
     </div>
   </div>
   <button class="link listing" on.click={@is_listing = true}>"List these calls"</button>
@@ -70,7 +72,8 @@ view CallBar(call: Call, line: Int, lines: Int, start: Int) {
 }
 
 fn describe(call: Call) -> Text {
-  (start, end) = (dated_clock(study.first_date, call.start), dated_clock(study.first_date, call.end))
+  (start, end) =
+    (dated_clock(study.first_date, call.start), dated_clock(study.first_date, call.end))
   "{call.office}, {call.department}, {call.kind}, {start}–{end}"
 }
 
