@@ -23,15 +23,21 @@ pub fn ChosenTime.has_hour(self, at: Int) -> Bool {
 
 pub fn ChosenTime.first_hour(self) -> Int {
   claim result >= 0 and is_chosen_hour(self, result)
-  claim every at: Int { if is_chosen_hour(self, at) { result <= at } }
+  claim every at: Int {
+    if is_chosen_hour(self, at) { result <= at }
+  }
 
   (@days.chosen.find(true) else panic("at least one day is chosen")) * 24 + @hours.from
 }
 
 pub fn ChosenTime.last_hour(self) -> Int {
-  claim every at: Int { if is_chosen_hour(self, at) { at <= result } }
+  claim every at: Int {
+    if is_chosen_hour(self, at) { at <= result }
+  }
 
-  (@days.chosen.find_last_where(it => it) else panic("at least one day is chosen")) * 24 + @hours.to - 1
+  (@days.chosen.find_last_where(it => it) else panic("at least one day is chosen")) * 24
+    + @hours.to
+    - 1
 }
 
 pub spec fn is_in_chosen_time(chosen: ChosenTime, call: Call) -> Bool {
@@ -43,6 +49,9 @@ pub fn ChosenTime.overlaps(self, call: Call) -> Bool {
   claim result == is_in_chosen_time(self, call)
 
   for at in call.start / hour..(call.end - 1) / hour + 1 {
+    // The call has a second in each of these hours.
+    prove max(Int(call.start), at * hour) / hour == at
+    prove @has_hour(at) == is_chosen_hour(self, max(Int(call.start), at * hour) / hour)
     if @has_hour(at) { return true }
   }
 

@@ -12,7 +12,10 @@ pub fn size_each_day(traffic: Traffic, hours: Hours, target: Target) -> List<Siz
     is_sized(traffic.selection.calls(), alone(index, traffic, hours), target, sizing)
   }
 
-  List.filled_by(traffic.day_count, index => size(traffic.pool, alone(index, traffic, hours), target))
+  List.filled_by(
+    traffic.day_count,
+    index => size(traffic.pool, alone(index, traffic, hours), target),
+  )
 }
 
 fn alone(index: Int, traffic: Traffic, hours: Hours) -> ChosenTime {
@@ -46,7 +49,9 @@ fn with_all_days(chosen: ChosenTime) -> ChosenTime {
 pub spec fn has_no_more_days(fewer: ChosenTime, more: ChosenTime) -> Bool {
   fewer.hours == more.hours
     and fewer.days.chosen.size == more.days.chosen.size
-    and every index, is_chosen in fewer.days.chosen { if is_chosen { more.days.chosen[index] } }
+    and every index, is_chosen in fewer.days.chosen {
+      if is_chosen { more.days.chosen[index] }
+    }
 }
 
 pub proof fn leaving_days_out_never_raises_the_lines(before: Plan, after: Plan) {
@@ -57,12 +62,18 @@ pub proof fn leaving_days_out_never_raises_the_lines(before: Plan, after: Plan) 
   fewer_days_need_no_more(before, after.chosen, after.pool)
 }
 
-pub proof fn no_chosen_day_needs_more(traffic: Traffic, plan: Plan, index: Size) {
-  require traffic.selection == plan.selection and traffic.day_count == plan.chosen.days.chosen.size
+// The sizing is one of those that `size_each_day` gives.
+pub proof fn no_chosen_day_needs_more(plan: Plan, traffic: Traffic, index: Size, sizing: Sizing) {
+  require traffic.day_count == plan.chosen.days.chosen.size
   require index < traffic.day_count and plan.chosen.days.chosen[index]
-  claim size_each_day(traffic, plan.chosen.hours, plan.target)[index].lines <= plan.pool.lines
+  require is_sized(
+    plan.selection.calls(),
+    alone(index, traffic, plan.chosen.hours),
+    plan.target,
+    sizing,
+  )
+  claim sizing.lines <= plan.pool.lines
 
-  sizing = size_each_day(traffic, plan.chosen.hours, plan.target)[index]
   fewer_days_need_no_more(plan, alone(index, traffic, plan.chosen.hours), sizing)
 }
 

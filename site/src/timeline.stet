@@ -43,7 +43,7 @@ pub fn Timeline.new(take calls: List<Call>) -> Timeline {
 
   starts = calls.map(call => Int(call.start)).sorted()
   ends = calls.map(call => Int(call.end)).sorted()
-  calls_at_start = starts.map(start => count_up_to(starts, start) - count_up_to(ends, start))
+  calls_at_start = starts.map(start => count_at(calls, starts, ends, start))
   Timeline { calls, starts, ends, calls_at_start, talk_before }
 }
 
@@ -78,10 +78,18 @@ fn count_up_to(times: [Int], second: Int) -> Int {
   times.partition_point(time => time <= second)
 }
 
+fn count_at(calls: [Call], starts: [Int], ends: [Int], second: Int) -> Int {
+  proved require is_in_order(starts) and is_permutation(starts, calls.map(call => Int(call.start)))
+  proved require is_in_order(ends) and is_permutation(ends, calls.map(call => Int(call.end)))
+  claim result == in_progress(calls, second)
+
+  count_up_to(starts, second) - count_up_to(ends, second)
+}
+
 pub fn Timeline.calls_at(self, second: Int) -> Int {
   claim result == in_progress(@calls, second)
 
-  count_up_to(@starts, second) - count_up_to(@ends, second)
+  count_at(@calls, @starts, @ends, second)
 }
 
 // The talk from the start of one minute to the start of a later one.
@@ -101,18 +109,40 @@ pub spec fn is_peak(calls: [Call], from: Int, to: Int, peak: Peak) -> Bool {
     and (every second in from..peak.at { in_progress(calls, second) < peak.calls })
 }
 
+// This second has fewer calls than the peak, or has as many and comes no earlier.
+pub spec fn is_unbeaten(calls: [Call], peak: Peak, second: Int) -> Bool {
+  count = in_progress(calls, second)
+  count < peak.calls or (count == peak.calls and peak.at <= second)
+}
+
 pub fn Timeline.peak(self, from: Int, to: Int) -> Peak {
   require 0 <= from < to
   claim is_peak(@calls, from, to, result)
 
   // The count only rises as a call starts.
   var peak = Peak { at: from, calls: @calls_at(from) }
-  for next in count_up_to(@starts, from)..count_up_to(@starts, to - 1) {
+  first = count_up_to(@starts, from)
+  for next in first..count_up_to(@starts, to - 1) {
+    invariant is_unbeaten(@calls, peak, from)
+      and (peak.at == from or (next > 0 and peak.at <= @starts[next - 1]))
+    invariant every done in first..next { is_unbeaten(@calls, peak, @starts[done]) }
+
     count = @calls_at_start[next]
     if count > peak.calls { peak = Peak { at: @starts[next], calls: count } }
   }
 
+  prove every second in from..to { is_unbeaten(@calls, peak, second) } by {
+    started = count_up_to(@starts, second)
+    latest = if started > first { @starts[started - 1] } else { from }
+    only_a_start_adds_a_call(self, latest, second)
+  }
+
   peak
+}
+
+proof fn only_a_start_adds_a_call(timeline: Timeline, from: Int, to: Int) {
+  require from <= to and every start in timeline.starts { start <= from or to < start }
+  claim in_progress(timeline.calls, to) <= in_progress(timeline.calls, from)
 }
 
 // The first chosen second that has the most calls in progress.
@@ -121,10 +151,7 @@ pub spec fn is_chosen_peak(calls: [Call], chosen: ChosenTime, peak: Peak) -> Boo
     and is_chosen_hour(chosen, peak.at / hour)
     and peak.calls == in_progress(calls, peak.at)
     and every second: Int {
-      count = in_progress(calls, second)
-      if second >= 0 and is_chosen_hour(chosen, second / hour) {
-        count < peak.calls or (count == peak.calls and peak.at <= second)
-      }
+      if second >= 0 and is_chosen_hour(chosen, second / hour) { is_unbeaten(calls, peak, second) }
     }
 }
 
@@ -134,6 +161,11 @@ pub fn Timeline.peak_in(self, chosen: ChosenTime) -> Peak {
   first = chosen.first_hour()
   var highest = @peak(first * hour, (first + 1) * hour)
   for at in first + 1..chosen.last_hour() + 1 {
+    invariant highest.at < at * hour
+    invariant every second in 0..at * hour {
+      if is_chosen_hour(chosen, second / hour) { is_unbeaten(@calls, highest, second) }
+    }
+
     if not chosen.has_hour(at) { continue }
     candidate = @peak(at * hour, (at + 1) * hour)
     if candidate.calls > highest.calls { highest = candidate }

@@ -65,6 +65,8 @@ proof fn an_office_needs_no_more(plan: Plan, office: OfficePlan) {
 
   (calls, busy) = (plan.selection.calls(), office.sizing.busy)
   no_hour_is_busier(calls, plan.chosen, plan.pool.busy, busy.start / minute)
+  prove busy.start / minute * minute == busy.start
+  prove busy.talk <= talk_time(calls, busy.start, busy.start + hour)
   less_talk_never_hurts(busy.talk, plan.pool.busy.talk, plan.pool.lines, plan.target)
 }
 
@@ -74,4 +76,13 @@ proof fn a_call_needs_a_line(calls: [Call], chosen: ChosenTime, target: Target, 
   claim (sizing.peak.calls > 0) == (sizing.lines > 0)
 
   no_hour_is_busier(calls, chosen, sizing.busy, sizing.peak.at / hour * 60)
+  start = sizing.busy.start
+  if calls.first_where(call => call.start < start + hour and start < call.end) is some(found) {
+    second = max(found.start, start)
+    prove in_progress(calls, second) > 0
+    prove second / hour == start / minute / 60 or second / hour == (start / minute + 59) / 60
+    prove is_chosen_hour(chosen, second / hour)
+  } else {
+    prove sizing.busy.talk == 0
+  }
 }
