@@ -51,7 +51,6 @@ pub fn ChosenTime.overlaps(self, call: Call) -> Bool {
   for at in call.start / hour..(call.end - 1) / hour + 1 {
     // The call has a second in each of these hours.
     prove max(Int(call.start), at * hour) / hour == at
-    prove @has_hour(at) == is_chosen_hour(self, max(Int(call.start), at * hour) / hour)
     if @has_hour(at) { return true }
   }
 

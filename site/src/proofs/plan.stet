@@ -64,8 +64,9 @@ proof fn an_office_needs_no_more(plan: Plan, office: OfficePlan) {
   claim office.sizing.lines <= plan.pool.lines
 
   (calls, busy) = (plan.selection.calls(), office.sizing.busy)
+
+  // The pool has at least the office's talk in that hour, and no less in its own busiest.
   no_hour_is_busier(calls, plan.chosen, plan.pool.busy, busy.start / minute)
-  prove busy.start / minute * minute == busy.start
   prove busy.talk <= talk_time(calls, busy.start, busy.start + hour)
   less_talk_never_hurts(busy.talk, plan.pool.busy.talk, plan.pool.lines, plan.target)
 }
@@ -75,7 +76,10 @@ proof fn a_call_needs_a_line(calls: [Call], chosen: ChosenTime, target: Target, 
   claim (sizing.peak.calls > 0) == any call in calls { is_in_chosen_time(chosen, call) }
   claim (sizing.peak.calls > 0) == (sizing.lines > 0)
 
+  // A call at the peak is talk in the peak's hour.
   no_hour_is_busier(calls, chosen, sizing.busy, sizing.peak.at / hour * 60)
+
+  // And talk in the busiest hour is a call at some chosen second.
   start = sizing.busy.start
   if calls.first_where(call => call.start < start + hour and start < call.end) is some(found) {
     second = max(found.start, start)
