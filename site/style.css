@@ -96,6 +96,9 @@ html, body { background: var(--paper); font-variant-numeric: tabular-nums }
   font-size: 0.8rem;
 }
 
+/* The example of a file has to fit its dialog. */
+dialog pre { font-size: 0.72rem }
+
 /* A dialog that holds a table of calls. */
 dialog.wide { width: 52rem; max-width: calc(100vw - 1.5rem) }
 

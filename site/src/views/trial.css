@@ -20,6 +20,9 @@
 .chances .apart { border-inline-start: 1px dashed var(--muted-foreground); border-radius: 0 8px 8px 0 }
 .column { width: 65%; min-height: 2px; border-radius: 3px 3px 0 0; background: var(--office) }
 
+/* With a caution's numbers too, those of three digits would run together on a phone. */
+@media (width < 40rem) { .chances:has(> :nth-child(16)) b { font-weight: 400; letter-spacing: -0.08em } }
+
 .caption {
   display: flex;
   flex-wrap: wrap;
