@@ -165,3 +165,14 @@ test "each row of the table draws the day of its own busiest hour" {
   expect drawn == ["0 20 20 0 0 0 0", "0 0 0 0 1 1 0"]
   expect positions(tab, ".sparkline span", ".sparkline", 24.0) == ["9.5", "14.5", "9.5"]
 }
+
+test "the peak's date stays on one line" {
+  tab = open_text("office,department,type,date,start,end\na,b,c,2027-12-31,9:00,10:00")
+  expect tab.texts(css(".peak-date")) == ["on Fri 31 Dec"]
+  for width in [320, 390, 800, 1280] {
+    tab.resize(width, 800)
+    one_line = tab.bounding_boxes(css(".verdict dt"))[0].height
+    expect tab.bounding_box(css(".peak-date")).height <= one_line
+    expect not tab.overflows_horizontally(css(".verdict .figures"))
+  }
+}

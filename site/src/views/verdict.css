@@ -45,6 +45,7 @@
   line-height: 1.125;
   white-space: normal;
 }
+.peak-date { white-space: nowrap }
 
 .line-bars {
   flex: 1 1 18rem;

@@ -103,10 +103,21 @@ view Figures(pool: Sizing) {
       <dt>"Peak"</dt>
       <dd>{pool.peak.calls.with_noun("call")}</dd>
       <dd>
-        if has_calls { "at {dated_clock(study.first_date, pool.peak.at)}" }
+        if has_calls { <PeakTime second={pool.peak.at}/> }
       </dd>
     </div>
   </dl>
+}
+
+view PeakTime(second: Int) {
+  text = dated_clock(study.first_date, second)
+  (clock, day_name) = text.cut_text(" on ")
+
+  "at {clock}"
+  if day_name is some(date) {
+    " "
+    <span class="peak-date">"on {date}"</span>
+  }
 }
 
 pub view CopyButton() {
