@@ -25,8 +25,8 @@ pub fn reason(sized: Plan) -> Text {
     return "No call matches this selection. Clear a filter, or choose more {more}."
   }
 
-  chance = percent(busy_chance(pool.busy.talk, pool.lines))
-  with_fewer = percent(busy_chance(pool.busy.talk, pool.lines - 1))
+  chance = percent(busy_chance(pool.busy.load, pool.lines))
+  with_fewer = percent(busy_chance(pool.busy.load, pool.lines - 1))
   "In the busiest hour, Erlang B gives a {chance} chance of a busy signal. "
     + "One line fewer makes that {with_fewer}, which misses the {percent(sized.target)} target."
 }
@@ -163,7 +163,7 @@ pub fn letter(subject: Str, sized: Plan, shown_cautions: [Text]) -> Text {
 fn summary(sizing: Sizing, first_date: Date?) -> Text {
   if sizing.lines == 0 { return "no calls" }
   (busy, peak) = (sizing.busy, sizing.peak)
-  "{sizing.lines.with_noun("line")} for {erlangs(busy.talk)} erlangs "
+  "{sizing.lines.with_noun("line")} for {erlangs(busy.load)} erlangs "
     + "in {dated_hour(first_date, busy.start)}, "
     + "with a peak of {peak.calls} at {dated_clock(first_date, peak.at)}"
 }

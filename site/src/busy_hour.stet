@@ -3,8 +3,8 @@ import ./calls { Call, hour, minute, talk_time }
 import ./chosen_time { ChosenTime, is_chosen_hour }
 import ./timeline { Timeline }
 
-// `talk` is in seconds. An erlang is one line kept busy for the hour, so it's 3,600 of them.
-pub data BusyHour { start: Int, talk: Int } where talk >= 0
+// `load` is its talk in hundredths of a second.
+pub data BusyHour { start: Int, load: Int } where load >= 0
 
 pub fn BusyHour.end(self) -> Int { @start + hour }
 
@@ -18,11 +18,11 @@ pub spec fn is_unbroken(chosen: ChosenTime, first: Int) -> Bool {
 pub spec fn is_busiest(calls: [Call], chosen: ChosenTime, busy: BusyHour) -> Bool {
   busy.start % minute == 0
     and is_unbroken(chosen, busy.start / minute)
-    and busy.talk == talk_time(calls, busy.start, busy.start + hour)
+    and busy.load == 100 * talk_time(calls, busy.start, busy.start + hour)
     and every first: Int {
-      other = talk_time(calls, first * minute, first * minute + hour)
+      other = 100 * talk_time(calls, first * minute, first * minute + hour)
       if is_unbroken(chosen, first) {
-        other < busy.talk or (other == busy.talk and busy.start <= first * minute)
+        other < busy.load or (other == busy.load and busy.start <= first * minute)
       }
     }
 }
@@ -35,14 +35,14 @@ pub fn busiest_hour(timeline: Timeline, chosen: ChosenTime) -> BusyHour {
   for first in earliest..latest + 1 {
     if not chosen.has_hour(first / 60) or not chosen.has_hour((first + 59) / 60) { continue }
     candidate = hour_from(timeline, first)
-    if candidate.talk > busiest.talk { busiest = candidate }
+    if candidate.load > busiest.load { busiest = candidate }
   }
 
   busiest
 }
 
 fn hour_from(timeline: Timeline, first: Int) -> BusyHour {
-  BusyHour { start: first * minute, talk: timeline.talk_in_minutes(first, first + 60) }
+  BusyHour { start: first * minute, load: 100 * timeline.talk_in_minutes(first, first + 60) }
 }
 
 // The start of sixty minutes of chosen time that have this second as near their middle as can be.

@@ -3,7 +3,7 @@ import ./hours { whole_day }
 
 test "the busiest hour needn't start on the hour" {
   timeline = Timeline([call(at(9, 40), at(10, 40)), call(at(14), at(14, 50))])
-  expect busiest_hour(timeline, until_midnight) == BusyHour { start: at(9, 40), talk: 3600 }
+  expect busiest_hour(timeline, until_midnight) == BusyHour { start: at(9, 40), load: 360_000 }
 }
 
 test "it goes by time on the line, and not by the number of calls or their peak" {
@@ -14,18 +14,18 @@ test "it goes by time on the line, and not by the number of calls or their peak"
 
 test "only the part of a call that's inside the chosen hours counts" {
   timeline = Timeline([call(at(8), at(9, 10)), call(at(9, 55), at(12))])
-  expect busiest_hour(timeline, one_day(9, 10)) == BusyHour { start: at(9), talk: 900 }
+  expect busiest_hour(timeline, one_day(9, 10)) == BusyHour { start: at(9), load: 90_000 }
 }
 
 test "the last of the chosen hours can be the busiest" {
   timeline = Timeline([call(at(23, 30), at(25))])
-  expect busiest_hour(timeline, until_midnight) == BusyHour { start: at(23), talk: 1800 }
+  expect busiest_hour(timeline, until_midnight) == BusyHour { start: at(23), load: 180_000 }
 }
 
 test "the busiest hour may cross midnight" {
   calls = [call(at(23, 30), at(25))]
   expect busiest_hour(Timeline(calls), one_day(0, whole_day(calls).to))
-    == BusyHour { start: at(23, 30), talk: 3600 }
+    == BusyHour { start: at(23, 30), load: 360_000 }
 }
 
 test "a tie goes to the earlier hour" {
@@ -44,5 +44,5 @@ test "it crosses from one day to the next only where both sides are chosen" {
   ]
   found = choices.map(chosen => busiest_hour(timeline, chosen))
   expect found.map(busy => busy.start) == [on(1, 23, 20), on(2, 0), on(1, 23), on(1, 23), on(2, 0)]
-  expect found.map(busy => busy.talk) == [3600, 1200, 2400, 2400, 1200]
+  expect found.map(busy => busy.load) == [360_000, 120_000, 240_000, 240_000, 120_000]
 }

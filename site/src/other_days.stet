@@ -83,5 +83,5 @@ proof fn fewer_days_need_no_more(plan: Plan, fewer: ChosenTime, sizing: Sizing) 
   require is_sized(plan.selection.calls(), fewer, plan.target, sizing)
   claim sizing.lines <= plan.pool.lines
 
-  less_talk_never_hurts(sizing.busy.talk, plan.pool.busy.talk, plan.pool.lines, plan.target)
+  less_talk_never_hurts(sizing.busy.load, plan.pool.busy.load, plan.pool.lines, plan.target)
 }

@@ -90,14 +90,14 @@ pub data Sizing { peak: Peak, busy: BusyHour, lines: Int }
 pub spec fn is_sized(calls: [Call], chosen: ChosenTime, target: Target, sizing: Sizing) -> Bool {
   is_chosen_peak(calls, chosen, sizing.peak)
     and is_busiest(calls, chosen, sizing.busy)
-    and is_fewest(sizing.busy.talk, sizing.lines, target)
+    and is_fewest(sizing.busy.load, sizing.lines, target)
 }
 
 pub fn size(timeline: Timeline, chosen: ChosenTime, target: Target) -> Sizing {
   claim is_sized(timeline.calls, chosen, target, result)
 
   busy = busiest_hour(timeline, chosen)
-  Sizing { peak: timeline.peak_in(chosen), busy, lines: lines_needed(busy.talk, target) }
+  Sizing { peak: timeline.peak_in(chosen), busy, lines: lines_needed(busy.load, target) }
 }
 
 pub data OfficePlan { key name: Text, sizing: Sizing }
@@ -164,8 +164,8 @@ pub fn Plan.separate_lines(self) -> Int {
   proof separate_lines_suffice(@offices, @target)
   proof the_pool_is_no_busier(self)
   proof less_talk_never_hurts(
-    @pool.busy.talk,
-    talk_at_once(@offices),
+    @pool.busy.load,
+    load_at_once(@offices),
     @offices.sum(office => office.sizing.lines),
     @target,
   )
@@ -183,9 +183,9 @@ pub fn Plan.saved_lines(self) -> Int {
   @separate_lines() - @pool.lines
 }
 
-// The talk that there would be if every office's busiest hour came at the same time.
-pub spec fn talk_at_once(offices: [OfficePlan]) -> Int {
-  offices.sum(office => office.sizing.busy.talk)
+// The load that there would be if every office's busiest hour came at the same time.
+pub spec fn load_at_once(offices: [OfficePlan]) -> Int {
+  offices.sum(office => office.sizing.busy.load)
 }
 
 // Some lines are saved only because the offices are busiest at different times. The rest would be
@@ -193,7 +193,7 @@ pub spec fn talk_at_once(offices: [OfficePlan]) -> Int {
 pub data Split { by_timing: Int, by_size: Int }
 
 pub fn Plan.split_saving(self) -> Split {
-  claim is_fewest(talk_at_once(@offices), @pool.lines + result.by_timing, @target)
+  claim is_fewest(load_at_once(@offices), @pool.lines + result.by_timing, @target)
   claim @pool.lines + result.by_timing + result.by_size
     == @offices.sum(office => office.sizing.lines)
   claim result.by_timing >= 0 and result.by_size >= 0
@@ -201,9 +201,9 @@ pub fn Plan.split_saving(self) -> Split {
     result.by_timing == 0
   }
 
-  at_once = lines_needed(@offices.sum(office => office.sizing.busy.talk), @target)
+  at_once = lines_needed(@offices.sum(office => office.sizing.busy.load), @target)
   proof the_pool_is_no_busier(self)
-  proof less_talk_never_hurts(@pool.busy.talk, talk_at_once(@offices), at_once, @target)
+  proof less_talk_never_hurts(@pool.busy.load, load_at_once(@offices), at_once, @target)
   proof separate_lines_suffice(@offices, @target)
   Split { by_timing: at_once - @pool.lines, by_size: @separate_lines() - at_once }
 }

@@ -1,3 +1,4 @@
+import ./erlang { one_erlang }
 import ./filter { Pick }
 import ./helpers { at, call, days_without, march_1, one_day, until_midnight }
 import ./hours { HourOfDay }
@@ -61,7 +62,8 @@ test "the saving is split promptly when 24 offices each fill an hour of their ow
   for to in 1..=24 {
     for target in [10, 50, 100, 200, 500, 1000] {
       split = traffic.plan(one_day(0, to), target).split_saving()
-      expect split.by_timing == lines_for(to * 500 * hour, target) - lines_for(500 * hour, target)
+      expect split.by_timing
+        == lines_for(to * 500 * one_erlang, target) - lines_for(500 * one_erlang, target)
     }
   }
 }
@@ -72,7 +74,7 @@ fn figures_of(sizing: Sizing) -> Figures {
     peak: peak.calls,
     peak_at: peak.at,
     busy_start: busy.start,
-    talk: busy.talk,
+    load: busy.load,
     lines: sizing.lines,
   }
 }
@@ -113,7 +115,7 @@ test "a plan for up to seven offices agrees with the slow model" (
   alone =
     List.filled_by(7, n => figures_for(kept.filter(it => it.office == "{n}"), from, to, target))
   separate = alone.sum(office => office.lines)
-  at_once = lines_for(alone.sum(office => office.talk), target)
+  at_once = lines_for(alone.sum(office => office.load), target)
 
   expect figures_of(plan.pool) == pool
   expect (plan.separate_lines(), plan.saved_lines()) == (separate, separate - pool.lines)

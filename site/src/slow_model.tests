@@ -2,7 +2,8 @@
 // and none of the spec functions that the proofs rest on, so keep it that way.
 import ./calls { Call }
 
-pub data Figures { peak: Int, peak_at: Int, busy_start: Int, talk: Int, lines: Int }
+// `load` is the busiest hour's talk, in hundredths of a second.
+pub data Figures { peak: Int, peak_at: Int, busy_start: Int, load: Int, lines: Int }
 
 // The hour at which the day ends, which is 25 for 01:00 next day.
 pub fn day_end(calls: [Call]) -> Int {
@@ -33,7 +34,7 @@ pub fn figures_for(calls: [Call], from: Int, to: Int, target: Int) -> Figures {
 
 pub fn figures_on_days(calls: [Call], days: [Int], from: Int, to: Int, target: Int) -> Figures {
   chosen = stretches(days, from, to)
-  var peak = 0, peak_at = chosen[0].0, talk = 0, busy_start = chosen[0].0
+  var peak = 0, peak_at = chosen[0].0, load = 0, busy_start = chosen[0].0
   for (opens, closes) in chosen {
     // The count only rises as a call starts.
     for second in calls.map(call => max(Int(call.start), opens)).sorted() {
@@ -44,18 +45,18 @@ pub fn figures_on_days(calls: [Call], days: [Int], from: Int, to: Int, target: I
     for start in opens..=closes - 3600 by 60 {
       seconds =
         calls.sum(call => max(0, min(Int(call.end), start + 3600) - max(Int(call.start), start)))
-      if seconds > talk { (talk, busy_start) = (seconds, start) }
+      if seconds * 100 > load { (load, busy_start) = (seconds * 100, start) }
     }
   }
 
-  Figures { peak, peak_at, busy_start, talk, lines: lines_for(talk, target) }
+  Figures { peak, peak_at, busy_start, load, lines: lines_for(load, target) }
 }
 
 // The textbook's recurrence. The margin lets a chance that equals the target survive rounding.
-pub fn lines_for(talk: Int, target: Int) -> Int {
-  erlangs = F64(talk) / 3600.0
+pub fn lines_for(load: Int, target: Int) -> Int {
+  erlangs = F64(load) / 360_000.0
   var lines = 0, chance = 1.0
-  while talk > 0 and chance > F64(target) / 10_000.0 + 1e-13 {
+  while load > 0 and chance > F64(target) / 10_000.0 + 1e-13 {
     lines += 1
     chance = erlangs * chance / (F64(lines) + erlangs * chance)
   }

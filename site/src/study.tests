@@ -155,19 +155,19 @@ fn expect_figures(tab: BrowserTab, model: Choices) {
   (calls, from, to, chance) =
     (model.selected(), model.first, model.last + 1, model.chance.hundredths)
   pool = figures_for(calls, from, to, chance)
-  var rows = List<Text>(), separate = 0, talk_at_once = 0
+  var rows = List<Text>(), separate = 0, load_at_once = 0
   for name in Set.of(model.calls.map(it => it.office)) {
     if not model.offices.is_empty() and not model.offices.has(name) { continue }
     alone = figures_for(calls.filter(it => it.office == name), from, to, chance)
     rows.append([name, "{alone.peak}", "{alone.lines}"])
     separate += alone.lines
-    talk_at_once += alone.talk
+    load_at_once += alone.load
   }
 
   expect tab.texts(css(".comparison tbody tr > :is(:first-child, :nth-child(n+5))"))
     == rows + ["Separate total", "", "{separate}", "One shared pool", "{pool.peak}", "{pool.lines}"]
 
-  (saved, at_once) = (separate - pool.lines, lines_for(talk_at_once, chance))
+  (saved, at_once) = (separate - pool.lines, lines_for(load_at_once, chance))
   expect tab.texts(css(".line-bars b"))
     == [separate.with_noun("line"), "{pool.lines.with_noun("line")}, {saved} saved"]
   expect tab.texts(css(".saving dt + dd")) == [
@@ -176,7 +176,7 @@ fn expect_figures(tab: BrowserTab, model: Choices) {
     "${(saved * 25 * 12).with_commas()}.00",
   ]
 
-  if pool.talk == 0 {
+  if pool.load == 0 {
     expect tab.texts(css(".verdict h2")) == ["No calls, so no lines"]
     return
   }
@@ -186,7 +186,7 @@ fn expect_figures(tab: BrowserTab, model: Choices) {
     == ["Rent {if saved > 0 { shared } else { separate.with_noun("line") }}"]
   expect tab.texts(css(".verdict dd")) == [
     period(pool.busy_start, pool.busy_start + at(1)),
-    "{erlangs(pool.talk)} erlangs",
+    "{erlangs(pool.load)} erlangs",
     pool.peak.with_noun("call"),
     "at {exact_clock(pool.peak_at)}",
   ]

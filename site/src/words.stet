@@ -2,6 +2,7 @@
 import time { Date }
 import zone
 import ./calls { day, hour, minute }
+import ./erlang { one_erlang }
 import ./replay { Losses }
 
 fn hours_and_minutes(second: Int) -> Text {
@@ -69,15 +70,14 @@ pub fn percent(chance: Int) -> Text {
   "{(F64(chance) / 100.0).to_fixed(if chance % 10 == 0 { 1 } else { 2 })}%"
 }
 
-// The traffic of an hour that has this many seconds of talk.
-pub fn erlangs(talk: Int) -> Text { (F64(talk) / F64(hour)).to_fixed(2) }
+pub fn erlangs(load: Int) -> Text { (F64(load) / F64(one_erlang)).to_fixed(2) }
 
 pub fn share(lost: Losses) -> Text {
   "{lost.refused.with_commas()} of {lost.made.with_noun("call")}"
 }
 
 expect [0, 7, 50, 100, 101].map(percent) == ["0%", "0.07%", "0.5%", "1%", "1.01%"]
-expect erlangs(5400) == "1.50"
+expect erlangs(540_000) == "1.50"
 expect exact_clock(9 * hour + 5 * minute + 7) == "09:05:07"
 expect period(0, 24 * hour) == "00:00–24:00"
 expect period(day, day + hour) == "24:00 to 01:00 next day"

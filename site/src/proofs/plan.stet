@@ -8,19 +8,19 @@ spec fn office_talk(calls: [Call], name: Text, from: Int) -> Int {
 // Pools the offices one at a time.
 proof fn separate_lines_suffice(offices: [OfficePlan], target: Target) {
   require every office in offices {
-    is_fewest(office.sizing.busy.talk, office.sizing.lines, target)
+    is_fewest(office.sizing.busy.load, office.sizing.lines, target)
   }
 
-  claim talk_at_once(offices) >= 0 and offices.sum(office => office.sizing.lines) >= 0
-  claim meets(talk_at_once(offices), offices.sum(office => office.sizing.lines), target)
+  claim load_at_once(offices) >= 0 and offices.sum(office => office.sizing.lines) >= 0
+  claim meets(load_at_once(offices), offices.sum(office => office.sizing.lines), target)
 
   if offices.size > 0 {
     (first, rest) = (offices[0].sizing, offices[1..])
     separate_lines_suffice(rest, target)
     sharing_never_hurts(
-      first.busy.talk,
+      first.busy.load,
       first.lines,
-      talk_at_once(rest),
+      load_at_once(rest),
       rest.sum(office => office.sizing.lines),
       target,
     )
@@ -44,19 +44,19 @@ proof fn talk_adds_up(calls: [Call], offices: [OfficePlan], from: Int) {
 
 // In the pool's busiest hour, no office has more talk than in its own.
 proof fn the_pool_is_no_busier(plan: Plan) {
-  claim plan.pool.busy.talk <= talk_at_once(plan.offices)
+  claim plan.pool.busy.load <= load_at_once(plan.offices)
   claim if every office in plan.offices { office.sizing.busy.start == plan.pool.busy.start } {
-    plan.pool.busy.talk == talk_at_once(plan.offices)
+    plan.pool.busy.load == load_at_once(plan.offices)
   }
 
   (calls, from) = (plan.selection.calls(), plan.pool.busy.start)
   talk_adds_up(calls, plan.offices, from)
-  prove plan.pool.busy.talk == plan.offices.sum(office => office_talk(calls, office.name, from))
+  prove plan.pool.busy.load == plan.offices.sum(office => office_talk(calls, office.name, from))
 }
 
 proof fn no_hour_is_busier(calls: [Call], chosen: ChosenTime, busy: BusyHour, first: Int) {
   require is_busiest(calls, chosen, busy) and is_unbroken(chosen, first)
-  claim talk_time(calls, first * minute, first * minute + hour) <= busy.talk
+  claim talk_time(calls, first * minute, first * minute + hour) <= busy.load
 }
 
 proof fn an_office_needs_no_more(plan: Plan, office: OfficePlan) {
@@ -67,8 +67,8 @@ proof fn an_office_needs_no_more(plan: Plan, office: OfficePlan) {
 
   // The pool has at least the office's talk in that hour, and no less in its own busiest.
   no_hour_is_busier(calls, plan.chosen, plan.pool.busy, busy.start / minute)
-  prove busy.talk <= talk_time(calls, busy.start, busy.start + hour)
-  less_talk_never_hurts(busy.talk, plan.pool.busy.talk, plan.pool.lines, plan.target)
+  prove busy.load <= talk_time(calls, busy.start, busy.start + hour)
+  less_talk_never_hurts(busy.load, plan.pool.busy.load, plan.pool.lines, plan.target)
 }
 
 proof fn a_call_needs_a_line(calls: [Call], chosen: ChosenTime, target: Target, sizing: Sizing) {
@@ -87,6 +87,6 @@ proof fn a_call_needs_a_line(calls: [Call], chosen: ChosenTime, target: Target, 
     prove second / hour == start / minute / 60 or second / hour == (start / minute + 59) / 60
     prove is_chosen_hour(chosen, second / hour)
   } else {
-    prove sizing.busy.talk == 0
+    prove sizing.busy.load == 0
   }
 }

@@ -18,7 +18,7 @@ pub data Row {
   is_pool: Bool = false,
   is_total: Bool = false,
   busy_start: Int = 0,
-  talk: Int = 0,
+  load: Int = 0,
   peak: Int = 0,
   lines: Int,
   outline: Text = "",
@@ -34,7 +34,7 @@ fn row_for(name: Str, sizing: Sizing, timeline: Timeline, is_pool: Bool = false)
     name,
     is_pool,
     busy_start: sizing.busy.start,
-    talk: sizing.busy.talk,
+    load: sizing.busy.load,
     peak: sizing.peak.calls,
     lines: sizing.lines,
     outline: outline(column_peaks(timeline, study.day, day_start).map(peak => peak.calls)),
@@ -66,7 +66,7 @@ pub view Comparison() {
     data_table.column("name", "Office", sortable: false),
     data_table.column("outline", @day_title, sortable: false),
     data_table.column("busy_start", "Busiest hour", sortable: false),
-    data_table.column("talk", "Erlangs", sortable: false),
+    data_table.column("load", "Erlangs", sortable: false),
     data_table.column("peak", "Peak", sortable: false),
     data_table.column("lines", "Lines", sortable: false),
   ]
@@ -111,12 +111,12 @@ view Cell(row: Row, field: Str) {
       {row.name}
     </span>
     "outline" => <Sparkline row={row}/>
-    "busy_start" => if row.talk > 0 {
+    "busy_start" => if row.load > 0 {
       <BusyHourText start={row.busy_start}/>
     } else {
       "None"
     }
-    "talk" => "{erlangs(row.talk)}"
+    "load" => "{erlangs(row.load)}"
     "peak" => "{row.peak}"
     else => <b>{row.lines}</b>
   }
@@ -128,7 +128,7 @@ view Sparkline(row: Row) {
     class.pool={row.is_pool}
     aria-hidden="true"
   >
-    if row.talk > 0 {
+    if row.load > 0 {
       <span
         style.left="{percent_of(row.busy_start - study.day_of(row.busy_start) * day, study.day.end())}%"
         style.width="{percent_of(1, study.day.to)}%"

@@ -72,7 +72,7 @@ data Offer { lines: Int, chance: Int, is_apart: Bool = false }
 // A caution never names fewer lines than are recommended.
 fn offers(pool: Sizing, named: [Int]) -> List<Offer> {
   fewest = max(1, pool.lines - reach)
-  chances = busy_chances(pool.busy.talk, fewest, fewest + 2 * reach)
+  chances = busy_chances(pool.busy.load, fewest, fewest + 2 * reach)
   var found =
     List.filled_by(chances.size, extra => Offer { lines: fewest + extra, chance: chances[extra] })
   for lines in named.sorted() {
@@ -80,7 +80,7 @@ fn offers(pool: Sizing, named: [Int]) -> List<Offer> {
     if lines <= most { continue }
     found.push(Offer {
       lines,
-      chance: busy_chance(pool.busy.talk, lines),
+      chance: busy_chance(pool.busy.load, lines),
       is_apart: lines > most + 1,
     })
   }

@@ -97,7 +97,7 @@ view Figures(pool: Sizing) {
       <dd>
         if has_calls { <BusyHourText start={pool.busy.start}/> } else { "None" }
       </dd>
-      <dd>"{erlangs(pool.busy.talk)} erlangs"</dd>
+      <dd>"{erlangs(pool.busy.load)} erlangs"</dd>
     </div>
     <div>
       <dt>"Peak"</dt>
