@@ -1,9 +1,10 @@
-// Finds the sixty minutes that have the most talk in them.
-import ./calls { Call, hour, minute, talk_time }
+// Finds the sixty minutes that have the most talk in them, once growth is allowed for.
+import ./calls { Call, hour, minute }
 import ./chosen_time { ChosenTime, is_chosen_hour }
+import ./growth { Growth, Percent, growing_calls, hour_load }
 import ./timeline { Timeline }
 
-// `load` is its talk in hundredths of a second.
+// `load` is its talk with growth, in hundredths of a second.
 pub data BusyHour { start: Int, load: Int } where load >= 0
 
 pub fn BusyHour.end(self) -> Int { @start + hour }
@@ -13,36 +14,44 @@ pub spec fn is_unbroken(chosen: ChosenTime, first: Int) -> Bool {
   first >= 0 and is_chosen_hour(chosen, first / 60) and is_chosen_hour(chosen, (first + 59) / 60)
 }
 
-// It starts on a minute, is all chosen time, and no other such hour has more talk. Of several that
+// It starts on a minute, is all chosen time, and no other such hour has more load. Of several that
 // tie, it's the earliest.
-pub spec fn is_busiest(calls: [Call], chosen: ChosenTime, busy: BusyHour) -> Bool {
+pub spec fn is_busiest(calls: [Call], growth: Growth, chosen: ChosenTime, busy: BusyHour) -> Bool {
   busy.start % minute == 0
     and is_unbroken(chosen, busy.start / minute)
-    and busy.load == 100 * talk_time(calls, busy.start, busy.start + hour)
+    and busy.load == hour_load(calls, growth, busy.start)
     and every first: Int {
-      other = 100 * talk_time(calls, first * minute, first * minute + hour)
+      other = hour_load(calls, growth, first * minute)
       if is_unbroken(chosen, first) {
         other < busy.load or (other == busy.load and busy.start <= first * minute)
       }
     }
 }
 
-pub fn busiest_hour(timeline: Timeline, chosen: ChosenTime) -> BusyHour {
-  claim is_busiest(timeline.calls, chosen, result)
+pub fn busiest_hour(
+  timeline: Timeline,
+  growing: Timeline,
+  growth: Growth,
+  chosen: ChosenTime,
+) -> BusyHour {
+  proved require growing.calls == growing_calls(timeline.calls, growth)
+  claim is_busiest(timeline.calls, growth, chosen, result)
 
   (earliest, latest) = (chosen.first_hour() * 60, chosen.last_hour() * 60)
-  var busiest = hour_from(timeline, earliest)
+  var busiest = hour_from(timeline, growing, growth.percent, earliest)
   for first in earliest..latest + 1 {
     if not chosen.has_hour(first / 60) or not chosen.has_hour((first + 59) / 60) { continue }
-    candidate = hour_from(timeline, first)
+    candidate = hour_from(timeline, growing, growth.percent, first)
     if candidate.load > busiest.load { busiest = candidate }
   }
 
   busiest
 }
 
-fn hour_from(timeline: Timeline, first: Int) -> BusyHour {
-  BusyHour { start: first * minute, load: 100 * timeline.talk_in_minutes(first, first + 60) }
+fn hour_from(timeline: Timeline, growing: Timeline, percent: Percent, first: Int) -> BusyHour {
+  recorded = 100 * timeline.talk_in_minutes(first, first + 60)
+  added = percent * growing.talk_in_minutes(first, first + 60)
+  BusyHour { start: first * minute, load: recorded + added }
 }
 
 // The start of sixty minutes of chosen time that have this second as near their middle as can be.

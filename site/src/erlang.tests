@@ -26,8 +26,8 @@ test "a chance that equals the target meets it" {
   expect lines_needed(40_000, 1000) == 1 and lines_needed(40_001, 1000) == 2
 }
 
-// No file can ask for over 20,000 erlangs, which is 500 in each of 40 offices. This goes to ten
-// times that, so that a search whose work outgrows the lines runs past the time limit.
+// No file can ask for over 40,000 erlangs, which is 500 in each of 40 offices at 100% growth. This
+// goes to five times that, so that a search whose work outgrows the lines runs past the time limit.
 test "any traffic is sized promptly, and as the slow model sizes it" (
   seconds: u32,
   hundredths: u8,

@@ -2,19 +2,20 @@
 import ./chosen_time { ChosenTime }
 import ./days { Days }
 import ./erlang { Target, less_talk_never_hurts }
+import ./growth { Growth }
 import ./hours { Hours }
-import ./plan { Plan, Sizing, Traffic, is_sized, size }
+import ./plan { Plan, Sizing, Traffic, is_sized }
 
 // The pool's sizing with each day alone chosen.
-pub fn size_each_day(traffic: Traffic, hours: Hours, target: Target) -> List<Sizing> {
+pub fn size_each_day(traffic: Traffic, hours: Hours, target: Target, growth: Growth) -> List<Sizing> {
   claim result.size == traffic.day_count
   claim every index, sizing in result {
-    is_sized(traffic.selection.calls(), alone(index, traffic, hours), target, sizing)
+    is_sized(traffic.selection.calls(), growth, alone(index, traffic, hours), target, sizing)
   }
 
   List.filled_by(
     traffic.day_count,
-    index => size(traffic.pool, alone(index, traffic, hours), target),
+    index => traffic.size_pool(alone(index, traffic, hours), target, growth),
   )
 }
 
@@ -25,19 +26,19 @@ fn alone(index: Int, traffic: Traffic, hours: Hours) -> ChosenTime {
 // The pool's sizing with all the days chosen, if that takes more lines than the plan recommends.
 pub fn more_for_all_days(traffic: Traffic, plan: Plan) -> Sizing? {
   claim if result is some(sizing) {
-    is_sized(traffic.selection.calls(), with_all_days(plan.chosen), plan.target, sizing)
+    is_sized(traffic.selection.calls(), plan.growth, with_all_days(plan.chosen), plan.target, sizing)
       and sizing.lines > plan.pool.lines
   }
 
   // With no caution, the recommendation is enough for all the days.
   claim if result is none {
     any sizing: Sizing {
-      is_sized(traffic.selection.calls(), with_all_days(plan.chosen), plan.target, sizing)
+      is_sized(traffic.selection.calls(), plan.growth, with_all_days(plan.chosen), plan.target, sizing)
         and sizing.lines <= plan.pool.lines
     }
   }
 
-  all_days = size(traffic.pool, with_all_days(plan.chosen), plan.target)
+  all_days = traffic.size_pool(with_all_days(plan.chosen), plan.target, plan.growth)
   if all_days.lines > plan.pool.lines { all_days } else { none }
 }
 
@@ -56,7 +57,7 @@ pub spec fn has_no_more_days(fewer: ChosenTime, more: ChosenTime) -> Bool {
 
 pub proof fn leaving_days_out_never_raises_the_lines(before: Plan, after: Plan) {
   require after.selection == before.selection and after.target == before.target
-  require has_no_more_days(after.chosen, before.chosen)
+  require after.growth == before.growth and has_no_more_days(after.chosen, before.chosen)
   claim after.pool.lines <= before.pool.lines
 
   fewer_days_need_no_more(before, after.chosen, after.pool)
@@ -68,6 +69,7 @@ pub proof fn no_chosen_day_needs_more(plan: Plan, traffic: Traffic, index: Size,
   require index < traffic.day_count and plan.chosen.days.chosen[index]
   require is_sized(
     plan.selection.calls(),
+    plan.growth,
     alone(index, traffic, plan.chosen.hours),
     plan.target,
     sizing,
@@ -80,7 +82,7 @@ pub proof fn no_chosen_day_needs_more(plan: Plan, traffic: Traffic, index: Size,
 // The busiest hour of fewer days is one of those that the plan chose among.
 proof fn fewer_days_need_no_more(plan: Plan, fewer: ChosenTime, sizing: Sizing) {
   require has_no_more_days(fewer, plan.chosen)
-  require is_sized(plan.selection.calls(), fewer, plan.target, sizing)
+  require is_sized(plan.selection.calls(), plan.growth, fewer, plan.target, sizing)
   claim sizing.lines <= plan.pool.lines
 
   less_talk_never_hurts(sizing.busy.load, plan.pool.busy.load, plan.pool.lines, plan.target)

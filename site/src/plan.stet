@@ -8,6 +8,7 @@ import ./erlang {
   Target, is_fewest, less_talk_never_hurts, lines_needed, meets, sharing_never_hurts,
 }
 import ./filter { Facet, Filter, is_selected }
+import ./growth { Growth, growing_calls, hour_load }
 import ./hours { Hours, is_whole_day, whole_day }
 import ./timeline { Peak, Timeline, is_chosen_peak }
 
@@ -86,35 +87,70 @@ pub fn Traffic.new(calls: [Call], filter: Filter, first_date: Date? = none) -> T
 
 pub data Sizing { peak: Peak, busy: BusyHour, lines: Int }
 
-// All that a sizing says follows from these calls, and from nothing else.
-pub spec fn is_sized(calls: [Call], chosen: ChosenTime, target: Target, sizing: Sizing) -> Bool {
+// All that a sizing says follows from these calls, and from nothing else. Its peak doesn't grow.
+pub spec fn is_sized(
+  calls: [Call],
+  growth: Growth,
+  chosen: ChosenTime,
+  target: Target,
+  sizing: Sizing,
+) -> Bool {
   is_chosen_peak(calls, chosen, sizing.peak)
-    and is_busiest(calls, chosen, sizing.busy)
+    and is_busiest(calls, growth, chosen, sizing.busy)
     and is_fewest(sizing.busy.load, sizing.lines, target)
 }
 
-pub fn size(timeline: Timeline, chosen: ChosenTime, target: Target) -> Sizing {
-  claim is_sized(timeline.calls, chosen, target, result)
+fn size(
+  timeline: Timeline,
+  growing: Timeline,
+  growth: Growth,
+  chosen: ChosenTime,
+  target: Target,
+) -> Sizing {
+  proved require growing.calls == growing_calls(timeline.calls, growth)
+  claim is_sized(timeline.calls, growth, chosen, target, result)
 
-  busy = busiest_hour(timeline, chosen)
+  busy = busiest_hour(timeline, growing, growth, chosen)
   Sizing { peak: timeline.peak_in(chosen), busy, lines: lines_needed(busy.load, target) }
+}
+
+fn OfficeTraffic.size_alone(self, chosen: ChosenTime, target: Target, growth: Growth) -> Sizing {
+  proved require every call in @timeline.calls { call.office == @name }
+  claim is_sized(@timeline.calls, growth, chosen, target, result)
+
+  if growth.applies_to(@name) { return size(@timeline, @timeline, growth, chosen, target) }
+  size(@timeline, Timeline([]), growth, chosen, target)
+}
+
+// One office's growth can move the pool's busiest hour, so that's searched for afresh.
+pub fn Traffic.size_pool(self, chosen: ChosenTime, target: Target, growth: Growth) -> Sizing {
+  claim is_sized(@selection.calls(), growth, chosen, target, result)
+
+  name = growth.office else return size(@pool, @pool, growth, chosen, target)
+  if @offices.find_where(office => office.name == name) is some(index) {
+    return size(@pool, @offices[index].timeline, growth, chosen, target)
+  }
+
+  size(@pool, Timeline([]), growth, chosen, target)
 }
 
 pub data OfficePlan { key name: Text, sizing: Sizing }
 
 // A plan keeps what it was made for. No code can pair its figures with other calls, another filter,
-// other days or hours, or another target.
+// other days or hours, another target or other growth.
 pub type Plan {
   pub readonly selection: Selection,
   pub readonly chosen: ChosenTime,
   pub readonly target: Target,
+  pub readonly growth: Growth,
   pub readonly pool: Sizing,
   pub readonly offices: List<OfficePlan>,
 }
-  claim is_sized(@selection.calls(), @chosen, @target, @pool)
+  claim is_sized(@selection.calls(), @growth, @chosen, @target, @pool)
   claim every office in @offices {
     is_sized(
       @selection.calls().filter(call => call.office == office.name),
+      @growth,
       @chosen,
       @target,
       office.sizing,
@@ -127,8 +163,9 @@ pub type Plan {
     every earlier in 0..later { @offices[earlier].name != @offices[later].name }
   }
 
-pub fn Traffic.plan(self, chosen: ChosenTime, target: Target) -> Plan {
+pub fn Traffic.plan(self, chosen: ChosenTime, target: Target, growth: Growth = Growth {}) -> Plan {
   claim result.selection == @selection and result.chosen == chosen and result.target == target
+  claim result.growth == growth
   claim result.offices.size == @offices.size
   claim every i, office in result.offices { office.name == @offices[i].name }
 
@@ -136,10 +173,11 @@ pub fn Traffic.plan(self, chosen: ChosenTime, target: Target) -> Plan {
     selection: @selection,
     chosen,
     target,
-    pool: size(@pool, chosen, target),
+    growth,
+    pool: @size_pool(chosen, target, growth),
     offices: @offices.map(office => OfficePlan {
       name: office.name,
-      sizing: size(office.timeline, chosen, target),
+      sizing: office.size_alone(chosen, target, growth),
     }),
   }
 }
@@ -150,7 +188,7 @@ pub fn Plan.has_calls(self) -> Bool {
   // A customer with a call in the chosen time is never told to rent nothing.
   claim result == (@pool.lines > 0)
 
-  proof a_call_needs_a_line(@selection.calls(), @chosen, @target, @pool)
+  proof a_call_needs_a_line(@selection.calls(), @growth, @chosen, @target, @pool)
   @pool.peak.calls > 0
 }
 

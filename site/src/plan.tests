@@ -1,5 +1,6 @@
 import ./erlang { one_erlang }
 import ./filter { Pick }
+import ./growth { Percent }
 import ./helpers { at, call, days_without, march_1, one_day, until_midnight }
 import ./hours { HourOfDay }
 import ./slow_model { Figures, day_end, figures_for, figures_on_days, lines_for }
@@ -27,6 +28,25 @@ test "an office that's filtered out is in neither side of the comparison" {
   filter = Filter { picks: [Pick { facet: :office, name: "Leeds" }] }
   plan = Traffic(two_offices(), filter).plan(until_midnight, 100)
   expect plan.offices == [OfficePlan { name: "Leeds", sizing: plan.pool }]
+}
+
+test "one office's growth can move the pool's busiest hour, but not its peak" {
+  traffic = Traffic(two_offices(), Filter {})
+  pools = [49, 50, 100].map(
+    percent => traffic.plan(until_midnight, 100, Growth { percent, office: "Leeds" }).pool
+  )
+
+  // At 50% the two hours tie, and the earlier wins.
+  expect pools.map(pool => (pool.busy.start, pool.busy.load, pool.lines))
+    == [(at(14), 3 * one_erlang, 8), (at(9), 3 * one_erlang, 8), (at(9), 4 * one_erlang, 10)]
+  expect pools.all(pool => pool.peak == Peak { at: at(14), calls: 3 })
+}
+
+// At 10%, one line takes up to 400 seconds of talk. These come to 400 and 400.05.
+test "growth isn't rounded to whole seconds" {
+  (seconds, percent, lines) = each((320, 25, 1), (381, 5, 2))
+  traffic = Traffic([call(0, seconds)], Filter {})
+  expect traffic.plan(until_midnight, 1000, Growth { percent }).pool.lines == lines
 }
 
 test "sharing never takes more lines" (
@@ -102,18 +122,26 @@ test "a plan for up to seven offices agrees with the slow model" (
   other: HourOfDay,
   target: Target,
   is_filtered: Bool,
+  percent: Percent,
+  grower: u8?,
 ) {
+  growing = grower.map(n => "{n % 7}")
   calls = drawn.map(((office, mark, length)) => drawn_call(office, mark, length))
   var filter = Filter {}
   if is_filtered { filter.toggle(:department, "0") }
   plan = Traffic(calls, filter)
-    .plan(ChosenTime { ..until_midnight, hours: Hours.spanning(one, other) }, target)
+    .plan(ChosenTime { ..until_midnight, hours: Hours.spanning(one, other) }, target, Growth {
+      percent,
+      office: growing,
+    })
 
   (from, to) = (min(one, other), max(one, other) + 1)
   kept = calls.filter(it => not is_filtered or it.department == "0")
-  pool = figures_for(kept, from, to, target)
-  alone =
-    List.filled_by(7, n => figures_for(kept.filter(it => it.office == "{n}"), from, to, target))
+  pool = figures_for(kept, from, to, target, percent, growing)
+  alone = List.filled_by(
+    7,
+    n => figures_for(kept.filter(it => it.office == "{n}"), from, to, target, percent, growing),
+  )
   separate = alone.sum(office => office.lines)
   at_once = lines_for(alone.sum(office => office.load), target)
 
@@ -129,8 +157,11 @@ test "a plan for several days agrees with the slow model" (
   is_left_out: [Bool; 3],
   edges: u8,
   target: Target,
+  percent: Percent,
+  grower: u8?,
 ) {
   set_time_limit(120s)
+  growing = grower.map(n => "{n % 2}")
   calls = drawn.map(((office, mark, length)) => {
     start = at(Int(mark) % 3 * 24 + 22, Int(mark) / 3 % 24 * 10, Int(office) % 3 * 29)
     call(start, start + at(0, Int(length) % 20 * 10 + 10), office: "{office % 2}")
@@ -139,10 +170,12 @@ test "a plan for several days agrees with the slow model" (
   left_out = [0, 1, 2].filter(index => is_left_out[index])
   kept = [0, 1, 2, 3].filter(index => not left_out.has(index))
   (from, to) = [(0, 24), (0, 24), (1, 24), (0, 23), (0, 1), (23, 24)][edges % 6]
-  plan = Traffic(calls, Filter {}, march_1).plan(days_without(left_out, 4, from, to), target)
-  expect figures_of(plan.pool) == figures_on_days(calls, kept, from, to, target)
+  plan = Traffic(calls, Filter {}, march_1)
+    .plan(days_without(left_out, 4, from, to), target, Growth { percent, office: growing })
+  expect figures_of(plan.pool) == figures_on_days(calls, kept, from, to, target, percent, growing)
   for office in plan.offices {
     own = calls.filter(it => it.office == office.name)
-    expect figures_of(office.sizing) == figures_on_days(own, kept, from, to, target)
+    expect figures_of(office.sizing)
+      == figures_on_days(own, kept, from, to, target, percent, growing)
   }
 }

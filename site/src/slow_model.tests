@@ -28,11 +28,17 @@ fn stretches(days: [Int], from: Int, to: Int) -> List<(Int, Int)> {
 }
 
 // The hours run from one o'clock up to a later one, and the target is in hundredths of a percent.
-pub fn figures_for(calls: [Call], from: Int, to: Int, target: Int) -> Figures {
-  figures_on_days(calls, [0], from, to, target)
+// Talk grows by `percent` in the `growing` office, or in all of them if there's none.
+pub fn figures_for(calls: [Call], from: Int, to: Int, target: Int, percent: Int = 0, growing: Text? = none) -> Figures {
+  figures_on_days(calls, [0], from, to, target, percent, growing)
 }
 
-pub fn figures_on_days(calls: [Call], days: [Int], from: Int, to: Int, target: Int) -> Figures {
+pub fn figures_on_days(calls: [Call], days: [Int], from: Int, to: Int, target: Int, percent: Int = 0, growing: Text? = none) -> Figures {
+  weighted = calls.map(call => {
+    weight = if (growing else call.office) == call.office { 100 + percent } else { 100 }
+    (Int(call.start), Int(call.end), weight)
+  })
+
   chosen = stretches(days, from, to)
   var peak = 0, peak_at = chosen[0].0, load = 0, busy_start = chosen[0].0
   for (opens, closes) in chosen {
@@ -43,9 +49,10 @@ pub fn figures_on_days(calls: [Call], days: [Int], from: Int, to: Int, target: I
     }
 
     for start in opens..=closes - 3600 by 60 {
-      seconds =
-        calls.sum(call => max(0, min(Int(call.end), start + 3600) - max(Int(call.start), start)))
-      if seconds * 100 > load { (load, busy_start) = (seconds * 100, start) }
+      counted = weighted.sum(
+        ((begins, ends, weight)) => weight * max(0, min(ends, start + 3600) - max(begins, start))
+      )
+      if counted > load { (load, busy_start) = (counted, start) }
     }
   }
 

@@ -7,6 +7,7 @@ import ./chosen_time { ChosenTime }
 import ./days { Days }
 import ./erlang { Target }
 import ./filter { Facet, Filter }
+import ./growth { Growth }
 import ./plan { Traffic }
 import ./replay { Demand }
 import ./samples { Sample }
@@ -20,6 +21,7 @@ pub var picked = Filter {}
 pub var chosen_days = Days.all(1)
 var looked_at: Int? = none
 pub var target: Target = 100
+pub var expected_growth = Growth {}
 
 pub live customer: Text = if @sample is some(open) {
   open.title
@@ -44,7 +46,7 @@ pub live chosen = ChosenTime { days: @chosen_days, hours: brush.chosen }
 pub live in_chosen_time = @records.filter(call => @chosen.overlaps(call))
 pub live traffic = Traffic(@records, @picked, @first_date)
 pub live day = @traffic.day
-pub live sized = @traffic.plan(@chosen, @target)
+pub live sized = @traffic.plan(@chosen, @target, @expected_growth)
 pub live demand = Demand(@traffic.pool.calls)
 
 // The page, the copied advice and the lines to try all take this one list, so they can't disagree.
@@ -56,7 +58,8 @@ pub live shown_day = (@looked_at else brush.dragged_day) else day_of(@sized.pool
 live office_names = Facet.office.names_in(@records)
 
 // A Plan's figures are proved right for what it was made for. These check, after every event of
-// every page test, that it was made for the present customer, filter, days, hours and target.
+// every page test, that it was made for the present customer, filter, days, hours, target and
+// growth.
 tested claim match @sample {
   some(open) => @customer == open.title
     and @sized.selection.records == open.calls()
@@ -71,6 +74,7 @@ tested claim @sized.selection.filter == @picked
 tested claim @sized.chosen.hours == brush.chosen
 tested claim @sized.chosen.days == @chosen_days and @chosen_days.count() == @traffic.day_count
 tested claim @sized.target == @target
+tested claim @sized.growth == @expected_growth
 
 // The chosen hours never lie outside the present customer's day, nor the chart outside their days.
 tested claim brush.chosen.to <= @day.to

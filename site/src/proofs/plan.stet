@@ -1,8 +1,8 @@
 // Why a pool needs at least one office's lines, and at most all of theirs.
 part of plan
 
-spec fn office_talk(calls: [Call], name: Text, from: Int) -> Int {
-  talk_time(calls.filter(call => call.office == name), from, from + hour)
+spec fn office_load(calls: [Call], growth: Growth, name: Text, from: Int) -> Int {
+  hour_load(calls.filter(call => call.office == name), growth, from)
 }
 
 // Pools the offices one at a time.
@@ -28,18 +28,18 @@ proof fn separate_lines_suffice(offices: [OfficePlan], target: Target) {
 }
 
 // Unlike a peak, an hour's talk does add up across offices.
-proof fn talk_adds_up(calls: [Call], offices: [OfficePlan], from: Int) {
+proof fn talk_adds_up(calls: [Call], growth: Growth, offices: [OfficePlan], from: Int) {
   require every later in 0..offices.size {
     every earlier in 0..later { offices[earlier].name != offices[later].name }
   }
 
-  claim offices.sum(office => office_talk(calls, office.name, from)) == talk_time(
+  claim offices.sum(office => office_load(calls, growth, office.name, from)) == hour_load(
     calls.filter(call => any office in offices { office.name == call.office }),
+    growth,
     from,
-    from + hour,
   )
 
-  if offices.size > 0 { talk_adds_up(calls, offices[1..], from) }
+  if offices.size > 0 { talk_adds_up(calls, growth, offices[1..], from) }
 }
 
 // In the pool's busiest hour, no office has more talk than in its own.
@@ -50,13 +50,20 @@ proof fn the_pool_is_no_busier(plan: Plan) {
   }
 
   (calls, from) = (plan.selection.calls(), plan.pool.busy.start)
-  talk_adds_up(calls, plan.offices, from)
-  prove plan.pool.busy.load == plan.offices.sum(office => office_talk(calls, office.name, from))
+  talk_adds_up(calls, plan.growth, plan.offices, from)
+  prove plan.pool.busy.load
+    == plan.offices.sum(office => office_load(calls, plan.growth, office.name, from))
 }
 
-proof fn no_hour_is_busier(calls: [Call], chosen: ChosenTime, busy: BusyHour, first: Int) {
-  require is_busiest(calls, chosen, busy) and is_unbroken(chosen, first)
-  claim talk_time(calls, first * minute, first * minute + hour) <= busy.load
+proof fn no_hour_is_busier(
+  calls: [Call],
+  growth: Growth,
+  chosen: ChosenTime,
+  busy: BusyHour,
+  first: Int,
+) {
+  require is_busiest(calls, growth, chosen, busy) and is_unbroken(chosen, first)
+  claim hour_load(calls, growth, first * minute) <= busy.load
 }
 
 proof fn an_office_needs_no_more(plan: Plan, office: OfficePlan) {
@@ -66,18 +73,24 @@ proof fn an_office_needs_no_more(plan: Plan, office: OfficePlan) {
   (calls, busy) = (plan.selection.calls(), office.sizing.busy)
 
   // The pool has at least the office's talk in that hour, and no less in its own busiest.
-  no_hour_is_busier(calls, plan.chosen, plan.pool.busy, busy.start / minute)
-  prove busy.load <= talk_time(calls, busy.start, busy.start + hour)
+  no_hour_is_busier(calls, plan.growth, plan.chosen, plan.pool.busy, busy.start / minute)
+  prove busy.load <= hour_load(calls, plan.growth, busy.start)
   less_talk_never_hurts(busy.load, plan.pool.busy.load, plan.pool.lines, plan.target)
 }
 
-proof fn a_call_needs_a_line(calls: [Call], chosen: ChosenTime, target: Target, sizing: Sizing) {
-  require is_sized(calls, chosen, target, sizing)
+proof fn a_call_needs_a_line(
+  calls: [Call],
+  growth: Growth,
+  chosen: ChosenTime,
+  target: Target,
+  sizing: Sizing,
+) {
+  require is_sized(calls, growth, chosen, target, sizing)
   claim (sizing.peak.calls > 0) == any call in calls { is_in_chosen_time(chosen, call) }
   claim (sizing.peak.calls > 0) == (sizing.lines > 0)
 
   // A call at the peak is talk in the peak's hour.
-  no_hour_is_busier(calls, chosen, sizing.busy, sizing.peak.at / hour * 60)
+  no_hour_is_busier(calls, growth, chosen, sizing.busy, sizing.peak.at / hour * 60)
 
   // And talk in the busiest hour is a call at some chosen second.
   start = sizing.busy.start

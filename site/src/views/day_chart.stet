@@ -5,7 +5,6 @@ import ../brush
 import ../calls { day, hour }
 import ../chosen_time { ChosenTime }
 import ../hours { HourOfDay }
-import ../plan { size }
 import ../skyline { Column, axis_step, column_seconds, layer, outline, percent_of }
 import ../study
 import ../words { axis_clock, dated_clock, day_name }
@@ -20,7 +19,7 @@ pub view DayChart() {
   // The scale suits whole days, so that the chart holds still while hours are being chosen. Only a
   // day that's left out can need a taller one.
   live whole_days =
-    size(study.traffic.pool, ChosenTime { days: study.chosen_days, hours: study.day }, study.target)
+    study.traffic.size_pool(ChosenTime { days: study.chosen_days, hours: study.day }, study.target, study.expected_growth)
   live shown_peak = study.traffic.pool.peak(@day_start, @day_start + study.day.end())
   live top = max(@whole_days.lines, max(@whole_days.peak.calls, @shown_peak.calls)) * 9 / 8 + 1
 
