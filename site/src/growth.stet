@@ -3,6 +3,11 @@ import ./calls { Call, hour, talk_time }
 
 pub type Percent = Int where 0 <= it <= 100
 
+pub fn read_percent(entry: Str) -> Percent? {
+  figure = entry.trim().strip_suffix("%") else entry
+  Percent.of(try figure.trim().parse_digits(10))
+}
+
 // With no office, they all grow.
 pub data Growth { percent: Percent = 0, office: Text? = none }
 

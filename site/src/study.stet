@@ -7,7 +7,7 @@ import ./chosen_time { ChosenTime }
 import ./days { Days }
 import ./erlang { Target }
 import ./filter { Facet, Filter }
-import ./growth { Growth }
+import ./growth { Growth, read_percent }
 import ./plan { Traffic }
 import ./replay { Demand }
 import ./samples { Sample }
@@ -22,6 +22,9 @@ pub var chosen_days = Days.all(1)
 var looked_at: Int? = none
 pub var target: Target = 100
 pub var expected_growth = Growth {}
+
+// This is what was typed. While it isn't a percent, the last good one stays in use.
+pub var growth_entry = "0"
 
 pub live customer: Text = if @sample is some(open) {
   open.title
@@ -55,7 +58,7 @@ pub live cautions = advice.cautions(@traffic, @sized, @demand)
 // The chart follows the busiest hour until a date is picked, but never changes date under a drag.
 pub live shown_day = (@looked_at else brush.dragged_day) else day_of(@sized.pool.busy.start)
 
-live office_names = Facet.office.names_in(@records)
+pub live office_names = Facet.office.names_in(@records)
 
 // A Plan's figures are proved right for what it was made for. These check, after every event of
 // every page test, that it was made for the present customer, filter, days, hours, target and
@@ -87,6 +90,10 @@ tested claim @demand.calls == @traffic.pool.calls
 // No call is hidden by a pick that has no bar to click.
 tested claim @picked.picks.all(pick => pick.facet.names_in(@records).has(pick.name))
 
+// The growth in use is the one that its controls show.
+tested claim @expected_growth.percent == (read_percent(@growth_entry) else @expected_growth.percent)
+tested claim if @expected_growth.office is some(name) { @office_names.has(name) }
+
 // An undated day runs on past midnight.
 pub fn day_of(second: Int) -> Int {
   if @first_date is none { 0 } else { second / calls.day }
@@ -99,9 +106,11 @@ pub fn color_of(office: Str) -> Int {
   (@office_names.find_where(name => name == office) else 0) % color_count
 }
 
-// One customer's selection means nothing for another, so it's cleared.
+// One customer's selection and growth mean nothing for another, so they're cleared.
 pub fn switch_to(chosen: Sample?) {
   @sample = chosen
+  @expected_growth = Growth {}
+  @growth_entry = "0"
   clear_selection()
 }
 
@@ -131,6 +140,14 @@ pub fn open_upload(take opened: Upload) {
 pub fn look_at(index: Int?) { @looked_at = index }
 
 pub fn aim_for(chance: Target) { @target = chance }
+
+pub fn enter_growth(entry: Str) {
+  @growth_entry = entry
+  if read_percent(entry) is some(percent) { @expected_growth.percent = percent }
+}
+
+// With none, all the offices grow.
+pub fn grow_in(office: Text?) { @expected_growth.office = office }
 
 pub fn toggle(facet: Facet, name: Str) { @picked.toggle(facet, name) }
 

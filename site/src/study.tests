@@ -47,6 +47,8 @@ type Choices {
   first: Int = 0,
   last: Int = 23,
   chance: Chance = :usual,
+  percent: Int = 0,
+  growing: Text? = none,
 }
 
 fn Choices.show(edit self, customer: Str, take calls: List<Call>) {
@@ -73,6 +75,9 @@ type Step =
   | whole_day
   | show_all
   | target
+  | percent
+  | growing_office
+  | all_growing
   | sample
   | back_to_file
   | new_file
@@ -84,7 +89,7 @@ fn click_name(tab: BrowserTab, edit names: List<Text>, name: Str) {
 
 // A button that undoes a choice is there just when there's something to undo.
 fn undo(tab: BrowserTab, label: Str, is_chosen: Bool) {
-  expect tab.is_visible(label) == is_chosen
+  expect tab.is_visible(css("button", text: label)) == is_chosen
   if is_chosen { tab.click(label) }
 }
 
@@ -114,11 +119,21 @@ fn take_step(tab: BrowserTab, edit model: Choices, step: Step, number: Int) {
     }
     :show_all => {
       undo(tab, "Show all", is_brushed or model.offices + model.departments + model.kinds != [])
+      kept = (model.percent, model.growing)
       model.show(copy model.customer, model.calls)
+      (model.percent, model.growing) = kept
     }
     :target => {
       model.chance = Chance.all[number % Chance.all.size]
       tab.click(css(".target button", text: model.chance.label))
+    }
+    :percent => {
+      model.percent = number % 101
+      tab.type("Growth", "{model.percent}")
+    }
+    :growing_office | :all_growing => {
+      model.growing = if step == :all_growing { none } else { example.office }
+      tab.type("Growth in", model.growing else "All offices")
     }
     :sample => if model.customer == "day.csv" {
       tab.type("Customer", "Elm Valley Clinics")
@@ -149,16 +164,25 @@ fn expect_labels(tab: BrowserTab, model: Choices) {
   scope = if parts.is_empty() { "All calls, all day" } else { "Only {parts.join(" · ")}" }
   expect tab.texts(css(".scope span")) == ["{model.customer} · {scope}"]
   expect tab.texts(css(".target [aria-pressed=true]")) == [model.chance.label]
+  expect tab.value("Growth") == "{model.percent}"
+  expect tab.value("Growth in") == (model.growing else "")
 }
 
 fn expect_figures(tab: BrowserTab, model: Choices) {
   (calls, from, to, chance) =
     (model.selected(), model.first, model.last + 1, model.chance.hundredths)
-  pool = figures_for(calls, from, to, chance)
+  pool = figures_for(calls, from, to, chance, model.percent, model.growing)
   var rows = List<Text>(), separate = 0, load_at_once = 0
   for name in Set.of(model.calls.map(it => it.office)) {
     if not model.offices.is_empty() and not model.offices.has(name) { continue }
-    alone = figures_for(calls.filter(it => it.office == name), from, to, chance)
+    alone = figures_for(
+      calls.filter(it => it.office == name),
+      from,
+      to,
+      chance,
+      model.percent,
+      model.growing,
+    )
     rows.append([name, "{alone.peak}", "{alone.lines}"])
     separate += alone.lines
     load_at_once += alone.load
@@ -202,6 +226,7 @@ test "after any run of clicks, the page shows the plan for what's chosen" {
   // Each run has every kind of step, and more that narrow the selection than clear it.
   narrowing: List<Step> = [:office, :office, :department, :kind, :first_hour, :last_hour, :target]
   var steps = Step.all[..] + Step.all + narrowing + narrowing + narrowing
+  for _ in 0..3 { steps.append([:percent, :growing_office]) }
   rng.shuffle(edit steps)
   for step in steps {
     take_step(tab, edit model, step, rng.below(10_000))

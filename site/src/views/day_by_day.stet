@@ -13,7 +13,8 @@ pub view DayByDay(first_date: Date) {
   // Tab stops at just one day, and the arrow keys move among the rest.
   var current = 0
 
-  live needs = size_each_day(study.traffic, brush.chosen, study.target, study.expected_growth).map(sizing => sizing.lines)
+  live needs = size_each_day(study.traffic, brush.chosen, study.target, study.expected_growth)
+    .map(sizing => sizing.lines)
   live most = @needs.max() else panic("there's at least one day")
 
   // `buttons` selects the same button of every day.

@@ -143,7 +143,7 @@ fn longest_month() -> List<Call> { List.filled_by(31, n => call(on(n + 1, 23), o
 
 test "a month takes two presses of Tab, and the arrow keys reach every day" {
   tab = open_march(longest_month())
-  tab.press_in("10%", "tab")
+  tab.press_in("Growth in", "tab")
   for key in ["left", "up", "down", "right", "space", "end", "down", "up", "enter"] {
     tab.press(key)
   }

@@ -33,6 +33,7 @@
 }
 .scope button { flex: none }
 
+.settings { display: grid; gap: 0.5rem }
 .target { display: grid; gap: 0.4rem; font-size: 0.85rem }
 .target [aria-pressed="true"] { background: var(--primary); color: var(--primary-foreground) }
 

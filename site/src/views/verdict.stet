@@ -9,6 +9,7 @@ import ../plan { Plan, Sizing }
 import ../study
 import ../words { dated_clock, erlangs, percent }
 import ./busy_hour { BusyHourText }
+import ./growth_choice { GrowthChoice }
 
 const targets: List<Target> = [10, 50, 100, 200, 500, 1000]
 
@@ -46,7 +47,10 @@ pub view Verdict() {
       <ul class="cautions" aria-label="Cautions" aria-live="polite">
         for caution in @cautions { <li>{caution}</li> }
       </ul>
-      <TargetChoice/>
+      <div class="settings">
+        <TargetChoice/>
+        <GrowthChoice/>
+      </div>
     </header>
     <div class="evidence">
       <LineBars sized={study.sized}/>

@@ -1,0 +1,133 @@
+import test_tabs { BrowserTab, css, open_blank_tab }
+import ../calls { Call }
+import ../helpers { at, call, freak_tuesday }
+import ./small_day { heights, open_calls, open_march, upload_calls }
+
+with test_tabs
+
+fn ten_calls(office: Str) -> List<Call> { List.filled(10, call(at(9), at(10), office: office)) }
+
+fn headline(tab: BrowserTab) -> Text { tab.texts(css(".verdict h2")).join("") }
+
+fn setting(tab: BrowserTab) -> (Text, Text) { (tab.value("Growth"), tab.value("Growth in")) }
+
+fn problem(tab: BrowserTab) -> Text { tab.texts(css("#growth-problem")).join("") }
+
+test "the erlangs, the lines and their chances follow growth" {
+  tab = open_calls(ten_calls("Leeds"))
+  expect setting(tab) == ("0", "") and headline(tab) == "Rent 18 lines"
+  tab.type("Growth", "20")
+  expect headline(tab) == "Rent 20 lines" and tab.texts(css(".verdict dd"))[1] == "12.00 erlangs"
+  expect tab.has_text(
+    css(".verdict p"),
+    "a 0.98% chance of a busy signal. One line fewer makes that 1.65%",
+  )
+  tab.click("Try 18 lines")
+  expect tab.texts(css(".chances [aria-pressed=true] small")) == ["2.66%"]
+  tab.type("Growth", "100")
+  expect headline(tab) == "Rent 30 lines"
+
+  // The chart's scale has room for the lines.
+  expect tab.texts(css(".level")) == ["30 lines to rent"] and tab.texts(css(".gridline")).has("30")
+}
+
+test "the peak, the chart's calls, the bars and the download stay as recorded" {
+  tab = open_calls(ten_calls("Leeds"))
+  for index, percent in ["0", "20", "100"] {
+    tab.type("Growth", percent)
+    expect tab.texts(css(".verdict dd"))[2] == "10 calls"
+    expect heights(tab, ".layer").join(" ") == "0 10 10 0 0 0 0"
+    expect tab.texts(css(".choice .count")) == ["10", "10", "10"]
+    for label in ["Records", "Download 10 calls", "Close"] { tab.click(label) }
+    expect tab.downloads()[index].body == tab.downloads()[0].body
+  }
+}
+
+test "one office can grow, and its setting outlasts a filter but not the customer" {
+  tab = open_calls(ten_calls("Leeds") + ten_calls("York"))
+  expect headline(tab) == "Rent 30 shared lines instead of 36"
+  tab.type("Growth", "50")
+  expect headline(tab) == "Rent 42 shared lines instead of 48"
+  tab.type("Growth in", "York")
+  expect headline(tab) == "Rent 36 shared lines instead of 42"
+  expect tab.texts(css(".comparison tbody tr > :nth-child(n+4)"))
+    == ["10.00", "10", "18", "15.00", "10", "24", "", "", "42", "25.00", "20", "36"]
+
+  tab.click("Leeds")
+  expect setting(tab) == ("50", "York") and headline(tab) == "Rent 18 lines"
+  tab.click("Show all")
+  expect headline(tab) == "Rent 36 shared lines instead of 42"
+  tab.type("Customer", "Harbor Mutual")
+  expect setting(tab) == ("0", "") and headline(tab) == "Rent 42 shared lines instead of 91"
+}
+
+test "opening the same file again clears growth, and a refused entry with it" {
+  tab = open_calls(ten_calls("Leeds"))
+  tab.type("Growth in", "Leeds")
+  tab.type("Growth", each("0", "20"))
+  tab.type("Growth", "lots")
+  upload_calls(tab, ten_calls("Leeds"))
+  expect setting(tab) == ("0", "") and problem(tab) == "" and headline(tab) == "Rent 18 lines"
+}
+
+test "each day's figure and the caution for days left out follow growth" {
+  tab = open_march(freak_tuesday())
+  tab.type("Growth", "20")
+  expect headline(tab) == "Rent 35 lines" and tab.texts(css(".day b")) == ["20", "35", "13"]
+  tab.click("Tue 2 Mar")
+  expect headline(tab) == "Rent 20 lines"
+  expect tab.texts(css(".cautions li")) == [
+    "With no day left out, it would take 35 lines, for a busiest hour that starts on Tue 2 Mar.",
+  ]
+  expect tab.is_visible("Try 35 lines")
+}
+
+// `type` goes key by key, and so passes through other figures.
+fn replace_in_one_go(tab: BrowserTab, entry: Str) {
+  tab.press_in("Growth", "ctrl+a")
+  if entry.is_empty() { tab.press("backspace") } else { tab.paste("Growth", entry) }
+}
+
+test "any other entry gets the range, and the last good figure stays in use" {
+  tab = open_calls(ten_calls("Leeds"))
+  for entry in ["101", "-5", "2.5", "lots", ""] {
+    tab.type("Growth", "20")
+    expect problem(tab) == ""
+    replace_in_one_go(tab, entry)
+    tab.press("tab")
+    expect problem(tab) == "Enter a whole percent from 0 to 100. Still using 20%."
+    expect tab.value("Growth") == entry and tab.attribute("Growth", "aria-invalid") == "true"
+    expect headline(tab) == "Rent 20 lines"
+  }
+
+  tab.type("Growth", "0")
+  expect problem(tab) == "" and headline(tab) == "Rent 18 lines"
+}
+
+test "each key counts as it's typed, so the message names the figure in use" {
+  tab = open_calls(ten_calls("Leeds"))
+  tab.type("Growth", "200")
+  expect problem(tab).ends_with("Still using 20%.") and headline(tab) == "Rent 20 lines"
+}
+
+test "the keyboard reaches growth straight after the target" {
+  tab = open_calls(ten_calls("Leeds") + ten_calls("York"))
+  tab.press_in("10%", "tab")
+  for key in ["5", "0", "tab", "down", "down"] { tab.press(key) }
+  expect setting(tab) == ("50", "York") and headline(tab) == "Rent 36 shared lines instead of 42"
+}
+
+test "a phone has room for a finger on each control, however long an office's name is" {
+  name = "Wellington Place ".repeat(5) + "Leeds"
+  tab = open_blank_tab()
+  tab.add_touch_screen()
+  tab.resize(360, 740)
+  tab.visit("/")
+  upload_calls(tab, ten_calls(name))
+  tab.type("Growth", "100")
+  tab.type("Growth in", name)
+  expect tab.attribute("Growth", "inputmode") == "numeric"
+  boxes = tab.bounding_boxes(css(".growth :is(.input, select)"))
+  expect boxes.size == 2 and boxes.all(box => box.width >= 60.0 and box.height >= 40.0)
+  expect not tab.overflows_horizontally("Growth") and not tab.overflows_horizontally(css("html"))
+}
