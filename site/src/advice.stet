@@ -17,6 +17,14 @@ pub fn headline(sized: Plan) -> Text {
   "Rent {sized.pool.lines.with_noun("shared line")} instead of {sized.separate_lines()}"
 }
 
+pub fn allowance(sized: Plan) -> Text? {
+  if sized.growth.percent == 0 { return none }
+  allowed = "Allows for {sized.growth.percent}% growth"
+  office = sized.growth.office else return allowed
+  if sized.selection.filter.allows(:office, office) { return "{allowed} in {office}" }
+  "{allowed} in {office}, which the filter leaves out"
+}
+
 // Says why the recommendation is enough, and why one line fewer isn't.
 pub fn reason(sized: Plan) -> Text {
   pool = sized.pool
@@ -74,8 +82,9 @@ fn rush_caution(sized: Plan, rush: Rush) -> Text {
     counts.push("{share(rush.in_all)} {stretch}")
   }
 
+  caveat = if sized.growth.percent > 0 { " This leaves growth out." } else { "" }
   "There was a rush. On {sized.pool.lines.with_noun("line")}, {counts.join(" and ")} would have "
-    + "heard a busy signal. {rush.enough_lines.with_noun("line")} would have met the target."
+    + "heard a busy signal. {rush.enough_lines.with_noun("line")} would have met the target.{caveat}"
 }
 
 fn office_caution(counted: [Call]) -> Text? {
@@ -148,7 +157,9 @@ fn date_range(first_date: Date, from: Int, through: Int, pattern: Str) -> Text {
 // The whole recommendation as plain text, to paste into a message.
 pub fn letter(subject: Str, sized: Plan, shown_cautions: [Text]) -> Text {
   first_date = sized.selection.first_date
-  var lines: List<Text> = [subject, "{headline(sized)}.", reason(sized)]
+  var lines: List<Text> = [subject, "{headline(sized)}."]
+  if allowance(sized) is some(allowed) { lines.push("{allowed}.") }
+  lines.push(reason(sized))
   lines.extend(shown_cautions)
   lines.push("")
   if coverage(sized) is some(dates) { lines.push(dates) }

@@ -1,5 +1,6 @@
 import ./calls { Call }
 import ./erlang { Target }
+import ./growth { Growth, Percent }
 import ./helpers { at, call, days_without, march_1, numbers_in, on, one_day }
 import ./slow_model { figures_on_days, rush_numbers }
 import ./call_file
@@ -108,6 +109,28 @@ test "the cautions for several days agree with the slow model" (
   is_lowered = figures_on_days(calls, kept, from, to, 100).lines < all_days.lines
   lowered: List<Int> = if is_lowered { [all_days.lines, all_days.busy_start / day + 1] } else { [] }
   expect numbers_in(said) == lowered + rush_numbers(calls, from, to, 100, days: kept)
+}
+
+// York's growth can move the busiest hour to another burst, or to the day that's left out.
+test "the cautions agree with the slow model when one office grows" (
+  drawn: Bursts,
+  grown_by: Percent,
+) {
+  set_time_limit(120s)
+  calls = drawn.flat_map(((mark, length, size)) => {
+    (start, office) =
+      (on(Int(mark) % 2 + 1, 9, Int(mark) / 2), if size % 2 == 0 { "Leeds" } else { "York" })
+    List.filled(Int(size) % 9 + 1, call(start, start + at(0, Int(length) % 6 + 1), office: office))
+  }) + [call(on(2, 12), on(2, 12, 1))]
+
+  traffic = Traffic(calls, filter.Filter {}, march_1)
+  sized = traffic.plan(days_without([1], 2), 100, Growth { percent: grown_by, office: "York" })
+  said = cautions(traffic, sized, Demand(calls)).map(it => it.text).join(" ")
+
+  all_days = figures_on_days(calls, [0, 1], 0, 24, 100, grown_by, "York")
+  is_lowered = figures_on_days(calls, [0], 0, 24, 100, grown_by, "York").lines < all_days.lines
+  lowered: List<Int> = if is_lowered { [all_days.lines, 2] } else { [] }
+  expect numbers_in(said) == lowered + rush_numbers(calls, 0, 24, 100, [0], grown_by, "York")
 }
 
 test "days that are left out together are named as a range, and both years are given" {

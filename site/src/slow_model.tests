@@ -96,8 +96,10 @@ pub fn rush_numbers(
   to: Int,
   target: Int,
   days: [Int] = [0],
+  percent: Int = 0,
+  growing: Text? = none,
 ) -> List<Int> {
-  pool = figures_on_days(calls, days, from, to, target)
+  pool = figures_on_days(calls, days, from, to, target, percent, growing)
   periods: List<List<(Int, Int)>> = [
     [(pool.busy_start, pool.busy_start + 3600)],
     stretches(days, from, to),

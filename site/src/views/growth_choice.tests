@@ -61,6 +61,50 @@ test "one office can grow, and its setting outlasts a filter but not the custome
   expect setting(tab) == ("0", "") and headline(tab) == "Rent 42 shared lines instead of 91"
 }
 
+// What's said of growth beside the headline. The copied advice has to say just that too.
+fn allowance(tab: BrowserTab) -> Text {
+  shown = tab.texts(css(".allowance")).join("")
+  tab.click("Copy advice")
+  letter = tab.copied() else panic("the advice was copied")
+  if shown.is_empty() {
+    expect not letter.contains("growth")
+  } else {
+    expect letter.lines()[2] == "{shown}."
+  }
+
+  shown
+}
+
+test "the page and the copied advice state any growth above 0%" {
+  tab = open_calls(ten_calls("Leeds") + ten_calls("York"))
+  expect allowance(tab) == ""
+  tab.type("Growth", "50")
+  expect allowance(tab) == "Allows for 50% growth"
+  tab.type("Growth in", "York")
+  expect allowance(tab) == "Allows for 50% growth in York"
+  expect tab.copied()?.contains("York alone: 24 lines for 15.00 erlangs") == true
+  tab.click("Leeds")
+  expect allowance(tab) == "Allows for 50% growth in York, which the filter leaves out"
+  tab.type("Growth", "0")
+  expect allowance(tab) == ""
+}
+
+test "the replay and the caution of a rush leave growth out, and say so" {
+  tab = open_calls(List.filled(2, call(at(9), at(10))) + List.filled(20, call(at(14), at(14, 3))))
+  expect not tab.texts(css(".cautions, .trial")).join("").contains("growth")
+  tab.type("Growth", "50")
+  caution = "There was a rush. On 8 lines, 12 of 22 calls all day would have heard a busy signal. "
+    + "20 lines would have met the target. This leaves growth out."
+  expect headline(tab) == "Rent 8 lines" and tab.texts(css(".cautions li")) == [caution]
+  tab.click("Copy advice")
+  expect tab.copied()?.contains("\n{caution}\n") == true
+
+  expect tab.texts(css(".caption b")) == ["12 of 22 calls"]
+  tab.click("Try 20 lines")
+  expect tab.texts(css(".caption b")) == ["0 of 22 calls"]
+  expect tab.is_visible("The replay uses the recorded calls, and leaves growth out.")
+}
+
 test "opening the same file again clears growth, and a refused entry with it" {
   tab = open_calls(ten_calls("Leeds"))
   tab.type("Growth in", "Leeds")
@@ -97,7 +141,7 @@ test "any other entry gets the range, and the last good figure stays in use" {
     tab.press("tab")
     expect problem(tab) == "Enter a whole percent from 0 to 100. Still using 20%."
     expect tab.value("Growth") == entry and tab.attribute("Growth", "aria-invalid") == "true"
-    expect headline(tab) == "Rent 20 lines"
+    expect headline(tab) == "Rent 20 lines" and tab.is_visible("Allows for 20% growth")
   }
 
   tab.type("Growth", "0")

@@ -134,6 +134,9 @@ view Outcomes(outcomes: List<Outcome>, lines: Int, pool: Sizing) {
         }
       </small>
     }
+    if study.expected_growth.percent > 0 {
+      <small class="muted">"The replay uses the recorded calls, and leaves growth out."</small>
+    }
     // A rush of short calls can fill every line in an hour that isn't the busiest.
     if lines >= pool.lines and (in_all.exceed(study.target) or when_busiest.exceed(study.target)) {
       <div class="alert warning">

@@ -2,6 +2,7 @@
 .verdict.held { height: var(--held-height); align-content: start; overflow: clip }
 .verdict hgroup { flex: 1 1 19rem }
 .verdict hgroup h2 { font-size: clamp(1.3rem, 2.7vw, 2.3rem); line-height: 1.15 }
+.allowance { color: var(--primary-text); font-weight: 600; overflow-wrap: anywhere }
 
 /* The words change as hours are brushed, and the chart below mustn't move under the pointer. */
 .verdict hgroup p { max-width: 31rem; min-height: 2lh }

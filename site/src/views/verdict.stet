@@ -2,7 +2,7 @@
 import icons { Icon }
 import page
 import widgets/toasts
-import ../advice { coverage, headline, letter, reason, scope }
+import ../advice { allowance, coverage, headline, letter, reason, scope }
 import ../brush
 import ../erlang { Target }
 import ../plan { Plan, Sizing }
@@ -42,6 +42,7 @@ pub view Verdict() {
     <header>
       <hgroup>
         <h2 aria-live="polite">{headline(study.sized)}</h2>
+        <div class="allowance" aria-live="polite">{allowance(study.sized) else ""}</div>
         <p>{reason(study.sized)}</p>
       </hgroup>
       <ul class="cautions" aria-label="Cautions" aria-live="polite">
