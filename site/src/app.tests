@@ -84,6 +84,11 @@ test "the largest file that's allowed can be studied" {
   tab.click("Mon 1 Mar")
   expect tab.texts(css(".verdict dd"))
     == ["00:00–01:00 on Tue 2 Mar", "500.00 erlangs", "500 calls", "at 00:00:00 on Tue 2 Mar"]
+
+  // The tables give 1,029 lines for 1,000 erlangs.
+  tab.type("Growth", "100")
+  expect tab.has_text(css(".verdict h2"), "Rent 1,029 shared lines")
+  expect tab.texts(css(".day b")) == List.filled(31, Text("1029"))
 }
 
 // One call lasts into the next day's last second. The rest come 499 at a time, for a second each.

@@ -175,3 +175,13 @@ test "a phone has room for a finger on each control, however long an office's na
   expect boxes.size == 2 and boxes.all(box => box.width >= 60.0 and box.height >= 40.0)
   expect not tab.overflows_horizontally("Growth") and not tab.overflows_horizontally(css("html"))
 }
+
+test "the most lines that growth can call for don't run together on a phone" {
+  set_time_limit(120s)
+  tab = open_calls(List.filled(500, call(at(9), at(10))))
+  tab.resize(360, 740)
+  tab.type("Growth", "100")
+  expect headline(tab) == "Rent 1,029 lines"
+  numbers = tab.bounding_boxes(css(".chances b"))
+  expect numbers[0].x + numbers[0].width < numbers[1].x
+}

@@ -23,6 +23,9 @@
 /* With a caution's numbers too, those of three digits would run together on a phone. */
 @media (width < 40rem) { .chances:has(> :nth-child(16)) b { font-weight: 400; letter-spacing: -0.08em } }
 
+/* Growth can take them to four digits, which fit only on their sides. */
+@media (width < 40rem) { .four-digits b { writing-mode: vertical-rl } }
+
 .caption {
   display: flex;
   flex-wrap: wrap;
