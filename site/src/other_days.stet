@@ -7,7 +7,12 @@ import ./hours { Hours }
 import ./plan { Plan, Sizing, Traffic, is_sized }
 
 // The pool's sizing with each day alone chosen.
-pub fn size_each_day(traffic: Traffic, hours: Hours, target: Target, growth: Growth) -> List<Sizing> {
+pub fn size_each_day(
+  traffic: Traffic,
+  hours: Hours,
+  target: Target,
+  growth: Growth,
+) -> List<Sizing> {
   claim result.size == traffic.day_count
   claim every index, sizing in result {
     is_sized(traffic.selection.calls(), growth, alone(index, traffic, hours), target, sizing)
@@ -26,15 +31,25 @@ fn alone(index: Int, traffic: Traffic, hours: Hours) -> ChosenTime {
 // The pool's sizing with all the days chosen, if that takes more lines than the plan recommends.
 pub fn more_for_all_days(traffic: Traffic, plan: Plan) -> Sizing? {
   claim if result is some(sizing) {
-    is_sized(traffic.selection.calls(), plan.growth, with_all_days(plan.chosen), plan.target, sizing)
-      and sizing.lines > plan.pool.lines
+    is_sized(
+      traffic.selection.calls(),
+      plan.growth,
+      with_all_days(plan.chosen),
+      plan.target,
+      sizing,
+    ) and sizing.lines > plan.pool.lines
   }
 
   // With no caution, the recommendation is enough for all the days.
   claim if result is none {
     any sizing: Sizing {
-      is_sized(traffic.selection.calls(), plan.growth, with_all_days(plan.chosen), plan.target, sizing)
-        and sizing.lines <= plan.pool.lines
+      is_sized(
+        traffic.selection.calls(),
+        plan.growth,
+        with_all_days(plan.chosen),
+        plan.target,
+        sizing,
+      ) and sizing.lines <= plan.pool.lines
     }
   }
 

@@ -29,11 +29,26 @@ fn stretches(days: [Int], from: Int, to: Int) -> List<(Int, Int)> {
 
 // The hours run from one o'clock up to a later one, and the target is in hundredths of a percent.
 // Talk grows by `percent` in the `growing` office, or in all of them if there's none.
-pub fn figures_for(calls: [Call], from: Int, to: Int, target: Int, percent: Int = 0, growing: Text? = none) -> Figures {
+pub fn figures_for(
+  calls: [Call],
+  from: Int,
+  to: Int,
+  target: Int,
+  percent: Int = 0,
+  growing: Text? = none,
+) -> Figures {
   figures_on_days(calls, [0], from, to, target, percent, growing)
 }
 
-pub fn figures_on_days(calls: [Call], days: [Int], from: Int, to: Int, target: Int, percent: Int = 0, growing: Text? = none) -> Figures {
+pub fn figures_on_days(
+  calls: [Call],
+  days: [Int],
+  from: Int,
+  to: Int,
+  target: Int,
+  percent: Int = 0,
+  growing: Text? = none,
+) -> Figures {
   weighted = calls.map(call => {
     weight = if (growing else call.office) == call.office { 100 + percent } else { 100 }
     (Int(call.start), Int(call.end), weight)

@@ -18,8 +18,11 @@ pub view DayChart() {
 
   // The scale suits whole days, so that the chart holds still while hours are being chosen. Only a
   // day that's left out can need a taller one.
-  live whole_days =
-    study.traffic.size_pool(ChosenTime { days: study.chosen_days, hours: study.day }, study.target, study.expected_growth)
+  live whole_days = study.traffic.size_pool(
+    ChosenTime { days: study.chosen_days, hours: study.day },
+    study.target,
+    study.expected_growth,
+  )
   live shown_peak = study.traffic.pool.peak(@day_start, @day_start + study.day.end())
   live top = max(@whole_days.lines, max(@whole_days.peak.calls, @shown_peak.calls)) * 9 / 8 + 1
 

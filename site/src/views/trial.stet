@@ -89,7 +89,12 @@ fn offers(pool: Sizing, named: [Int]) -> List<Offer> {
 }
 
 view Chances(offered: List<Offer>, tried: Int, on.pick: Int) {
-  <div class="chances" class.four-digits={offered.any(offer => offer.lines >= 1000)} role="group" aria-label="Lines to try">
+  <div
+    class="chances"
+    class.four-digits={offered.any(offer => offer.lines >= 1000)}
+    role="group"
+    aria-label="Lines to try"
+  >
     for place, offer in offered key place {
       (lines, chance) = (offer.lines, offer.chance)
       <button
