@@ -24,3 +24,49 @@ pub spec fn hour_load(calls: [Call], growth: Growth, start: Int) -> Int {
   100 * talk_time(calls, start, start + hour)
     + growth.percent * talk_time(growing_calls(calls, growth), start, start + hour)
 }
+
+// No office grows by more under the first than under the second.
+pub spec fn is_no_more_growth(less: Growth, more: Growth) -> Bool {
+  less.percent == 0
+    or (less.percent <= more.percent and (more.office is none or more.office == less.office))
+}
+
+pub proof fn more_growth_is_more_load(calls: [Call], less: Growth, more: Growth, start: Int) {
+  require is_no_more_growth(less, more)
+  claim hour_load(calls, less, start) <= hour_load(calls, more, start)
+
+  before = talk_time(growing_calls(calls, less), start, start + hour)
+  after = talk_time(growing_calls(calls, more), start, start + hour)
+  prove before >= 0 and after >= 0
+  prove less.percent == 0 or before <= after
+}
+
+pub proof fn growth_at_most_doubles_the_load(calls: [Call], growth: Growth, start: Int) {
+  spec recorded = talk_time(calls, start, start + hour)
+  claim 100 * recorded <= hour_load(calls, growth, start) <= 200 * recorded
+
+  prove 0 <= talk_time(growing_calls(calls, growth), start, start + hour) <= recorded
+}
+
+// All of a growing office's talk grows, and none of another's.
+pub proof fn an_office_grows_whole_or_not_at_all(
+  calls: [Call],
+  office: Text,
+  growth: Growth,
+  start: Int,
+) {
+  require every call in calls { call.office == office }
+  claim hour_load(calls, growth, start)
+    == talk_time(calls, start, start + hour)
+      * (if growth.applies_to(office) { 100 + growth.percent } else { 100 })
+}
+
+pub spec fn has_no_effect(growth: Growth, calls: [Call]) -> Bool {
+  growth.percent == 0
+    or (growth.office is some(name) and every call in calls { call.office != name })
+}
+
+pub proof fn with_no_effect_the_load_is_as_recorded(calls: [Call], growth: Growth, start: Int) {
+  require has_no_effect(growth, calls)
+  claim hour_load(calls, growth, start) == 100 * talk_time(calls, start, start + hour)
+}

@@ -8,7 +8,10 @@ import ./erlang {
   Target, is_fewest, less_talk_never_hurts, lines_needed, meets, sharing_never_hurts,
 }
 import ./filter { Facet, Filter, is_selected }
-import ./growth { Growth, growing_calls, hour_load }
+import ./growth {
+  Growth, growing_calls, growth_at_most_doubles_the_load, has_no_effect, hour_load,
+  is_no_more_growth, more_growth_is_more_load,
+}
 import ./hours { Hours, is_whole_day, whole_day }
 import ./timeline { Peak, Timeline, is_chosen_peak }
 
@@ -244,4 +247,32 @@ pub fn Plan.split_saving(self) -> Split {
   proof less_talk_never_hurts(@pool.busy.load, load_at_once(@offices), at_once, @target)
   proof separate_lines_suffice(@offices, @target)
   Split { by_timing: at_once - @pool.lines, by_size: @separate_lines() - at_once }
+}
+
+pub proof fn more_growth_never_lowers_the_lines(before: Plan, after: Plan) {
+  require after.selection == before.selection
+  require after.chosen == before.chosen and after.target == before.target
+  require is_no_more_growth(before.growth, after.growth)
+  claim before.pool.lines <= after.pool.lines
+
+  // The hour that was busiest has no less load now, and the new busiest has at least as much.
+  (calls, start) = (after.selection.calls(), before.pool.busy.start)
+  more_growth_is_more_load(calls, before.growth, after.growth, start)
+  no_hour_is_busier(calls, after.growth, after.chosen, after.pool.busy, start / minute)
+  less_talk_never_hurts(before.pool.busy.load, after.pool.busy.load, after.pool.lines, after.target)
+}
+
+// The calls may be the pool's or an office's. `recorded` is their sizing with no growth.
+pub proof fn what_growth_leaves_alone(
+  calls: [Call],
+  growth: Growth,
+  chosen: ChosenTime,
+  target: Target,
+  recorded: Sizing,
+  grown: Sizing,
+) {
+  require is_sized(calls, Growth {}, chosen, target, recorded)
+  require is_sized(calls, growth, chosen, target, grown)
+  claim grown.peak == recorded.peak
+  claim if has_no_effect(growth, calls) { grown == recorded }
 }
