@@ -34,18 +34,11 @@ pub spec fn is_no_more_growth(less: Growth, more: Growth) -> Bool {
 pub proof fn more_growth_is_more_load(calls: [Call], less: Growth, more: Growth, start: Int) {
   require is_no_more_growth(less, more)
   claim hour_load(calls, less, start) <= hour_load(calls, more, start)
-
-  before = talk_time(growing_calls(calls, less), start, start + hour)
-  after = talk_time(growing_calls(calls, more), start, start + hour)
-  prove before >= 0 and after >= 0
-  prove less.percent == 0 or before <= after
 }
 
 pub proof fn growth_at_most_doubles_the_load(calls: [Call], growth: Growth, start: Int) {
   spec recorded = talk_time(calls, start, start + hour)
   claim 100 * recorded <= hour_load(calls, growth, start) <= 200 * recorded
-
-  prove 0 <= talk_time(growing_calls(calls, growth), start, start + hour) <= recorded
 }
 
 // All of a growing office's talk grows, and none of another's.

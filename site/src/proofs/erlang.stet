@@ -17,7 +17,6 @@ proof fn rounding_down_stays_below(load: Int, lines: Int, low: Int) {
     <= bounds_scale * denominator(load, lines + 1)
 
   time = (lines + 1) * one_erlang
-  prove low * time * numerator(load, lines) <= bounds_scale * denominator(load, lines) * time
   prove low * time / load * load * numerator(load, lines) <= low * time * numerator(load, lines)
 }
 

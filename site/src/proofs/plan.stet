@@ -96,6 +96,8 @@ proof fn an_office_has_no_more_load(calls: [Call], growth: Growth, name: Text, f
 
   own = calls.filter(call => call.office == name)
   prove talk_time(own, from, from + hour) <= talk_time(calls, from, from + hour)
+
+  // The same goes for the talk that grows.
   prove talk_time(growing_calls(own, growth), from, from + hour)
     <= talk_time(growing_calls(calls, growth), from, from + hour)
 }
@@ -133,7 +135,6 @@ proof fn a_call_needs_a_line(
   if calls.first_where(call => call.start < start + hour and start < call.end) is some(found) {
     second = max(found.start, start)
     prove in_progress(calls, second) > 0
-    prove second / hour == start / minute / 60 or second / hour == (start / minute + 59) / 60
     prove is_chosen_hour(chosen, second / hour)
   } else {
     prove sizing.busy.load == 0
