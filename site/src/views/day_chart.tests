@@ -62,7 +62,7 @@ test "the readout follows the offices while the pointer rests" {
 
 test "Tab reaches the chart's readout, which starts at the peak" {
   tab = open_small_day()
-  tab.press_in("10%", "tab")
+  tab.press_in("Growth in", "tab")
   expect tab.texts(css(".readout li")) == ["4 calls at 14:30:00", "1 in Leeds", "3 in York"]
   tab.press("tab")
   expect tab.count(css(".readout")) == 0
@@ -83,7 +83,7 @@ test "the keys read out all that the pointer does" {
   pointed = moves.map(((_, column)) => readout_under_pointer(tab, column))
 
   // The pointer is left resting on the chart, where it mustn't hold the readout.
-  tab.press_in("10%", "tab")
+  tab.press_in("Growth in", "tab")
   for index, readout in pointed {
     tab.press(moves[index].0)
     expect not readout.is_empty() and tab.texts(css(".readout li")) == readout
