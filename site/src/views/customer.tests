@@ -1,5 +1,5 @@
 import test_tabs { css }
-import ./small_day { drop_file, open_small_day }
+import ./small_day { drop_file, open_small_day, open_text }
 
 with test_tabs
 
@@ -55,4 +55,45 @@ test "talk after midnight makes the day longer, and needs no note" {
   expect tab.texts(css(".period")) == ["00:00 to 01:00 next day"]
   tab.type("Customer", "Harbor Mutual")
   expect tab.texts(css(".period")) == ["00:00–24:00"]
+}
+
+// Ten calls from 09:00 to 10:00 for each of these ends of a row.
+fn ten_calls_each(headings: Str, cells: [Text]) -> Text {
+  rows = cells.map(cell => "Leeds,Sales,Inbound,09:00,10:00,{cell}\n".repeat(10))
+  "office,department,type,start,end,{headings}\n{rows.join("")}"
+}
+
+test "a week whose dates are under another heading is refused, and not stacked into one day" {
+  (heading, date) = each(
+    ("Call date", "2027-03-0N"),
+    ("call_date", "2027-03-0N"),
+    ("StartDate", "2027-03-0N"),
+    ("DAY", "2027-03-0N"),
+    ("Call date", "0N/03/2027"),
+  )
+  tab = open_small_day()
+  tab.click("Open your own")
+  week = ten_calls_each(heading, List.filled_by(5, n => date.replace("N", "{n + 1}")))
+  drop_file(tab, "week.csv", week.bytes)
+  expect tab.texts(css("dialog .alert")) == [
+    "week.csv wasn't opened. Its calls have no dates, but its “{heading}” column has more than one "
+      + "value. Head that column “date” if it holds the calls' dates, or else remove it.",
+  ]
+  expect tab.texts(css(".scope span")) == ["small.csv · All calls, all day"]
+  expect tab.texts(css(".verdict h2")) == ["Rent 9 shared lines instead of 15"]
+}
+
+test "a further column stops no file whose calls are dated, or could all be on one day" {
+  ten = "Leeds,Sales,Inbound,09:00,10:00"
+  header = "office,department,type,start,end"
+  updated = List.filled_by(50, n => "{ten},2027-03-0{n / 10 + 1},2027-03-08 12:{n.zero_pad(2)}")
+  tab = open_text(
+    each(
+      ten_calls_each("date", List.filled_by(5, n => "2027-03-0{n + 1}")),
+      ten_calls_each("Call date", ["2027-03-01"]),
+      "{header},date,Last updated\n{updated.join("\n")}",
+      "{header},Agent\n{List.filled_by(10, n => "{ten},Agent {n}").join("\n")}",
+    )
+  )
+  expect tab.texts(css(".verdict h2")) == ["Rent 18 lines"]
 }
