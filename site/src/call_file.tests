@@ -313,3 +313,70 @@ test "the limit on calls at once goes by their dates" {
   expect reason_for(write_calls(calls + [call(on(3, 0), on(3, 2))], march_1))
     == "It has more than 500 calls in progress at once."
 }
+
+table Heading  | text: Str      | hints_at_dates: Bool {
+  call_date    | "Call date"    | true
+  start_date   | "StartDate"    | true
+  date_called  | "DATE_CALLED"  | true
+  last_updated | "Last updated" | true
+  day_alone    | "DAY"          | true
+  weekday      | " Weekday "    | true
+  agent        | "Agent"        | false
+  data_center  | "Data center"  | false
+  unnamed      | ""             | false
+}
+
+// Cells with the same number hold the same value, and those with 0 hold none.
+table Held | text: Str      | value: Int {
+  empty    | ""             | 0
+  spaces   | " \u{a0}"      | 0
+  first    | "2027-03-01"   | 1
+  padded   | " 2027-03-01 " | 1
+  second   | "2027-03-02"   | 2
+  slashed  | "03/03/2027"   | 3
+  named    | "Thu"          | 4
+}
+
+table Dating   | heading: Str | cells: Str        | gives_dates: Bool {
+  no_column    | "start"      | "9:00"            | false
+  empty_column | "Date,start" | ",9:00"           | false
+  by_column    | "Date,start" | "2027-03-01,9:00" | true
+  by_start     | "start"      | "2027-03-01 9:00" | true
+}
+
+data FurtherColumn { heading: Heading, cells: (Held, Held, Held) }
+
+test "undated calls are refused just when a further column may hold several dates" (
+  drawn: List<FurtherColumn>,
+  dating: Dating,
+  place: u8,
+) {
+  columns = Map.of(drawn, it => (it.heading, [it.cells.0, it.cells.1, it.cells.2]))
+
+  // The last call has no length.
+  own: List<Text> = ["office,department,type,{dating.heading},end"]
+    + ["10:00", "9:30", "9:00"].map(end => "a,b,c,{dating.cells},{end}")
+  var text = ""
+  for row, own_cells in own {
+    var cells =
+      columns.map((heading, held) => Text(if row == 0 { heading.text } else { held[row - 1].text }))
+    cells.insert(Int(place) % (cells.size + 1), own_cells)
+    text.add("{cells.join(",")}\n")
+  }
+
+  for heading, held in columns {
+    values = Set.of(held.map(it => it.value).filter(value => value != 0))
+    if not dating.gives_dates and heading.hints_at_dates and values.size > 1 {
+      expect reason_for(text)
+        .starts_with("Its calls have no dates, but its “{heading.text.trim()}” column")
+      return
+    }
+  }
+
+  expect read_calls(text) == read_calls(own.join("\n"))
+}
+
+test "a month that's too crowded for one day is told of its dates, and not of the limit" {
+  rows = List.filled_by(501, n => "a,b,c,9:00,10:00,{n % 28 + 1} March\n")
+  expect reason_for("{header.trim()},Day\n{rows.join("")}").contains("“Day”")
+}
