@@ -27,6 +27,9 @@ pub data CallFile { calls: List<Call> = [], first_date: Date? = none, unanswered
 // A start or an end, as a row gives it.
 data Time { date: Date?, second: Int }
 
+// A column whose heading suggests dates, with up to two of its values.
+data DateHint { index: Int, heading: Text, values: Set<Text> = Set() }
+
 pub fn read_calls(text: Str) -> CallFile {
   file = read_rows(with_blank_lines_emptied(text)) catch csv.ParseError(error) {
     fail Unreadable { reason: "Line {error.line} isn't valid CSV: {error.kind.message()}." }
@@ -77,6 +80,7 @@ fn read_rows(text: Str) -> CallFile {
   repaired = csv.repair(text, separator)  // A Mac's spreadsheet may end its lines in a lone CR.
   var reader = csv.named_reader(repaired, separator), file = CallFile {}, spellings = Spellings()
   var dates = List<Date>(), has_dates = false, first_undated_row: Int? = none
+  var hints = date_hints(reader.names)
   reader.rename_columns(name => unicode.name_key(name))
   while reader.next() {
     // A spreadsheet saves an empty row as ",,,,".
@@ -93,6 +97,7 @@ fn read_rows(text: Str) -> CallFile {
     }
 
     if has_dates and first_undated_row is some(undated) { fail undated_start(undated) }
+    for edit hint in hints { hint.note(reader.row) }
 
     if read_call(reader, start, end, edit spellings) is some(call) {
       file.calls.push(call)
@@ -102,8 +107,34 @@ fn read_rows(text: Str) -> CallFile {
     }
   }
 
+  // Read as one day, several dates' calls would seem to overlap.
+  are_undated = not has_dates and not file.calls.is_empty()
+  if are_undated and hints.first_where(it => it.values.size > 1) is some(hint) {
+    fail Unreadable {
+      reason: "Its calls have no dates, but its “{hint.heading}” column has more than one value. "
+        + "Head that column “date” if it holds the calls' dates, or else remove it.",
+    }
+  }
+
   file.move_to_dates(dates)
   file
+}
+
+fn date_hints(headings: [Text]) -> List<DateHint> {
+  var hints = List<DateHint>()
+  for index, heading in headings {
+    name = unicode.name_key(heading)
+    if name.contains("date") or name.contains("day") {
+      hints.push(DateHint { index, heading: unicode.trim(heading) })
+    }
+  }
+
+  hints
+}
+
+fn DateHint.note(edit self, row: [Text]) {
+  value = unicode.trim(row[@index])
+  if @values.size < 2 and not value.is_empty() { _ = @values.add(value) }
 }
 
 fn undated_start(row: Int) -> Unreadable {
