@@ -1,6 +1,7 @@
 // The cautions beside the headline, and in the copied advice.
 import random
 import test_tabs { BrowserTab, css, open_tab }
+import ../calls { Call }
 import ../helpers { at, call, freak_tuesday, numbers_in, on, two_night_desks }
 import ../slow_model { day_end, rush_numbers }
 import ./small_day { drop_file, open_calls, open_march, point_at_time, upload_calls }
@@ -11,7 +12,8 @@ with test_tabs
 fn advice(tab: BrowserTab) -> List<Text> {
   tab.click("Copy advice")
   letter = tab.copied() else panic("the advice was copied")
-  copied = letter.cut_text("\n\n").0.lines()[3..].map(line => Text(line))
+  opening = letter.cut_text("\n\n").0.lines().filter(line => not line.starts_with("Allows for"))
+  copied = opening[3..].map(line => Text(line))
   expect tab.texts(css(".cautions li")) == copied
   tab.texts(css(".verdict h2")) + copied
 }
@@ -196,4 +198,54 @@ test "each number that the cautions name is offered once, in order" {
   expect offered[offered.size - 3..].join(" ") == last_three
   tab.click("Try 30 lines")
   expect tab.has_text(css(".caption p"), "On 30 lines, {max(0, rush - 30)} of {rush} calls")
+}
+
+// Each day has 62 calls, and needs 7 lines. Over the month, 13 lost calls are within 1%.
+fn steady_month() -> List<Call> {
+  List.filled_by(28, n => n + 1).flat_map(date => {
+    List.filled(2, call(on(date, 9), on(date, 10)))
+      + List.filled_by(60, n => call(on(date, 11, n), on(date, 11, n) + 20))
+  })
+}
+
+fn rush_on_7_lines(counts: Str, enough: Int) -> Text {
+  "There was a rush. On 7 lines, {counts} would have heard a busy signal. "
+    + "{enough} lines would have met the target."
+}
+
+test "a month doesn't hide one day's rush" {
+  tab = open_march(steady_month() + List.filled(20, call(on(2, 14), on(2, 14, 3))))
+  expect advice(tab) == ["Rent 7 lines", rush_on_7_lines("13 of 82 calls on Tue 2 Mar", 20)]
+  tab.click("Try 20 lines")
+  expect tab.has_text(css(".caption p"), "On 20 lines, 0 of 1,756 calls")
+  tab.click("Tue 2 Mar")
+  expect advice(tab) == ["Rent 7 lines"]
+  tab.click("Only Tue 2 Mar")
+  expect advice(tab) == ["Rent 7 lines", rush_on_7_lines("13 of 82 calls in the chosen time", 20)]
+}
+
+test "of two days with a rush, the caution gives the worse that's chosen" {
+  tab = open_march(
+    steady_month()
+      + List.filled(20, call(on(2, 14), on(2, 14, 3)))
+      + List.filled(10, call(on(4, 14), on(4, 14, 3)))
+  )
+  expect advice(tab) == ["Rent 7 lines", rush_on_7_lines("13 of 82 calls on Tue 2 Mar", 20)]
+  tab.click("Tue 2 Mar")
+  expect advice(tab) == ["Rent 7 lines", rush_on_7_lines("3 of 72 calls on Thu 4 Mar", 10)]
+}
+
+test "growth that moves the busiest hour to another office doesn't hide a day's rush" {
+  tab = open_march(
+    steady_month()
+      + List.filled(20, call(on(2, 14), on(2, 14, 7)))
+      + List.filled(2, call(on(3, 16), on(3, 17), office: "York"))
+  )
+  (headline, on_the_2nd) = ("Rent 7 shared lines instead of 14", "13 of 82 calls on Tue 2 Mar")
+  expect advice(tab)
+    == [headline, rush_on_7_lines("13 of 20 calls in the busiest hour and {on_the_2nd}", 20)]
+
+  tab.type("Growth in", "York")
+  tab.type("Growth", "20")
+  expect advice(tab) == [headline, "{rush_on_7_lines(on_the_2nd, 20)} This leaves growth out."]
 }
