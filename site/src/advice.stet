@@ -7,7 +7,7 @@ import ./filter { Facet }
 import ./other_days { more_for_all_days }
 import ./plan { Plan, Sizing, Traffic }
 import ./replay { Demand }
-import ./rush { Rush, find_rush }
+import ./rush { Rush, find_rush, spares_every_day }
 import ./spellings { is_not_given }
 import ./words { dated_clock, dated_hour, day_name, erlangs, percent, period, share, short_date }
 
@@ -44,6 +44,13 @@ pub data Caution { text: Text, lines: Int? = none }
 
 // What the customer should know before acting on the headline.
 pub fn cautions(traffic: Traffic, sized: Plan, demand: Demand) -> List<Caution> {
+  // However quiet the other days are, a bad one gets a caution, which names lines that would do.
+  claim if not spares_every_day(demand, sized, sized.pool.lines) {
+    any caution in result {
+      caution.lines is some(lines) and spares_every_day(demand, sized, lines)
+    }
+  }
+
   counted = demand.calls.filter(call => sized.chosen.overlaps(call))
   var found = List<Caution>()
   if days_caution(traffic, sized) is some(caution) { found.push(caution) }

@@ -111,6 +111,35 @@ test "the cautions for several days agree with the slow model" (
   expect numbers_in(said) == lowered + rush_numbers(calls, from, to, 100, days: kept)
 }
 
+// Each day has a burst of a few sizes, so that shares often tie, and quiet calls that can hide it.
+// A burst may begin just outside the chosen hours.
+test "each day's rush agrees with the slow model, however quiet the other days are" (
+  drawn: [(u8, u8, u8); 4],
+  days: u8,
+  chance: u8,
+) {
+  set_time_limit(120s)
+  var calls: List<Call> = [call(on(4, 12), on(4, 13))]
+  for index, (mark, size, quiet) in drawn {
+    start = on(index + 1, [8, 9, 14, 15][mark % 4]) - Int(mark) / 4 % 2
+    calls.append(List.filled([0, 6, 8, 16][size % 4], call(start, start + 60)))
+    calls.append(
+      List.filled_by(
+        [0, 4, 24, 90][quiet % 4],
+        n => call(on(index + 1, 10, n), on(index + 1, 10, n) + 1),
+      )
+    )
+  }
+
+  kept = [0, 1, 2, 3].filter(index => ((15 - Int(days) % 15) >> index) % 2 == 1)
+  target = [100, 500, 1000, 2500][chance % 4]
+  traffic = Traffic(calls, filter.Filter {}, march_1)
+  chosen = days_without([0, 1, 2, 3].filter(index => not kept.has(index)), 4, 8, 15)
+  said = cautions(traffic, traffic.plan(chosen, target), Demand(calls)).map(it => it.text)
+  expect numbers_in(said.filter(it => it.starts_with("There was a rush")).join(" "))
+    == rush_numbers(calls, 8, 15, target, days: kept)
+}
+
 // York's growth can move the busiest hour to another burst, or to the day that's left out.
 test "the cautions agree with the slow model when one office grows" (
   drawn: Bursts,

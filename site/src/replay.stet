@@ -1,7 +1,8 @@
 // Plays the recorded calls through some lines, to see who would really have heard a busy signal.
-import ./calls { Call, hour }
+import ./calls { Call, day, hour }
 import ./chosen_time { ChosenTime }
 import ./erlang { Target, certain }
+import ./hours { Hours }
 
 // A call with no line heard a busy signal. As in Erlang B, it doesn't wait or try again.
 pub data Outcome { call: Call, line: Int? }
@@ -135,6 +136,18 @@ pub fn Demand.losses_in(self, lines: Int, chosen: ChosenTime) -> Losses {
   }
 }
 
+spec fn starts_on(outcome: Outcome, index: Int, hours: Hours) -> Bool {
+  hours.from * hour <= outcome.call.start - index * day < hours.to * hour
+}
+
+// Counts the calls that start in these hours of one day.
+pub spec fn Demand.losses_on(self, lines: Int, index: Int, hours: Hours) -> Losses {
+  Losses {
+    refused: @outcomes.count(it => starts_on(it, index, hours) and not it.fits(lines)),
+    made: @outcomes.count(it => starts_on(it, index, hours)),
+  }
+}
+
 // These are just the losses of a replay on that many lines.
 pub proof fn demand_agrees_with_any_replay(
   demand: Demand,
@@ -143,10 +156,14 @@ pub proof fn demand_agrees_with_any_replay(
   from: Int,
   to: Int,
   chosen: ChosenTime,
+  index: Int,
 ) {
   require is_replay(demand.calls, lines, outcomes)
   claim demand.losses(lines, from, to) == losses(outcomes, from, to)
   claim demand.losses_in(lines, chosen) == losses_in(outcomes, chosen)
+  claim if from == index * day + chosen.hours.start() and to == index * day + chosen.hours.end() {
+    demand.losses_on(lines, index, chosen.hours) == losses(outcomes, from, to)
+  }
 
   lower_lines_agree(demand, lines, outcomes, outcomes.size)
 }

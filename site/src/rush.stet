@@ -7,6 +7,16 @@ import ./replay { Demand, Losses }
 // The losses are on the recommended lines, and at least one of them is over the target.
 pub data Rush { when_busiest: Losses, in_all: Losses, enough_lines: Int }
 
+// No chosen day loses more than the target, of the calls that begin in its chosen hours.
+pub spec fn spares_every_day(demand: Demand, plan: Plan, lines: Int) -> Bool {
+  every index, is_chosen in plan.chosen.days.chosen {
+    if is_chosen {
+      lost = demand.losses_on(lines, index, plan.chosen.hours)
+      lost.refused * 10_000 <= lost.made * plan.target
+    }
+  }
+}
+
 fn losses_when_busiest(demand: Demand, plan: Plan, lines: Int) -> Losses {
   demand.losses(lines, plan.pool.busy.start, plan.pool.busy.end())
 }

@@ -104,7 +104,8 @@ pub fn turned_away(calls: [Call], lines: Int, counted: [(Int, Int)]) -> (Int, In
 }
 
 // The numbers in the caution of a rush, or none if there's no rush. They're the recommended lines,
-// each count that's over the target, and the fewest lines on which neither is.
+// each count that's over the target, and the fewest lines on which none is. Of several days, only
+// the worst is counted, and its date follows, where the first day is the 1st.
 pub fn rush_numbers(
   calls: [Call],
   from: Int,
@@ -119,11 +120,25 @@ pub fn rush_numbers(
     [(pool.busy_start, pool.busy_start + 3600)],
     stretches(days, from, to),
   ]
-  over = counts_over(calls, pool.lines, periods, target)
+  each_day: List<List<(Int, Int)>> = if days.size > 1 {
+    days.map(day => stretches([day], from, to))
+  } else {
+    []
+  }
+
+  var worst = List<Int>(), worst_share = 0.0
+  for place, counted in each_day {
+    [refused, made] = counts_over(calls, pool.lines, [counted], target) else continue
+    if F64(refused) / F64(made) > worst_share {
+      (worst, worst_share) = ([refused, made, days[place] + 1], F64(refused) / F64(made))
+    }
+  }
+
+  over = counts_over(calls, pool.lines, periods, target) + worst
   if over.is_empty() { return [] }
 
   var enough = 0
-  while not counts_over(calls, enough, periods, target).is_empty() { enough += 1 }
+  while not counts_over(calls, enough, periods + each_day, target).is_empty() { enough += 1 }
   [pool.lines] + over + [enough]
 }
 
