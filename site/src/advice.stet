@@ -89,8 +89,21 @@ fn rush_caution(sized: Plan, rush: Rush) -> Text {
     counts.push("{share(rush.in_all)} {stretch}")
   }
 
+  // A day that's chosen alone has just been counted, as the chosen time.
+  if sized.chosen.days.chosen.count(it => it) > 1
+      and rush.worst_day is some(worst)
+      and sized.selection.first_date is some(first_date) {
+    counts.push("{share(worst.lost)} on {day_name(first_date, worst.index)}")
+  }
+
+  listed = if counts is [first, second, third] {
+    "{first}, {second} and {third}"
+  } else {
+    counts.join(" and ")
+  }
+
   caveat = if sized.growth.percent > 0 { " This leaves growth out." } else { "" }
-  "There was a rush. On {sized.pool.lines.with_noun("line")}, {counts.join(" and ")} would have "
+  "There was a rush. On {sized.pool.lines.with_noun("line")}, {listed} would have "
     + "heard a busy signal. {rush.enough_lines.with_noun("line")} would have met the target.{caveat}"
 }
 

@@ -50,6 +50,25 @@ test "a rush outside the busiest hour gives just the count that's over the targe
   expect cautions_for(calls, to: 15) == []
 }
 
+test "a caution may have three counts, and gives the earlier of two days that lose the same share" {
+  calls =
+    List.filled(20, call(on(3, 9), on(3, 9, 3))) + List.filled(20, call(on(2, 9), on(2, 9, 3)))
+  expect march_cautions(calls, []) == [
+    "There was a rush. On 5 lines, 15 of 20 calls in the busiest hour, "
+      + "30 of 40 calls in the chosen time and 15 of 20 calls on Tue 2 Mar "
+      + "would have heard a busy signal. 20 lines would have met the target.",
+  ]
+}
+
+// On 5 lines, the 1st loses 3 of 8 and the 2nd loses 15 of 100.
+test "the day that's given loses the largest share, though another may need more lines" {
+  calls = [call(on(3, 9), on(3, 10))]
+    + List.filled(8, call(on(1, 9), on(1, 9, 1)))
+    + List.filled(20, call(on(2, 9), on(2, 9, 1)))
+    + List.filled_by(80, n => call(on(2, 12, n), on(2, 12, n) + 1))
+  expect march_cautions(calls, []).map(it => numbers_in(it)) == [[5, 18, 109, 3, 8, 1, 19]]
+}
+
 test "calls with no office are counted however the file spells that" {
   first = each("", "not given", "NOT  GIVEN")
   rows = [first, "", "Not given", "Leeds"].map(office => "{office},,,9:00,10:00")

@@ -148,6 +148,32 @@ pub spec fn Demand.losses_on(self, lines: Int, index: Int, hours: Hours) -> Loss
   }
 }
 
+// One pass counts all the days, whether or not they're chosen.
+pub fn Demand.losses_by_day(self, lines: Int, chosen: ChosenTime) -> List<Losses> {
+  claim result.size == chosen.days.count()
+  claim every lost in result { 0 <= lost.refused <= lost.made }
+  claim every index, lost in result { lost == @losses_on(lines, index, chosen.hours) }
+
+  var by_day = List.filled(chosen.days.count(), Losses { refused: 0, made: 0 })
+  for at, outcome in @outcomes {
+    invariant by_day.size == chosen.days.count()
+    invariant every index, lost in by_day {
+      lost.made == @outcomes[..at].count(it => starts_on(it, index, chosen.hours))
+        and lost.refused
+          == @outcomes[..at].count(it => starts_on(it, index, chosen.hours) and not it.fits(lines))
+    }
+
+    // An undated day runs on past midnight.
+    own_day = min(outcome.call.start / day, by_day.size - 1)
+    if chosen.hours.start() <= outcome.call.start - own_day * day < chosen.hours.end() {
+      by_day[own_day].made += 1
+      if not outcome.fits(lines) { by_day[own_day].refused += 1 }
+    }
+  }
+
+  by_day
+}
+
 // These are just the losses of a replay on that many lines.
 pub proof fn demand_agrees_with_any_replay(
   demand: Demand,

@@ -177,7 +177,7 @@ test "the lines that a rush's caution names can be tried, until its day is left 
   )
   expect advice(tab) == [
     "Rent 7 lines",
-    "There was a rush. On 7 lines, 13 of 22 calls in the chosen time "
+    "There was a rush. On 7 lines, 13 of 22 calls in the chosen time and 13 of 20 calls on Tue 2 Mar "
       + "would have heard a busy signal. 20 lines would have met the target.",
   ]
   tab.click("Try 20 lines")
