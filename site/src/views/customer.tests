@@ -97,3 +97,26 @@ test "a further column stops no file whose calls are dated, or could all be on o
   )
   expect tab.texts(css(".verdict h2")) == ["Rent 18 lines"]
 }
+
+fn ten_calls_at_each(first: Str, second: Str) -> Text {
+  rows = [first, second].map(office => "{office},Sales,Inbound,09:00,10:00\n".repeat(10))
+  "office,department,type,start,end\n{rows.join("")}"
+}
+
+test "an office that's respelled promises no saving, though another office does" {
+  set_time_limit(120s)
+  tab = open_text(ten_calls_at_each("Leeds", "Leeds North"))
+  expect tab.texts(css(".verdict h2")) == ["Rent 30 shared lines instead of 36"]
+  for (first, second) in [
+    ("İzmir", "İZMİR"),
+    ("Aydın", "AYDIN"),
+    ("Orléans", "ORLEANS"),
+    ("Βόλος", "ΒΟΛΟΣ"),
+    ("St John's", "St John’s"),
+  ] {
+    tab.click("Open your own")
+    drop_file(tab, "two.csv", ten_calls_at_each(first, second).bytes)
+    expect tab.texts(css(".verdict h2")) == ["Rent 30 lines"]
+    expect tab.texts(css(".offices li")) == [first]
+  }
+}
