@@ -180,9 +180,9 @@ fn read_call(reader: csv.Reader, from: Time, to: Time, edit spellings: Spellings
   if end == start { return none }
 
   Call {
-    office: spellings.settle(:office, name_in(reader, "office")),
-    department: spellings.settle(:department, name_in(reader, "department")),
-    kind: spellings.settle(:kind, name_in(reader, "type")),
+    office: spellings.settle(:office, cell(reader, "office")),
+    department: spellings.settle(:department, cell(reader, "department")),
+    kind: spellings.settle(:kind, cell(reader, "type")),
     start,
     end,
   }
@@ -201,11 +201,6 @@ fn end_second(start: Time, end: Time) -> Int {
 fn cell(reader: csv.Reader, column: Str) -> Text {
   text = reader.get(column) else fail Unreadable { reason: "It has no “{column}” column." }
   unicode.trim(text)
-}
-
-fn name_in(reader: csv.Reader, column: Str) -> Text {
-  // A download puts a ' before a name such as "@Home", so that a spreadsheet won't run it.
-  csv.unescape_formula(cell(reader, column))
 }
 
 // A start may be dated by itself, by the `date` column, or by both.
