@@ -1,5 +1,6 @@
-import test_tabs { BrowserTab, css }
-import ./small_day { heights, open_small_day, positions }
+import test_tabs { BrowserTab, css, open_tab }
+import ../helpers { at, call }
+import ./small_day { heights, open_small_day, positions, upload_calls }
 
 with test_tabs
 
@@ -48,4 +49,45 @@ test "on a phone, each figure is still under its own heading" {
   tab.resize(390, 800)
   expect tab.texts(css("thead th")) == ["Office", "Busiest hour", "Peak", "Lines"]
   expect tab.texts(css("tbody tr:first-child > *")) == ["Leeds", "09:00–10:00", "3", "7"]
+}
+
+const names_and_lines = ".comparison tbody tr > :is(:first-child, :last-child)"
+
+// Each name and its lines are whole, and inside the panel, with nothing to scroll sideways.
+fn expect_lines_in_sight(tab: BrowserTab, width: Int) {
+  tab.resize(width, 800)
+  panel = tab.bounding_box(css(".comparison"))
+  expect panel.x + panel.width <= F64(width)
+  for cell in tab.bounding_boxes(css(names_and_lines)) {
+    expect panel.x <= cell.x and cell.x + cell.width <= panel.x + panel.width
+  }
+
+  expect not tab.overflows_horizontally(css("html, .comparison :has(> table), {names_and_lines}"))
+}
+
+fn expect_rows_in_sight(tab: BrowserTab, rows: [Text]) {
+  for width in [320, 390, 960, 1024, 1170, 1280] {
+    expect_lines_in_sight(tab, width)
+    expect tab.texts(css(names_and_lines)).join(" ") == rows.join(" ")
+  }
+}
+
+test "each row's lines are in sight beside its name, on a phone and on a laptop" {
+  set_time_limit(120s)
+  tab = open_tab("/")
+  offices: List<Text> = ["Boston 25", "Atlanta 15", "Chicago 19", "Denver 11", "Seattle 21"]
+  expect_rows_in_sight(tab, offices + ["Separate total 91", "One shared pool 42"])
+
+  tab.type("Customer", "Calder Water")
+  expect_rows_in_sight(tab, [
+    "Halifax 21", "Brighouse 17", "Todmorden 11", "Night desk 8", "Separate total 57",
+    "One shared pool 37",
+  ])
+
+  long = "Manchester Customer Service Centre"
+  upload_calls(
+    tab,
+    [long, "York"].flat_map(name => List.filled(10, call(at(9), at(10), office: name))),
+  )
+  expect_rows_in_sight(tab, ["{long} 18", "York 18", "Separate total 36", "One shared pool 30"])
 }
