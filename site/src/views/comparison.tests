@@ -1,6 +1,6 @@
 import test_tabs { BrowserTab, css, open_tab }
-import ../helpers { at, call }
-import ./small_day { heights, open_small_day, positions, upload_calls }
+import ../helpers { at, call, on }
+import ./small_day { heights, open_calls, open_march, open_small_day, positions, upload_calls }
 
 with test_tabs
 
@@ -90,4 +90,28 @@ test "each row's lines are in sight beside its name, on a phone and on a laptop"
     [long, "York"].flat_map(name => List.filled(10, call(at(9), at(10), office: name))),
   )
   expect_rows_in_sight(tab, ["{long} 18", "York 18", "Separate total 36", "One shared pool 30"])
+}
+
+// The busiest hour is written in each of its four ways, beside the widest figures that there can
+// be.
+test "any name and its lines are in sight at any width" {
+  set_time_limit(240s)
+  names: List<Text> = [
+    "A",
+    "Leeds Regional Customer Contact Centre, Second Floor",
+    "EMEA_UK_Yorkshire_Leeds_WellingtonPlace_Building4_Floor2".repeat(3),
+    "東京都千代田区丸の内カスタマーサービスセンター",
+  ]
+  (is_dated, start) =
+    each((false, at(9)), (false, at(23, 30)), (true, on(24, 9)), (true, on(24, 23, 30)))
+  calls = List.filled(500, call(start, start + at(1), office: names[1]))
+    + List.filled_by(names.size, n => call(at(n), at(n, 5), office: names[n]))
+  tab = if is_dated { open_march(calls) } else { open_calls(calls) }
+  tab.type("Growth", "100")
+  expect tab.texts(css(names_and_lines)).last() == "1029"
+
+  // The layout changes at 640 and at 960.
+  for width in [639, 959] + List.filled_by(31, n => 320 + 40 * n) {
+    expect_lines_in_sight(tab, width)
+  }
 }
