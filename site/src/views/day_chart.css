@@ -1,4 +1,5 @@
-.date-choice { display: flex; gap: 0.4rem; align-items: center }
+.date-choice { display: flex; gap: 0.4rem; align-items: center; max-width: 100% }
+.date-choice button { flex: none }
 .date-choice select { width: 10.5rem; min-width: 0 }
 
 .plot {
