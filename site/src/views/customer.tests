@@ -120,3 +120,22 @@ test "an office that's respelled promises no saving, though another office does"
     expect tab.texts(css(".offices li")) == [first]
   }
 }
+
+test "empty rows of any length don't stop a good file, and count when a bad row is named" {
+  separator = each(",", ";")
+  rows = ",,,,\noffice,department,type,start,end\nLeeds,Sales,Inbound,09:00,10:00\n,,,\n, ,,,,\n"
+  tab = open_text(rows.replace(",", separator))
+  expect tab.texts(css(".verdict h2")) == ["Rent 5 lines"]
+
+  tab.click("Open your own")
+  for (sixth, reason) in [
+    ("Leeds,Sales,Inbound,soon,10:00", "The start in row 6 isn't a time such as 09:30:15."),
+    (
+      "Leeds,Sales",
+      "Line 6 isn't valid CSV: a row has a different number of cells than the header.",
+    ),
+  ] {
+    drop_file(tab, "six.csv", "{rows}{sixth}".replace(",", separator).bytes)
+    expect tab.texts(css("dialog .alert")) == ["six.csv wasn't opened. {reason}"]
+  }
+}
