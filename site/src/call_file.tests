@@ -232,6 +232,54 @@ test "lines that look empty may be anywhere, even above the header" (
     == "The start in row {row} isn't a time such as 09:30:15."
 }
 
+const empty_cells: List<Text> = ["", " ", "\u{a0}\u{3000}", "\"\"", "\" \t\"", "\"\n\""]
+
+type Cells = List<u8> where it.size <= 8
+
+// There may be more of them than the twenty rows by which the separator is guessed.
+test "empty rows of any cells, anywhere, change only the number of a bad row" (
+  drawn: List<(u8, Cells)>,
+  is_repeated: Bool,
+  ending: Ending,
+  pick: u8,
+) {
+  separator = [",", ";", "\t", "|"][pick % 4]
+  (lines, copies) = (
+    [header.trim(), "Leeds,Sales,Inbound,0:00,0:01", "a,b,c,9:00,9:00", ""],
+    if is_repeated { 25 } else { 1 },
+  )
+  var text = ""
+  for place, line in lines {
+    for (above, cells) in drawn {
+      row = cells.map(cell => empty_cells[Int(cell) % empty_cells.size]).join(separator)
+      if above % 4 == place { text.add("{row}{ending.text}".repeat(copies)) }
+    }
+
+    text.add("{line.replace(",", separator)}{ending.text}")
+  }
+
+  expect read_calls(text) == CallFile { calls: [call(0, 60)], unanswered: 1 }
+  row = 3 + copies * drawn.count(((above, _)) => above % 4 < 3)
+  expect reason_for(text.replace("9:00", "soon"))
+    == "The start in row {row} isn't a time such as 09:30:15."
+}
+
+test "a file of only empty rows has no calls" {
+  expect reason_for(each("", ",,,,\n,,\n", " \n;;")) == "It has no calls."
+}
+
+test "a row with anything in it needs a cell for each column" {
+  row = each("a", ",,b", ",,,,,c", "a,b,c,1:00,2:00,", ",\"\"\"\"", ",;")
+  expect reason_for(",,\n{header}a,b,c,1:00,2:00\n,\n{row}")
+    == "Line 5 isn't valid CSV: a row has a different number of cells than the header."
+}
+
+test "two columns can't have one name, though they may have none" {
+  expect reason_for("\n{header.trim()}, START\na,b,c,1:00,2:00,3:00")
+    == "Line 2 isn't valid CSV: two columns have the same name."
+  expect reason_for(",{header.trim()},, \n,a,b,c,1:00,2:00,x,y") == "It was read."
+}
+
 test "a line of spaces inside a quoted name is part of the name" {
   calls = [call(0, 9, office: "\"a\"\n  \nb")]
   expect read_calls(write_calls(calls)).calls == calls
