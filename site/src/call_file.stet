@@ -4,6 +4,7 @@ import time { Date, days_between }
 import unicode
 import ./calls { Call, day, hour, latest_end, max_dates, minute }
 import ./filter { Facet }
+import ./sheet { Sheet, guess_separator }
 import ./spellings { Spellings }
 import ./timeline { Timeline }
 import ./words { file_clock }
@@ -31,7 +32,7 @@ data Time { date: Date?, second: Int }
 data DateHint { index: Int, heading: Text, values: Set<Text> = Set() }
 
 pub fn read_calls(text: Str) -> CallFile {
-  file = read_rows(with_blank_lines_emptied(text)) catch csv.ParseError(error) {
+  file = read_rows(text) catch csv.ParseError(error) {
     fail Unreadable { reason: "Line {error.line} isn't valid CSV: {error.kind.message()}." }
   }
 
@@ -56,39 +57,15 @@ fn refusal(calls: [Call]) -> Text? {
   none
 }
 
-// The CSV reader skips an empty line, but takes a line of spaces for a row with too few cells.
-fn with_blank_lines_emptied(text: Str) -> Text {
-  body = text.strip_prefix("\u{feff}") else text
-  var kept = "", start = 0, is_quoted = false
-  for at, byte in body.bytes {
-    if byte == '"' { is_quoted = not is_quoted }
-    if byte is '\n' | '\r' and not is_quoted {
-      if not looks_empty(body[start..at]) { kept.add(body[start..at]) }
-      kept.push(byte)
-      start = at + 1
-    }
-  }
-
-  if not looks_empty(body[start..]) { kept.add(body[start..]) }
-  kept
-}
-
-fn looks_empty(text: Str) -> Bool { unicode.trim(text).is_empty() }
-
 fn read_rows(text: Str) -> CallFile {
-  separator = csv.guess_separator(text)
+  separator = guess_separator(text)
   repaired = csv.repair(text, separator)  // A Mac's spreadsheet may end its lines in a lone CR.
-  var reader = csv.named_reader(repaired, separator), file = CallFile {}, spellings = Spellings()
+  var rows = Sheet(repaired, separator), file = CallFile {}, spellings = Spellings()
   var dates = List<Date>(), has_dates = false, first_undated_row: Int? = none
-  var hints = date_hints(reader.names)
-  reader.rename_columns(name => unicode.name_key(name))
-  while reader.next() {
-    // A spreadsheet saves an empty row as ",,,,".
-    if reader.row.all(it => looks_empty(it)) { continue }
-
-    // Rows are numbered as in a spreadsheet, which counts the columns' names and any empty lines.
-    row = reader.row_number
-    (start, end) = (start_in(reader, row), time_in(reader, "end", row))
+  var hints = date_hints(rows.headings)
+  while rows.next() {
+    row = rows.row_number()
+    (start, end) = (start_in(rows, row), time_in(rows, "end", row))
     if start.date is none and end.date is not none { fail undated_start(row) }
     if start.date is none {
       first_undated_row = first_undated_row else row
@@ -97,9 +74,9 @@ fn read_rows(text: Str) -> CallFile {
     }
 
     if has_dates and first_undated_row is some(undated) { fail undated_start(undated) }
-    for edit hint in hints { hint.note(reader.row) }
+    for edit hint in hints { hint.note(rows.cell(hint.index)) }
 
-    if read_call(reader, start, end, edit spellings) is some(call) {
+    if read_call(rows, start, end, edit spellings) is some(call) {
       file.calls.push(call)
       if start.date is some(date) { dates.push(date) }
     } else {
@@ -132,8 +109,7 @@ fn date_hints(headings: [Text]) -> List<DateHint> {
   hints
 }
 
-fn DateHint.note(edit self, row: [Text]) {
-  value = unicode.trim(row[@index])
+fn DateHint.note(edit self, value: Str) {
   if @values.size < 2 and not value.is_empty() { _ = @values.add(value) }
 }
 
@@ -158,8 +134,8 @@ fn CallFile.move_to_dates(edit self, dates: [Date]) {
   @first_date = first
 }
 
-fn read_call(reader: csv.Reader, from: Time, to: Time, edit spellings: Spellings) -> Call? {
-  row = reader.row_number
+fn read_call(rows: Sheet, from: Time, to: Time, edit spellings: Spellings) -> Call? {
+  row = rows.row_number()
   (start, end) = (from.second, end_second(from, to))
   if start >= day {
     fail Unreadable { reason: "Row {row} starts after the day is over." }
@@ -180,9 +156,9 @@ fn read_call(reader: csv.Reader, from: Time, to: Time, edit spellings: Spellings
   if end == start { return none }
 
   Call {
-    office: spellings.settle(:office, cell(reader, "office")),
-    department: spellings.settle(:department, cell(reader, "department")),
-    kind: spellings.settle(:kind, cell(reader, "type")),
+    office: spellings.settle(:office, cell(rows, "office")),
+    department: spellings.settle(:department, cell(rows, "department")),
+    kind: spellings.settle(:kind, cell(rows, "type")),
     start,
     end,
   }
@@ -198,15 +174,14 @@ fn end_second(start: Time, end: Time) -> Int {
   if start.second - end.second > day / 2 { end.second + day } else { end.second }
 }
 
-fn cell(reader: csv.Reader, column: Str) -> Text {
-  text = reader.get(column) else fail Unreadable { reason: "It has no “{column}” column." }
-  unicode.trim(text)
+fn cell(rows: Sheet, column: Str) -> Text {
+  rows.get(column) else fail Unreadable { reason: "It has no “{column}” column." }
 }
 
 // A start may be dated by itself, by the `date` column, or by both.
-fn start_in(reader: csv.Reader, row: Int) -> Time {
-  start = time_in(reader, "start", row)
-  written = unicode.trim(reader.get("date") else return start)
+fn start_in(rows: Sheet, row: Int) -> Time {
+  start = time_in(rows, "start", row)
+  written = rows.get("date") else return start
   if written.is_empty() { return start }
   date = Date.parse(written)
     else fail Unreadable { reason: "The date in row {row} isn't a real date such as 2027-03-01." }
@@ -217,8 +192,8 @@ fn start_in(reader: csv.Reader, row: Int) -> Time {
   Time { ..start, date }
 }
 
-fn time_in(reader: csv.Reader, column: Str, row: Int) -> Time {
-  text = cell(reader, column)
+fn time_in(rows: Sheet, column: Str, row: Int) -> Time {
+  text = cell(rows, column)
   if parse_time(text) is some(second) { return Time { date: none, second } }
   if parse_dated_time(text) is some(dated) { return dated }
   looks_dated = text.bytes.count(byte => byte is '-' | '/' | '.') >= 2
