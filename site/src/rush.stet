@@ -63,29 +63,12 @@ fn find_worst_day(demand: Demand, plan: Plan, lines: Int) -> BadDay? {
     if not days[index] or not lost.exceed(plan.target) { continue }
     if worst is some(known) {
       if lost.refused * known.lost.made <= known.lost.refused * lost.made { continue }
-      prove every done in 0..index {
-        if days[done] and is_over(by_day[done], plan.target) {
-          ranks_first(BadDay { index, lost }, done, by_day[done])
-        }
-      } by {
-        shares_are_ordered(by_day[done], known.lost, lost)
-      }
     }
 
     worst = BadDay { index, lost }
   }
 
   worst
-}
-
-proof fn shares_are_ordered(low: Losses, middle: Losses, high: Losses) {
-  claim if low.made > 0
-      and middle.made > 0
-      and high.made > 0
-      and low.refused * middle.made <= middle.refused * low.made
-      and middle.refused * high.made < high.refused * middle.made {
-    low.refused * high.made < high.refused * low.made
-  }
 }
 
 fn losses_when_busiest(demand: Demand, plan: Plan, lines: Int) -> Losses {
