@@ -108,6 +108,11 @@ pub fn losses_in(outcomes: [Outcome], chosen: ChosenTime) -> Losses {
 
 pub fn Losses.exceed(self, target: Target) -> Bool { @refused * certain > @made * target }
 
+// Whether this is the larger share.
+pub fn Losses.is_worse_than(self, other: Losses) -> Bool {
+  @refused * other.made > other.refused * @made
+}
+
 // A replay with lines for everyone. A call takes the lowest free line, so the lower lines carry the
 // same calls however many are above them. One replay thus gives the losses on any number of lines.
 pub type Demand { pub readonly calls: List<Call>, outcomes: List<Outcome> }

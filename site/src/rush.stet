@@ -61,10 +61,7 @@ fn find_worst_day(demand: Demand, plan: Plan, lines: Int) -> BadDay? {
     }
 
     if not days[index] or not lost.exceed(plan.target) { continue }
-    if worst is some(known) {
-      if lost.refused * known.lost.made <= known.lost.refused * lost.made { continue }
-    }
-
+    if worst is some(known) and not lost.is_worse_than(known.lost) { continue }
     worst = BadDay { index, lost }
   }
 
