@@ -99,6 +99,9 @@ html, body { background: var(--paper); font-variant-numeric: tabular-nums }
 /* The example of a file has to fit its dialog. */
 dialog pre { font-size: 0.72rem }
 
+/* So does a refusal, which quotes the file's name and may quote a heading. */
+dialog .alert { overflow-wrap: anywhere }
+
 /* A dialog that holds a table of calls. */
 dialog.wide { width: 52rem; max-width: calc(100vw - 1.5rem) }
 

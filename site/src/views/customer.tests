@@ -139,3 +139,10 @@ test "empty rows of any length don't stop a good file, and count when a bad row 
     expect tab.texts(css("dialog .alert")) == ["six.csv wasn't opened. {reason}"]
   }
 }
+
+test "a refusal that quotes a long heading fits a phone" {
+  tab = open_text(ten_calls_each("call_date_in_the_local_time_of_the_exchange", ["1", "2"]))
+  tab.resize(320, 800)
+  expect tab.has_text(css("dialog .alert"), "of_the_exchange")
+  expect not tab.overflows_horizontally(css("dialog .alert"))
+}
