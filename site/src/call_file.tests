@@ -485,3 +485,25 @@ test "a month that's too crowded for one day is told of its dates, and not of th
   rows = List.filled_by(501, n => "a,b,c,9:00,10:00,{n % 28 + 1} March\n")
   expect reason_for("{header.trim()},Day\n{rows.join("")}").contains("“Day”")
 }
+
+test "a bad row is named before any fault of the whole file" {
+  hinted = ["9:00,10:00,1 March", "9:00,10:00,2 March", "10:05,10:00,3 March"]
+  expect reason_for(with_call_date(hinted)) == "Row 4 ends before it starts."
+  spread = dated(["2027-03-01,9:00,10:00", "2027-04-01,9:00,10:00", "2027-03-02,10:05,10:00"])
+  expect reason_for(spread) == "Row 4 ends before it starts."
+}
+
+test "an undated start is named before a fault in the row that shows the file to have dates" {
+  expect reason_for(dated([",9:00,10:00", "2027-03-01,10:05,10:00"]))
+    == "The start in row 2 has no date, though the file has dates."
+}
+
+test "a file with no calls is told so, and not of its further dates" {
+  expect reason_for(with_call_date(["9:00,9:00,1 March", "9:00,9:00,2 March"]))
+    == "It has no calls."
+}
+
+// Each row is a start, an end and a "Call date".
+fn with_call_date(rows: [Str]) -> Text {
+  "{header.trim()},Call date\n{rows.map(row => "Leeds,Sales,Inbound,{row}\n").join("")}"
+}

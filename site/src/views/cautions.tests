@@ -249,3 +249,58 @@ test "growth that moves the busiest hour to another office doesn't hide a day's 
   tab.type("Growth", "20")
   expect advice(tab) == [headline, "{rush_on_7_lines(on_the_2nd, 20)} This leaves growth out."]
 }
+
+test "all four cautions can show at once, in one order" {
+  tab = open_march(
+    [call(on(1, 8), on(1, 13))]
+      + List.filled(20, call(on(1, 15), on(1, 15, 3), office: ""))
+      + List.filled(10, call(on(2, 9), on(2, 10)))
+  )
+  tab.click("Tue 2 Mar")
+  expect advice(tab) == [
+    "Rent 5 shared lines instead of 10",
+    "With no day left out, it would take 18 lines, for a busiest hour that starts on Tue 2 Mar.",
+    "There was a rush. On 5 lines, 15 of 21 calls in the chosen time "
+      + "would have heard a busy signal. 20 lines would have met the target.",
+    "20 calls have no office. Sizing them as an office of their own may overstate the saving.",
+    "1 call lasts over four hours. Its end is worth checking.",
+  ]
+}
+
+test "a rush on one day of several gets the caution, but no warning beside the replay's counts" {
+  tab = open_march(steady_month() + List.filled(20, call(on(2, 14), on(2, 14, 3))))
+  expect tab.has_text(css(".cautions"), "13 of 82 calls on Tue 2 Mar")
+  expect tab.has_text(css(".caption p"), "On 7 lines, 13 of 1,756 calls")
+  expect tab.count(css(".caption .alert")) == 0
+  tab.click("Only Tue 2 Mar")
+  expect tab.has_text(css(".caption p"), "On 7 lines, 13 of 82 calls")
+  expect tab.has_text(css(".caption .alert"), "That's over the 1% target.")
+}
+
+test "a rush that runs past midnight can turn away the next day's only call" {
+  tab = open_march(
+    List.filled(2, call(on(1, 9), on(1, 10)))
+      + List.filled(20, call(on(1, 23, 59), on(2, 0, 2)))
+      + [call(on(2, 0), on(2, 0, 1))]
+  )
+  counts = "14 of 23 calls in the chosen time and 1 of 1 call on Tue 2 Mar"
+  expect advice(tab) == ["Rent 7 lines", rush_on_7_lines(counts, 21)]
+}
+
+test "a chosen day with no calls gets the caution for the days left out, and no lines to try" {
+  tab = open_march(List.filled(10, call(on(1, 9), on(1, 10))) + [call(on(3, 9), on(3, 10))])
+  expect tab.count(css(".chances")) == 1
+  tab.click("Only Tue 2 Mar")
+  expect advice(tab) == [
+    "No calls, so no lines",
+    "With no day left out, it would take 18 lines, for a busiest hour that starts on Mon 1 Mar.",
+  ]
+  expect tab.texts(css(".verdict p"))
+    == ["No call matches this selection. Clear a filter, or choose more days or hours."]
+  expect tab.count(css(".chances")) == 0
+
+  letter = tab.copied() else panic("the advice was copied")
+  expect letter.ends_with(
+    " Left out: Mon 1 Mar, Wed 3 Mar.\nLeeds alone: no calls\nOne shared pool: no calls"
+  )
+}

@@ -31,6 +31,20 @@ test "an office with no selected calls needs no lines" {
   expect column(tab, 6) == ["5", "0", "5", "5"]
 }
 
+test "an office isn't taken for the total or the pool, though it has the same name" {
+  tab = open_calls(
+    List.filled(10, call(at(9), at(10), office: "One shared pool"))
+      + List.filled(2, call(at(14), at(15), office: "Separate total"))
+  )
+  expect tab.texts(css(".verdict h2")) == ["Rent 18 shared lines instead of 25"]
+  expect column(tab, 6) == ["18", "7", "25", "18"]
+  expect tab.texts(css("tbody tr:nth-child(2) > *"))
+    == ["Separate total", "", "14:00–15:00", "2.00", "2", "7"]
+  expect tab.texts(css("tbody tr:nth-child(3) > *")) == ["Separate total", "", "", "", "", "25"]
+  expect [1, 2, 3, 4].map(row => tab.count(css("tr:nth-child({row}) .sparkline"))) == [1, 1, 0, 1]
+  expect [1, 4].map(row => tab.count(css("tr:nth-child({row}) .keyed.pool"))) == [0, 1]
+}
+
 // If both offices were busiest at once, their 5.5 erlangs would take 12 lines at 1%, and 8 at 10%.
 test "the saving is split by its cause, and priced" {
   tab = open_small_day()

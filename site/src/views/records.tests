@@ -1,5 +1,6 @@
 import test_tabs { css }
-import ./small_day { drop_file, open_small_day }
+import ../helpers { at, call }
+import ./small_day { drop_file, open_calls, open_small_day }
 
 with test_tabs
 
@@ -12,6 +13,13 @@ test "the records are those of the selection, in the order that they start" {
     == ["10:00:00", "14:00:00", "14:00:00", "14:00:00", "14:30:00"]
   expect tab.texts(css("dialog tbody tr:first-child > *"))
     == ["York", "Sales", "Inbound", "10:00:00", "10:20:00", "1200"]
+}
+
+test "the seconds sort as numbers" {
+  tab = open_calls([call(at(9), at(9) + 100), call(at(10), at(10) + 9), call(at(11), at(11) + 20)])
+  tab.click("Records")
+  tab.click(css("dialog th button", text: "Seconds"))
+  expect tab.texts(css("dialog tbody tr > :last-child")) == ["9", "20", "100"]
 }
 
 test "the selection can be downloaded" {

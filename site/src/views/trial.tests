@@ -198,6 +198,16 @@ test "the keyboard can find out who was turned away" {
   expect tab.texts(css("dialog tbody tr > :last-child")) == ["Busy signal", "1", "2", "3"]
 }
 
+test "the listed calls sort by the number of their line" {
+  tab = open_calls(List.filled(12, call(at(9), at(10))))
+  tab.click("List these calls")
+  in_order = List.filled_by(12, n => "{n + 1}")
+  for expected in [in_order, in_order.reversed()] {
+    tab.click(css("dialog th button", text: "Line"))
+    expect tab.texts(css("dialog tbody tr > :last-child")) == expected
+  }
+}
+
 test "the keyboard can list just the calls that have tooltips, and the same ones as turned away" {
   tab = open_small_day()
   for (lines, close_up) in [("1 line", "Busiest hour"), ("2 lines", "Around the peak")] {
