@@ -126,7 +126,7 @@ fn length_caution(counted: [Call]) -> Text? {
   }
 }
 
-fn is_all_day(sized: Plan) -> Bool { sized.chosen.hours == sized.selection.day() }
+fn is_all_day(sized: Plan) -> Bool { sized.chosen.hours == sized.selection.day_hours() }
 
 // Names the calls that a recommendation is for, so that it isn't taken to cover them all.
 pub fn scope(sized: Plan) -> Text {

@@ -33,7 +33,7 @@ view Page() {
         <DayByDay key={study.traffic.day_count} first_date={first_date}/>
       }
       // The key drops the readout, whose time may not be in another day.
-      <DayChart key={study.day.to}/>
+      <DayChart key={study.day_hours.to}/>
       <Comparison/>
       if study.sized.has_calls() { <Trial pool={study.sized.pool}/> }
       <Method/>

@@ -3,28 +3,34 @@ import widgets/range_slider { Range }
 import ./hours { HourOfDay, Hours }
 import ./study
 
-data Drag { pointer: Int, anchor: HourOfDay, before: Hours, day: Int, has_moved: Bool = false }
+data Drag {
+  pointer: Int,
+  anchor: HourOfDay,
+  before: Hours,
+  day_index: Int,
+  has_moved: Bool = false,
+}
 
 // The first and the last hour, as the slider holds them. They're equal when one hour is chosen.
-var ends = Range { low: 0, high: study.day.to - 1 }
+var ends = Range { low: 0, high: study.day_hours.to - 1 }
 var drag: Drag? = none
 
 pub live chosen = Hours.spanning(@ends.low, @ends.high)
-pub live is_whole_day = @chosen == study.day
+pub live is_whole_day = @chosen == study.day_hours
 pub live is_dragging = @drag is not none
-pub live dragged_day = @drag?.day
+pub live dragged_day_index = @drag?.day_index
 
 fn choose(wanted: Hours) { @ends = Range { low: wanted.from, high: wanted.to - 1 } }
 
 pub fn clear() {
   @drag = none
-  choose(study.day)
+  choose(study.day_hours)
 }
 
 // Nothing is chosen yet, since a finger that lands on the chart may only be scrolling the page.
 pub fn begin(anchor: HourOfDay, pointer: Int) {
   cancel()
-  @drag = Drag { pointer, anchor, before: @chosen, day: study.shown_day }
+  @drag = Drag { pointer, anchor, before: @chosen, day_index: study.shown_day }
 }
 
 pub fn extend(reached: HourOfDay, pointer: Int) {
@@ -40,7 +46,7 @@ pub fn finish(pointer: Int) {
   if held.pointer != pointer { return }
   if not held.has_moved {
     clicked = Hours.spanning(held.anchor, held.anchor)
-    choose(if clicked == held.before { study.day } else { clicked })
+    choose(if clicked == held.before { study.day_hours } else { clicked })
   }
 
   @drag = none
@@ -57,7 +63,7 @@ pub view Slider() {
     low_label="First hour"
     high_label="Last hour"
     min={0}
-    max={study.day.to - 1}
+    max={study.day_hours.to - 1}
     value={edit @ends}
   />
 }

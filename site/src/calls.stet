@@ -1,6 +1,7 @@
 // A call record, and what it means for calls to be in progress. The spec functions here are the
 // definitions that the other modules' claims are stated in.
 
+// Lengths of time, in seconds.
 pub const minute = 60
 pub const hour = 3600
 pub const day = 86_400

@@ -24,7 +24,7 @@ pub data Selection { records: List<Call>, first_date: Date?, filter: Filter }
 pub spec fn Selection.calls(self) -> [Call] { @records.filter(call => is_selected(@filter, call)) }
 
 // The hours that a day has.
-pub fn Selection.day(self) -> Hours {
+pub fn Selection.day_hours(self) -> Hours {
   if @first_date is none { whole_day(@records) } else { Hours { from: 0, to: 24 } }
 }
 
@@ -33,7 +33,7 @@ pub data OfficeTraffic { name: Text, timeline: Timeline }
 // The selected calls, counted once as a pool and once for each office.
 pub type Traffic {
   pub readonly selection: Selection,
-  pub readonly day: Hours,
+  pub readonly day_hours: Hours,
   pub readonly day_count: Int,
   pub readonly pool: Timeline,
   pub readonly offices: List<OfficeTraffic>,
@@ -41,12 +41,15 @@ pub type Traffic {
   claim @pool.calls == @selection.calls()
   // The days are the customer's, whatever the filter, and have every second of every selected call.
   claim if @selection.first_date is none {
-    is_whole_day(@selection.records, @day) and @day_count == 1
+    is_whole_day(@selection.records, @day_hours) and @day_count == 1
   } else {
-    @day == Hours { from: 0, to: 24 } and is_day_count(@selection.records, @day_count)
+    @day_hours == Hours { from: 0, to: 24 } and is_day_count(@selection.records, @day_count)
   }
-  claim talk_time(@pool.calls, @day.from * hour, ((@day_count - 1) * 24 + @day.to) * hour)
-    == @pool.calls.sum(call => call.end - call.start)
+  claim talk_time(
+    @pool.calls,
+    @day_hours.from * hour,
+    ((@day_count - 1) * 24 + @day_hours.to) * hour,
+  ) == @pool.calls.sum(call => call.end - call.start)
   claim every office in @offices {
     office.timeline.calls == @pool.calls.filter(call => call.office == office.name)
   }
@@ -80,7 +83,7 @@ pub fn Traffic.new(calls: [Call], filter: Filter, first_date: Date? = none) -> T
 
   selection = Selection { records: calls, first_date, filter }
   Traffic {
-    day: selection.day(),
+    day_hours: selection.day_hours(),
     selection,
     day_count: if first_date is none { 1 } else { count_days(calls) },
     pool: Timeline(selected),

@@ -109,10 +109,10 @@ fn drawn_call(office: u8, mark: u8, length: u8) -> Call {
 test "all day, each second of each selected call counts once" (drawn: List<(u8, u8, u8)>) {
   calls = drawn.map(((office, mark, length)) => drawn_call(office, mark, length))
   traffic = Traffic(calls, Filter { picks: [Pick { facet: :department, name: "0" }] })
-  expect traffic.day == Hours { from: 0, to: day_end(calls) }
+  expect traffic.day_hours == Hours { from: 0, to: day_end(calls) }
 
   var counted = 0
-  for second in 0..traffic.day.end() { counted += traffic.pool.calls_at(second) }
+  for second in 0..traffic.day_hours.end() { counted += traffic.pool.calls_at(second) }
   expect counted == calls.filter(it => it.department == "0").sum(it => it.end - it.start)
 }
 

@@ -6,7 +6,7 @@ import ./plan { Traffic }
 test "the four weeks have busy Mondays, quiet weekends, a night desk and one freak day" {
   (calls, first_date) = (Sample.water.calls(), Sample.water.first_date())
   traffic = Traffic(calls, Filter {}, first_date)
-  needs = size_each_day(traffic, traffic.day, 100, Growth {}).map(sizing => sizing.lines)
+  needs = size_each_day(traffic, traffic.day_hours, 100, Growth {}).map(sizing => sizing.lines)
   expect first_date?.weekday() == 1 and needs.size == 28
 
   for index, lines in needs {

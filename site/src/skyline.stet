@@ -8,26 +8,26 @@ import ./timeline { Peak, Timeline, is_peak }
 
 pub const column_seconds = 5 * minute
 
-pub fn column_count(day: Hours) -> Int { day.end() / column_seconds }
+pub fn column_count(day_hours: Hours) -> Int { day_hours.end() / column_seconds }
 
 pub data Column { peak: Peak, by_office: List<Int> }
 
 // The day that's drawn begins at the second `start`.
-pub fn column_peaks(timeline: Timeline, day: Hours, start: Size) -> List<Peak> {
-  claim result.size * column_seconds == day.to * hour
+pub fn column_peaks(timeline: Timeline, day_hours: Hours, start: Size) -> List<Peak> {
+  claim result.size * column_seconds == day_hours.to * hour
   claim every index, peak in result {
     from = start + index * column_seconds
     is_peak(timeline.calls, from, from + column_seconds, peak)
   }
 
-  List.filled_by(column_count(day), index => {
+  List.filled_by(column_count(day_hours), index => {
     from = start + index * column_seconds
     timeline.peak(from, from + column_seconds)
   })
 }
 
 pub fn columns(traffic: Traffic, start: Size) -> List<Column> {
-  claim result.size * column_seconds == traffic.day.to * hour
+  claim result.size * column_seconds == traffic.day_hours.to * hour
   claim every index, column in result {
     from = start + index * column_seconds
     is_peak(traffic.selection.calls(), from, from + column_seconds, column.peak)
@@ -43,7 +43,7 @@ pub fn columns(traffic: Traffic, start: Size) -> List<Column> {
     one_second_adds_up(traffic.pool.calls, traffic.offices, column.peak.at)
   }
 
-  column_peaks(traffic.pool, traffic.day, start).map(peak => {
+  column_peaks(traffic.pool, traffic.day_hours, start).map(peak => {
     Column { peak, by_office: traffic.offices.map(office => office.timeline.calls_at(peak.at)) }
   })
 }

@@ -48,7 +48,7 @@ pub live first_date: Date? = if @sample is none {
 pub live chosen = ChosenTime { days: @chosen_days, hours: brush.chosen }
 pub live in_chosen_time = @records.filter(call => @chosen.overlaps(call))
 pub live traffic = Traffic(@records, @picked, @first_date)
-pub live day = @traffic.day
+pub live day_hours = @traffic.day_hours
 pub live sized = @traffic.plan(@chosen, @target, @expected_growth)
 pub live demand = Demand(@traffic.pool.calls)
 
@@ -56,7 +56,7 @@ pub live demand = Demand(@traffic.pool.calls)
 pub live cautions = advice.cautions(@traffic, @sized, @demand)
 
 // The chart follows the busiest hour until a date is picked, but never changes date under a drag.
-pub live shown_day = (@looked_at else brush.dragged_day) else day_of(@sized.pool.busy.start)
+pub live shown_day = (@looked_at else brush.dragged_day_index) else day_of(@sized.pool.busy.start)
 
 pub live office_names = Facet.office.names_in(@records)
 
@@ -80,7 +80,7 @@ tested claim @sized.target == @target
 tested claim @sized.growth == @expected_growth
 
 // The chosen hours never lie outside the present customer's day, nor the chart outside their days.
-tested claim brush.chosen.to <= @day.to
+tested claim brush.chosen.to <= @day_hours.to
 tested claim 0 <= @shown_day < @traffic.day_count
 
 // The chart, the replay and the cautions are of the same calls as the plan.

@@ -37,8 +37,8 @@ fn row_for(name: Str, sizing: Sizing, timeline: Timeline, is_pool: Bool = false)
     load: sizing.busy.load,
     peak: sizing.peak.calls,
     lines: sizing.lines,
-    outline: outline(column_peaks(timeline, study.day, day_start).map(peak => peak.calls)),
-    height: timeline.peak(day_start, day_start + study.day.end()).calls,
+    outline: outline(column_peaks(timeline, study.day_hours, day_start).map(peak => peak.calls)),
+    height: timeline.peak(day_start, day_start + study.day_hours.end()).calls,
   }
 }
 
@@ -130,13 +130,13 @@ view Sparkline(row: Row) {
   >
     if row.load > 0 {
       <span
-        style.left="{percent_of(row.busy_start - study.day_of(row.busy_start) * day, study.day.end())}%"
-        style.width="{percent_of(1, study.day.to)}%"
+        style.left="{percent_of(row.busy_start - study.day_of(row.busy_start) * day, study.day_hours.end())}%"
+        style.width="{percent_of(1, study.day_hours.to)}%"
       ></span>
     }
     <svg
       class="upright"
-      viewBox="0 0 {column_count(study.day)} {@tallest}"
+      viewBox="0 0 {column_count(study.day_hours)} {@tallest}"
       preserveAspectRatio="none"
     >
       <path d={row.outline}/>

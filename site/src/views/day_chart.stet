@@ -19,11 +19,11 @@ pub view DayChart() {
   // The scale suits whole days, so that the chart holds still while hours are being chosen. Only a
   // day that's left out can need a taller one.
   live whole_days = study.traffic.size_pool(
-    ChosenTime { days: study.chosen_days, hours: study.day },
+    ChosenTime { days: study.chosen_days, hours: study.day_hours },
     study.target,
     study.expected_growth,
   )
-  live shown_peak = study.traffic.pool.peak(@day_start, @day_start + study.day.end())
+  live shown_peak = study.traffic.pool.peak(@day_start, @day_start + study.day_hours.end())
   live top = max(@whole_days.lines, max(@whole_days.peak.calls, @shown_peak.calls)) * 9 / 8 + 1
 
   fn move_readout(column: Int) {
@@ -122,22 +122,22 @@ fn part_under(pointer: PointerEvent, parts: Int) -> Int {
   (pointer.x / pointer.width * F64(parts)).floor().to_int_clamped(0, parts - 1)
 }
 
-fn hour_under(pointer: PointerEvent) -> HourOfDay { part_under(pointer, study.day.to) }
+fn hour_under(pointer: PointerEvent) -> HourOfDay { part_under(pointer, study.day_hours.to) }
 
 view Axes(top: Int) {
   step = axis_step(top)
-  tick_hours = if study.day.to <= 30 { 3 } else { 6 }
+  tick_hours = if study.day_hours.to <= 30 { 3 } else { 6 }
 
   for index in 0..=top / step {
     <div class="gridline" style.bottom="{percent_of(index * step, top)}%">
       <span>{index * step}</span>
     </div>
   }
-  for index in 0..=study.day.to / tick_hours {
+  for index in 0..=study.day_hours.to / tick_hours {
     <span
       class="tick"
       class.wide-only={index % 2 == 1}
-      style.left="{percent_of(index * tick_hours, study.day.to)}%"
+      style.left="{percent_of(index * tick_hours, study.day_hours.to)}%"
     >
       {axis_clock(index * tick_hours * hour)}
     </span>
@@ -160,7 +160,7 @@ view Layers(stack: List<Column>, top: Int) {
 }
 
 view Findings(top: Int) {
-  (pool, width) = (study.sized.pool, study.day.end())
+  (pool, width) = (study.sized.pool, study.day_hours.end())
 
   // Some or all of the busiest hour may be on another date, and so may the peak.
   (from, to) = (max(pool.busy.start - @day_start, 0), min(pool.busy.end() - @day_start, width))
@@ -198,12 +198,12 @@ view Shades() {
     return
   }
   if chosen.from > 0 {
-    <div class="shade before" style.width="{percent_of(chosen.from, study.day.to)}%"></div>
+    <div class="shade before" style.width="{percent_of(chosen.from, study.day_hours.to)}%"></div>
   }
-  if chosen.to < study.day.to {
+  if chosen.to < study.day_hours.to {
     <div
       class="shade after"
-      style.width="{percent_of(study.day.to - chosen.to, study.day.to)}%"
+      style.width="{percent_of(study.day_hours.to - chosen.to, study.day_hours.to)}%"
     ></div>
   }
 }
@@ -215,8 +215,8 @@ fn calls_at(column: Column) -> Text {
 view Readout(column: Column) {
   <div
     class="readout"
-    class.late={column.peak.at - @day_start > study.day.end() / 2}
-    style.left="{percent_of(column.peak.at - @day_start, study.day.end())}%"
+    class.late={column.peak.at - @day_start > study.day_hours.end() / 2}
+    style.left="{percent_of(column.peak.at - @day_start, study.day_hours.end())}%"
   >
     <ul>
       <li><b>{calls_at(column)}</b></li>
