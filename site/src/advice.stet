@@ -1,6 +1,6 @@
 // Puts a plan into words for the customer.
 import time { Date }
-import ./calls { Call, day, hour }
+import ./calls { Call, hour }
 import ./days { Days }
 import ./erlang { busy_chance }
 import ./filter { Facet }
@@ -66,8 +66,9 @@ pub fn cautions(traffic: Traffic, sized: Plan, demand: Demand) -> List<Caution> 
 fn days_caution(traffic: Traffic, sized: Plan) -> Caution? {
   first_date = try sized.selection.first_date
   all_days = try more_for_all_days(traffic, sized)
+  busiest_day = sized.chosen.days.day_of(all_days.busy.start)
   text = "With no day left out, it would take {all_days.lines.with_noun("line")}, "
-    + "for a busiest hour that starts on {day_name(first_date, all_days.busy.start / day)}."
+    + "for a busiest hour that starts on {day_name(first_date, busiest_day)}."
   Caution { text, lines: all_days.lines }
 }
 

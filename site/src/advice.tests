@@ -1,4 +1,4 @@
-import ./calls { Call }
+import ./calls { Call, day }
 import ./erlang { Target }
 import ./growth { Growth, Percent }
 import ./helpers { at, call, days_without, march_1, numbers_in, on, one_day }

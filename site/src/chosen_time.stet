@@ -17,7 +17,7 @@ pub fn ChosenTime.has_hour(self, at: Int) -> Bool {
   claim result == is_chosen_hour(self, at)
 
   if at < 0 { return false }
-  index = min(at / 24, @days.count() - 1)
+  index = @days.day_of(at * hour)
   @days.chosen[index] and @hours.from <= at - index * 24 < @hours.to
 }
 

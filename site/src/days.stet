@@ -1,4 +1,5 @@
-// Which of a customer's days are chosen. The first is day 0, and undated records have only that.
+// A customer's days: which are chosen, and which one a second falls on. The first is day 0, and
+// undated records have only that.
 import ./calls { Call, day, latest_end }
 
 // Dated records run to the last date with talk. A call that ends at midnight has none after it.
@@ -13,6 +14,9 @@ pub fn count_days(calls: [Call]) -> Int {
 
   max(1, latest_end(calls).ceil_div(day))
 }
+
+// The second at which a day begins.
+pub fn midnight_of(day_index: Int) -> Int { day_index * day }
 
 pub type Days { pub readonly chosen: List<Bool> }
   // At least one stays chosen.
@@ -37,6 +41,19 @@ pub fn Days.alone(wanted: Int, count: Int) -> Days {
 pub fn Days.count(self) -> Int { @chosen.size }
 
 pub fn Days.are_all_chosen(self) -> Bool { not @chosen.has(false) }
+
+// The index of the day that a second falls on. The last day has all that comes after it, since an
+// undated day runs on past midnight.
+pub fn Days.day_of(self, second: Int) -> Int {
+  require second >= 0
+  claim 0 <= result < @chosen.size and result * day <= second
+  claim second < (result + 1) * day or result == @chosen.size - 1
+
+  min(second / day, @count() - 1)
+}
+
+// How long after its day's midnight a second comes. In an undated day, that may be over 24 hours.
+pub fn Days.time_of_day(self, second: Int) -> Int { second - midnight_of(@day_of(second)) }
 
 // Leaves a day out, or puts it back. It returns false if that's the only chosen day, which stays.
 pub fn Days.toggle(edit self, wanted: Int) -> Bool {

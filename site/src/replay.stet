@@ -1,6 +1,7 @@
 // Plays the recorded calls through some lines, to see who would really have heard a busy signal.
 import ./calls { Call, day, hour }
 import ./chosen_time { ChosenTime }
+import ./days { midnight_of }
 import ./erlang { Target, certain }
 import ./hours { Hours }
 
@@ -168,9 +169,8 @@ pub fn Demand.losses_by_day(self, lines: Int, chosen: ChosenTime) -> List<Losses
           == @outcomes[..at].count(it => starts_on(it, index, chosen.hours) and not it.fits(lines))
     }
 
-    // An undated day runs on past midnight.
-    own_day = min(outcome.call.start / day, by_day.size - 1)
-    if chosen.hours.start() <= outcome.call.start - own_day * day < chosen.hours.end() {
+    own_day = chosen.days.day_of(outcome.call.start)
+    if chosen.hours.start() <= outcome.call.start - midnight_of(own_day) < chosen.hours.end() {
       by_day[own_day].made += 1
       if not outcome.fits(lines) { by_day[own_day].refused += 1 }
     }

@@ -56,7 +56,7 @@ pub live demand = Demand(@traffic.pool.calls)
 pub live cautions = advice.cautions(@traffic, @sized, @demand)
 
 // The chart follows the busiest hour until a date is picked, but never changes date under a drag.
-pub live shown_day = (@looked_at else brush.dragged_day_index) else day_of(@sized.pool.busy.start)
+pub live shown_day = (@looked_at else brush.dragged_day_index) else @chosen_days.day_of(@sized.pool.busy.start)
 
 pub live office_names = Facet.office.names_in(@records)
 
@@ -93,11 +93,6 @@ tested claim @picked.picks.all(pick => pick.facet.names_in(@records).has(pick.na
 // The growth in use is the one that its controls show.
 tested claim @expected_growth.percent == (read_percent(@growth_entry) else @expected_growth.percent)
 tested claim if @expected_growth.office is some(name) { @office_names.has(name) }
-
-// An undated day runs on past midnight.
-pub fn day_of(second: Int) -> Int {
-  if @first_date is none { 0 } else { second / calls.day }
-}
 
 const color_count = 8
 

@@ -5,7 +5,7 @@ import ../words { dated_hour }
 
 pub view BusyHourText(start: Int) {
   text = dated_hour(study.first_date, start)
-  crosses_midnight = start + hour > (study.day_of(start) + 1) * day
+  crosses_midnight = study.chosen_days.time_of_day(start) + hour > day
 
   if study.first_date is none {
     <span class.next-day={crosses_midnight}>{text}</span>

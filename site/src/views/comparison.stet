@@ -2,7 +2,7 @@
 import fields
 import locale
 import extra/data_table { Query }
-import ../calls { day }
+import ../days { midnight_of }
 import ../plan { Sizing }
 import ../skyline { column_count, column_peaks, outline, percent_of }
 import ../study
@@ -29,7 +29,7 @@ pub Row is fields.Fields
 
 fn row_for(name: Str, sizing: Sizing, timeline: Timeline, is_pool: Bool = false) -> Row {
   // Each row draws the day on which its own busiest hour starts.
-  day_start = study.day_of(sizing.busy.start) * day
+  day_start = midnight_of(study.chosen_days.day_of(sizing.busy.start))
   Row {
     name,
     is_pool,
@@ -130,7 +130,7 @@ view Sparkline(row: Row) {
   >
     if row.load > 0 {
       <span
-        style.left="{percent_of(row.busy_start - study.day_of(row.busy_start) * day, study.day_hours.end())}%"
+        style.left="{percent_of(study.chosen_days.time_of_day(row.busy_start), study.day_hours.end())}%"
         style.width="{percent_of(1, study.day_hours.to)}%"
       ></span>
     }

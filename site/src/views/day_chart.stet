@@ -2,14 +2,15 @@
 import icons { Icon }
 import time { Date }
 import ../brush
-import ../calls { day, hour }
+import ../calls { hour }
 import ../chosen_time { ChosenTime }
+import ../days { midnight_of }
 import ../hours { HourOfDay }
 import ../skyline { Column, axis_step, column_seconds, layer, outline, percent_of }
 import ../study
 import ../words { axis_clock, dated_clock, day_name }
 
-live day_start = study.shown_day * day
+live day_start = midnight_of(study.shown_day)
 
 pub view DayChart() {
   var pointed_column: Int? = none

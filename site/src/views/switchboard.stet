@@ -3,7 +3,7 @@ import fields
 import time { Date }
 import extra/data_table
 import widgets/dialog
-import ../calls { Call, day, hour }
+import ../calls { Call, hour }
 import ../replay { Outcome }
 import ../skyline { percent_of }
 import ../study
@@ -14,7 +14,7 @@ pub view Switchboard(outcomes: List<Outcome>, lines: Int, start: Int) {
 
   live end = start + hour
   live period = dated_hour(study.first_date, start)
-  live time_of_day = start - study.day_of(start) * day
+  live time_of_day = study.chosen_days.time_of_day(start)
   live refused = outcomes.filter(outcome => outcome.is_refused_between(start, @end))
   live in_view = outcomes.filter(outcome => outcome.call.start < @end and start < outcome.call.end)
 
