@@ -18,30 +18,42 @@ fn date_of(first_date: Date, index: Int) -> Date {
   first_date.plus_days(index) else panic("a file that runs past the year 9999 is refused")
 }
 
+// A second's date and its time on that date. Unlike `Days.day_of`, this goes on past the records'
+// last day, since a call may end at the midnight after it.
+fn date_and_time(first_date: Date, second: Int) -> (Date, Int) {
+  (date_of(first_date, second / day), second % day)
+}
+
 // A time as a file has it, with its date if the records have dates. It sorts in the order of time.
 pub fn file_clock(first_date: Date?, second: Int) -> Text {
   first = first_date else return running_clock(second)
-  "{date_of(first, second / day)} {running_clock(second % day)}"
+  (date, time_of_day) = date_and_time(first, second)
+  "{date} {running_clock(time_of_day)}"
 }
 
-fn clock(second: Int) -> Text {
-  if second > day {
-    "{hours_and_minutes(second - day)} next day"
+const next_day = " next day"
+
+// Midnight itself is "24:00".
+fn is_next_day(second: Int) -> Bool { second > day }
+
+fn clock(second: Int, mark: Str = next_day) -> Text {
+  if is_next_day(second) {
+    hours_and_minutes(second - day) + mark
   } else {
     hours_and_minutes(second)
   }
 }
 
 pub fn exact_clock(second: Int) -> Text {
-  if second > day { "{running_clock(second - day)} next day" } else { running_clock(second) }
+  if is_next_day(second) { running_clock(second - day) + next_day } else { running_clock(second) }
 }
 
 // An axis has no room for "next day".
-pub fn axis_clock(second: Int) -> Text { clock(second).replace(" next day", "⁺¹") }
+pub fn axis_clock(second: Int) -> Text { clock(second, mark: "⁺¹") }
 
 // A dash would seem to join just the words beside it, as in "01:00 next day–02:00 next day".
 pub fn period(from: Int, to: Int) -> Text {
-  if to > day { "{clock(from)} to {clock(to)}" } else { "{clock(from)}–{clock(to)}" }
+  if is_next_day(to) { "{clock(from)} to {clock(to)}" } else { "{clock(from)}–{clock(to)}" }
 }
 
 // As in "Mon 1 Mar".
@@ -51,17 +63,48 @@ pub fn day_name(first_date: Date, index: Int, pattern: Str = short_date) -> Text
   zone.format(pattern, date_of(first_date, index).start_of_day())
 }
 
-// These two give the date too, if the records have dates.
+fn on_date(date: Date) -> Text { "on {zone.format(short_date, date.start_of_day())}" }
+
+// A time in the pieces that a view lays out, as in "09:30:15" and "on Mon 1 Mar". Undated records
+// have only the first.
+pub data ClockWords { clock: Text, date: Text? }
+
+pub fn clock_words(first_date: Date?, second: Int) -> ClockWords {
+  first = first_date else return ClockWords { clock: exact_clock(second), date: none }
+  (date, time_of_day) = date_and_time(first, second)
+  ClockWords { clock: exact_clock(time_of_day), date: on_date(date) }
+}
+
 pub fn dated_clock(first_date: Date?, second: Int) -> Text {
-  first = first_date else return exact_clock(second)
-  "{exact_clock(second % day)} on {day_name(first, second / day)}"
+  words = clock_words(first_date, second)
+  if words.date is some(date) { "{words.clock} {date}" } else { words.clock }
+}
+
+// An hour in the pieces that a view lays out.
+pub type HourWords =
+  | undated(times: Text)
+  | undated_past_midnight(times: Text)
+  | one_date(times: Text, date: Text)
+  | two_dates(from: Text, to: Text)
+
+pub fn hour_words(first_date: Date?, start: Int) -> HourWords {
+  first = first_date else {
+    times = period(start, start + hour)
+    return if is_next_day(start + hour) { :undated_past_midnight(times) } else { :undated(times) }
+  }
+
+  (date, from) = date_and_time(first, start)
+  if not is_next_day(from + hour) { return :one_date(period(from, from + hour), on_date(date)) }
+  (next_date, to) = date_and_time(first, start + hour)
+  :two_dates("{clock(from)} {on_date(date)}", "to {clock(to)} {on_date(next_date)}")
 }
 
 pub fn dated_hour(first_date: Date?, start: Int) -> Text {
-  first = first_date else return period(start, start + hour)
-  (index, from, to) = (start / day, start % day, start % day + hour)
-  if to <= day { return "{period(from, to)} on {day_name(first, index)}" }
-  "{clock(from)} on {day_name(first, index)} to {clock(to - day)} on {day_name(first, index + 1)}"
+  match hour_words(first_date, start) {
+    :undated(times) | :undated_past_midnight(times) => times
+    :one_date(times, date) => "{times} {date}"
+    :two_dates(from, to) => "{from} {to}"
+  }
 }
 
 // A chance is in hundredths of a percent.
@@ -90,4 +133,13 @@ test "an hour that crosses midnight has both its dates" {
   expect dated_hour(eve, 23 * hour) == "23:00–24:00 on Fri 31 Dec"
   expect dated_hour(eve, 23 * hour + minute) == "23:01 on Fri 31 Dec to 00:01 on Sat 1 Jan"
   expect dated_hour(eve, day) == "00:00–01:00 on Sat 1 Jan"
+}
+
+test "an hour that ends at midnight is laid out within its day, and a later one isn't" {
+  eve = Date { year: 2027, month: 12, day: 31 }
+  (last, later) = (23 * hour, 23 * hour + minute)
+  expect hour_words(none, last) == :undated("23:00–24:00")
+  expect hour_words(none, later) == :undated_past_midnight("23:01 to 00:01 next day")
+  expect hour_words(eve, last) == :one_date("23:00–24:00", "on Fri 31 Dec")
+  expect hour_words(eve, later) == :two_dates("23:01 on Fri 31 Dec", "to 00:01 on Sat 1 Jan")
 }

@@ -7,7 +7,7 @@ import ../brush
 import ../erlang { Target }
 import ../plan { Plan, Sizing }
 import ../study
-import ../words { dated_clock, erlangs, percent }
+import ../words { clock_words, erlangs, percent }
 import ./busy_hour { BusyHourText }
 import ./growth_choice { GrowthChoice }
 
@@ -115,13 +115,12 @@ view Figures(pool: Sizing) {
 }
 
 view PeakTime(second: Int) {
-  text = dated_clock(study.first_date, second)
-  (clock, day_name) = text.cut_text(" on ")
+  words = clock_words(study.first_date, second)
 
-  "at {clock}"
-  if day_name is some(date) {
+  "at {words.clock}"
+  if words.date is some(date) {
     " "
-    <span class="peak-date">"on {date}"</span>
+    <span class="peak-date">{date}</span>
   }
 }
 
