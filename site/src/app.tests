@@ -1,7 +1,7 @@
 import test_tabs { css, open_tab }
 import ./call_file { write_calls }
-import ./helpers { at, call }
-import ./views/small_day { drop_file, open_calls, open_march }
+import ./helpers { at, call, march_1 }
+import ./views/page_helpers { open_calls, open_file }
 
 with test_tabs
 
@@ -36,11 +36,10 @@ test "long names with no spaces don't push a phone's page sideways" {
   name = "EMEA_UK_Yorkshire_Leeds_WellingtonPlace_Building4_Floor2"
   tab = open_tab("/")
   tab.resize(360, 740)
-  tab.click("Open your own")
-  drop_file(
+  open_file(
     tab,
-    "{name}.csv",
-    write_calls([call(0, 60, office: name, department: name, kind: name)]).bytes,
+    write_calls([call(0, 60, office: name, department: name, kind: name)]),
+    name: "{name}.csv",
   )
   tab.click("Filter the calls")
   expect tab.texts(css(".offices li")) == [name]
@@ -65,8 +64,7 @@ test "a day that's full of calls can be studied" {
   set_time_limit(120s)
   largest = List.filled_by(50_000, n => call(n, n + 500, office: "Office {n % 40}"))
   tab = open_tab("/")
-  tab.click("Open your own")
-  drop_file(tab, "largest.csv", write_calls(largest).bytes)
+  open_file(tab, write_calls(largest))
   expect tab.has_text(css(".verdict h2"), "Rent 527 shared lines")
   expect tab.count(css(".comparison tbody tr")) == 42
   tab.click("Sales")
@@ -76,8 +74,9 @@ test "a day that's full of calls can be studied" {
 // A call starts every 26 seconds, into the 31st, and lasts until 500 more have started.
 test "the largest file that's allowed can be studied" {
   set_time_limit(240s)
-  tab = open_march(
-    List.filled_by(100_000, n => call(n * 26, (n + 500) * 26, office: "Office {n % 40}"))
+  tab = open_calls(
+    List.filled_by(100_000, n => call(n * 26, (n + 500) * 26, office: "Office {n % 40}")),
+    march_1,
   )
   expect tab.has_text(css(".verdict h2"), "Rent 527 shared lines")
   expect tab.texts(css(".day b")) == List.filled(31, Text("527"))
@@ -108,8 +107,7 @@ test "a file with the most names that are allowed has a bar for each" {
   calls =
     List.filled_by(1000, n => call(n, n + 5, office: "O{n % 40}", department: "D{n}", kind: "T{n}"))
   tab = open_tab("/")
-  tab.click("Open your own")
-  drop_file(tab, "names.csv", write_calls(calls).bytes)
+  open_file(tab, write_calls(calls))
   expect tab.count(css(".choice")) == 2040
   tab.click("D999")
   expect tab.texts(css(".verdict h2")) == ["Rent 1 line"]

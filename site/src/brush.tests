@@ -1,5 +1,6 @@
 import test_tabs { BrowserTab, css }
-import ./views/small_day { open_small_day, point_at_time }
+import ./views/page_helpers { point_at_time }
+import ./views/small_day { open_small_day }
 
 with test_tabs
 

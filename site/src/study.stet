@@ -56,7 +56,8 @@ pub live demand = Demand(@traffic.pool.calls)
 pub live cautions = advice.cautions(@traffic, @sized, @demand)
 
 // The chart follows the busiest hour until a date is picked, but never changes date under a drag.
-pub live shown_day = (@looked_at else brush.dragged_day_index) else @chosen_days.day_of(@sized.pool.busy.start)
+pub live shown_day =
+  (@looked_at else brush.dragged_day_index) else @chosen_days.day_of(@sized.pool.busy.start)
 
 pub live office_names = Facet.office.names_in(@records)
 

@@ -4,7 +4,7 @@ import test_tabs { BrowserTab, css, open_tab }
 import ./call_file { write_calls }
 import ./helpers { at, call }
 import ./slow_model { day_end, figures_for, lines_for }
-import ./views/small_day { drop_file }
+import ./views/page_helpers { open_file }
 import ./words { erlangs, exact_clock, period }
 
 with test_tabs
@@ -149,8 +149,7 @@ fn take_step(tab: BrowserTab, edit model: Choices, step: Step, number: Int) {
 
 fn open_day(tab: BrowserTab, edit model: Choices, number: Int) {
   model.file = made_up_day(number)
-  tab.click("Open your own")
-  drop_file(tab, "day.csv", write_calls(model.file).bytes)
+  open_file(tab, write_calls(model.file), name: "day.csv")
   model.show("day.csv", model.file)
 }
 

@@ -1,10 +1,11 @@
 // The cautions beside the headline, and in the copied advice.
 import random
 import test_tabs { BrowserTab, css, open_tab }
+import ../call_file { write_calls }
 import ../calls { Call }
-import ../helpers { at, call, freak_tuesday, numbers_in, on, two_night_desks }
+import ../helpers { at, call, freak_tuesday, march_1, numbers_in, on, two_night_desks }
 import ../slow_model { day_end, rush_numbers }
-import ./small_day { drop_file, open_calls, open_march, point_at_time, upload_calls }
+import ./page_helpers { open_calls, open_file, point_at_time }
 
 with test_tabs
 
@@ -60,7 +61,7 @@ test "on any day, the advice tells of a rush just when the slow model finds one,
     }
 
     calls.push(call(at(23, 40), at(24, 20)))
-    upload_calls(tab, calls)
+    open_file(tab, write_calls(calls))
     for from in [0, 12] {
       tab.type("First hour", "{from}")
       said = advice(tab)[1..].join(" ")
@@ -92,9 +93,8 @@ test "a call with no office gets a caution while it's sized beside a named offic
 
 test "a very long call counts in full, and gets a caution while it's selected" {
   tab = open_tab("/")
-  tab.click("Open your own")
   rows = "Leeds,a,b,09:00,13:00\nYork,a,b,13:00,00:00"
-  drop_file(tab, "long.csv", "office,department,type,start,end\n{rows}".bytes)
+  open_file(tab, "office,department,type,start,end\n{rows}")
   expect tab.texts(css(".period")) == ["00:00–24:00"]
   expect advice(tab) == [
     "Rent 5 shared lines instead of 10",
@@ -141,7 +141,7 @@ test "a phone's first screen has the headline, and then all three cautions" {
 }
 
 test "leaving out the busiest day gets a caution, until the hours make it harmless" {
-  tab = open_march(freak_tuesday())
+  tab = open_calls(freak_tuesday(), march_1)
   covered = "The records cover Mon 1 Mar 2027 to Wed 3 Mar 2027."
   expect advice(tab) == ["Rent 30 lines"] and tab.texts(css(".day b")) == ["18", "30", "11"]
   expect tab.texts(css(".coverage")) == ["{covered} No day is left out."]
@@ -162,7 +162,7 @@ test "leaving out the busiest day gets a caution, until the hours make it harmle
 }
 
 test "that caution names the date on which the busiest hour starts, even if it's chosen" {
-  tab = open_march(two_night_desks())
+  tab = open_calls(two_night_desks(), march_1)
   tab.click("Tue 2 Mar")
   expect tab.texts(css(".scope span")) == ["calls.csv · Only Mon 1 Mar"]
   expect advice(tab) == [
@@ -172,8 +172,9 @@ test "that caution names the date on which the busiest hour starts, even if it's
 }
 
 test "the lines that a rush's caution names can be tried, until its day is left out" {
-  tab = open_march(
-    List.filled(2, call(on(1, 9), on(1, 10))) + List.filled(20, call(on(2, 9), on(2, 9, 3)))
+  tab = open_calls(
+    List.filled(2, call(on(1, 9), on(1, 10))) + List.filled(20, call(on(2, 9), on(2, 9, 3))),
+    march_1,
   )
   expect advice(tab) == [
     "Rent 7 lines",
@@ -190,8 +191,10 @@ test "the lines that a rush's caution names can be tried, until its day is left 
 // The first day's rush is one erlang. The second day's twenty erlangs take 30 lines.
 test "each number that the cautions name is offered once, in order" {
   (rush, last_three) = each((20, "15 20 30"), (30, "14 15 30"), (60, "15 30 60"))
-  tab = open_march(
-    List.filled(rush, call(at(9), at(9) + 3600 / rush)) + List.filled(20, call(on(2, 9), on(2, 10)))
+  tab = open_calls(
+    List.filled(rush, call(at(9), at(9) + 3600 / rush))
+      + List.filled(20, call(on(2, 9), on(2, 10))),
+    march_1,
   )
   tab.click("Tue 2 Mar")
   offered = tab.texts(css(".chances b"))
@@ -214,7 +217,7 @@ fn rush_on_7_lines(counts: Str, enough: Int) -> Text {
 }
 
 test "a month doesn't hide one day's rush" {
-  tab = open_march(steady_month() + List.filled(20, call(on(2, 14), on(2, 14, 3))))
+  tab = open_calls(steady_month() + List.filled(20, call(on(2, 14), on(2, 14, 3))), march_1)
   expect advice(tab) == ["Rent 7 lines", rush_on_7_lines("13 of 82 calls on Tue 2 Mar", 20)]
   tab.click("Try 20 lines")
   expect tab.has_text(css(".caption p"), "On 20 lines, 0 of 1,756 calls")
@@ -225,10 +228,11 @@ test "a month doesn't hide one day's rush" {
 }
 
 test "of two days with a rush, the caution gives the worse that's chosen" {
-  tab = open_march(
+  tab = open_calls(
     steady_month()
       + List.filled(20, call(on(2, 14), on(2, 14, 3)))
-      + List.filled(10, call(on(4, 14), on(4, 14, 3)))
+      + List.filled(10, call(on(4, 14), on(4, 14, 3))),
+    march_1,
   )
   expect advice(tab) == ["Rent 7 lines", rush_on_7_lines("13 of 82 calls on Tue 2 Mar", 20)]
   tab.click("Tue 2 Mar")
@@ -236,10 +240,11 @@ test "of two days with a rush, the caution gives the worse that's chosen" {
 }
 
 test "growth that moves the busiest hour to another office doesn't hide a day's rush" {
-  tab = open_march(
+  tab = open_calls(
     steady_month()
       + List.filled(20, call(on(2, 14), on(2, 14, 7)))
-      + List.filled(2, call(on(3, 16), on(3, 17), office: "York"))
+      + List.filled(2, call(on(3, 16), on(3, 17), office: "York")),
+    march_1,
   )
   (headline, on_the_2nd) = ("Rent 7 shared lines instead of 14", "13 of 82 calls on Tue 2 Mar")
   expect advice(tab)
@@ -251,10 +256,11 @@ test "growth that moves the busiest hour to another office doesn't hide a day's 
 }
 
 test "all four cautions can show at once, in one order" {
-  tab = open_march(
+  tab = open_calls(
     [call(on(1, 8), on(1, 13))]
       + List.filled(20, call(on(1, 15), on(1, 15, 3), office: ""))
-      + List.filled(10, call(on(2, 9), on(2, 10)))
+      + List.filled(10, call(on(2, 9), on(2, 10))),
+    march_1,
   )
   tab.click("Tue 2 Mar")
   expect advice(tab) == [
@@ -268,7 +274,7 @@ test "all four cautions can show at once, in one order" {
 }
 
 test "a rush on one day of several gets the caution, but no warning beside the replay's counts" {
-  tab = open_march(steady_month() + List.filled(20, call(on(2, 14), on(2, 14, 3))))
+  tab = open_calls(steady_month() + List.filled(20, call(on(2, 14), on(2, 14, 3))), march_1)
   expect tab.has_text(css(".cautions"), "13 of 82 calls on Tue 2 Mar")
   expect tab.has_text(css(".caption p"), "On 7 lines, 13 of 1,756 calls")
   expect tab.count(css(".caption .alert")) == 0
@@ -278,17 +284,21 @@ test "a rush on one day of several gets the caution, but no warning beside the r
 }
 
 test "a rush that runs past midnight can turn away the next day's only call" {
-  tab = open_march(
+  tab = open_calls(
     List.filled(2, call(on(1, 9), on(1, 10)))
       + List.filled(20, call(on(1, 23, 59), on(2, 0, 2)))
-      + [call(on(2, 0), on(2, 0, 1))]
+      + [call(on(2, 0), on(2, 0, 1))],
+    march_1,
   )
   counts = "14 of 23 calls in the chosen time and 1 of 1 call on Tue 2 Mar"
   expect advice(tab) == ["Rent 7 lines", rush_on_7_lines(counts, 21)]
 }
 
 test "a chosen day with no calls gets the caution for the days left out, and no lines to try" {
-  tab = open_march(List.filled(10, call(on(1, 9), on(1, 10))) + [call(on(3, 9), on(3, 10))])
+  tab = open_calls(
+    List.filled(10, call(on(1, 9), on(1, 10))) + [call(on(3, 9), on(3, 10))],
+    march_1,
+  )
   expect tab.count(css(".chances")) == 1
   tab.click("Only Tue 2 Mar")
   expect advice(tab) == [

@@ -1,6 +1,8 @@
 import test_tabs { BrowserTab, css, open_tab }
-import ../helpers { at, call, on }
-import ./small_day { heights, open_calls, open_march, open_small_day, positions, upload_calls }
+import ../call_file { write_calls }
+import ../helpers { at, call, march_1, on }
+import ./page_helpers { heights, open_calls, open_file, positions }
+import ./small_day { open_small_day }
 
 with test_tabs
 
@@ -99,10 +101,8 @@ test "each row's lines are in sight beside its name, on a phone and on a laptop"
   ])
 
   long = "Manchester Customer Service Centre"
-  upload_calls(
-    tab,
-    [long, "York"].flat_map(name => List.filled(10, call(at(9), at(10), office: name))),
-  )
+  calls = [long, "York"].flat_map(name => List.filled(10, call(at(9), at(10), office: name)))
+  open_file(tab, write_calls(calls))
   expect_rows_in_sight(tab, ["{long} 18", "York 18", "Separate total 36", "One shared pool 30"])
 }
 
@@ -120,7 +120,7 @@ test "any name and its lines are in sight at any width" {
     each((false, at(9)), (false, at(23, 30)), (true, on(24, 9)), (true, on(24, 23, 30)))
   calls = List.filled(500, call(start, start + at(1), office: names[1]))
     + List.filled_by(names.size, n => call(at(n), at(n, 5), office: names[n]))
-  tab = if is_dated { open_march(calls) } else { open_calls(calls) }
+  tab = open_calls(calls, if is_dated { march_1 } else { none })
   tab.type("Growth", "100")
   expect tab.texts(css(names_and_lines)).last() == "1029"
 

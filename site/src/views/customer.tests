@@ -1,5 +1,6 @@
-import test_tabs { css }
-import ./small_day { drop_file, open_small_day, open_text }
+import test_tabs { css, open_tab }
+import ./page_helpers { open_file }
+import ./small_day { open_small_day }
 
 with test_tabs
 
@@ -15,16 +16,15 @@ test "an opened file takes the place of the sample, and can be returned to" {
 
 test "a bad file changes nothing, and can be mended and tried again" {
   tab = open_small_day()
-  tab.click("Open your own")
-  drop_file(tab, "photo.png", [0xff, 0xd8])
+  open_file(tab, [0xff, 0xd8], name: "photo.png")
   expect tab.is_visible("photo.png wasn't opened. It isn't UTF-8 text.")
 
   start = "office,department,type,start,end\nHull,a,b,8:00,8:00\nHull,a,b,9:00,"
-  drop_file(tab, "hull.csv", "{start}8:00".bytes)
+  open_file(tab, "{start}8:00", name: "hull.csv")
   expect tab.is_visible("hull.csv wasn't opened. Row 3 ends before it starts.")
   expect tab.texts(css(".offices li")) == ["Leeds", "York"]
 
-  drop_file(tab, "hull.csv", "{start}9:30".bytes)
+  open_file(tab, "{start}9:30", name: "hull.csv")
   expect tab.is_visible("Opened 1 call, and left out 1 with no length.")
   expect tab.texts(css(".offices li")) == ["Hull"]
 }
@@ -33,15 +33,14 @@ test "the example that's offered can be opened" {
   tab = open_small_day()
   tab.click("Open your own")
   tab.click("Download an example")
-  drop_file(tab, "example.csv", tab.downloads()[0].body)
+  open_file(tab, tab.downloads()[0].body)
   expect tab.is_visible("Opened 1,830 calls.")
 }
 
 test "one office that's spelled three ways has nobody to share with" {
   tab = open_small_day()
   rows = ["Leeds", "LEEDS", "Leeds\u{a0}"].map(name => "{name},a,b,9:00,10:00\n")
-  tab.click("Open your own")
-  drop_file(tab, "leeds.csv", "office,department,type,start,end\n{rows.join("")}".bytes)
+  open_file(tab, "office,department,type,start,end\n{rows.join("")}")
   expect tab.texts(css(".verdict h2")) == ["Rent 8 lines"]
   expect tab.texts(css(".offices li")) == ["Leeds"]
 }
@@ -49,8 +48,7 @@ test "one office that's spelled three ways has nobody to share with" {
 test "talk after midnight makes the day longer, and needs no note" {
   tab = open_small_day()
   rows = ["23:59:59", "00:00", "24:00", "00:00:01", "24:30"].map(end => "a,b,c,23:30,{end}\n")
-  tab.click("Open your own")
-  drop_file(tab, "late.csv", "office,department,type,start,end\n{rows.join("")}".bytes)
+  open_file(tab, "office,department,type,start,end\n{rows.join("")}")
   expect tab.texts(css(".customer small")) == ["Your file stays in this tab, until it's reloaded."]
   expect tab.texts(css(".period")) == ["00:00 to 01:00 next day"]
   tab.type("Customer", "Harbor Mutual")
@@ -72,9 +70,8 @@ test "a week whose dates are under another heading is refused, and not stacked i
     ("Call date", "0N/03/2027"),
   )
   tab = open_small_day()
-  tab.click("Open your own")
   week = ten_calls_each(heading, List.filled_by(5, n => date.replace("N", "{n + 1}")))
-  drop_file(tab, "week.csv", week.bytes)
+  open_file(tab, week, name: "week.csv")
   expect tab.texts(css("dialog .alert")) == [
     "week.csv wasn't opened. Its calls have no dates, but its “{heading}” column has more than one "
       + "value. Head that column “date” if it holds the calls' dates, or else remove it.",
@@ -87,14 +84,14 @@ test "a further column stops no file whose calls are dated, or could all be on o
   ten = "Leeds,Sales,Inbound,09:00,10:00"
   header = "office,department,type,start,end"
   updated = List.filled_by(50, n => "{ten},2027-03-0{n / 10 + 1},2027-03-08 12:{n.zero_pad(2)}")
-  tab = open_text(
-    each(
-      ten_calls_each("date", List.filled_by(5, n => "2027-03-0{n + 1}")),
-      ten_calls_each("Call date", ["2027-03-01"]),
-      "{header},date,Last updated\n{updated.join("\n")}",
-      "{header},Agent\n{List.filled_by(10, n => "{ten},Agent {n}").join("\n")}",
-    )
+  file = each(
+    ten_calls_each("date", List.filled_by(5, n => "2027-03-0{n + 1}")),
+    ten_calls_each("Call date", ["2027-03-01"]),
+    "{header},date,Last updated\n{updated.join("\n")}",
+    "{header},Agent\n{List.filled_by(10, n => "{ten},Agent {n}").join("\n")}",
   )
+  tab = open_tab("/")
+  open_file(tab, file)
   expect tab.texts(css(".verdict h2")) == ["Rent 18 lines"]
 }
 
@@ -105,7 +102,8 @@ fn ten_calls_at_each(first: Str, second: Str) -> Text {
 
 test "an office that's respelled promises no saving, though another office does" {
   set_time_limit(120s)
-  tab = open_text(ten_calls_at_each("Leeds", "Leeds North"))
+  tab = open_tab("/")
+  open_file(tab, ten_calls_at_each("Leeds", "Leeds North"))
   expect tab.texts(css(".verdict h2")) == ["Rent 30 shared lines instead of 36"]
   for (first, second) in [
     ("İzmir", "İZMİR"),
@@ -114,8 +112,7 @@ test "an office that's respelled promises no saving, though another office does"
     ("Βόλος", "ΒΟΛΟΣ"),
     ("St John's", "St John’s"),
   ] {
-    tab.click("Open your own")
-    drop_file(tab, "two.csv", ten_calls_at_each(first, second).bytes)
+    open_file(tab, ten_calls_at_each(first, second))
     expect tab.texts(css(".verdict h2")) == ["Rent 30 lines"]
     expect tab.texts(css(".offices li")) == [first]
   }
@@ -124,10 +121,10 @@ test "an office that's respelled promises no saving, though another office does"
 test "empty rows of any length don't stop a good file, and count when a bad row is named" {
   separator = each(",", ";")
   rows = ",,,,\noffice,department,type,start,end\nLeeds,Sales,Inbound,09:00,10:00\n,,,\n, ,,,,\n"
-  tab = open_text(rows.replace(",", separator))
+  tab = open_tab("/")
+  open_file(tab, rows.replace(",", separator))
   expect tab.texts(css(".verdict h2")) == ["Rent 5 lines"]
 
-  tab.click("Open your own")
   for (sixth, reason) in [
     ("Leeds,Sales,Inbound,soon,10:00", "The start in row 6 isn't a time such as 09:30:15."),
     (
@@ -135,13 +132,14 @@ test "empty rows of any length don't stop a good file, and count when a bad row 
       "Line 6 isn't valid CSV: a row has a different number of cells than the header.",
     ),
   ] {
-    drop_file(tab, "six.csv", "{rows}{sixth}".replace(",", separator).bytes)
+    open_file(tab, "{rows}{sixth}".replace(",", separator), name: "six.csv")
     expect tab.texts(css("dialog .alert")) == ["six.csv wasn't opened. {reason}"]
   }
 }
 
 test "a refusal that quotes a long heading fits a phone" {
-  tab = open_text(ten_calls_each("call_date_in_the_local_time_of_the_exchange", ["1", "2"]))
+  tab = open_tab("/")
+  open_file(tab, ten_calls_each("call_date_in_the_local_time_of_the_exchange", ["1", "2"]))
   tab.resize(320, 800)
   expect tab.has_text(css("dialog .alert"), "of_the_exchange")
   expect not tab.overflows_horizontally(css("dialog .alert"))

@@ -1,9 +1,9 @@
 import random
-import test_tabs { BrowserTab, css }
+import test_tabs { BrowserTab, css, open_tab }
 import ../calls { Call }
-import ../helpers { call, freak_tuesday, on }
+import ../helpers { call, freak_tuesday, march_1, on }
 import ../slow_model { figures_on_days }
-import ./small_day { drop_file, open_march, open_text }
+import ./page_helpers { open_calls, open_file }
 
 with test_tabs
 
@@ -16,9 +16,10 @@ fn left_out(tab: BrowserTab) -> List<Text> {
 }
 
 test "every date has a day, whatever the filter, and each office is sized for its own" {
-  tab = open_march(
+  tab = open_calls(
     List.filled(10, call(on(1, 9), on(1, 10)))
-      + List.filled(10, call(on(3, 9), on(3, 10), office: "York"))
+      + List.filled(10, call(on(3, 9), on(3, 10), office: "York")),
+    march_1,
   )
   expect headline(tab) == "Rent 18 shared lines instead of 36"
   expect tab.texts(css(".saving dt + dd"))[..2] == ["12 lines", "6 lines"]
@@ -40,16 +41,18 @@ test "every date has a day, whatever the filter, and each office is sized for it
 }
 
 test "two days together can need more than either does alone" {
-  tab = open_march(
-    List.filled(10, call(on(1, 23, 30), on(2, 0))) + List.filled(10, call(on(2, 0), on(2, 0, 30)))
+  tab = open_calls(
+    List.filled(10, call(on(1, 23, 30), on(2, 0))) + List.filled(10, call(on(2, 0), on(2, 0, 30))),
+    march_1,
   )
   expect headline(tab) == "Rent 18 lines" and needs(tab) == "11 11"
   expect tab.texts(css(".verdict dd"))[2] == "10 calls"
 }
 
 test "leaving a day out doesn't join the days on either side" {
-  tab = open_march(
-    List.filled(10, call(on(1, 23, 30), on(2, 0))) + List.filled(10, call(on(3, 0), on(3, 0, 30)))
+  tab = open_calls(
+    List.filled(10, call(on(1, 23, 30), on(2, 0))) + List.filled(10, call(on(3, 0), on(3, 0, 30))),
+    march_1,
   )
   expect headline(tab) == "Rent 11 lines"
   tab.click("Tue 2 Mar")
@@ -57,7 +60,7 @@ test "leaving a day out doesn't join the days on either side" {
 }
 
 test "a day can be chosen alone, and then can't be left out" {
-  tab = open_march(freak_tuesday())
+  tab = open_calls(freak_tuesday(), march_1)
   tab.click("Previous date")
   tab.click("Only Wed 3 Mar")
   expect headline(tab) == "Rent 11 lines" and tab.value("Date to show") == "2"
@@ -71,7 +74,7 @@ test "a day can be chosen alone, and then can't be left out" {
 }
 
 test "all the days come back on request, or with another customer" {
-  tab = open_march(freak_tuesday())
+  tab = open_calls(freak_tuesday(), march_1)
   for label in ["All days", "Show all"] {
     tab.click("Only Mon 1 Mar")
     tab.click(label)
@@ -90,12 +93,12 @@ test "all the days come back on request, or with another customer" {
 test "the last day is the last date with talk" {
   file =
     "office,department,type,date,start,end\na,b,c,2027-03-01,9:00,9:05\na,b,c,2027-03-31,23:58,"
-  tab = open_text("{file}00:03")
+  tab = open_tab("/")
+  open_file(tab, "{file}00:03")
   expect tab.count(css(".day")) == 32
   expect tab.attribute(css(".days li:last-child .day"), "aria-label") == "Thu 1 Apr"
   tab.click("Thu 1 Apr")
-  tab.click("Open your own")
-  drop_file(tab, "march.csv", "{file}00:00".bytes)
+  open_file(tab, "{file}00:00")
   expect tab.count(css(".day")) == 31 and tab.count(css(".day[tabindex='0']")) == 1
 }
 
@@ -107,7 +110,7 @@ test "after any run of clicks, the lines are the slow model's for the days that 
     call(start, start + 1 + rng.below(5400), office: "{n % 3}")
   })
 
-  tab = open_march(calls)
+  tab = open_calls(calls, march_1)
   for _ in 0..40 {
     index = rng.below(5)
     match rng.below(8) {
@@ -142,7 +145,7 @@ test "after any run of clicks, the lines are the slow model's for the days that 
 fn longest_month() -> List<Call> { List.filled_by(31, n => call(on(n + 1, 23), on(n + 2, 1))) }
 
 test "a month takes two presses of Tab, and the arrow keys reach every day" {
-  tab = open_march(longest_month())
+  tab = open_calls(longest_month(), march_1)
   tab.press_in("Growth in", "tab")
   for key in ["left", "up", "down", "right", "space", "end", "down", "up", "enter"] {
     tab.press(key)
@@ -156,7 +159,7 @@ test "a month takes two presses of Tab, and the arrow keys reach every day" {
 }
 
 test "a phone has a week to a row, with room for a finger" {
-  tab = open_march(longest_month()[2..])
+  tab = open_calls(longest_month()[2..], march_1)
   tab.resize(360, 740)
   boxes = tab.bounding_boxes(css(".day"))
 

@@ -1,5 +1,6 @@
 import test_tabs { BrowserTab, css }
-import ./small_day { heights, open_small_day, point_at_time, positions }
+import ./page_helpers { heights, point_at_time, positions }
+import ./small_day { open_small_day }
 
 with test_tabs
 

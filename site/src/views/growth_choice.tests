@@ -1,7 +1,8 @@
 import test_tabs { BrowserTab, css, open_blank_tab }
+import ../call_file { write_calls }
 import ../calls { Call }
-import ../helpers { at, call, freak_tuesday }
-import ./small_day { heights, open_calls, open_march, upload_calls }
+import ../helpers { at, call, freak_tuesday, march_1 }
+import ./page_helpers { heights, open_calls, open_file }
 
 with test_tabs
 
@@ -110,12 +111,12 @@ test "opening the same file again clears growth, and a refused entry with it" {
   tab.type("Growth in", "Leeds")
   tab.type("Growth", each("0", "20"))
   tab.type("Growth", "lots")
-  upload_calls(tab, ten_calls("Leeds"))
+  open_file(tab, write_calls(ten_calls("Leeds")))
   expect setting(tab) == ("0", "") and problem(tab) == "" and headline(tab) == "Rent 18 lines"
 }
 
 test "each day's figure and the caution for days left out follow growth" {
-  tab = open_march(freak_tuesday())
+  tab = open_calls(freak_tuesday(), march_1)
   tab.type("Growth", "20")
   expect headline(tab) == "Rent 35 lines" and tab.texts(css(".day b")) == ["20", "35", "13"]
   tab.click("Tue 2 Mar")
@@ -167,7 +168,7 @@ test "a phone has room for a finger on each control, however long an office's na
   tab.add_touch_screen()
   tab.resize(360, 740)
   tab.visit("/")
-  upload_calls(tab, ten_calls(name))
+  open_file(tab, write_calls(ten_calls(name)))
   tab.type("Growth", "100")
   tab.type("Growth in", name)
   expect tab.attribute("Growth", "inputmode") == "numeric"

@@ -2,7 +2,7 @@
 import test_tabs { becomes_true, css }
 import ../calls { Call }
 import ../helpers { at, call }
-import ./small_day { open_calls, point_at_time, positions }
+import ./page_helpers { open_calls, point_at_time, positions }
 
 with test_tabs
 

@@ -1,8 +1,8 @@
 // Dated records, in each part of the page.
-import test_tabs { becomes_true, css }
+import test_tabs { becomes_true, css, open_tab }
 import ../calls { Call }
-import ../helpers { call, freak_tuesday, on, two_night_desks }
-import ./small_day { drop_file, heights, open_march, open_text, point_at_time, positions }
+import ../helpers { call, freak_tuesday, march_1, on, two_night_desks }
+import ./page_helpers { heights, open_calls, open_file, point_at_time, positions }
 
 with test_tabs
 
@@ -15,7 +15,8 @@ test "a week isn't stacked into one day, however its file is written" {
 
   if is_reversed { rows.reverse() }
   header = "office,department,type,start,end{if has_column { ",date" } else { "" }}"
-  tab = open_text("{header}\n{rows.join("\n")}")
+  tab = open_tab("/")
+  open_file(tab, "{header}\n{rows.join("\n")}")
   answers = tab.texts(css(".verdict :is(h2, dd)"))
   expect answers == [
     "Rent 5 lines",
@@ -29,14 +30,13 @@ test "a week isn't stacked into one day, however its file is written" {
   tab.click("Download 5 calls")
   expect tab.downloads()[0].text().lines()[5] == "Leeds,a,b,2027-03-05 09:00:00,2027-03-05 10:00:00"
   tab.click("Close")
-  tab.click("Open your own")
-  drop_file(tab, "again.csv", tab.downloads()[0].body)
+  open_file(tab, tab.downloads()[0].body, name: "again.csv")
   expect tab.has_text(css(".scope"), "again.csv")
   expect tab.texts(css(".verdict :is(h2, dd)")) == answers
 }
 
 test "a call past midnight overlaps the next date's calls" {
-  tab = open_march(two_night_desks())
+  tab = open_calls(two_night_desks(), march_1)
   across = "23:30 on Mon 1 Mar to 00:30 on Tue 2 Mar"
   expect tab.texts(css(".period")) == ["00:00–24:00"]
   expect tab.texts(css(".verdict h2")) == ["Rent 24 shared lines instead of 36"]
@@ -50,7 +50,7 @@ test "a call past midnight overlaps the next date's calls" {
 }
 
 test "a call that crosses into a chosen day counts for the part that's inside" {
-  tab = open_march(two_night_desks())
+  tab = open_calls(two_night_desks(), march_1)
   expect tab.texts(css(".day b")) == ["11", "24"]
   tab.click("Mon 1 Mar")
   expect tab.texts(css(".verdict h2")) == ["Rent 24 shared lines instead of 29"]
@@ -72,7 +72,7 @@ test "a call that crosses into a chosen day counts for the part that's inside" {
 }
 
 test "the replay names its dates, and crosses midnight only where both sides are chosen" {
-  tab = open_march(two_night_desks())
+  tab = open_calls(two_night_desks(), march_1)
   tab.click("Around the peak")
   expect tab.texts(css(".switchboard .dates")) == ["23:30 on Mon 1 Mar to 00:30 on Tue 2 Mar"]
   tab.type("Last hour", "22")
@@ -96,7 +96,7 @@ fn three_dates() -> List<Call> {
 }
 
 test "a table of calls has their dates, and sorts by them" {
-  tab = open_march(three_dates())
+  tab = open_calls(three_dates(), march_1)
   tab.click(each("Records", "List these calls"))
   tab.click(css("dialog th button", text: "Start"))
   expect tab.texts(css("dialog tbody tr > :is(:nth-child(4), :nth-child(5))"))[..4] == [
@@ -108,7 +108,7 @@ test "a table of calls has their dates, and sorts by them" {
 }
 
 test "Records finds a date as it's shown, or as a file has it" {
-  tab = open_march(three_dates())
+  tab = open_calls(three_dates(), march_1)
   tab.click("Records")
   tab.type(css("dialog input"), each("Mon 1 Mar", "2027-03-01"))
   expect becomes_true(
@@ -118,7 +118,7 @@ test "Records finds a date as it's shown, or as a file has it" {
 }
 
 test "the chart opens on the busiest hour's date, and looking at another changes no advice" {
-  tab = open_march(freak_tuesday())
+  tab = open_calls(freak_tuesday(), march_1)
   expect tab.value("Date to show") == "1"
   expect heights(tab, ".layer").join(" ") == "0 20 20 0 0 0 0"
   expect tab.texts(css(".plot :is(.busy-hour, .level, .peak)"))
@@ -143,14 +143,14 @@ test "the chart opens on the busiest hour's date, and looking at another changes
 }
 
 test "each date marks its own part of a busiest hour that crosses midnight" {
-  tab = open_march(two_night_desks())
+  tab = open_calls(two_night_desks(), march_1)
   expect positions(tab, ".plot :is(.busy-hour, .peak)", ".plot", 96.0) == ["95.0"]
   tab.click("Next date")
   expect positions(tab, ".plot :is(.busy-hour, .peak)", ".plot", 96.0) == ["1.0", "0.0"]
 }
 
 test "the chart keeps its date until a drag ends" {
-  tab = open_march(freak_tuesday())
+  tab = open_calls(freak_tuesday(), march_1)
   point_at_time(tab, 13.5)
   tab.pointer_down()
   point_at_time(tab, 15.5)
@@ -160,14 +160,15 @@ test "the chart keeps its date until a drag ends" {
 }
 
 test "each row of the table draws the day of its own busiest hour" {
-  tab = open_march(freak_tuesday() + [call(on(3, 14), on(3, 15), office: "York")])
+  tab = open_calls(freak_tuesday() + [call(on(3, 14), on(3, 15), office: "York")], march_1)
   drawn = [1, 2].map(row => heights(tab, "tr:nth-child({row}) .sparkline path").join(" "))
   expect drawn == ["0 20 20 0 0 0 0", "0 0 0 0 1 1 0"]
   expect positions(tab, ".sparkline span", ".sparkline", 24.0) == ["9.5", "14.5", "9.5"]
 }
 
 test "the peak's date stays on one line" {
-  tab = open_text("office,department,type,date,start,end\na,b,c,2027-12-31,9:00,10:00")
+  tab = open_tab("/")
+  open_file(tab, "office,department,type,date,start,end\na,b,c,2027-12-31,9:00,10:00")
   expect tab.texts(css(".peak-date")) == ["on Fri 31 Dec"]
   for width in [320, 390, 800, 1280] {
     tab.resize(width, 800)

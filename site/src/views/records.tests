@@ -1,6 +1,7 @@
 import test_tabs { css }
 import ../helpers { at, call }
-import ./small_day { drop_file, open_calls, open_small_day }
+import ./page_helpers { open_calls, open_file }
+import ./small_day { open_small_day }
 
 with test_tabs
 
@@ -32,13 +33,11 @@ test "the selection can be downloaded" {
 
 test "a download has the byte-order mark that Excel needs to show accents, and opens again" {
   tab = open_small_day()
-  tab.click("Open your own")
-  drop_file(tab, "swiss.csv", "office,department,type,start,end\nZürich,a,b,9:00,9:05".bytes)
+  open_file(tab, "office,department,type,start,end\nZürich,a,b,9:00,9:05")
   tab.click("Records")
   tab.click("Download 1 call")
   expect tab.downloads()[0].body.starts_with("\u{feff}office,")
   tab.click("Close")
-  tab.click("Open your own")
-  drop_file(tab, "again.csv", tab.downloads()[0].body)
+  open_file(tab, tab.downloads()[0].body, name: "again.csv")
   expect tab.texts(css(".scope span, .offices li")) == ["again.csv · All calls, all day", "Zürich"]
 }

@@ -3,7 +3,8 @@ import test_tabs { BrowserTab, css }
 import ../call_file { write_calls }
 import ../helpers { at, call }
 import ../slow_model { figures_for }
-import ./small_day { drop_file, open_calls, open_small_day, positions }
+import ./page_helpers { open_calls, open_file, positions }
+import ./small_day { open_small_day }
 
 with test_tabs
 
@@ -110,11 +111,9 @@ test "it warns when the real calls bunch up too much for the recommendation" {
   expect tab.count(css(".caption .alert")) == 0
 
   // These are one erlang, for which five lines are recommended, but all six come at once.
-  tab.click("Open your own")
-  drop_file(
+  open_file(
     tab,
-    "rush.csv",
-    "office,department,type,start,end\n{"a,b,c,9:00,9:10\n".repeat(6)}a,b,c,15:00,15:01".bytes,
+    "office,department,type,start,end\n{"a,b,c,9:00,9:10\n".repeat(6)}a,b,c,15:00,15:01",
   )
   expect tab.is_visible("In the busiest hour alone, it's 1 of 6 calls.")
   expect tab.count(css(".caption .alert")) == 1
@@ -126,8 +125,7 @@ test "it warns when the real calls bunch up too much for the recommendation" {
 test "it warns of a rush that comes outside the busiest hour" {
   tab = open_small_day()
   calls = List.filled(20, call(at(15), at(15, 1))) + [call(at(9), at(10))]
-  tab.click("Open your own")
-  drop_file(tab, "rush.csv", write_calls(calls).bytes)
+  open_file(tab, write_calls(calls))
   expect caption(tab).starts_with("On 5 lines, 15 of 21 calls")
   expect tab.is_visible("In the busiest hour alone, it's 0 of 1 call.")
   expect tab.count(css(".caption .alert")) == 1
@@ -152,8 +150,7 @@ test "on the recommended lines, there's a warning just when a loss that's shown 
       calls.append(List.filled(1 + rng.below(9), call(start, start + at(0, 1 + rng.below(12)))))
     }
 
-    tab.click("Open your own")
-    drop_file(tab, "rushes.csv", write_calls(calls + [call(at(23), at(23, 40))]).bytes)
+    open_file(tab, write_calls(calls + [call(at(23), at(23, 40))]))
     for first_hour in [0, 8, 16] {
       tab.type("First hour", "{first_hour}")
       misses = (shows_a_miss(tab, ".caption b"), shows_a_miss(tab, ".caption small"))
@@ -170,8 +167,7 @@ test "the warning goes by the chosen target" {
   tab = open_small_day()
   rush = List.filled(6, call(at(9), at(9, 1)))
   steady = List.filled_by(50, n => call(at(9, n + 1), at(9, n + 2)))
-  tab.click("Open your own")
-  drop_file(tab, "rush.csv", write_calls(rush + steady).bytes)
+  open_file(tab, write_calls(rush + steady))
   expect caption(tab).starts_with("On 5 lines, 1 of 56 calls")
   expect tab.count(css(".caption .alert")) == 1
   tab.click("5%")
@@ -182,8 +178,7 @@ test "the warning goes by the chosen target" {
 test "a chance that equals the target is shown as meeting it" {
   tab = open_small_day()
   tab.click("10%")
-  tab.click("Open your own")
-  drop_file(tab, "one.csv", "office,department,type,start,end\na,b,c,9:00,9:06:40".bytes)
+  open_file(tab, "office,department,type,start,end\na,b,c,9:00,9:06:40")
   expect tab.texts(css(".verdict h2")) == ["Rent 1 line"]
   expect tab.texts(css(".chances .meets small"))[0] == "10%"
 }
