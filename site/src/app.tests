@@ -1,7 +1,7 @@
 import test_tabs { css, open_tab }
 import ./call_file { write_calls }
 import ./helpers { at, call, march_1 }
-import ./views/page_helpers { open_calls, open_file }
+import ./views/page_helpers { figures, headline, open_calls, open_file }
 
 with test_tabs
 
@@ -65,7 +65,7 @@ test "a day that's full of calls can be studied" {
   largest = List.filled_by(50_000, n => call(n, n + 500, office: "Office {n % 40}"))
   tab = open_tab("/")
   open_file(tab, write_calls(largest))
-  expect tab.has_text(css(".verdict h2"), "Rent 527 shared lines")
+  expect headline(tab).starts_with("Rent 527 shared lines")
   expect tab.count(css(".comparison tbody tr")) == 42
   tab.click("Sales")
   expect tab.texts(css(".plot .peak")) == ["Peak 500"]
@@ -78,15 +78,15 @@ test "the largest file that's allowed can be studied" {
     List.filled_by(100_000, n => call(n * 26, (n + 500) * 26, office: "Office {n % 40}")),
     march_1,
   )
-  expect tab.has_text(css(".verdict h2"), "Rent 527 shared lines")
+  expect headline(tab).starts_with("Rent 527 shared lines")
   expect tab.texts(css(".day b")) == List.filled(31, Text("527"))
   tab.click("Mon 1 Mar")
-  expect tab.texts(css(".verdict dd"))
+  expect figures(tab)
     == ["00:00–01:00 on Tue 2 Mar", "500.00 erlangs", "500 calls", "at 00:00:00 on Tue 2 Mar"]
 
   // The tables give 1,029 lines for 1,000 erlangs.
   tab.type("Growth", "100")
-  expect tab.has_text(css(".verdict h2"), "Rent 1,029 shared lines")
+  expect headline(tab).starts_with("Rent 1,029 shared lines")
   expect tab.texts(css(".day b")) == List.filled(31, Text("1029"))
 }
 
@@ -110,5 +110,5 @@ test "a file with the most names that are allowed has a bar for each" {
   open_file(tab, write_calls(calls))
   expect tab.count(css(".choice")) == 2040
   tab.click("D999")
-  expect tab.texts(css(".verdict h2")) == ["Rent 1 line"]
+  expect headline(tab) == "Rent 1 line"
 }

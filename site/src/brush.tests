@@ -1,5 +1,5 @@
 import test_tabs { BrowserTab, css }
-import ./views/page_helpers { point_at_time }
+import ./views/page_helpers { figures, headline, point_at_time }
 import ./views/small_day { open_small_day }
 
 with test_tabs
@@ -22,10 +22,10 @@ test "brushing finds the busiest hour and the peak of just those hours" {
   drag_across(tab, 8.5, 11.5)
   point_at_time(tab, 20.0)
   expect shown_hours(tab) == "08:00–12:00"
-  expect tab.texts(css(".verdict dd")) == ["09:00–10:00", "2.50 erlangs", "3 calls", "at 09:30:00"]
-  expect tab.texts(css(".verdict h2")) == ["Rent 7 shared lines instead of 10"]
+  expect figures(tab) == ["09:00–10:00", "2.50 erlangs", "3 calls", "at 09:30:00"]
+  expect headline(tab) == "Rent 7 shared lines instead of 10"
   tab.click("Whole day")
-  expect tab.texts(css(".verdict h2")) == ["Rent 9 shared lines instead of 15"]
+  expect headline(tab) == "Rent 9 shared lines instead of 15"
 }
 
 test "calls that only touch the ends of the hours aren't counted" {

@@ -4,7 +4,7 @@ import test_tabs { BrowserTab, css, open_tab }
 import ./call_file { write_calls }
 import ./helpers { at, call }
 import ./slow_model { day_end, figures_for, lines_for }
-import ./views/page_helpers { open_file }
+import ./views/page_helpers { figures, headline, open_file }
 import ./words { erlangs, exact_clock, period }
 
 with test_tabs
@@ -200,14 +200,13 @@ fn expect_figures(tab: BrowserTab, model: Choices) {
   ]
 
   if pool.load == 0 {
-    expect tab.texts(css(".verdict h2")) == ["No calls, so no lines"]
+    expect headline(tab) == "No calls, so no lines"
     return
   }
 
   shared = "{pool.lines.with_noun("shared line")} instead of {separate}"
-  expect tab.texts(css(".verdict h2"))
-    == ["Rent {if saved > 0 { shared } else { separate.with_noun("line") }}"]
-  expect tab.texts(css(".verdict dd")) == [
+  expect headline(tab) == "Rent {if saved > 0 { shared } else { separate.with_noun("line") }}"
+  expect figures(tab) == [
     period(pool.busy_start, pool.busy_start + at(1)),
     "{erlangs(pool.load)} erlangs",
     pool.peak.with_noun("call"),

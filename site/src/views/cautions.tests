@@ -5,18 +5,17 @@ import ../call_file { write_calls }
 import ../calls { Call }
 import ../helpers { at, call, freak_tuesday, march_1, numbers_in, on, two_night_desks }
 import ../slow_model { day_end, rush_numbers }
-import ./page_helpers { open_calls, open_file, point_at_time }
+import ./page_helpers { copy_advice, headline, open_calls, open_file, point_at_time }
 
 with test_tabs
 
 // The headline and its cautions. The copied advice has to have just those cautions too.
 fn advice(tab: BrowserTab) -> List<Text> {
-  tab.click("Copy advice")
-  letter = tab.copied() else panic("the advice was copied")
+  letter = copy_advice(tab)
   opening = letter.cut_text("\n\n").0.lines().filter(line => not line.starts_with("Allows for"))
   copied = opening[3..].map(line => Text(line))
   expect tab.texts(css(".cautions li")) == copied
-  tab.texts(css(".verdict h2")) + copied
+  [headline(tab)] + copied
 }
 
 test "a rush gets a caution, which follows the target but not the lines that are tried" {
@@ -152,7 +151,7 @@ test "leaving out the busiest day gets a caution, until the hours make it harmle
     "With no day left out, it would take 30 lines, for a busiest hour that starts on Tue 2 Mar.",
   ]
   expect tab.texts(css(".coverage")) == ["{covered} Left out: Tue 2 Mar."]
-  letter = tab.copied() else panic("the advice was copied")
+  letter = copy_advice(tab)
   expect letter.starts_with("calls.csv · Only 2 of 3 days\n")
   expect letter.contains("\n{covered} Left out: Tue 2 Mar.\n")
 
@@ -246,13 +245,13 @@ test "growth that moves the busiest hour to another office doesn't hide a day's 
       + List.filled(2, call(on(3, 16), on(3, 17), office: "York")),
     march_1,
   )
-  (headline, on_the_2nd) = ("Rent 7 shared lines instead of 14", "13 of 82 calls on Tue 2 Mar")
+  (rent, on_the_2nd) = ("Rent 7 shared lines instead of 14", "13 of 82 calls on Tue 2 Mar")
   expect advice(tab)
-    == [headline, rush_on_7_lines("13 of 20 calls in the busiest hour and {on_the_2nd}", 20)]
+    == [rent, rush_on_7_lines("13 of 20 calls in the busiest hour and {on_the_2nd}", 20)]
 
   tab.type("Growth in", "York")
   tab.type("Growth", "20")
-  expect advice(tab) == [headline, "{rush_on_7_lines(on_the_2nd, 20)} This leaves growth out."]
+  expect advice(tab) == [rent, "{rush_on_7_lines(on_the_2nd, 20)} This leaves growth out."]
 }
 
 test "all four cautions can show at once, in one order" {
@@ -309,7 +308,7 @@ test "a chosen day with no calls gets the caution for the days left out, and no 
     == ["No call matches this selection. Clear a filter, or choose more days or hours."]
   expect tab.count(css(".chances")) == 0
 
-  letter = tab.copied() else panic("the advice was copied")
+  letter = copy_advice(tab)
   expect letter.ends_with(
     " Left out: Mon 1 Mar, Wed 3 Mar.\nLeeds alone: no calls\nOne shared pool: no calls"
   )

@@ -1,7 +1,7 @@
 import test_tabs { BrowserTab, css, open_tab }
 import ../call_file { write_calls }
 import ../helpers { at, call, march_1, on }
-import ./page_helpers { heights, open_calls, open_file, positions }
+import ./page_helpers { headline, heights, open_calls, open_file, positions }
 import ./small_day { open_small_day }
 
 with test_tabs
@@ -38,7 +38,7 @@ test "an office isn't taken for the total or the pool, though it has the same na
     List.filled(10, call(at(9), at(10), office: "One shared pool"))
       + List.filled(2, call(at(14), at(15), office: "Separate total"))
   )
-  expect tab.texts(css(".verdict h2")) == ["Rent 18 shared lines instead of 25"]
+  expect headline(tab) == "Rent 18 shared lines instead of 25"
   expect column(tab, 6) == ["18", "7", "25", "18"]
   expect tab.texts(css("tbody tr:nth-child(2) > *"))
     == ["Separate total", "", "14:00–15:00", "2.00", "2", "7"]

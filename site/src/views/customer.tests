@@ -1,5 +1,5 @@
 import test_tabs { css, open_tab }
-import ./page_helpers { open_file }
+import ./page_helpers { headline, open_file }
 import ./small_day { open_small_day }
 
 with test_tabs
@@ -41,11 +41,11 @@ test "one office that's spelled three ways has nobody to share with" {
   tab = open_small_day()
   rows = ["Leeds", "LEEDS", "Leeds\u{a0}"].map(name => "{name},a,b,9:00,10:00\n")
   open_file(tab, "office,department,type,start,end\n{rows.join("")}")
-  expect tab.texts(css(".verdict h2")) == ["Rent 8 lines"]
+  expect headline(tab) == "Rent 8 lines"
   expect tab.texts(css(".offices li")) == ["Leeds"]
 }
 
-test "talk after midnight makes the day longer, and needs no note" {
+test "talk after midnight makes the day longer, until the customer changes" {
   tab = open_small_day()
   rows = ["23:59:59", "00:00", "24:00", "00:00:01", "24:30"].map(end => "a,b,c,23:30,{end}\n")
   open_file(tab, "office,department,type,start,end\n{rows.join("")}")
@@ -77,7 +77,7 @@ test "a week whose dates are under another heading is refused, and not stacked i
       + "value. Head that column “date” if it holds the calls' dates, or else remove it.",
   ]
   expect tab.texts(css(".scope span")) == ["small.csv · All calls, all day"]
-  expect tab.texts(css(".verdict h2")) == ["Rent 9 shared lines instead of 15"]
+  expect headline(tab) == "Rent 9 shared lines instead of 15"
 }
 
 test "a further column stops no file whose calls are dated, or could all be on one day" {
@@ -92,7 +92,7 @@ test "a further column stops no file whose calls are dated, or could all be on o
   )
   tab = open_tab("/")
   open_file(tab, file)
-  expect tab.texts(css(".verdict h2")) == ["Rent 18 lines"]
+  expect headline(tab) == "Rent 18 lines"
 }
 
 fn ten_calls_at_each(first: Str, second: Str) -> Text {
@@ -104,7 +104,7 @@ test "an office that's respelled promises no saving, though another office does"
   set_time_limit(120s)
   tab = open_tab("/")
   open_file(tab, ten_calls_at_each("Leeds", "Leeds North"))
-  expect tab.texts(css(".verdict h2")) == ["Rent 30 shared lines instead of 36"]
+  expect headline(tab) == "Rent 30 shared lines instead of 36"
   for (first, second) in [
     ("İzmir", "İZMİR"),
     ("Aydın", "AYDIN"),
@@ -113,7 +113,7 @@ test "an office that's respelled promises no saving, though another office does"
     ("St John's", "St John’s"),
   ] {
     open_file(tab, ten_calls_at_each(first, second))
-    expect tab.texts(css(".verdict h2")) == ["Rent 30 lines"]
+    expect headline(tab) == "Rent 30 lines"
     expect tab.texts(css(".offices li")) == [first]
   }
 }
@@ -123,7 +123,7 @@ test "empty rows of any length don't stop a good file, and count when a bad row 
   rows = ",,,,\noffice,department,type,start,end\nLeeds,Sales,Inbound,09:00,10:00\n,,,\n, ,,,,\n"
   tab = open_tab("/")
   open_file(tab, rows.replace(",", separator))
-  expect tab.texts(css(".verdict h2")) == ["Rent 5 lines"]
+  expect headline(tab) == "Rent 5 lines"
 
   for (sixth, reason) in [
     ("Leeds,Sales,Inbound,soon,10:00", "The start in row 6 isn't a time such as 09:30:15."),

@@ -3,13 +3,11 @@ import test_tabs { BrowserTab, css, open_tab }
 import ../calls { Call }
 import ../helpers { call, freak_tuesday, march_1, on }
 import ../slow_model { figures_on_days }
-import ./page_helpers { open_calls, open_file }
+import ./page_helpers { figures, headline, open_calls, open_file }
 
 with test_tabs
 
 fn needs(tab: BrowserTab) -> Text { tab.texts(css(".day b")).join(" ") }
-
-fn headline(tab: BrowserTab) -> Text { tab.texts(css(".verdict h2")).join("") }
 
 fn left_out(tab: BrowserTab) -> List<Text> {
   tab.texts(css(".day[aria-pressed=false] .day-of-month"))
@@ -46,7 +44,7 @@ test "two days together can need more than either does alone" {
     march_1,
   )
   expect headline(tab) == "Rent 18 lines" and needs(tab) == "11 11"
-  expect tab.texts(css(".verdict dd"))[2] == "10 calls"
+  expect figures(tab)[2] == "10 calls"
 }
 
 test "leaving a day out doesn't join the days on either side" {

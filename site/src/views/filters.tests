@@ -1,4 +1,5 @@
 import test_tabs { BrowserTab, css }
+import ./page_helpers { figures, headline }
 import ./small_day { open_small_day }
 
 with test_tabs
@@ -10,18 +11,18 @@ test "clicking an office sizes it alone, and clicking it again lets it go" {
   tab = open_small_day()
   expect counts(tab) == "4 4 3 5 7 1"
   tab.click("Leeds")
-  expect tab.texts(css(".verdict h2")) == ["Rent 7 lines"]
-  expect tab.texts(css(".verdict dd")) == ["09:00–10:00", "2.50 erlangs", "3 calls", "at 09:30:00"]
+  expect headline(tab) == "Rent 7 lines"
+  expect figures(tab) == ["09:00–10:00", "2.50 erlangs", "3 calls", "at 09:30:00"]
   expect counts(tab) == "4 4 2 2 3 1"
   tab.click("Leeds")
-  expect tab.texts(css(".verdict h2")) == ["Rent 9 shared lines instead of 15"]
+  expect headline(tab) == "Rent 9 shared lines instead of 15"
 }
 
 test "a department's peak is recounted, with no overlap where one call ends as another starts" {
   tab = open_small_day()
   tab.click("Sales")
-  expect tab.texts(css(".verdict dd")) == ["09:00–10:00", "2.00 erlangs", "2 calls", "at 09:00:00"]
-  expect tab.texts(css(".verdict h2")) == ["Rent 7 shared lines instead of 10"]
+  expect figures(tab) == ["09:00–10:00", "2.00 erlangs", "2 calls", "at 09:00:00"]
+  expect headline(tab) == "Rent 7 shared lines instead of 10"
 }
 
 test "an office keeps its color when it's the only one left" {
@@ -34,11 +35,11 @@ test "a selection with no calls says so, and one facet can be cleared alone" {
   tab = open_small_day()
   tab.click("York")
   tab.click("Outbound")
-  expect tab.texts(css(".verdict h2")) == ["No calls, so no lines"]
+  expect headline(tab) == "No calls, so no lines"
   expect tab.count(css(".plot .peak")) == 0
   tab.click("All offices")
   expect tab.texts(css(".choice[aria-pressed=true] .name")) == ["Outbound"]
-  expect tab.texts(css(".verdict h2")) == ["Rent 5 lines"]
+  expect headline(tab) == "Rent 5 lines"
 }
 
 test "another customer starts with nothing picked" {

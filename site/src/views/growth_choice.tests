@@ -2,13 +2,11 @@ import test_tabs { BrowserTab, css, open_blank_tab }
 import ../call_file { write_calls }
 import ../calls { Call }
 import ../helpers { at, call, freak_tuesday, march_1 }
-import ./page_helpers { heights, open_calls, open_file }
+import ./page_helpers { copy_advice, figures, headline, heights, open_calls, open_file }
 
 with test_tabs
 
 fn ten_calls(office: Str) -> List<Call> { List.filled(10, call(at(9), at(10), office: office)) }
-
-fn headline(tab: BrowserTab) -> Text { tab.texts(css(".verdict h2")).join("") }
 
 fn setting(tab: BrowserTab) -> (Text, Text) { (tab.value("Growth"), tab.value("Growth in")) }
 
@@ -18,7 +16,7 @@ test "the erlangs, the lines and their chances follow growth" {
   tab = open_calls(ten_calls("Leeds"))
   expect setting(tab) == ("0", "") and headline(tab) == "Rent 18 lines"
   tab.type("Growth", "20")
-  expect headline(tab) == "Rent 20 lines" and tab.texts(css(".verdict dd"))[1] == "12.00 erlangs"
+  expect headline(tab) == "Rent 20 lines" and figures(tab)[1] == "12.00 erlangs"
   expect tab.has_text(
     css(".verdict p"),
     "a 0.98% chance of a busy signal. One line fewer makes that 1.65%",
@@ -36,7 +34,7 @@ test "the peak, the chart's calls, the bars and the download stay as recorded" {
   tab = open_calls(ten_calls("Leeds"))
   for index, percent in ["0", "20", "100"] {
     tab.type("Growth", percent)
-    expect tab.texts(css(".verdict dd"))[2] == "10 calls"
+    expect figures(tab)[2] == "10 calls"
     expect heights(tab, ".layer").join(" ") == "0 10 10 0 0 0 0"
     expect tab.texts(css(".choice .count")) == ["10", "10", "10"]
     for label in ["Records", "Download 10 calls", "Close"] { tab.click(label) }
@@ -65,8 +63,7 @@ test "one office can grow, and its setting outlasts a filter but not the custome
 // What's said of growth beside the headline. The copied advice has to say just that too.
 fn allowance(tab: BrowserTab) -> Text {
   shown = tab.texts(css(".allowance")).join("")
-  tab.click("Copy advice")
-  letter = tab.copied() else panic("the advice was copied")
+  letter = copy_advice(tab)
   if shown.is_empty() {
     expect not letter.contains("growth")
   } else {
@@ -83,7 +80,7 @@ test "the page and the copied advice state any growth above 0%" {
   expect allowance(tab) == "Allows for 50% growth"
   tab.type("Growth in", "York")
   expect allowance(tab) == "Allows for 50% growth in York"
-  expect tab.copied()?.contains("York alone: 24 lines for 15.00 erlangs") == true
+  expect copy_advice(tab).contains("York alone: 24 lines for 15.00 erlangs")
   tab.click("Leeds")
   expect allowance(tab) == "Allows for 50% growth in York, which the filter leaves out"
   tab.type("Growth", "0")
@@ -97,8 +94,7 @@ test "the replay and the caution of a rush leave growth out, and say so" {
   caution = "There was a rush. On 8 lines, 12 of 22 calls all day would have heard a busy signal. "
     + "20 lines would have met the target. This leaves growth out."
   expect headline(tab) == "Rent 8 lines" and tab.texts(css(".cautions li")) == [caution]
-  tab.click("Copy advice")
-  expect tab.copied()?.contains("\n{caution}\n") == true
+  expect copy_advice(tab).contains("\n{caution}\n")
 
   expect tab.texts(css(".caption b")) == ["12 of 22 calls"]
   tab.click("Try 20 lines")

@@ -2,7 +2,7 @@
 import test_tabs { becomes_true, css }
 import ../calls { Call }
 import ../helpers { at, call }
-import ./page_helpers { open_calls, point_at_time, positions }
+import ./page_helpers { copy_advice, figures, headline, open_calls, point_at_time, positions }
 
 with test_tabs
 
@@ -10,23 +10,20 @@ fn night_desk() -> List<Call> { List.filled(10, call(at(23, 30), at(24, 30))) }
 
 test "ten calls across midnight need as many lines as at noon" {
   tab = open_calls(night_desk())
-  expect tab.texts(css(".verdict h2")) == ["Rent 18 lines"]
+  expect headline(tab) == "Rent 18 lines"
   expect tab.texts(css(".period")) == ["00:00 to 01:00 next day"]
-  expect tab.texts(css(".verdict dd"))
-    == ["23:30 to 00:30 next day", "10.00 erlangs", "10 calls", "at 23:30:00"]
+  expect figures(tab) == ["23:30 to 00:30 next day", "10.00 erlangs", "10 calls", "at 23:30:00"]
 
   tab.type("First hour", "24")
-  expect tab.texts(css(".verdict h2")) == ["Rent 11 lines"]
-  expect tab.texts(css(".verdict dd"))
-    == ["24:00 to 01:00 next day", "5.00 erlangs", "10 calls", "at 24:00:00"]
+  expect headline(tab) == "Rent 11 lines"
+  expect figures(tab) == ["24:00 to 01:00 next day", "5.00 erlangs", "10 calls", "at 24:00:00"]
   expect tab.texts(css(".caption p")) == ["No call began in 24:00 to 01:00 next day."]
 }
 
 test "the day doesn't wrap around to its own morning, and no filter shortens it" {
   tab = open_calls(night_desk() + List.filled(10, call(0, at(1), office: "York")))
-  expect tab.texts(css(".verdict h2")) == ["Rent 18 shared lines instead of 36"]
-  expect tab.texts(css(".verdict dd"))
-    == ["00:00–01:00", "10.00 erlangs", "10 calls", "at 00:00:00"]
+  expect headline(tab) == "Rent 18 shared lines instead of 36"
+  expect figures(tab) == ["00:00–01:00", "10.00 erlangs", "10 calls", "at 00:00:00"]
   tab.click("York")
   expect tab.texts(css(".period")) == ["00:00 to 01:00 next day"]
 }
@@ -80,8 +77,7 @@ test "hours after midnight can be dragged over, and the rest of the page follows
   expect tab.texts(css(".facet-office .count")) == ["0", "1"]
   expect tab.texts(css(".times span"))[..2] == ["01:00⁺¹", "01:15⁺¹"]
 
-  tab.click("Copy advice")
-  advice = tab.copied() else panic("the advice was copied")
+  advice = copy_advice(tab)
   expect advice.starts_with("calls.csv · Only 01:00 next day to 04:00 next day\nRent 5 lines.")
   expect advice.ends_with(
     "1.00 erlangs in 01:00 next day to 02:00 next day, with a peak of 1 at 01:00:00 next day"

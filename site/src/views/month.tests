@@ -2,7 +2,9 @@
 import test_tabs { becomes_true, css, open_tab }
 import ../calls { Call }
 import ../helpers { call, freak_tuesday, march_1, on, two_night_desks }
-import ./page_helpers { heights, open_calls, open_file, point_at_time, positions }
+import ./page_helpers {
+  copy_advice, figures, headline, heights, open_calls, open_file, point_at_time, positions,
+}
 
 with test_tabs
 
@@ -39,13 +41,11 @@ test "a call past midnight overlaps the next date's calls" {
   tab = open_calls(two_night_desks(), march_1)
   across = "23:30 on Mon 1 Mar to 00:30 on Tue 2 Mar"
   expect tab.texts(css(".period")) == ["00:00–24:00"]
-  expect tab.texts(css(".verdict h2")) == ["Rent 24 shared lines instead of 36"]
-  expect tab.texts(css(".verdict dd"))
-    == [across, "15.00 erlangs", "20 calls", "at 00:00:00 on Tue 2 Mar"]
+  expect headline(tab) == "Rent 24 shared lines instead of 36"
+  expect figures(tab) == [across, "15.00 erlangs", "20 calls", "at 00:00:00 on Tue 2 Mar"]
   expect tab.texts(css("tbody tr > :nth-child(3)"))[..2] == [across, "00:00–01:00 on Tue 2 Mar"]
 
-  tab.click("Copy advice")
-  advice = tab.copied() else panic("the advice was copied")
+  advice = copy_advice(tab)
   expect advice.ends_with("15.00 erlangs in {across}, with a peak of 20 at 00:00:00 on Tue 2 Mar")
 }
 
@@ -53,8 +53,8 @@ test "a call that crosses into a chosen day counts for the part that's inside" {
   tab = open_calls(two_night_desks(), march_1)
   expect tab.texts(css(".day b")) == ["11", "24"]
   tab.click("Mon 1 Mar")
-  expect tab.texts(css(".verdict h2")) == ["Rent 24 shared lines instead of 29"]
-  expect tab.texts(css(".verdict dd"))[2] == "20 calls"
+  expect headline(tab) == "Rent 24 shared lines instead of 29"
+  expect figures(tab)[2] == "20 calls"
   expect tab.texts(css(".facet-office .count")) == ["10", "10"]
   expect tab.texts(css(".caption b")) == ["0 of 10 calls"]
   tab.click("Records")
@@ -123,8 +123,7 @@ test "the chart opens on the busiest hour's date, and looking at another changes
   expect heights(tab, ".layer").join(" ") == "0 20 20 0 0 0 0"
   expect tab.texts(css(".plot :is(.busy-hour, .level, .peak)"))
     == ["Busiest hour", "30 lines to rent", "Peak 20"]
-  tab.click("Copy advice")
-  advice = tab.copied()
+  advice = copy_advice(tab)
 
   tab.click("Next date")
   expect heights(tab, ".layer").join(" ") == "0 0 0 0 5 5 0"
@@ -133,8 +132,7 @@ test "the chart opens on the busiest hour's date, and looking at another changes
   expect tab.texts(css(".readout li")) == ["5 calls at 14:00:00 on Wed 3 Mar", "5 in Leeds"]
   tab.type("Date to show", "Mon 1 Mar")
   expect heights(tab, ".layer").join(" ") == "0 10 10 0 0 0 0"
-  tab.click("Copy advice")
-  expect tab.copied() == advice
+  expect copy_advice(tab) == advice
 
   tab.click("Previous date")
   expect tab.value("Date to show") == "2"
@@ -154,7 +152,7 @@ test "the chart keeps its date until a drag ends" {
   point_at_time(tab, 13.5)
   tab.pointer_down()
   point_at_time(tab, 15.5)
-  expect tab.texts(css(".verdict h2")) == ["Rent 11 lines"] and tab.value("Date to show") == "1"
+  expect headline(tab) == "Rent 11 lines" and tab.value("Date to show") == "1"
   tab.pointer_up()
   expect tab.value("Date to show") == "2"
 }

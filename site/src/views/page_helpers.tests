@@ -18,6 +18,19 @@ pub fn open_calls(calls: [Call], first_date: Date? = none) -> BrowserTab {
   tab
 }
 
+pub fn headline(tab: BrowserTab) -> Text {
+  [only] = tab.texts(css(".verdict h2")) else panic("the page has one headline")
+  only
+}
+
+// The pool's busiest hour, its erlangs, its peak and the peak's time.
+pub fn figures(tab: BrowserTab) -> List<Text> { tab.texts(css(".verdict dd")) }
+
+pub fn copy_advice(tab: BrowserTab) -> Text {
+  tab.click("Copy advice")
+  tab.copied() else panic("the advice was copied")
+}
+
 // Moves the pointer to a time on the chart, which is given in hours.
 pub fn point_at_time(tab: BrowserTab, hours: F64, day_hours: F64 = 24.0) {
   tab.point_at(css(".plot"), tab.bounding_box(css(".plot")).width * hours / day_hours, 60.0)

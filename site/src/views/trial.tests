@@ -3,7 +3,7 @@ import test_tabs { BrowserTab, css }
 import ../call_file { write_calls }
 import ../helpers { at, call }
 import ../slow_model { figures_for }
-import ./page_helpers { open_calls, open_file, positions }
+import ./page_helpers { headline, open_calls, open_file, positions }
 import ./small_day { open_small_day }
 
 with test_tabs
@@ -179,7 +179,7 @@ test "a chance that equals the target is shown as meeting it" {
   tab = open_small_day()
   tab.click("10%")
   open_file(tab, "office,department,type,start,end\na,b,c,9:00,9:06:40")
-  expect tab.texts(css(".verdict h2")) == ["Rent 1 line"]
+  expect headline(tab) == "Rent 1 line"
   expect tab.texts(css(".chances .meets small"))[0] == "10%"
 }
 

@@ -1,16 +1,17 @@
 import test_tabs { css }
+import ./page_helpers { figures }
 import ./small_day { open_small_day }
 
 with test_tabs
 
 test "the recommendation comes with its reasons" {
   tab = open_small_day()
-  expect tab.texts(css(".verdict h2")) == ["Rent 9 shared lines instead of 15"]
+  expect page_helpers.headline(tab) == "Rent 9 shared lines instead of 15"
   expect tab.has_text(
     css(".verdict p"),
     "a 0.44% chance of a busy signal. One line fewer makes that 1.21%",
   )
-  expect tab.texts(css(".verdict dd")) == ["14:00–15:00", "3.25 erlangs", "4 calls", "at 14:30:00"]
+  expect figures(tab) == ["14:00–15:00", "3.25 erlangs", "4 calls", "at 14:30:00"]
   expect tab.texts(css(".line-bars b")) == ["15 lines", "9 lines, 6 saved"]
   marks = ["office-0", "office-1", "shared", "saved"].map(name => tab.count(css(".marks .{name}")))
   expect marks == [7, 8, 9, 6]
@@ -19,9 +20,9 @@ test "the recommendation comes with its reasons" {
 test "a stricter target takes more lines" {
   tab = open_small_day()
   tab.click("0.1%")
-  expect tab.texts(css(".verdict h2")) == ["Rent 11 shared lines instead of 19"]
+  expect page_helpers.headline(tab) == "Rent 11 shared lines instead of 19"
   tab.click("10%")
-  expect tab.texts(css(".verdict h2")) == ["Rent 6 shared lines instead of 11"]
+  expect page_helpers.headline(tab) == "Rent 6 shared lines instead of 11"
   expect tab.texts(css(".target [aria-pressed=true]")) == ["10%"]
 }
 
