@@ -1,19 +1,28 @@
 import ./calls { Call, day }
 import ./erlang { Target }
 import ./growth { Growth, Percent }
-import ./helpers { at, call, days_without, march_1, numbers_in, on, one_day }
+import ./helpers { at, call, days_without, march_1, numbers_in, on }
 import ./slow_model { figures_on_days, rush_numbers }
 import ./call_file
 
-fn cautions_for(calls: [Call], from: Int = 0, to: Int = 24, target: Target = 100) -> List<Text> {
-  traffic = Traffic(calls, filter.Filter {})
-  cautions(traffic, traffic.plan(one_day(from, to), target), Demand(calls)).map(it => it.text)
+// With a `first_date`, the calls are dated, and `left_out` has the indexes of days.
+fn cautions_for(
+  calls: [Call],
+  first_date: Date? = none,
+  left_out: List<Int> = [],
+  from: Int = 0,
+  to: Int = 24,
+  target: Target = 100,
+  growth: Growth = Growth {},
+) -> List<Text> {
+  traffic = Traffic(calls, filter.Filter {}, first_date)
+  chosen = days_without(left_out, traffic.day_count, from, to)
+  cautions(traffic, traffic.plan(chosen, target, growth), Demand(calls)).map(it => it.text)
 }
 
-fn march_cautions(calls: [Call], left_out: [Int], from: Int = 0, to: Int = 24) -> List<Text> {
-  traffic = Traffic(calls, filter.Filter {}, march_1)
-  chosen = days_without(left_out, traffic.day_count, from, to)
-  cautions(traffic, traffic.plan(chosen, 100), Demand(calls)).map(it => it.text)
+// Up to nine calls that start together, and last up to six minutes.
+fn burst(start: Int, length: u8, size: u8, office: Str = "Leeds") -> List<Call> {
+  List.filled(Int(size) % 9 + 1, call(start, start + at(0, Int(length) % 6 + 1), office: office))
 }
 
 // The calls come in bursts that often touch or overlap, and some begin before the chosen hours.
@@ -23,13 +32,10 @@ test "the caution of a rush agrees with the slow model" (
   chance: u8,
 ) {
   set_time_limit(120s)
-  calls = drawn.flat_map(((mark, length, size)) => {
-    start = at(21, Int(mark) % 90 * 2)
-    List.filled(Int(size) % 9 + 1, call(start, start + at(0, Int(length) % 6 + 1)))
-  })
+  calls = drawn.flat_map(((mark, length, size)) => burst(at(21, Int(mark) % 90 * 2), length, size))
 
   (from, target) = (21 + Int(first) % 4, [10, 100, 500, 1000, 2500][chance % 5])
-  said = cautions_for(calls, from, 25, target).join(" ")
+  said = cautions_for(calls, from: from, to: 25, target: target).join(" ")
   expect numbers_in(said) == rush_numbers(calls, from, 25, target)
 }
 
@@ -53,7 +59,7 @@ test "a rush outside the busiest hour gives just the count that's over the targe
 test "a caution may have three counts, and gives the earlier of two days that lose the same share" {
   calls =
     List.filled(20, call(on(3, 9), on(3, 9, 3))) + List.filled(20, call(on(2, 9), on(2, 9, 3)))
-  expect march_cautions(calls, []) == [
+  expect cautions_for(calls, march_1) == [
     "There was a rush. On 5 lines, 15 of 20 calls in the busiest hour, "
       + "30 of 40 calls in the chosen time and 15 of 20 calls on Tue 2 Mar "
       + "would have heard a busy signal. 20 lines would have met the target.",
@@ -66,7 +72,7 @@ test "the day that's given loses the largest share, though another may need more
     + List.filled(8, call(on(1, 9), on(1, 9, 1)))
     + List.filled(20, call(on(2, 9), on(2, 9, 1)))
     + List.filled_by(80, n => call(on(2, 12, n), on(2, 12, n) + 1))
-  expect march_cautions(calls, []).map(it => numbers_in(it)) == [[5, 18, 109, 3, 8, 1, 19]]
+  expect cautions_for(calls, march_1).map(it => numbers_in(it)) == [[5, 18, 109, 3, 8, 1, 19]]
 }
 
 test "calls with no office are counted however the file spells that" {
@@ -84,7 +90,7 @@ test "calls with no office get a caution only in hours that have a named office'
     call(at(9), at(11)),
   ]
   said = [(8, 9), (8, 10), (9, 10), (10, 11)].map(
-    ((from, to)) => cautions_for(calls, from, to).join(" ")
+    ((from, to)) => cautions_for(calls, from: from, to: to).join(" ")
   )
   expect said.map(it => numbers_in(it)) == [[], [2], [1], []]
 }
@@ -94,16 +100,17 @@ test "a very long call goes by its whole length, in any hours that it's in" {
   expect cautions_for(calls, to: 27)
     == ["2 calls last over four hours. Their ends are worth checking."]
   said = [(0, 9), (13, 14), (14, 22), (26, 27)].map(
-    ((from, to)) => cautions_for(calls, from, to).join(" ")
+    ((from, to)) => cautions_for(calls, from: from, to: to).join(" ")
   )
   expect said.map(it => numbers_in(it)) == [[], [1], [], [1]]
 }
 
 test "calls with no office and very long calls count only in the chosen time" {
   calls = [call(on(1, 20), on(2, 1), office: "Not given"), call(on(2, 9), on(2, 10))]
-  expect march_cautions(calls, [0]).size == 2
-  expect march_cautions(calls, [0], from: 1) == []
-  expect march_cautions(calls, [1]) == ["1 call lasts over four hours. Its end is worth checking."]
+  expect cautions_for(calls, march_1, left_out: [0]).size == 2
+  expect cautions_for(calls, march_1, left_out: [0], from: 1) == []
+  expect cautions_for(calls, march_1, left_out: [1])
+    == ["1 call lasts over four hours. Its end is worth checking."]
 }
 
 type Bursts = List<(u8, u8, u8)> where it.size <= 12
@@ -116,13 +123,13 @@ test "the cautions for several days agree with the slow model" (
 ) {
   set_time_limit(120s)
   calls = drawn.flat_map(((mark, length, size)) => {
-    start = on(Int(mark) % 2 + 1, 23, 40 + Int(mark) / 2 % 20 * 2)
-    List.filled(Int(size) % 9 + 1, call(start, start + at(0, Int(length) % 6 + 1)))
+    burst(on(Int(mark) % 2 + 1, 23, 40 + Int(mark) / 2 % 20 * 2), length, size)
   }) + [call(on(3, 12), on(3, 12, 1))]
 
   kept = [0, 1, 2].filter(index => ((Int(days) % 7 + 1) >> index) % 2 == 1)
   (from, to) = [(0, 24), (0, 24), (1, 24), (0, 23)][edges % 4]
-  said = march_cautions(calls, [0, 1, 2].filter(index => not kept.has(index)), from, to).join(" ")
+  left_out = [0, 1, 2].filter(index => not kept.has(index))
+  said = cautions_for(calls, march_1, left_out, from, to).join(" ")
 
   all_days = figures_on_days(calls, [0, 1, 2], from, to, 100)
   is_lowered = figures_on_days(calls, kept, from, to, 100).lines < all_days.lines
@@ -152,9 +159,8 @@ test "each day's rush agrees with the slow model, however quiet the other days a
 
   kept = [0, 1, 2, 3].filter(index => ((15 - Int(days) % 15) >> index) % 2 == 1)
   target = [100, 500, 1000, 2500][chance % 4]
-  traffic = Traffic(calls, filter.Filter {}, march_1)
-  chosen = days_without([0, 1, 2, 3].filter(index => not kept.has(index)), 4, 8, 15)
-  said = cautions(traffic, traffic.plan(chosen, target), Demand(calls)).map(it => it.text)
+  left_out = [0, 1, 2, 3].filter(index => not kept.has(index))
+  said = cautions_for(calls, march_1, left_out, from: 8, to: 15, target: target)
   expect numbers_in(said.filter(it => it.starts_with("There was a rush")).join(" "))
     == rush_numbers(calls, 8, 15, target, days: kept)
 }
@@ -166,14 +172,12 @@ test "the cautions agree with the slow model when one office grows" (
 ) {
   set_time_limit(120s)
   calls = drawn.flat_map(((mark, length, size)) => {
-    (start, office) =
-      (on(Int(mark) % 2 + 1, 9, Int(mark) / 2), if size % 2 == 0 { "Leeds" } else { "York" })
-    List.filled(Int(size) % 9 + 1, call(start, start + at(0, Int(length) % 6 + 1), office: office))
+    office = if size % 2 == 0 { "Leeds" } else { "York" }
+    burst(on(Int(mark) % 2 + 1, 9, Int(mark) / 2), length, size, office)
   }) + [call(on(2, 12), on(2, 12, 1))]
 
-  traffic = Traffic(calls, filter.Filter {}, march_1)
-  sized = traffic.plan(days_without([1], 2), 100, Growth { percent: grown_by, office: "York" })
-  said = cautions(traffic, sized, Demand(calls)).map(it => it.text).join(" ")
+  growth = Growth { percent: grown_by, office: "York" }
+  said = cautions_for(calls, march_1, left_out: [1], growth: growth).join(" ")
 
   all_days = figures_on_days(calls, [0, 1], 0, 24, 100, grown_by, "York")
   is_lowered = figures_on_days(calls, [0], 0, 24, 100, grown_by, "York").lines < all_days.lines

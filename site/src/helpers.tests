@@ -1,3 +1,4 @@
+import random
 import time { Date }
 import ./calls { Call, day, hour, minute }
 import ./chosen_time { ChosenTime }
@@ -46,6 +47,18 @@ pub fn freak_tuesday() -> List<Call> {
 pub fn two_night_desks() -> List<Call> {
   List.filled(10, call(on(1, 23, 30), on(2, 0, 30)))
     + List.filled(10, call(on(2, 0), on(2, 1), office: "York"))
+}
+
+// Three bursts that start before an hour, among enough one-second calls that a burst may be lost in
+// the day's count.
+pub fn random_bursts(edit rng: random.Rng, before_hour: Int) -> List<Call> {
+  var calls = List.filled_by(rng.below(900), n => call(at(0, n), at(0, n, 1)))
+  for _ in 0..3 {
+    start = at(rng.below(before_hour), rng.below(60))
+    calls.append(List.filled(1 + rng.below(9), call(start, start + at(0, 1 + rng.below(12)))))
+  }
+
+  calls
 }
 
 // The whole numbers that a sentence gives, in order.

@@ -3,7 +3,9 @@ import random
 import test_tabs { BrowserTab, css, open_tab }
 import ../call_file { write_calls }
 import ../calls { Call }
-import ../helpers { at, call, freak_tuesday, march_1, numbers_in, on, two_night_desks }
+import ../helpers {
+  at, call, freak_tuesday, march_1, numbers_in, on, random_bursts, two_night_desks,
+}
 import ../slow_model { day_end, rush_numbers }
 import ./page_helpers { copy_advice, headline, open_calls, open_file, point_at_time }
 
@@ -53,13 +55,7 @@ test "on any day, the advice tells of a rush just when the slow model finds one,
   var rng = random.new(1), seen = Set<(Bool, Bool)>()
   tab = open_tab("/")
   for _ in 0..10 {
-    var calls = List.filled_by(rng.below(900), n => call(at(0, n), at(0, n, 1)))
-    for _ in 0..3 {
-      start = at(rng.below(24), rng.below(60))
-      calls.append(List.filled(1 + rng.below(9), call(start, start + at(0, 1 + rng.below(12)))))
-    }
-
-    calls.push(call(at(23, 40), at(24, 20)))
+    calls = random_bursts(edit rng, 24) + [call(at(23, 40), at(24, 20))]
     open_file(tab, write_calls(calls))
     for from in [0, 12] {
       tab.type("First hour", "{from}")

@@ -1,7 +1,7 @@
 import random
 import test_tabs { BrowserTab, css }
 import ../call_file { write_calls }
-import ../helpers { at, call }
+import ../helpers { at, call, random_bursts }
 import ../slow_model { figures_for }
 import ./page_helpers { headline, open_calls, open_file, positions }
 import ./small_day { open_small_day }
@@ -144,13 +144,7 @@ test "on the recommended lines, there's a warning just when a loss that's shown 
   var rng = random.new(1), seen = Set<(Bool, Bool)>()
   tab = open_small_day()
   for _ in 0..12 {
-    var calls = List.filled_by(rng.below(900), n => call(at(0, n), at(0, n, 1)))
-    for _ in 0..3 {
-      start = at(rng.below(23), rng.below(60))
-      calls.append(List.filled(1 + rng.below(9), call(start, start + at(0, 1 + rng.below(12)))))
-    }
-
-    open_file(tab, write_calls(calls + [call(at(23), at(23, 40))]))
+    open_file(tab, write_calls(random_bursts(edit rng, 23) + [call(at(23), at(23, 40))]))
     for first_hour in [0, 8, 16] {
       tab.type("First hour", "{first_hour}")
       misses = (shows_a_miss(tab, ".caption b"), shows_a_miss(tab, ".caption small"))
