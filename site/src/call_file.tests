@@ -1,12 +1,5 @@
-import ./helpers { at, call, march_1, on }
+import ./helpers { at, call, header, march_1, on, reason_for }
 import ./samples { Sample }
-
-const header = "office,department,type,start,end\n"
-
-fn reason_for(text: Str) -> Text {
-  _ = read_calls(text) catch error { return error.reason }
-  "It was read."
-}
 
 test "what's written reads back" {
   calls = each(Sample.insurer, Sample.travel).calls()
@@ -147,160 +140,6 @@ test "a mistake is explained, with its row" {
 
   time = each("", "9", "9:60", "9:00:60", "-9:00", "48:00", "9:00 PM", "9:00:00:00")
   expect reason_for("{before}1:00,{time}") == "The end in row 3 isn't a time such as 09:30:15."
-}
-
-test "an empty line counts as a row, as it does in a spreadsheet" {
-  expect reason_for("{header}a,b,c,1:00,2:00\n\na,b,c,10:05,10:00")
-    == "Row 4 ends before it starts."
-}
-
-test "a row that a spreadsheet saved as only commas is empty too" {
-  expect read_calls("{header}Leeds,Sales,Inbound,0:00,0:01\n,,,,\n")
-    == CallFile { calls: [call(0, 60)] }
-}
-
-test "a line of only spaces is skipped, and still counts as a row" {
-  before = "{header}Leeds,Sales,Inbound,0:00,0:01\n   \nLeeds,Sales,Inbound,"
-  expect read_calls("{before}0:01,0:02") == CallFile { calls: [call(0, 60), call(60, 120)] }
-  expect reason_for("{before}soon,0:02") == "The start in row 4 isn't a time such as 09:30:15."
-}
-
-test "lines may end in a lone CR, as a Mac's spreadsheet can save them" {
-  text = "{header}Leeds,Sales,Inbound,0:00,0:01\n".replace("\n", "\r")
-  expect read_calls(text) == CallFile { calls: [call(0, 60)] }
-}
-
-// A spreadsheet shows each of these as one row.
-table Filler | text: Str {
-  answered   | "a,b,c,1:00,2:00"
-  unanswered | "a,b,c,1:00,1:00"
-  empty      | ""
-  cleared    | ",,,,"
-  spaces     | " ,,\"\", ,"
-  blank      | "   "
-  two_lines  | "\"a\nb\",b,c,1:00,2:00"
-}
-
-table Ending | text: Str {
-  unix       | "\n"
-  windows    | "\r\n"
-  old_mac    | "\r"
-}
-
-fn sheet(rows: [Filler], ending: Ending) -> Text {
-  header.replace("\n", ending.text) + rows.map(row => "{row.text}{ending.text}").join("")
-}
-
-test "a sheet has the same calls however it's saved" (
-  rows: List<Filler>,
-  ending: Ending,
-  separator: u8,
-) {
-  text = "{sheet(rows, ending)}a,b,c,1:00,2:00".replace(",", [",", ";", "\t"][separator % 3])
-  answered = 1 + rows.count(row => row is :answered | :two_lines)
-  if answered > 500 {
-    expect reason_for(text) == "It has more than 500 calls in progress at once."
-    return
-  }
-
-  file = read_calls(text)
-  expect file.calls.size == answered
-  expect file.calls.all(it => (it.start, it.end) == (at(1), at(2)))
-  expect file.unanswered == rows.count(row => row == :unanswered)
-}
-
-const blanks: List<Text> = ["", " ", "   ", "\t", " \t ", "\u{a0}", "\u{3000}"]
-
-test "lines that look empty may be anywhere, even above the header" (
-  drawn: List<(u8, u8)>,
-  ending: Ending,
-  separator: u8,
-  has_mark: Bool,
-) {
-  var text = if has_mark { "\u{feff}" } else { "" }
-  for place, line in [header.trim(), "Leeds,Sales,Inbound,0:00,0:01", "a,b,c,9:00,9:00", ""] {
-    for (above, blank) in drawn {
-      if above % 4 == place { text.add("{blanks[Int(blank) % blanks.size]}{ending.text}") }
-    }
-
-    text.add("{line.replace(",", [",", ";", "\t"][separator % 3])}{ending.text}")
-  }
-
-  expect read_calls("{text} ") == CallFile { calls: [call(0, 60)], unanswered: 1 }
-  row = 3 + drawn.count(((above, _)) => above % 4 < 3)
-  expect reason_for(text.replace("9:00", "soon"))
-    == "The start in row {row} isn't a time such as 09:30:15."
-}
-
-const empty_cells: List<Text> = ["", " ", "\u{a0}\u{3000}", "\"\"", "\" \t\"", "\"\n\""]
-
-type Cells = List<u8> where it.size <= 8
-
-// There may be more of them than the twenty rows by which the separator is guessed.
-test "empty rows of any cells, anywhere, change only the number of a bad row" (
-  drawn: List<(u8, Cells)>,
-  is_repeated: Bool,
-  ending: Ending,
-  pick: u8,
-) {
-  separator = [",", ";", "\t", "|"][pick % 4]
-  (lines, copies) = (
-    [header.trim(), "Leeds,Sales,Inbound,0:00,0:01", "a,b,c,9:00,9:00", ""],
-    if is_repeated { 25 } else { 1 },
-  )
-  var text = ""
-  for place, line in lines {
-    for (above, cells) in drawn {
-      row = cells.map(cell => empty_cells[Int(cell) % empty_cells.size]).join(separator)
-      if above % 4 == place { text.add("{row}{ending.text}".repeat(copies)) }
-    }
-
-    text.add("{line.replace(",", separator)}{ending.text}")
-  }
-
-  expect read_calls(text) == CallFile { calls: [call(0, 60)], unanswered: 1 }
-  row = 3 + copies * drawn.count(((above, _)) => above % 4 < 3)
-  expect reason_for(text.replace("9:00", "soon"))
-    == "The start in row {row} isn't a time such as 09:30:15."
-}
-
-test "a file of only empty rows has no calls" {
-  expect reason_for(each("", ",,,,\n,,\n", " \n;;")) == "It has no calls."
-}
-
-test "a row with anything in it needs a cell for each column" {
-  row = each("a", ",,b", ",,,,,c", "a,b,c,1:00,2:00,", ",\"\"\"\"", ",;")
-  expect reason_for(",,\n{header}a,b,c,1:00,2:00\n,\n{row}")
-    == "Line 5 isn't valid CSV: a row has a different number of cells than the header."
-}
-
-test "two columns can't have one name, though they may have none" {
-  expect reason_for("\n{header.trim()}, START\na,b,c,1:00,2:00,3:00")
-    == "Line 2 isn't valid CSV: two columns have the same name."
-  expect reason_for(",{header.trim()},, \n,a,b,c,1:00,2:00,x,y") == "It was read."
-}
-
-test "a line of spaces inside a quoted name is part of the name" {
-  calls = [call(0, 9, office: "\"a\"\n  \nb")]
-  expect read_calls(write_calls(calls)).calls == calls
-}
-
-test "a row with anything in it isn't skipped" {
-  row = each("a,,,,", ",b,,,", ",,c,,", ",,,,2:00")
-  expect reason_for("{header}{row}") == "The start in row 2 isn't a time such as 09:30:15."
-}
-
-test "LF and CR LF may be mixed" {
-  expect reason_for("{header}a,b,c,1:00,2:00\r\n\r\na,b,c,10:05,10:00")
-    == "Row 4 ends before it starts."
-}
-
-test "a bad time's row is named, whatever comes before it" (above: List<Filler>, ending: Ending) {
-  before = "{sheet(above, ending)}a,b,c,"
-  row = above.size + 2
-  expect reason_for("{before}10:05,10:00") == "Row {row} ends before it starts."
-  expect reason_for("{before}24:00,24:05") == "Row {row} starts after the day is over."
-  expect reason_for("{before}noon,13:00") == "The start in row {row} isn't a time such as 09:30:15."
 }
 
 test "a file that would stall the page is refused" {
