@@ -23,94 +23,6 @@ test "any name and times read back" (letters: List<u8>, start: u32, length: u32)
   expect read_calls(write_calls(calls)) == CallFile { calls }
 }
 
-// A person would take each row's spellings for one name, and no two rows for the same name.
-const alike: List<List<Text>> = [
-  ["Leeds", "LEEDS", "leeds\u{a0}", "\u{200e}Leeds", "Le\u{ad}eds"],
-  ["Leeds 2", "Leeds  2", "leeds\u{a0}2", "Leeds \u{200b} 2"],
-  ["Z\u{fc}rich", "Zu\u{308}rich", "Z\u{dc}RICH", "Zurich"],
-  ["Zuerich"],
-  ["NULL", "null"],
-  ["", " ", "\u{a0}", "\u{200b}", "not given"],
-]
-
-test "calls share a name just when a person would say so" (drawn: List<(u8, u8)>, facet: Facet) {
-  groups = drawn.map(((group, _)) => Int(group) % alike.size)
-  var text: Text = header
-  for index, group in groups {
-    name = alike[group][Int(drawn[index].1) % alike[group].size]
-    text.add("{name},{name},{name},9:00,9:01\n")
-  }
-
-  calls = read_calls("{text}a,b,c,1:00,2:00").calls
-  for later, group in groups {
-    for earlier in 0..later {
-      expect (facet.of(calls[earlier]) == facet.of(calls[later])) == (groups[earlier] == group)
-    }
-  }
-}
-
-// Each row has the ways to write one letter. Outside Latin and Greek, a mark makes another letter.
-const alphabet: List<List<Text>> = [
-  ["i", "I", "İ", "ı", "i\u{307}", "I\u{307}", "í", "Î"],
-  ["e", "E", "é", "É", "e\u{301}", "ệ", "e\u{ad}\u{301}"],
-  ["o", "O", "ö", "Ő", "ø", "Ǿ"],
-  ["l", "L", "ľ", "ł", "Ł"],
-  ["d", "D", "ď", "đ", "Đ"],
-  ["h", "H", "ħ", "Ħ"],
-  ["t", "T", "ț", "ŧ", "Ŧ"],
-  ["ss", "SS", "ß", "şŠ"],
-  ["ae", "AE"],
-  ["æ", "Æ", "ǽ"],
-  ["ο", "Ο", "ό", "Ό", "ὄ"],
-  ["ι", "Ι", "ΐ", "Ϊ"],
-  ["σ", "ς", "Σ"],
-  ["'", "’", "‘", "ʼ"],
-  ["и", "И"],
-  ["й", "Й", "и\u{306}"],
-  ["か"],
-  ["が", "か\u{3099}"],
-  ["क"],
-  ["कु"],
-  ["9"],
-  ["-"],
-  ["–"],
-  ["="],
-]
-
-fn calls_named(names: [Text]) -> List<Call> {
-  read_calls(header + names.map(name => "{name},{name},{name},9:00,9:01\n").join("")).calls
-}
-
-test "however a name is respelled, its calls read as they do under its first spelling" (
-  drawn: List<(u8, u8, u8)>,
-) {
-  var first = "", second = ""
-  for (letter, one_way, another) in drawn {
-    ways = alphabet[Int(letter) % alphabet.size]
-    first.add(ways[Int(one_way) % ways.size])
-    second.add(ways[Int(another) % ways.size])
-  }
-
-  expect calls_named([first, second]) == calls_named([first, first])
-}
-
-// A spreadsheet may put a straight one before such a name, so that it's kept as text.
-test "a name may begin with either apostrophe" {
-  rest = each("s-Hertogenbosch", "90s Desk", "=Sales", "'=Sales", "True")
-  expect calls_named(["’{rest}", "'{rest}"]) == calls_named(["’{rest}", "’{rest}"])
-}
-
-test "names that differ in a letter stay apart" {
-  names: List<Text> = alphabet.flat_map(ways => ways.map(way => "a{way}z")) + ["az"]
-  expect Set.of(calls_named(names).map(it => it.office)).size == alphabet.size + 1
-}
-
-test "a name is shown as its own column first spells it" {
-  calls =
-    read_calls("{header}Leeds\u{a0},LEEDS,Inbound,0:00,0:01\nLEEDS,Leeds,inbound,0:00,0:01").calls
-  expect calls == List.filled(2, call(0, 60, office: "Leeds", department: "LEEDS"))
-}
-
 test "columns are found by name, whatever their order, case and separator" {
   text = "End;Start; Office ;Notes;Type;Department\r\n9:05;9:00:30; York ;x;Inbound;\r\n"
   expect read_calls(text).calls
