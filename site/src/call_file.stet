@@ -2,7 +2,8 @@
 import csv
 import time { Date, days_between }
 import unicode
-import ./calls { Call, day, hour, latest_end, max_dates, minute }
+import ./call_row { Unreadable, read_call, read_times, undated_start }
+import ./calls { Call, latest_end, max_dates }
 import ./filter { Facet }
 import ./sheet { Sheet, guess_separator }
 import ./spellings { Spellings }
@@ -20,13 +21,8 @@ table max_names(facet: Facet) -> Int {
 
 const column_names: List<Text> = ["office", "department", "type", "start", "end"]
 
-pub data Unreadable { reason: Text }
-
 // `unanswered` counts the rows that were left out because they end as they start.
 pub data CallFile { calls: List<Call> = [], first_date: Date? = none, unanswered: Int = 0 }
-
-// A start or an end, as a row gives it.
-data Time { date: Date?, second: Int }
 
 // A column whose heading suggests dates, with up to two of its values.
 data DateHint { index: Int, heading: Text, values: Set<Text> = Set() }
@@ -65,20 +61,19 @@ fn read_rows(text: Str) -> CallFile {
   var hints = date_hints(rows.headings)
   while rows.next() {
     row = rows.row_number()
-    (start, end) = (start_in(rows, row), time_in(rows, "end", row))
-    if start.date is none and end.date is not none { fail undated_start(row) }
-    if start.date is none {
+    times = read_times(rows)
+    if times.start.date is none {
       first_undated_row = first_undated_row else row
     } else {
       has_dates = true
     }
 
     if has_dates and first_undated_row is some(undated) { fail undated_start(undated) }
-    for edit hint in hints { hint.note(rows.cell(hint.index)) }
+    for edit hint in hints { hint.note(rows.cell_at(hint.index)) }
 
-    if read_call(rows, start, end, edit spellings) is some(call) {
+    if read_call(rows, times, edit spellings) is some(call) {
       file.calls.push(call)
-      if start.date is some(date) { dates.push(date) }
+      if times.start.date is some(date) { dates.push(date) }
     } else {
       file.unanswered += 1
     }
@@ -113,10 +108,6 @@ fn DateHint.note(edit self, value: Str) {
   if @values.size < 2 and not value.is_empty() { _ = @values.add(value) }
 }
 
-fn undated_start(row: Int) -> Unreadable {
-  Unreadable { reason: "The start in row {row} has no date, though the file has dates." }
-}
-
 // Each call is read as if its own date were the first, since rows come in any order.
 fn CallFile.move_to_dates(edit self, dates: [Date]) {
   first = dates.min() else return
@@ -132,97 +123,6 @@ fn CallFile.move_to_dates(edit self, dates: [Date]) {
   }
 
   @first_date = first
-}
-
-fn read_call(rows: Sheet, from: Time, to: Time, edit spellings: Spellings) -> Call? {
-  row = rows.row_number()
-  (start, end) = (from.second, end_second(from, to))
-  if start >= day {
-    fail Unreadable { reason: "Row {row} starts after the day is over." }
-  }
-
-  if end >= 2 * day {
-    fail Unreadable { reason: "Row {row} ends later than the date after its start." }
-  }
-
-  if end < start {
-    fail Unreadable { reason: "Row {row} ends before it starts." }
-  }
-
-  if from.date is some(date) and date.plus_days(end / day) is none {
-    fail Unreadable { reason: "Row {row} ends after the year 9999." }
-  }
-
-  if end == start { return none }
-
-  Call {
-    office: spellings.settle(:office, cell(rows, "office")),
-    department: spellings.settle(:department, cell(rows, "department")),
-    kind: spellings.settle(:kind, cell(rows, "type")),
-    start,
-    end,
-  }
-}
-
-// It counts from the midnight before the start.
-fn end_second(start: Time, end: Time) -> Int {
-  if start.date is some(first) and end.date is some(last) {
-    return days_between(first, last) * day + end.second
-  }
-
-  // A call from 23:58 to 00:03 ran past midnight, but one from 10:05 to 10:00 is a mistake.
-  if start.second - end.second > day / 2 { end.second + day } else { end.second }
-}
-
-fn cell(rows: Sheet, column: Str) -> Text {
-  rows.get(column) else fail Unreadable { reason: "It has no “{column}” column." }
-}
-
-// A start may be dated by itself, by the `date` column, or by both.
-fn start_in(rows: Sheet, row: Int) -> Time {
-  start = time_in(rows, "start", row)
-  written = rows.get("date") else return start
-  if written.is_empty() { return start }
-  date = Date.parse(written)
-    else fail Unreadable { reason: "The date in row {row} isn't a real date such as 2027-03-01." }
-  if start.date is some(own) and own != date {
-    fail Unreadable { reason: "The start in row {row} disagrees with its date." }
-  }
-
-  Time { ..start, date }
-}
-
-fn time_in(rows: Sheet, column: Str, row: Int) -> Time {
-  text = cell(rows, column)
-  if parse_time(text) is some(second) { return Time { date: none, second } }
-  if parse_dated_time(text) is some(dated) { return dated }
-  looks_dated = text.bytes.count(byte => byte is '-' | '/' | '.') >= 2
-  wanted = if looks_dated {
-    "a real date and time such as 2027-03-01 09:30:15, with no time zone"
-  } else {
-    "a time such as 09:30:15"
-  }
-
-  fail Unreadable { reason: "The {column} in row {row} isn't {wanted}." }
-}
-
-fn parse_dated_time(text: Str) -> Time? {
-  (date_text, some(time_text)) = text.cut(if text.has('T') { 'T' } else { ' ' }) else return none
-  Time { date: try Date.parse(date_text), second: try parse_time(time_text) }
-}
-
-fn parse_time(text: Str) -> Int? {
-  (hour_text, some(rest)) = text.cut(':') else return none
-  (minute_text, second_text) = rest.cut(':')
-  hours = try number_below(48, hour_text)
-  minutes = try number_below(60, minute_text)
-  seconds = try number_below(60, second_text else "0")
-  hours * hour + minutes * minute + seconds
-}
-
-fn number_below(limit: Int, digits: Str) -> Int? {
-  number = try digits.parse_digits(10)
-  if number < limit { Int(number) } else { none }
 }
 
 pub fn write_calls(calls: [Call], first_date: Date? = none) -> Text {

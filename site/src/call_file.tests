@@ -1,3 +1,4 @@
+import ./calls { day }
 import ./helpers { at, call, header, march_1, on, reason_for }
 import ./samples { Sample }
 

@@ -47,10 +47,10 @@ fn next_filled_row(edit reader: csv.Reader) -> Bool {
 // Rows are numbered as in a spreadsheet, which counts the headings and any empty rows.
 pub fn Sheet.row_number(self) -> Int { @reader.row_number }
 
-pub fn Sheet.cell(self, column: Int) -> Str { unicode.trim(@reader.row[column]) }
+pub fn Sheet.cell_at(self, column: Int) -> Str { unicode.trim(@reader.row[column]) }
 
-// The name is in lower case.
-pub fn Sheet.get(self, name: Str) -> Str? { @cell(try @column_by_name.get(name)) }
+// The heading is given in lower case. It's none if the sheet has no such column.
+pub fn Sheet.cell_under(self, heading: Str) -> Str? { @cell_at(try @column_by_name.get(heading)) }
 
 // The guess goes by the first rows, so it's shown none that might be empty.
 pub fn guess_separator(text: Str) -> csv.Separator {
