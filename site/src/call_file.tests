@@ -59,14 +59,15 @@ test "a file that would stall the page is refused" {
   expect reason_for(write_calls(List.filled(500, call(0, 9)))) == "It was read."
   expect reason_for(write_calls(List.filled(501, call(0, 9))))
     == "It has more than 500 calls in progress at once."
-  expect refusal(List.filled_by(41, n => call(0, 9, office: "{n}")))
+  expect over_a_limit(List.filled_by(41, n => call(0, 9, office: "{n}")))
     == "It has more than 40 offices."
-  expect refusal(List.filled_by(100_000, n => call(n, n + 1))) is none
-  expect refusal(List.filled_by(100_001, n => call(n, n + 1))) == "It has more than 100,000 calls."
+  expect over_a_limit(List.filled_by(100_000, n => call(n, n + 1))) is none
+  expect over_a_limit(List.filled_by(100_001, n => call(n, n + 1)))
+    == "It has more than 100,000 calls."
 }
 
 test "a file whose type column holds each call's own number is refused" {
-  expect refusal(List.filled_by(50_000, n => call(n, n + 5, kind: "Call {n}"))) is not none
+  expect over_a_limit(List.filled_by(50_000, n => call(n, n + 5, kind: "Call {n}"))) is not none
 }
 
 fn with_names(facet: Facet, count: Int) -> List<Call> {
@@ -80,9 +81,9 @@ fn with_names(facet: Facet, count: Int) -> List<Call> {
 test "every group of bars has a limit, which a file may reach but not pass" {
   facet = each(Facet.all)
   most = if facet == :office { 40 } else { 1000 }
-  expect refusal(with_names(facet, most)) is none
+  expect over_a_limit(with_names(facet, most)) is none
   for count in [most + 1, 50_000] {
-    expect refusal(with_names(facet, count))
+    expect over_a_limit(with_names(facet, count))
       == "It has more than {most.with_commas()} {facet.plural}."
   }
 }
@@ -194,7 +195,7 @@ table Held | text: Str      | value: Int {
   named    | "Thu"          | 4
 }
 
-table Dating   | heading: Str | cells: Str        | gives_dates: Bool {
+table DatedBy  | heading: Str | cells: Str        | gives_dates: Bool {
   no_column    | "start"      | "9:00"            | false
   empty_column | "Date,start" | ",9:00"           | false
   by_column    | "Date,start" | "2027-03-01,9:00" | true
@@ -205,14 +206,14 @@ data FurtherColumn { heading: Heading, cells: (Held, Held, Held) }
 
 test "undated calls are refused just when a further column may hold several dates" (
   drawn: List<FurtherColumn>,
-  dating: Dating,
+  dated_by: DatedBy,
   place: u8,
 ) {
   columns = Map.of(drawn, it => (it.heading, [it.cells.0, it.cells.1, it.cells.2]))
 
   // The last call has no length.
-  own: List<Text> = ["office,department,type,{dating.heading},end"]
-    + ["10:00", "9:30", "9:00"].map(end => "a,b,c,{dating.cells},{end}")
+  own: List<Text> = ["office,department,type,{dated_by.heading},end"]
+    + ["10:00", "9:30", "9:00"].map(end => "a,b,c,{dated_by.cells},{end}")
   var text = ""
   for row, own_cells in own {
     var cells =
@@ -223,7 +224,7 @@ test "undated calls are refused just when a further column may hold several date
 
   for heading, held in columns {
     values = Set.of(held.map(it => it.value).filter(value => value != 0))
-    if not dating.gives_dates and heading.hints_at_dates and values.size > 1 {
+    if not dated_by.gives_dates and heading.hints_at_dates and values.size > 1 {
       expect reason_for(text)
         .starts_with("Its calls have no dates, but its “{heading.text.trim()}” column")
       return
