@@ -73,26 +73,19 @@ fn days_caution(traffic: Traffic, sized: Plan) -> Caution? {
 }
 
 fn rush_caution(sized: Plan, rush: Rush) -> Text {
+  (when_busiest, in_all) = (rush.judgment.when_busiest, rush.judgment.in_all)
   var counts = List<Text>()
-  if rush.when_busiest.exceed(sized.target) {
-    counts.push("{share(rush.when_busiest)} in the busiest hour")
+  if when_busiest.is_over_target {
+    counts.push("{share(when_busiest.lost)} in the busiest hour")
   }
 
-  if rush.in_all.exceed(sized.target) {
-    stretch = if sized.selection.first_date is not none {
-      "in the chosen time"
-    } else if is_all_day(sized) {
-      "all day"
-    } else {
-      "in the chosen hours"
-    }
-
-    counts.push("{share(rush.in_all)} {stretch}")
+  if in_all.is_over_target {
+    counts.push("{share(in_all.lost)} {name_of_chosen_time(sized)}")
   }
 
   // A day that's chosen alone has just been counted, as the chosen time.
   if sized.chosen.days.chosen.count(it => it) > 1
-      and rush.worst_day is some(worst)
+      and rush.judgment.worst_day is some(worst)
       and sized.selection.first_date is some(first_date) {
     counts.push("{share(worst.lost)} on {day_name(first_date, worst.index)}")
   }
@@ -106,6 +99,11 @@ fn rush_caution(sized: Plan, rush: Rush) -> Text {
   caveat = if sized.growth.percent > 0 { " This leaves growth out." } else { "" }
   "There was a rush. On {sized.pool.lines.with_noun("line")}, {listed} would have "
     + "heard a busy signal. {rush.enough_lines.with_noun("line")} would have met the target.{caveat}"
+}
+
+fn name_of_chosen_time(sized: Plan) -> Str {
+  if sized.selection.first_date is not none { return "in the chosen time" }
+  if is_all_day(sized) { "all day" } else { "in the chosen hours" }
 }
 
 fn office_caution(counted: [Call]) -> Text? {

@@ -1,9 +1,11 @@
 // Plays the recorded calls through some lines, to see who would really have heard a busy signal.
 import ./calls { Call, day, hour }
-import ./chosen_time { ChosenTime }
+import ./chosen_time { ChosenTime, is_chosen_hour }
 import ./days { midnight_of }
 import ./erlang { Target, certain }
 import ./hours { Hours }
+
+part proofs/replay
 
 // A call with no line heard a busy signal. As in Erlang B, it doesn't wait or try again.
 pub data Outcome { call: Call, line: Int? }
@@ -87,24 +89,11 @@ pub fn Outcome.is_refused_between(self, from: Int, to: Int) -> Bool {
   @line is none and from <= @call.start < to
 }
 
-fn Outcome.starts_in(self, chosen: ChosenTime) -> Bool { chosen.has_hour(@call.start / hour) }
+pub data Losses { refused: Int = 0, made: Int = 0 }
 
-pub data Losses { refused: Int, made: Int }
-
-// Counts the calls that start between two times.
-pub fn losses(outcomes: [Outcome], from: Int, to: Int) -> Losses {
-  Losses {
-    refused: outcomes.count(outcome => outcome.is_refused_between(from, to)),
-    made: outcomes.count(outcome => from <= outcome.call.start < to),
-  }
-}
-
-// Counts the calls that start in the chosen time.
-pub fn losses_in(outcomes: [Outcome], chosen: ChosenTime) -> Losses {
-  Losses {
-    refused: outcomes.count(outcome => outcome.line is none and outcome.starts_in(chosen)),
-    made: outcomes.count(outcome => outcome.starts_in(chosen)),
-  }
+fn Losses.add_call(edit self, is_refused: Bool) {
+  @made += 1
+  if is_refused { @refused += 1 }
 }
 
 pub fn Losses.exceed(self, target: Target) -> Bool { @refused * certain > @made * target }
@@ -128,39 +117,20 @@ pub fn Demand.new(calls: [Call]) -> Demand {
 
 fn Outcome.fits(self, lines: Int) -> Bool { @line is some(line) and line < lines }
 
-pub fn Demand.losses(self, lines: Int, from: Int, to: Int) -> Losses {
-  Losses {
-    refused: @outcomes.count(it => from <= it.call.start < to and not it.fits(lines)),
-    made: @outcomes.count(it => from <= it.call.start < to),
-  }
-}
+// A call counts toward the time that it starts in. `by_day` has the chosen hours of every day,
+// whether or not the day is chosen.
+pub data LossCounts { between: Losses, in_chosen_time: Losses, by_day: List<Losses> }
 
-pub fn Demand.losses_in(self, lines: Int, chosen: ChosenTime) -> Losses {
-  Losses {
-    refused: @outcomes.count(it => not it.fits(lines) and it.starts_in(chosen)),
-    made: @outcomes.count(it => it.starts_in(chosen)),
-  }
-}
+// Every loss that the page shows is counted here. `between` is from one second up to another.
+pub fn Demand.count_losses(self, lines: Int, from: Int, to: Int, chosen: ChosenTime) -> LossCounts {
+  claim result.between == @lost_between(lines, from, to)
+  claim result.in_chosen_time == @lost_in_chosen_time(lines, chosen)
+  claim result.by_day.size == chosen.days.count()
+  claim every lost in result.by_day { 0 <= lost.refused <= lost.made }
+  claim every index, lost in result.by_day { lost == @lost_on_day(lines, index, chosen.hours) }
 
-spec fn starts_on(outcome: Outcome, index: Int, hours: Hours) -> Bool {
-  hours.from * hour <= outcome.call.start - index * day < hours.to * hour
-}
-
-// Counts the calls that start in these hours of one day.
-pub spec fn Demand.losses_on(self, lines: Int, index: Int, hours: Hours) -> Losses {
-  Losses {
-    refused: @outcomes.count(it => starts_on(it, index, hours) and not it.fits(lines)),
-    made: @outcomes.count(it => starts_on(it, index, hours)),
-  }
-}
-
-// One pass counts all the days, whether or not they're chosen.
-pub fn Demand.losses_by_day(self, lines: Int, chosen: ChosenTime) -> List<Losses> {
-  claim result.size == chosen.days.count()
-  claim every lost in result { 0 <= lost.refused <= lost.made }
-  claim every index, lost in result { lost == @losses_on(lines, index, chosen.hours) }
-
-  var by_day = List.filled(chosen.days.count(), Losses { refused: 0, made: 0 })
+  var between = Losses {}, in_chosen_time = Losses {}
+  var by_day = List.filled(chosen.days.count(), Losses {})
   for at, outcome in @outcomes {
     invariant by_day.size == chosen.days.count()
     invariant every index, lost in by_day {
@@ -169,56 +139,14 @@ pub fn Demand.losses_by_day(self, lines: Int, chosen: ChosenTime) -> List<Losses
           == @outcomes[..at].count(it => starts_on(it, index, chosen.hours) and not it.fits(lines))
     }
 
-    own_day = chosen.days.day_of(outcome.call.start)
-    if chosen.hours.start() <= outcome.call.start - midnight_of(own_day) < chosen.hours.end() {
-      by_day[own_day].made += 1
-      if not outcome.fits(lines) { by_day[own_day].refused += 1 }
+    (start, is_refused) = (outcome.call.start, not outcome.fits(lines))
+    if from <= start < to { between.add_call(is_refused) }
+    own_day = chosen.days.day_of(start)
+    if chosen.hours.start() <= start - midnight_of(own_day) < chosen.hours.end() {
+      by_day[own_day].add_call(is_refused)
+      if chosen.days.chosen[own_day] { in_chosen_time.add_call(is_refused) }
     }
   }
 
-  by_day
-}
-
-// These are just the losses of a replay on that many lines.
-pub proof fn demand_agrees_with_any_replay(
-  demand: Demand,
-  lines: Size,
-  outcomes: [Outcome],
-  from: Int,
-  to: Int,
-  chosen: ChosenTime,
-  index: Int,
-) {
-  require is_replay(demand.calls, lines, outcomes)
-  claim demand.losses(lines, from, to) == losses(outcomes, from, to)
-  claim demand.losses_in(lines, chosen) == losses_in(outcomes, chosen)
-  claim if from == index * day + chosen.hours.start() and to == index * day + chosen.hours.end() {
-    demand.losses_on(lines, index, chosen.hours) == losses(outcomes, from, to)
-  }
-
-  lower_lines_agree(demand, lines, outcomes, outcomes.size)
-}
-
-// If the calls so far took the same lines in both replays, the next one finds the same lines free.
-proof fn lower_lines_agree(demand: Demand, lines: Size, outcomes: [Outcome], done: Size) {
-  require is_replay(demand.calls, lines, outcomes) and done <= outcomes.size
-  claim outcomes.size == demand.outcomes.size
-  claim every at in 0..done {
-    wanted = demand.outcomes[at]
-    outcomes[at].call == wanted.call
-      and if wanted.fits(lines) {
-        outcomes[at].line == wanted.line
-      } else {
-        outcomes[at].line is none
-      }
-  }
-
-  if done > 0 {
-    last = done - 1
-    lower_lines_agree(demand, lines, outcomes, last)
-    start = outcomes[last].call.start
-    prove every line in 0..lines {
-      is_taken(outcomes[..last], line, start) == is_taken(demand.outcomes[..last], line, start)
-    }
-  }
+  LossCounts { between, in_chosen_time, by_day }
 }

@@ -1,5 +1,5 @@
 import ./calls { day }
-import ./helpers { call }
+import ./helpers { call, until_midnight }
 import ./timeline { Timeline }
 
 fn lines_given(calls: [Call], lines: Size) -> List<Int?> {
@@ -24,10 +24,10 @@ test "the peak is the fewest lines that turn nobody away" (times: List<(u8, u8)>
 
 test "a call counts toward the period that it starts in, and toward no other" {
   starts = [99, 100, 100, 199, 200]
-  outcomes = replay(starts.map(start => call(start, 300)), 2)
-  expect losses(outcomes, 0, 100) == Losses { refused: 0, made: 1 }
-  expect losses(outcomes, 100, 200) == Losses { refused: 2, made: 3 }
-  expect losses(outcomes, 200, 300) == Losses { refused: 1, made: 1 }
+  demand = Demand(starts.map(start => call(start, 300)))
+  counted =
+    [0, 100, 200].map(from => demand.count_losses(2, from, from + 100, until_midnight).between)
+  expect counted.map(lost => (lost.refused, lost.made)) == [(0, 1), (2, 3), (1, 1)]
 }
 
 test "losing just the target's share of the calls doesn't exceed it" {

@@ -5,10 +5,15 @@ import ./erlang { Target }
 import ./plan { Plan }
 import ./replay { Demand, Losses }
 
+pub data Count { lost: Losses, is_over_target: Bool }
 pub data BadDay { index: Int, lost: Losses }
 
-// The losses are on the recommended lines, and at least one of them is over the target.
-pub data Rush { when_busiest: Losses, in_all: Losses, worst_day: BadDay?, enough_lines: Int }
+// How the recorded calls fare on some number of lines. There's a worst day only if a chosen day is
+// over the target.
+pub data Judgment { when_busiest: Count, in_all: Count, worst_day: BadDay? }
+
+// The judgment is of the recommended lines.
+pub data Rush { judgment: Judgment, enough_lines: Int }
 
 spec fn is_over(lost: Losses, target: Target) -> Bool { lost.refused * 10_000 > lost.made * target }
 
@@ -16,9 +21,17 @@ spec fn is_over(lost: Losses, target: Target) -> Bool { lost.refused * 10_000 > 
 pub spec fn spares_every_day(demand: Demand, plan: Plan, lines: Int) -> Bool {
   every index, is_chosen in plan.chosen.days.chosen {
     if is_chosen {
-      not is_over(demand.losses_on(lines, index, plan.chosen.hours), plan.target)
+      not is_over(demand.lost_on_day(lines, index, plan.chosen.hours), plan.target)
     }
   }
+}
+
+// There's no rush on these lines.
+spec fn is_enough(demand: Demand, plan: Plan, lines: Int) -> Bool {
+  busy = plan.pool.busy.start
+  not is_over(demand.lost_between(lines, busy, busy + hour), plan.target)
+    and not is_over(demand.lost_in_chosen_time(lines, plan.chosen), plan.target)
+    and spares_every_day(demand, plan, lines)
 }
 
 // It's a chosen day that's over the target. No other that's over it loses a larger share, nor an
@@ -27,10 +40,10 @@ spec fn is_worst_day(demand: Demand, plan: Plan, lines: Int, worst: BadDay) -> B
   (days, hours) = (plan.chosen.days.chosen, plan.chosen.hours)
   0 <= worst.index < days.size
     and days[worst.index]
-    and worst.lost == demand.losses_on(lines, worst.index, hours)
+    and worst.lost == demand.lost_on_day(lines, worst.index, hours)
     and is_over(worst.lost, plan.target)
     and every index, is_chosen in days {
-      lost = demand.losses_on(lines, index, hours)
+      lost = demand.lost_on_day(lines, index, hours)
       if is_chosen and is_over(lost, plan.target) { ranks_first(worst, index, lost) }
     }
 }
@@ -40,11 +53,39 @@ spec fn ranks_first(worst: BadDay, index: Int, lost: Losses) -> Bool {
   if index < worst.index { its_share < worst_share } else { its_share <= worst_share }
 }
 
-fn find_worst_day(demand: Demand, plan: Plan, lines: Int) -> BadDay? {
-  claim (result is none) == spares_every_day(demand, plan, lines)
-  claim if result is some(worst) { is_worst_day(demand, plan, lines, worst) }
+spec fn is_judged(demand: Demand, plan: Plan, lines: Int, judgment: Judgment) -> Bool {
+  (busy, when_busiest, in_all) = (plan.pool.busy.start, judgment.when_busiest, judgment.in_all)
+  when_busiest.lost == demand.lost_between(lines, busy, busy + hour)
+    and when_busiest.is_over_target == is_over(when_busiest.lost, plan.target)
+    and in_all.lost == demand.lost_in_chosen_time(lines, plan.chosen)
+    and in_all.is_over_target == is_over(in_all.lost, plan.target)
+    and match judgment.worst_day {
+      some(worst) => is_worst_day(demand, plan, lines, worst)
+      none => spares_every_day(demand, plan, lines)
+    }
+}
 
-  (days, by_day) = (plan.chosen.days.chosen, demand.losses_by_day(lines, plan.chosen))
+// Only this decides what's over the target, for the caution and for the lines that are tried. The
+// demand is that of the plan's selected calls.
+pub fn judge(demand: Demand, plan: Plan, lines: Int) -> Judgment {
+  claim is_judged(demand, plan, lines, result)
+  claim result.is_rush() != is_enough(demand, plan, lines)
+
+  counts = demand.count_losses(lines, plan.pool.busy.start, plan.pool.busy.end(), plan.chosen)
+  (when_busiest, in_all) = (counts.between, counts.in_chosen_time)
+  Judgment {
+    when_busiest: Count { lost: when_busiest, is_over_target: when_busiest.exceed(plan.target) },
+    in_all: Count { lost: in_all, is_over_target: in_all.exceed(plan.target) },
+    worst_day: find_worst_day(counts.by_day, plan),
+  }
+}
+
+fn Judgment.is_rush(self) -> Bool {
+  @when_busiest.is_over_target or @in_all.is_over_target or @worst_day is not none
+}
+
+fn find_worst_day(by_day: [Losses], plan: Plan) -> BadDay? {
+  days = plan.chosen.days.chosen
   var worst: BadDay? = none
   for index, lost in by_day {
     invariant if worst is some(known) {
@@ -68,42 +109,9 @@ fn find_worst_day(demand: Demand, plan: Plan, lines: Int) -> BadDay? {
   worst
 }
 
-fn losses_when_busiest(demand: Demand, plan: Plan, lines: Int) -> Losses {
-  demand.losses(lines, plan.pool.busy.start, plan.pool.busy.end())
-}
-
-fn losses_in_all(demand: Demand, plan: Plan, lines: Int) -> Losses {
-  demand.losses_in(lines, plan.chosen)
-}
-
-fn is_enough_overall(demand: Demand, plan: Plan, lines: Int) -> Bool {
-  not losses_when_busiest(demand, plan, lines).exceed(plan.target)
-    and not losses_in_all(demand, plan, lines).exceed(plan.target)
-}
-
-spec fn is_enough(demand: Demand, plan: Plan, lines: Int) -> Bool {
-  is_enough_overall(demand, plan, lines) and spares_every_day(demand, plan, lines)
-}
-
-fn has_rush(demand: Demand, plan: Plan, lines: Int) -> Bool {
-  claim result != is_enough(demand, plan, lines)
-
-  not is_enough_overall(demand, plan, lines) or find_worst_day(demand, plan, lines) is not none
-}
-
-// The demand is that of the plan's selected calls.
 pub fn find_rush(demand: Demand, plan: Plan) -> Rush? {
   claim (result is none) == is_enough(demand, plan, plan.pool.lines)
-
-  claim if result is some(rush) {
-    (lines, busy) = (plan.pool.lines, plan.pool.busy.start)
-    rush.when_busiest == demand.losses(lines, busy, busy + hour)
-      and rush.in_all == demand.losses_in(lines, plan.chosen)
-      and match rush.worst_day {
-        some(worst) => is_worst_day(demand, plan, lines, worst)
-        none => spares_every_day(demand, plan, lines)
-      }
-  }
+  claim if result is some(rush) { is_judged(demand, plan, plan.pool.lines, rush.judgment) }
 
   // No fewer lines would do, and a customer who rents more is safe too.
   claim if result is some(rush) {
@@ -112,9 +120,10 @@ pub fn find_rush(demand: Demand, plan: Plan) -> Rush? {
     }
   }
 
-  if not has_rush(demand, plan, plan.pool.lines) { return none }
+  judgment = judge(demand, plan, plan.pool.lines)
+  if not judgment.is_rush() { return none }
   prove every index in 0..plan.chosen.days.count() {
-    demand.losses_on(demand.calls.size, index, plan.chosen.hours).refused == 0
+    demand.lost_on_day(demand.calls.size, index, plan.chosen.hours).refused == 0
   }
 
   var too_few = plan.pool.lines, enough: Int = demand.calls.size
@@ -122,7 +131,7 @@ pub fn find_rush(demand: Demand, plan: Plan) -> Rush? {
     invariant is_enough(demand, plan, enough) and not is_enough(demand, plan, too_few)
 
     middle = (too_few + enough) / 2
-    if has_rush(demand, plan, middle) { too_few = middle } else { enough = middle }
+    if judge(demand, plan, middle).is_rush() { too_few = middle } else { enough = middle }
   }
 
   // Another line never adds to the losses, so these two neighbors settle every other number.
@@ -131,12 +140,7 @@ pub fn find_rush(demand: Demand, plan: Plan) -> Rush? {
     more_lines_never_hurt(demand, plan, enough, lines)
   }
 
-  Rush {
-    when_busiest: losses_when_busiest(demand, plan, plan.pool.lines),
-    in_all: losses_in_all(demand, plan, plan.pool.lines),
-    worst_day: find_worst_day(demand, plan, plan.pool.lines),
-    enough_lines: enough,
-  }
+  Rush { judgment, enough_lines: enough }
 }
 
 proof fn more_lines_never_hurt(demand: Demand, plan: Plan, fewer: Int, more: Int) {
@@ -144,8 +148,8 @@ proof fn more_lines_never_hurt(demand: Demand, plan: Plan, fewer: Int, more: Int
 
   prove every index in 0..plan.chosen.days.count() {
     if fewer <= more {
-      demand.losses_on(more, index, plan.chosen.hours).refused
-        <= demand.losses_on(fewer, index, plan.chosen.hours).refused
+      demand.lost_on_day(more, index, plan.chosen.hours).refused
+        <= demand.lost_on_day(fewer, index, plan.chosen.hours).refused
     }
   }
 }

@@ -15,7 +15,7 @@ pub table Sample | title: Str           | story: Str {
 data Office { name: Text, calls: Int, hours_behind: F64 = 0.0, is_night_desk: Bool = false }
 
 // A department's calls cluster around a few times of day, which are in hours on the local clock.
-data Rush { at: F64, spread: F64, share: F64 }
+data Cluster { at: F64, spread: F64, share: F64 }
 
 type Habit = mornings | afternoons | at_opening | all_day | nights
 
@@ -85,22 +85,22 @@ fn Sample.departments(self) -> List<Department> {
   }
 }
 
-fn Habit.rushes(self) -> List<Rush> {
+fn Habit.clusters(self) -> List<Cluster> {
   match self {
     :mornings => [
-      Rush { at: 10.0, spread: 0.9, share: 0.6 },
-      Rush { at: 14.3, spread: 1.5, share: 0.4 },
+      Cluster { at: 10.0, spread: 0.9, share: 0.6 },
+      Cluster { at: 14.3, spread: 1.5, share: 0.4 },
     ]
     :afternoons => [
-      Rush { at: 10.6, spread: 1.0, share: 0.4 },
-      Rush { at: 15.2, spread: 1.1, share: 0.6 },
+      Cluster { at: 10.6, spread: 1.0, share: 0.4 },
+      Cluster { at: 15.2, spread: 1.1, share: 0.6 },
     ]
     :at_opening => [
-      Rush { at: 8.6, spread: 0.4, share: 0.5 },
-      Rush { at: 13.2, spread: 2.2, share: 0.5 },
+      Cluster { at: 8.6, spread: 0.4, share: 0.5 },
+      Cluster { at: 13.2, spread: 2.2, share: 0.5 },
     ]
-    :all_day => [Rush { at: 12.5, spread: 3.0, share: 1.0 }]
-    :nights => [Rush { at: 23.8, spread: 2.0, share: 1.0 }]
+    :all_day => [Cluster { at: 12.5, spread: 3.0, share: 1.0 }]
+    :nights => [Cluster { at: 23.8, spread: 2.0, share: 1.0 }]
   }
 }
 
@@ -144,9 +144,9 @@ fn make_call(edit rng: random.Rng, office: Office, department: Department) -> Ca
   inbound = 1.0 - department.outbound - department.conference
   kind = CallKind.all[pick(edit rng, [inbound, department.outbound, department.conference])]
 
-  rushes = department.habit.rushes()
-  rush = rushes[pick(edit rng, rushes.map(it => it.share))]
-  hours = rush.at + rush.spread * rng.normal() + office.hours_behind
+  clusters = department.habit.clusters()
+  cluster = clusters[pick(edit rng, clusters.map(it => it.share))]
+  hours = cluster.at + cluster.spread * rng.normal() + office.hours_behind
   start = (hours * F64(hour)).to_int_clamped(-day, 2 * day).floor_mod(day)
 
   // Most calls are short and a few are very long, as in a log-normal distribution.

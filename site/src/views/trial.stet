@@ -3,7 +3,8 @@ import ../busy_hour { hour_around }
 import ../chosen_time { ChosenTime }
 import ../erlang { busy_chance, busy_chances }
 import ../plan { Sizing }
-import ../replay { Outcome, losses, losses_in }
+import ../replay
+import ../rush { judge }
 import ../skyline { percent_of }
 import ../study
 import ../words { percent, period, share }
@@ -48,7 +49,7 @@ view Experiment(pool: Sizing, edit close_up: CloseUp) {
 
   <Chances offered={@offered} tried={@lines} on.pick={@wanted = value}/>
   <div class="caption">
-    <Outcomes outcomes={@outcomes} lines={@lines} pool={pool}/>
+    <Outcomes lines={@lines}/>
     <div class="segmented" role="group" aria-label="Hour to show">
       for choice in CloseUp.all {
         <button aria-pressed={choice == @close_up} on.click={@close_up = choice}>
@@ -115,35 +116,36 @@ view Chances(offered: List<Offer>, tried: Int, on.pick: Int) {
   </div>
 }
 
-view Outcomes(outcomes: List<Outcome>, lines: Int, pool: Sizing) {
+view Outcomes(lines: Int) {
   hours = period(study.chosen.hours.start(), study.chosen.hours.end())
   is_dated = study.first_date is not none
   chosen_time = if is_dated { "{hours} on a chosen day" } else { hours }
-  in_all = losses_in(outcomes, study.chosen)
-  when_busiest = losses(outcomes, pool.busy.start, pool.busy.end())
+  judgment = judge(study.demand, study.sized, lines)
+  (in_all, when_busiest) = (judgment.in_all, judgment.when_busiest)
 
   <div>
-    if in_all.made == 0 {
+    if in_all.lost.made == 0 {
       <p>"No call began in {chosen_time}."</p>
     } else {
       <p>
         "On {lines.with_noun("line")}, "
-        <b>{share(in_all)}</b>
+        <b>{share(in_all.lost)}</b>
         " that began in {chosen_time} would have heard a busy signal."
       </p>
       <small class="muted">
-        if when_busiest.made == 0 {
+        if when_busiest.lost.made == 0 {
           "No call began in the busiest hour."
         } else {
-          "In the busiest hour alone, it's {share(when_busiest)}."
+          "In the busiest hour alone, it's {share(when_busiest.lost)}."
         }
       </small>
     }
     if study.expected_growth.percent > 0 {
       <small class="muted">"The replay uses the recorded calls, and leaves growth out."</small>
     }
-    // A rush of short calls can fill every line in an hour that isn't the busiest.
-    if lines >= pool.lines and (in_all.exceed(study.target) or when_busiest.exceed(study.target)) {
+    // The warning speaks of the two counts beside it, so it leaves one day's rush to the caution.
+    // Fewer lines than are recommended are expected to miss the target.
+    if lines >= study.sized.pool.lines and (in_all.is_over_target or when_busiest.is_over_target) {
       <div class="alert warning">
         "That's over the {percent(study.target)} target. "
         if is_dated { "These calls" } else { "This day's calls" }
