@@ -1,5 +1,6 @@
 import ./calls { day }
-import ./helpers { at, call, header, march_1, on, reason_for }
+import ./file_helpers { header, reason_for }
+import ./helpers { at, call, march_1, on }
 import ./samples { Sample }
 
 test "what's written reads back" {

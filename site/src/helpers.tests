@@ -1,6 +1,5 @@
 import random
 import time { Date }
-import ./call_file { read_calls }
 import ./calls { Call, day, hour, minute }
 import ./chosen_time { ChosenTime }
 import ./days { Days }
@@ -65,12 +64,4 @@ pub fn random_bursts(edit rng: random.Rng, before_hour: Int) -> List<Call> {
 // The whole numbers that a sentence gives, in order.
 pub fn numbers_in(sentence: Str) -> List<Int> {
   sentence.replace(",", "").words().list().filter_map(word => word.to_int())
-}
-
-pub const header = "office,department,type,start,end\n"
-
-// Why a file is refused.
-pub fn reason_for(text: Str) -> Text {
-  _ = read_calls(text) catch error { return error.reason }
-  "It was read."
 }

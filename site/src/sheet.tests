@@ -1,7 +1,8 @@
 // These go through `read_calls`, since what matters is the calls that come out, or the row that's
 // named.
 import ./call_file { CallFile, read_calls, write_calls }
-import ./helpers { at, call, header, reason_for }
+import ./file_helpers { header, reason_for }
+import ./helpers { at, call }
 
 // A cell that looks empty.
 table Blank     | text: Str {
@@ -74,28 +75,38 @@ fn Saved.text(self, rows: [Text], at_end: [EmptyRow]) -> Text {
   mark + (rows + at_end.flat_map(cells => @empty(cells))).join(@ending.text)
 }
 
+// A sheet's calls are all in progress together, and only 500 may be.
+fn expect_its_calls(saved: Saved, at_end: [EmptyRow]) {
+  var file = CallFile {}
+  for row in saved.below_header {
+    match row {
+      :answered => file.calls.push(call(at(1), at(2), "a", "b", "c"))
+      :two_lines => file.calls.push(call(at(1), at(2), "a\nb", "b", "c"))
+      :unanswered => file.unanswered += 1
+      :empty(_) => continue
+    }
+  }
+
+  file.calls.push(call(at(1), at(2)))
+  text = saved.text(saved.rows("1:00,2:00"), at_end)
+  if file.calls.size > 500 {
+    expect reason_for(text) == "It has more than 500 calls in progress at once."
+  } else {
+    expect read_calls(text) == file
+  }
+}
+
 test "a sheet has the same calls however it's saved, and whatever empty rows it has" (
   saved: Saved,
   at_end: List<EmptyRow>,
 ) {
-  text = saved.text(saved.rows("1:00,2:00"), at_end)
-  calls = saved.below_header.filter(row => row is :answered | :two_lines).map(row => {
-    call(
-      at(1),
-      at(2),
-      office: if row == :answered { "a" } else { "a\nb" },
-      department: "b",
-      kind: "c",
-    )
-  }) + [call(at(1), at(2))]
+  expect_its_calls(saved, at_end)
+}
 
-  if calls.size > 500 {
-    expect reason_for(text) == "It has more than 500 calls in progress at once."
-    return
-  }
-
-  unanswered = saved.below_header.count(row => row == :unanswered)
-  expect read_calls(text) == CallFile { calls, unanswered }
+test "only a sheet's calls count toward the limit on calls at once" (saved: Saved) {
+  rows: List<Row> = [:answered, :empty([:space, :quoted]), :unanswered, :two_lines]
+  below_header = List.filled_by(each(999, 1000), n => rows[n % 4])
+  expect_its_calls(Saved { ..saved, below_header, repeats_empty_rows: false }, [])
 }
 
 test "a bad time's row is numbered as in a spreadsheet, whatever comes before it" (

@@ -1,6 +1,7 @@
 import ./call_file { read_calls }
 import ./calls { Call }
-import ./helpers { call, header }
+import ./file_helpers { header }
+import ./helpers { call }
 
 // Each row has the ways to write one letter. Outside Latin and Greek, a mark makes another letter.
 const alphabet: List<List<Text>> = [
