@@ -1,13 +1,12 @@
 // One hour of a replay, with a row for each line and a bar for each call.
-import fields
-import time { Date }
 import extra/data_table
 import widgets/dialog
 import ../calls { Call, hour }
 import ../replay { Outcome }
 import ../skyline { percent_of }
 import ../study
-import ../words { axis_clock, dated_clock, dated_hour, file_clock }
+import ../words { axis_clock, dated_clock, dated_hour }
+import ./call_table { CallTable, call_columns, call_row }
 
 pub view Switchboard(outcomes: List<Outcome>, lines: Int, start: Int) {
   var is_listing = false
@@ -77,67 +76,19 @@ fn describe(call: Call) -> Text {
   "{call.office}, {call.department}, {call.kind}, {start}–{end}"
 }
 
-// The times' columns sort by `start` and `end`, which are in the order of time.
-pub data Row {
-  id: Int,
-  office: Text,
-  department: Text,
-  kind: Text,
-  start: Text,
-  end: Text,
-  shown_start: Text,
-  shown_end: Text,
-  line: Text,
-}
-
-pub Row is fields.Fields
-
-fn row_of(id: Int, outcome: Outcome, first_date: Date?) -> Row {
-  call = outcome.call
-  Row {
-    id,
-    office: call.office,
-    department: call.department,
-    kind: call.kind,
-    start: file_clock(first_date, call.start),
-    end: file_clock(first_date, call.end),
-    shown_start: dated_clock(first_date, call.start),
-    shown_end: dated_clock(first_date, call.end),
-    line: if outcome.line is some(line) { "{line + 1}" } else { "Busy signal" },
-  }
+fn line_name(outcome: Outcome) -> Text {
+  if outcome.line is some(line) { "{line + 1}" } else { "Busy signal" }
 }
 
 // All that the drawing's tooltips say, for someone who has no mouse.
 view Listing(title: Text, outcomes: List<Outcome>, on.close) {
-  live rows = List.filled_by(outcomes.size, id => row_of(id, outcomes[id], study.first_date))
-  live columns = [
-    data_table.column("office", "Office"),
-    data_table.column("department", "Department"),
-    data_table.column("kind", "Type"),
-    data_table.column("start", "Start"),
-    data_table.column("end", "End"),
-    data_table.column("line", "Line"),
-  ]
+  live rows = List.filled_by(outcomes.size, id => call_row(id, outcomes[id].call, study.first_date, line_name(outcomes[id])))
+  live columns = call_columns(data_table.column("line", "Line"))
   live table = data_table.table(@rows, row => "{row.id}", @columns)
 
   <dialog.Dialog class="wide" aria-labelledby="listing-title" on.close={on.close()}>
     <h2 id="listing-title">{title}</h2>
-    <data_table.Table
-      table={@table}
-      label="Replayed calls"
-      empty="No call is drawn in this hour."
-      cards={false}
-      style.max-height="50vh"
-    >
-      view cell(row, field) {
-        match field {
-          "start" => "{row.shown_start}"
-          "end" => "{row.shown_end}"
-          else => "{@table.cell_text(row, field)}"
-        }
-      }
-    </data_table.Table>
-    <data_table.Footer table={@table}/>
+    <CallTable table={@table} label="Replayed calls" empty="No call is drawn in this hour."/>
     <footer><button on.click={on.close()}>"Close"</button></footer>
   </dialog.Dialog>
 }
