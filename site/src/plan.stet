@@ -91,6 +91,12 @@ pub fn Traffic.new(calls: [Call], filter: Filter, first_date: Date? = none) -> T
   }
 }
 
+// It's none if the filter leaves the office out.
+pub fn Traffic.timeline_of(self, office: Str) -> read Timeline? {
+  index = try @offices.find_where(it => it.name == office)
+  @offices[index].timeline
+}
+
 pub data Sizing { peak: Peak, busy: BusyHour, lines: Int }
 
 // All that a sizing says follows from these calls, and from nothing else. Its peak doesn't grow.

@@ -1,9 +1,9 @@
 // A row for each office, one for their total and one for the pool, and where the saving comes from.
 import fields
 import locale
-import extra/data_table { Query }
+import extra/data_table { Column, Query }
 import ../days { midnight_of }
-import ../plan { Sizing }
+import ../plan { OfficePlan, Sizing }
 import ../skyline { column_count, column_peaks, outline, percent_of }
 import ../study
 import ../timeline { Timeline }
@@ -13,69 +13,73 @@ import ./busy_hour { BusyHourText }
 type Usd = Decimal(2)
 type Price = Usd where 0 <= it <= 100_000, "Enter a price from 0 to 100,000."
 
-pub data Row {
-  name: Text,
-  is_pool: Bool = false,
-  is_total: Bool = false,
-  busy_start: Int = 0,
-  load: Int = 0,
-  peak: Int = 0,
-  lines: Int,
-  outline: Text = "",
-  height: Int = 0,
-}
+// What's shown of an office or of the pool. The outline is of the day on which its own busiest hour
+// starts, and `height` is that day's peak.
+pub data Figures { busy_start: Int, load: Int, peak: Int, lines: Int, outline: Text, height: Int }
 
+// Only the lines add up. Peaks don't, and nor do hours that came at different times.
+pub type Row = office(name: Text, figures: Figures) | total(lines: Int) | pool(figures: Figures)
+
+pub Figures is fields.Fields
 pub Row is fields.Fields
 
-fn row_for(name: Str, sizing: Sizing, timeline: Timeline, is_pool: Bool = false) -> Row {
-  // Each row draws the day on which its own busiest hour starts.
-  day_start = midnight_of(study.chosen_days.day_of(sizing.busy.start))
-  Row {
-    name,
-    is_pool,
+// An office may have the same name as the total or the pool.
+fn Row.id(self) -> Text {
+  match self {
+    :office(name, _) => "office {name}"
+    :total(_) => "total"
+    :pool(_) => "pool"
+  }
+}
+
+fn Row.height(self) -> Int? {
+  match self {
+    :office(_, figures) | :pool(figures) => figures.height
+    :total(_) => none
+  }
+}
+
+fn figures_of(sizing: Sizing, timeline: Timeline) -> Figures {
+  midnight = midnight_of(study.chosen_days.day_of(sizing.busy.start))
+  heights = column_peaks(timeline, study.day_hours, midnight).map(peak => peak.calls)
+  Figures {
     busy_start: sizing.busy.start,
     load: sizing.busy.load,
     peak: sizing.peak.calls,
     lines: sizing.lines,
-    outline: outline(column_peaks(timeline, study.day_hours, day_start).map(peak => peak.calls)),
-    height: timeline.peak(day_start, day_start + study.day_hours.end()).calls,
+    outline: outline(heights),
+    height: heights.max() else panic("a day has columns"),
   }
 }
 
-live office_rows = List.filled_by(
-  study.sized.offices.size,
-  index => row_for(
-    study.sized.offices[index].name,
-    study.sized.offices[index].sizing,
-    study.traffic.offices[index].timeline,
-  ),
-)
+fn office_row(office: OfficePlan) -> Row {
+  timeline = study.traffic.timeline_of(office.name) else panic("a plan has its traffic's offices")
+  :office(office.name, figures_of(office.sizing, timeline))
+}
 
-live rows = @office_rows + [
-  Row { name: "Separate total", is_total: true, lines: study.sized.separate_lines() },
-  row_for("One shared pool", study.sized.pool, study.traffic.pool, is_pool: true),
+live rows = study.sized.offices.map(office => office_row(office)) + [
+  Row.total(study.sized.separate_lines()),
+  Row.pool(figures_of(study.sized.pool, study.traffic.pool)),
 ]
 
-live tallest = max(1, @rows.map(row => row.height).max() else panic("the pool has a row"))
+live tallest = max(1, @rows.filter_map(row => row.height()).max() else panic("the pool has a row"))
+
+// Its cells are drawn below. Nothing sorts, so that the pool stays below the offices.
+fn drawn_column(field: Str, label: Str, numeric: Bool = true) -> Column {
+  data_table.column(field, label, sortable: false, numeric: numeric, has_data: false)
+}
 
 pub view Comparison() {
   live day_title = if study.first_date is none { "Its day" } else { "The day of its busiest hour" }
-
-  // Nothing sorts, so that the pool stays below the offices.
   live columns = [
-    data_table.column("name", "Office", sortable: false),
-    data_table.column("outline", @day_title, sortable: false),
-    data_table.column("busy_start", "Busiest hour", sortable: false),
-    data_table.column("load", "Erlangs", sortable: false),
-    data_table.column("peak", "Peak", sortable: false),
-    data_table.column("lines", "Lines", sortable: false),
+    drawn_column("name", "Office", numeric: false),
+    drawn_column("outline", @day_title, numeric: false),
+    drawn_column("busy_start", "Busiest hour"),
+    drawn_column("load", "Erlangs"),
+    drawn_column("peak", "Peak"),
+    drawn_column("lines", "Lines"),
   ]
-  live table = data_table.table(
-    @rows,
-    row => "{row.is_pool} {row.is_total} {row.name}",
-    @columns,
-    Query { page_size: 100 },
-  )
+  live table = data_table.table(@rows, row => row.id(), @columns, Query { page_size: 100 })
 
   <section class="panel comparison" aria-labelledby="comparison-title">
     <header>
@@ -88,10 +92,15 @@ pub view Comparison() {
     </header>
     <data_table.Table table={@table} label="Lines for each office, and for one pool" cards={false}>
       view cell(row, field) {
-        if row.is_total {
-          <TotalCell row={row} field={field}/>
-        } else {
-          <Cell row={row} field={field}/>
+        match row {
+          :office(name, figures) => <Cell name={name} figures={figures} field={field}/>
+          :total(lines) => <TotalCell lines={lines} field={field}/>
+          :pool(figures) => <Cell
+            name="One shared pool"
+            figures={figures}
+            field={field}
+            is_pool={true}
+          />
         }
       }
     </data_table.Table>
@@ -99,49 +108,48 @@ pub view Comparison() {
   </section>
 }
 
-// Only the lines add up. Peaks don't, and nor do hours that came at different times.
-view TotalCell(row: Row, field: Str) {
-  if field == "name" { <span class="total">{row.name}</span> }
-  if field == "lines" { <b>{row.lines}</b> }
+view TotalCell(lines: Int, field: Str) {
+  if field == "name" { <span class="total">"Separate total"</span> }
+  if field == "lines" { <b>{lines}</b> }
 }
 
-view Cell(row: Row, field: Str) {
+view Cell(name: Str, figures: Figures, field: Str, is_pool: Bool = false) {
   match field {
-    "name" => <span class="keyed office-{study.color_of(row.name)}" class.pool={row.is_pool}>
-      {row.name}
-    </span>
-    "outline" => <Sparkline row={row}/>
-    "busy_start" => if row.load > 0 {
-      <BusyHourText start={row.busy_start}/>
+    "name" => <span class="keyed office-{study.color_of(name)}" class.pool={is_pool}>{name}</span>
+    "outline" => <div
+      class="sparkline office-{study.color_of(name)}"
+      class.pool={is_pool}
+      aria-hidden="true"
+    >
+      <Sparkline figures={figures}/>
+    </div>
+    "busy_start" => if figures.load > 0 {
+      <BusyHourText start={figures.busy_start}/>
     } else {
       "None"
     }
-    "load" => "{erlangs(row.load)}"
-    "peak" => "{row.peak}"
-    else => <b>{row.lines}</b>
+    "load" => "{erlangs(figures.load)}"
+    "peak" => "{figures.peak}"
+    else => <b>{figures.lines}</b>
   }
 }
 
-view Sparkline(row: Row) {
-  <div
-    class="sparkline office-{study.color_of(row.name)}"
-    class.pool={row.is_pool}
-    aria-hidden="true"
+view Sparkline(figures: Figures) {
+  busy_time = study.chosen_days.time_of_day(figures.busy_start)
+
+  if figures.load > 0 {
+    <span
+      style.left="{percent_of(busy_time, study.day_hours.end())}%"
+      style.width="{percent_of(1, study.day_hours.to)}%"
+    ></span>
+  }
+  <svg
+    class="upright"
+    viewBox="0 0 {column_count(study.day_hours)} {@tallest}"
+    preserveAspectRatio="none"
   >
-    if row.load > 0 {
-      <span
-        style.left="{percent_of(study.chosen_days.time_of_day(row.busy_start), study.day_hours.end())}%"
-        style.width="{percent_of(1, study.day_hours.to)}%"
-      ></span>
-    }
-    <svg
-      class="upright"
-      viewBox="0 0 {column_count(study.day_hours)} {@tallest}"
-      preserveAspectRatio="none"
-    >
-      <path d={row.outline}/>
-    </svg>
-  </div>
+    <path d={figures.outline}/>
+  </svg>
 }
 
 view Saving() {

@@ -82,7 +82,10 @@ fn line_name(outcome: Outcome) -> Text {
 
 // All that the drawing's tooltips say, for someone who has no mouse.
 view Listing(title: Text, outcomes: List<Outcome>, on.close) {
-  live rows = List.filled_by(outcomes.size, id => call_row(id, outcomes[id].call, study.first_date, line_name(outcomes[id])))
+  live rows = List.filled_by(
+    outcomes.size,
+    id => call_row(id, outcomes[id].call, study.first_date, line_name(outcomes[id])),
+  )
   live columns = call_columns(data_table.column("line", "Line"))
   live table = data_table.table(@rows, row => "{row.id}", @columns)
 
