@@ -28,13 +28,25 @@ pub spec fn is_busiest(calls: [Call], growth: Growth, chosen: ChosenTime, busy: 
     }
 }
 
+// The part of a timeline's calls that growth applies to. If that's one office in a pool, its talk
+// comes from its own timeline.
+pub type Growing = every_call | no_call | one_office(read Timeline)
+
+pub spec fn Growing.among(self, calls: [Call]) -> [Call] {
+  match self {
+    :every_call => calls
+    :no_call => []
+    :one_office(timeline) => timeline.calls
+  }
+}
+
 pub fn busiest_hour(
   timeline: Timeline,
-  growing: Timeline,
+  growing: Growing,
   growth: Growth,
   chosen: ChosenTime,
 ) -> BusyHour {
-  proved require growing.calls == growing_calls(timeline.calls, growth)
+  proved require growing.among(timeline.calls) == growing_calls(timeline.calls, growth)
   claim is_busiest(timeline.calls, growth, chosen, result)
 
   (earliest, latest) = (chosen.first_hour() * 60, chosen.last_hour() * 60)
@@ -48,10 +60,15 @@ pub fn busiest_hour(
   busiest
 }
 
-fn hour_from(timeline: Timeline, growing: Timeline, percent: Percent, first: Int) -> BusyHour {
-  recorded = 100 * timeline.talk_in_minutes(first, first + 60)
-  added = percent * growing.talk_in_minutes(first, first + 60)
-  BusyHour { start: first * minute, load: recorded + added }
+fn hour_from(timeline: Timeline, growing: Growing, percent: Percent, first: Int) -> BusyHour {
+  talk = timeline.talk_in_minutes(first, first + 60)
+  growing_talk = match growing {
+    :every_call => talk
+    :no_call => 0
+    :one_office(office) => office.talk_in_minutes(first, first + 60)
+  }
+
+  BusyHour { start: first * minute, load: 100 * talk + percent * growing_talk }
 }
 
 // The start of sixty minutes of chosen time that have this second as near their middle as can be.

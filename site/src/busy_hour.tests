@@ -2,7 +2,7 @@ import ./helpers { at, call, days_without, on, one_day, until_midnight }
 import ./hours { whole_day }
 
 fn busiest_as_recorded(timeline: Timeline, chosen: ChosenTime) -> BusyHour {
-  busiest_hour(timeline, timeline, Growth {}, chosen)
+  busiest_hour(timeline, :every_call, Growth {}, chosen)
 }
 
 test "the busiest hour needn't start on the hour" {

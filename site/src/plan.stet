@@ -1,6 +1,6 @@
 // Sizes each office alone and all of them as one pool, so that the two can be compared.
 import time { Date }
-import ./busy_hour { BusyHour, busiest_hour, is_busiest, is_unbroken }
+import ./busy_hour { BusyHour, Growing, busiest_hour, is_busiest, is_unbroken }
 import ./calls { Call, hour, in_progress, minute, talk_time }
 import ./chosen_time { ChosenTime, is_chosen_hour, is_in_chosen_time }
 import ./days { count_days, is_day_count }
@@ -114,12 +114,12 @@ pub spec fn is_sized(
 
 fn size(
   timeline: Timeline,
-  growing: Timeline,
+  growing: Growing,
   growth: Growth,
   chosen: ChosenTime,
   target: Target,
 ) -> Sizing {
-  proved require growing.calls == growing_calls(timeline.calls, growth)
+  proved require growing.among(timeline.calls) == growing_calls(timeline.calls, growth)
   claim is_sized(timeline.calls, growth, chosen, target, result)
 
   busy = busiest_hour(timeline, growing, growth, chosen)
@@ -130,20 +130,21 @@ fn OfficeTraffic.size_alone(self, chosen: ChosenTime, target: Target, growth: Gr
   proved require every call in @timeline.calls { call.office == @name }
   claim is_sized(@timeline.calls, growth, chosen, target, result)
 
-  if growth.applies_to(@name) { return size(@timeline, @timeline, growth, chosen, target) }
-  size(@timeline, Timeline([]), growth, chosen, target)
+  growing: Growing = if growth.applies_to(@name) { :every_call } else { :no_call }
+  size(@timeline, growing, growth, chosen, target)
 }
 
 // One office's growth can move the pool's busiest hour, so that's searched for afresh.
 pub fn Traffic.size_pool(self, chosen: ChosenTime, target: Target, growth: Growth) -> Sizing {
   claim is_sized(@selection.calls(), growth, chosen, target, result)
 
-  name = growth.office else return size(@pool, @pool, growth, chosen, target)
-  if @offices.find_where(office => office.name == name) is some(index) {
-    return size(@pool, @offices[index].timeline, growth, chosen, target)
-  }
+  size(@pool, @growing_part(growth), growth, chosen, target)
+}
 
-  size(@pool, Timeline([]), growth, chosen, target)
+// Nothing grows if the filter leaves the growing office out.
+fn Traffic.growing_part(self, growth: Growth) -> Growing {
+  name = growth.office else return :every_call
+  if @timeline_of(name) is some(timeline) { :one_office(timeline) } else { :no_call }
 }
 
 pub data OfficePlan { key name: Text, sizing: Sizing }
