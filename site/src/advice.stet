@@ -11,51 +11,51 @@ import ./rush { Rush, find_rush, spares_every_day }
 import ./spellings { is_not_given }
 import ./words { dated_clock, dated_hour, day_name, erlangs, percent, period, share, short_date }
 
-pub fn headline(sized: Plan) -> Text {
-  if not sized.has_calls() { return "No calls, so no lines" }
-  if sized.saved_lines() == 0 { return "Rent {sized.pool.lines.with_noun("line")}" }
-  "Rent {sized.pool.lines.with_noun("shared line")} instead of {sized.separate_lines()}"
+pub fn headline(plan: Plan) -> Text {
+  if not plan.has_calls() { return "No calls, so no lines" }
+  if plan.saved_lines() == 0 { return "Rent {plan.pool.lines.with_noun("line")}" }
+  "Rent {plan.pool.lines.with_noun("shared line")} instead of {plan.separate_lines()}"
 }
 
-pub fn allowance(sized: Plan) -> Text? {
-  if sized.growth.percent == 0 { return none }
-  allowed = "Allows for {sized.growth.percent}% growth"
-  office = sized.growth.office else return allowed
-  if sized.selection.filter.allows(:office, office) { return "{allowed} in {office}" }
+pub fn allowance(plan: Plan) -> Text? {
+  if plan.growth.percent == 0 { return none }
+  allowed = "Allows for {plan.growth.percent}% growth"
+  office = plan.growth.office else return allowed
+  if plan.selection.filter.allows(:office, office) { return "{allowed} in {office}" }
   "{allowed} in {office}, which the filter leaves out"
 }
 
 // Says why the recommendation is enough, and why one line fewer isn't.
-pub fn reason(sized: Plan) -> Text {
-  pool = sized.pool
+pub fn reason(plan: Plan) -> Text {
+  pool = plan.pool
   if pool.lines == 0 {
-    more = if sized.chosen.days.are_all_chosen() { "hours" } else { "days or hours" }
+    more = if plan.chosen.days.are_all_chosen() { "hours" } else { "days or hours" }
     return "No call matches this selection. Clear a filter, or choose more {more}."
   }
 
   chance = percent(busy_chance(pool.busy.load, pool.lines))
   with_fewer = percent(busy_chance(pool.busy.load, pool.lines - 1))
   "In the busiest hour, Erlang B gives a {chance} chance of a busy signal. "
-    + "One line fewer makes that {with_fewer}, which misses the {percent(sized.target)} target."
+    + "One line fewer makes that {with_fewer}, which misses the {percent(plan.target)} target."
 }
 
 // `lines` is the number that it names beside the recommendation, if there is one.
 pub data Caution { text: Text, lines: Int? = none }
 
 // What the customer should know before acting on the headline.
-pub fn cautions(traffic: Traffic, sized: Plan, demand: Demand) -> List<Caution> {
+pub fn cautions(traffic: Traffic, plan: Plan, demand: Demand) -> List<Caution> {
   // However quiet the other days are, a bad one gets a caution, which names lines that would do.
-  claim if not spares_every_day(demand, sized, sized.pool.lines) {
+  claim if not spares_every_day(demand, plan, plan.pool.lines) {
     any caution in result {
-      caution.lines is some(lines) and spares_every_day(demand, sized, lines)
+      caution.lines is some(lines) and spares_every_day(demand, plan, lines)
     }
   }
 
-  counted = demand.calls.filter(call => sized.chosen.overlaps(call))
+  counted = demand.calls.filter(call => plan.chosen.overlaps(call))
   var found = List<Caution>()
-  if days_caution(traffic, sized) is some(caution) { found.push(caution) }
-  if find_rush(demand, sized) is some(rush) {
-    found.push(Caution { text: rush_caution(sized, rush), lines: rush.enough_lines })
+  if days_caution(traffic, plan) is some(caution) { found.push(caution) }
+  if find_rush(demand, plan) is some(rush) {
+    found.push(Caution { text: rush_caution(plan, rush), lines: rush.enough_lines })
   }
 
   if office_caution(counted) is some(text) { found.push(Caution { text }) }
@@ -63,16 +63,16 @@ pub fn cautions(traffic: Traffic, sized: Plan, demand: Demand) -> List<Caution> 
   found
 }
 
-fn days_caution(traffic: Traffic, sized: Plan) -> Caution? {
-  first_date = try sized.selection.first_date
-  all_days = try more_for_all_days(traffic, sized)
-  busiest_day = sized.chosen.days.day_of(all_days.busy.start)
+fn days_caution(traffic: Traffic, plan: Plan) -> Caution? {
+  first_date = try plan.selection.first_date
+  all_days = try more_for_all_days(traffic, plan)
+  busiest_day = plan.chosen.days.day_of(all_days.busy.start)
   text = "With no day left out, it would take {all_days.lines.with_noun("line")}, "
     + "for a busiest hour that starts on {day_name(first_date, busiest_day)}."
   Caution { text, lines: all_days.lines }
 }
 
-fn rush_caution(sized: Plan, rush: Rush) -> Text {
+fn rush_caution(plan: Plan, rush: Rush) -> Text {
   (when_busiest, in_all) = (rush.judgment.when_busiest, rush.judgment.in_all)
   var counts = List<Text>()
   if when_busiest.is_over_target {
@@ -80,13 +80,13 @@ fn rush_caution(sized: Plan, rush: Rush) -> Text {
   }
 
   if in_all.is_over_target {
-    counts.push("{share(in_all.lost)} {name_of_chosen_time(sized)}")
+    counts.push("{share(in_all.lost)} {name_of_chosen_time(plan)}")
   }
 
   // A day that's chosen alone has just been counted, as the chosen time.
-  if sized.chosen.days.chosen.count(it => it) > 1
+  if plan.chosen.days.chosen.count(it => it) > 1
       and rush.judgment.worst_day is some(worst)
-      and sized.selection.first_date is some(first_date) {
+      and plan.selection.first_date is some(first_date) {
     counts.push("{share(worst.lost)} on {day_name(first_date, worst.index)}")
   }
 
@@ -96,14 +96,14 @@ fn rush_caution(sized: Plan, rush: Rush) -> Text {
     counts.join(" and ")
   }
 
-  caveat = if sized.growth.percent > 0 { " This leaves growth out." } else { "" }
-  "There was a rush. On {sized.pool.lines.with_noun("line")}, {listed} would have "
+  caveat = if plan.growth.percent > 0 { " This leaves growth out." } else { "" }
+  "There was a rush. On {plan.pool.lines.with_noun("line")}, {listed} would have "
     + "heard a busy signal. {rush.enough_lines.with_noun("line")} would have met the target.{caveat}"
 }
 
-fn name_of_chosen_time(sized: Plan) -> Str {
-  if sized.selection.first_date is not none { return "in the chosen time" }
-  if is_all_day(sized) { "all day" } else { "in the chosen hours" }
+fn name_of_chosen_time(plan: Plan) -> Str {
+  if plan.selection.first_date is not none { return "in the chosen time" }
+  if is_all_day(plan) { "all day" } else { "in the chosen hours" }
 }
 
 fn office_caution(counted: [Call]) -> Text? {
@@ -125,20 +125,20 @@ fn length_caution(counted: [Call]) -> Text? {
   }
 }
 
-fn is_all_day(sized: Plan) -> Bool { sized.chosen.hours == sized.selection.day_hours() }
+fn is_all_day(plan: Plan) -> Bool { plan.chosen.hours == plan.selection.day_hours() }
 
 // Names the calls that a recommendation is for, so that it isn't taken to cover them all.
-pub fn scope(sized: Plan) -> Text {
-  (picked, chosen) = (sized.selection.filter, sized.chosen.hours)
+pub fn scope(plan: Plan) -> Text {
+  (picked, chosen) = (plan.selection.filter, plan.chosen.hours)
   var parts = List<Text>()
   for facet in Facet.all {
     names = picked.picks.filter(pick => pick.facet == facet).map(pick => pick.name)
     if not names.is_empty() { parts.push(names.join(", ")) }
   }
 
-  if not is_all_day(sized) { parts.push(period(chosen.start(), chosen.end())) }
-  if sized.selection.first_date is some(first_date) and not sized.chosen.days.are_all_chosen() {
-    parts.push(some_days(first_date, sized.chosen.days))
+  if not is_all_day(plan) { parts.push(period(chosen.start(), chosen.end())) }
+  if plan.selection.first_date is some(first_date) and not plan.chosen.days.are_all_chosen() {
+    parts.push(some_days(first_date, plan.chosen.days))
   }
 
   if parts.is_empty() { "All calls, all day" } else { "Only {parts.join(" · ")}" }
@@ -151,8 +151,8 @@ fn some_days(first_date: Date, days: Days) -> Text {
 }
 
 // Which dates the records cover, and which are left out. Undated records have neither.
-pub fn coverage(sized: Plan) -> Text? {
-  (first_date, days) = (try sized.selection.first_date, sized.chosen.days)
+pub fn coverage(plan: Plan) -> Text? {
+  (first_date, days) = (try plan.selection.first_date, plan.chosen.days)
   covered = "The records cover {date_range(first_date, 0, days.count() - 1, "%a %-d %b %Y")}."
   if days.are_all_chosen() { return "{covered} No day is left out." }
 
@@ -174,19 +174,19 @@ fn date_range(first_date: Date, from: Int, through: Int, pattern: Str) -> Text {
 }
 
 // The whole recommendation as plain text, to paste into a message.
-pub fn letter(subject: Str, sized: Plan, shown_cautions: [Text]) -> Text {
-  first_date = sized.selection.first_date
-  var lines: List<Text> = [subject, "{headline(sized)}."]
-  if allowance(sized) is some(allowed) { lines.push("{allowed}.") }
-  lines.push(reason(sized))
+pub fn letter(subject: Str, plan: Plan, shown_cautions: [Text]) -> Text {
+  first_date = plan.selection.first_date
+  var lines: List<Text> = [subject, "{headline(plan)}."]
+  if allowance(plan) is some(allowed) { lines.push("{allowed}.") }
+  lines.push(reason(plan))
   lines.extend(shown_cautions)
   lines.push("")
-  if coverage(sized) is some(dates) { lines.push(dates) }
-  for office in sized.offices {
+  if coverage(plan) is some(dates) { lines.push(dates) }
+  for office in plan.offices {
     lines.push("{office.name} alone: {summary(office.sizing, first_date)}")
   }
 
-  lines.push("One shared pool: {summary(sized.pool, first_date)}")
+  lines.push("One shared pool: {summary(plan.pool, first_date)}")
   lines.join("\n")
 }
 

@@ -35,7 +35,7 @@ view Page() {
       // The key drops the readout, whose time may not be in another day.
       <DayChart key={study.day_hours.to}/>
       <Comparison/>
-      if study.sized.has_calls() { <Trial pool={study.sized.pool}/> }
+      if study.plan.has_calls() { <Trial pool={study.plan.pool}/> }
       <Method/>
     </main>
     <toasts.ToastList/>

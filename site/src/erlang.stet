@@ -148,7 +148,7 @@ fn lines_by_bounds(load: Int, target: Target) -> Int? {
 }
 
 // Lines that meet a target have the time to carry all the load but the target's share of it.
-pub proof fn the_talk_fits(load: Size, lines: Size, target: Target) {
+pub proof fn the_load_fits(load: Size, lines: Size, target: Target) {
   claim if meets(load, lines, target) { load * (certain - target) <= lines * one_erlang * certain }
 }
 
@@ -159,12 +159,12 @@ pub proof fn another_line_never_hurts(load: Size, lines: Size, target: Target) {
   denominator_outgrows_numerator(load, lines)
 }
 
-// Lines that meet a target for some traffic meet it for less.
-pub proof fn less_talk_never_hurts(less: Int, load: Int, lines: Int, target: Target) {
+// Lines that meet a target for some load meet it for less.
+pub proof fn less_load_never_hurts(less: Int, load: Int, lines: Int, target: Target) {
   require 0 <= less <= load and lines >= 0
   claim if meets(load, lines, target) { meets(less, lines, target) }
 
-  chance_grows_with_talk(less, load, lines)
+  chance_grows_with_load(less, load, lines)
   fractions_chain(
     numerator(less, lines),
     denominator(less, lines),

@@ -1,7 +1,7 @@
 // What the pool would need if other days were chosen.
 import ./chosen_time { ChosenTime }
 import ./days { Days }
-import ./erlang { Target, less_talk_never_hurts }
+import ./erlang { Target, less_load_never_hurts }
 import ./growth { Growth }
 import ./hours { Hours }
 import ./plan { Plan, Sizing, Traffic, is_sized }
@@ -100,5 +100,5 @@ proof fn fewer_days_need_no_more(plan: Plan, fewer: ChosenTime, sizing: Sizing) 
   require is_sized(plan.selection.calls(), plan.growth, fewer, plan.target, sizing)
   claim sizing.lines <= plan.pool.lines
 
-  less_talk_never_hurts(sizing.busy.load, plan.pool.busy.load, plan.pool.lines, plan.target)
+  less_load_never_hurts(sizing.busy.load, plan.pool.busy.load, plan.pool.lines, plan.target)
 }

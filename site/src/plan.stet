@@ -5,7 +5,7 @@ import ./calls { Call, hour, in_progress, minute, talk_time }
 import ./chosen_time { ChosenTime, is_chosen_hour, is_in_chosen_time }
 import ./days { count_days, is_day_count }
 import ./erlang {
-  Target, is_fewest, less_talk_never_hurts, lines_needed, meets, sharing_never_hurts,
+  Target, is_fewest, less_load_never_hurts, lines_needed, meets, sharing_never_hurts,
 }
 import ./filter { Facet, Filter, is_selected }
 import ./growth {
@@ -214,7 +214,7 @@ pub fn Plan.separate_lines(self) -> Int {
 
   proof separate_lines_suffice(@offices, @target)
   proof the_pool_is_no_busier(self)
-  proof less_talk_never_hurts(
+  proof less_load_never_hurts(
     @pool.busy.load,
     load_at_once(@offices),
     @offices.sum(office => office.sizing.lines),
@@ -254,7 +254,7 @@ pub fn Plan.split_saving(self) -> Split {
 
   at_once = lines_needed(@offices.sum(office => office.sizing.busy.load), @target)
   proof the_pool_is_no_busier(self)
-  proof less_talk_never_hurts(@pool.busy.load, load_at_once(@offices), at_once, @target)
+  proof less_load_never_hurts(@pool.busy.load, load_at_once(@offices), at_once, @target)
   proof separate_lines_suffice(@offices, @target)
   Split { by_timing: at_once - @pool.lines, by_size: @separate_lines() - at_once }
 }
@@ -269,7 +269,7 @@ pub proof fn more_growth_never_lowers_the_lines(before: Plan, after: Plan) {
   (calls, start) = (after.selection.calls(), before.pool.busy.start)
   more_growth_is_more_load(calls, before.growth, after.growth, start)
   no_hour_is_busier(calls, after.growth, after.chosen, after.pool.busy, start / minute)
-  less_talk_never_hurts(before.pool.busy.load, after.pool.busy.load, after.pool.lines, after.target)
+  less_load_never_hurts(before.pool.busy.load, after.pool.busy.load, after.pool.lines, after.target)
 }
 
 // The calls may be the pool's or an office's. `recorded` is their sizing with no growth.

@@ -49,15 +49,15 @@ pub live chosen = ChosenTime { days: @chosen_days, hours: brush.chosen }
 pub live in_chosen_time = @records.filter(call => @chosen.overlaps(call))
 pub live traffic = Traffic(@records, @picked, @first_date)
 pub live day_hours = @traffic.day_hours
-pub live sized = @traffic.plan(@chosen, @target, @expected_growth)
+pub live plan = @traffic.plan(@chosen, @target, @expected_growth)
 pub live demand = Demand(@traffic.pool.calls)
 
 // The page, the copied advice and the lines to try all take this one list, so they can't disagree.
-pub live cautions = advice.cautions(@traffic, @sized, @demand)
+pub live cautions = advice.cautions(@traffic, @plan, @demand)
 
 // The chart follows the busiest hour until a date is picked, but never changes date under a drag.
 pub live shown_day =
-  (@looked_at else brush.dragged_day_index) else @chosen_days.day_of(@sized.pool.busy.start)
+  (@looked_at else brush.dragged_day_index) else @chosen_days.day_of(@plan.pool.busy.start)
 
 pub live office_names = Facet.office.names_in(@records)
 
@@ -66,26 +66,26 @@ pub live office_names = Facet.office.names_in(@records)
 // growth.
 tested claim match @sample {
   some(open) => @customer == open.title
-    and @sized.selection.records == open.calls()
-    and @sized.selection.first_date == open.first_date()
+    and @plan.selection.records == open.calls()
+    and @plan.selection.first_date == open.first_date()
   none => @upload is some(file)
     and @customer == file.name
-    and @sized.selection.records == file.calls
-    and @sized.selection.first_date == file.first_date
+    and @plan.selection.records == file.calls
+    and @plan.selection.first_date == file.first_date
 }
 
-tested claim @sized.selection.filter == @picked
-tested claim @sized.chosen.hours == brush.chosen
-tested claim @sized.chosen.days == @chosen_days and @chosen_days.count() == @traffic.day_count
-tested claim @sized.target == @target
-tested claim @sized.growth == @expected_growth
+tested claim @plan.selection.filter == @picked
+tested claim @plan.chosen.hours == brush.chosen
+tested claim @plan.chosen.days == @chosen_days and @chosen_days.count() == @traffic.day_count
+tested claim @plan.target == @target
+tested claim @plan.growth == @expected_growth
 
 // The chosen hours never lie outside the present customer's day, nor the chart outside their days.
 tested claim brush.chosen.to <= @day_hours.to
 tested claim 0 <= @shown_day < @traffic.day_count
 
 // The chart, the replay and the cautions are of the same calls as the plan.
-tested claim @traffic.selection == @sized.selection
+tested claim @traffic.selection == @plan.selection
 tested claim @demand.calls == @traffic.pool.calls
 
 // No call is hidden by a pick that has no bar to click.

@@ -43,13 +43,13 @@ proof fn fractions_chain(top: Int, bottom: Int, next_top: Int, next_bottom: Int,
   claim if next_top * certain <= next_bottom * target { top * certain <= bottom * target }
 }
 
-proof fn chance_grows_with_talk(less: Int, load: Int, lines: Int) {
+proof fn chance_grows_with_load(less: Int, load: Int, lines: Int) {
   require 0 <= less <= load and lines >= 0
   claim numerator(less, lines) * denominator(load, lines)
     <= numerator(load, lines) * denominator(less, lines)
 
   if lines > 0 {
-    chance_grows_with_talk(less, load, lines - 1)
+    chance_grows_with_load(less, load, lines - 1)
     prove numerator(less, lines) * denominator(load, lines - 1)
       <= numerator(load, lines) * denominator(less, lines - 1)
   }

@@ -65,7 +65,7 @@ proof fn load_adds_up(calls: [Call], growth: Growth, offices: [OfficePlan], from
   }
 }
 
-// In the pool's busiest hour, no office has more talk than in its own.
+// In the pool's busiest hour, no office has more load than in its own.
 proof fn the_pool_is_no_busier(plan: Plan) {
   claim plan.pool.busy.load <= load_at_once(plan.offices)
   claim if every office in plan.offices { office.sizing.busy.start == plan.pool.busy.start } {
@@ -108,10 +108,10 @@ proof fn an_office_needs_no_more(plan: Plan, office: OfficePlan) {
 
   (calls, busy) = (plan.selection.calls(), office.sizing.busy)
 
-  // The pool has at least the office's talk in that hour, and no less in its own busiest.
+  // The pool has at least the office's load in that hour, and no less in its own busiest.
   no_hour_is_busier(calls, plan.growth, plan.chosen, plan.pool.busy, busy.start / minute)
   an_office_has_no_more_load(calls, plan.growth, office.name, busy.start)
-  less_talk_never_hurts(busy.load, plan.pool.busy.load, plan.pool.lines, plan.target)
+  less_load_never_hurts(busy.load, plan.pool.busy.load, plan.pool.lines, plan.target)
 }
 
 proof fn a_call_needs_a_line(

@@ -57,9 +57,9 @@ fn office_row(office: OfficePlan) -> Row {
   :office(office.name, figures_of(office.sizing, timeline))
 }
 
-live rows = study.sized.offices.map(office => office_row(office)) + [
-  Row.total(study.sized.separate_lines()),
-  Row.pool(figures_of(study.sized.pool, study.traffic.pool)),
+live rows = study.plan.offices.map(office => office_row(office)) + [
+  Row.total(study.plan.separate_lines()),
+  Row.pool(figures_of(study.plan.pool, study.traffic.pool)),
 ]
 
 live tallest = max(1, @rows.filter_map(row => row.height()).max() else panic("the pool has a row"))
@@ -155,8 +155,8 @@ view Sparkline(figures: Figures) {
 view Saving() {
   var price: Price? = 25
 
-  live saved = study.sized.saved_lines()
-  live split = study.sized.split_saving()
+  live saved = study.plan.saved_lines()
+  live split = study.plan.split_saving()
 
   <dl class="figures saving">
     <div>

@@ -59,7 +59,7 @@ pub view DayChart() {
       <Axes top={@top}/>
       <Layers stack={@stack} top={@top}/>
       <Shades/>
-      if study.sized.has_calls() { <Findings top={@top}/> }
+      if study.plan.has_calls() { <Findings top={@top}/> }
       // This slider isn't seen. It lets the keys move the readout as the pointer does.
       <input
         type="range"
@@ -161,7 +161,7 @@ view Layers(stack: List<Column>, top: Int) {
 }
 
 view Findings(top: Int) {
-  (pool, width) = (study.sized.pool, study.day_hours.end())
+  (pool, width) = (study.plan.pool, study.day_hours.end())
 
   // Some or all of the busiest hour may be on another date, and so may the peak.
   (from, to) = (max(pool.busy.start - @day_start, 0), min(pool.busy.end() - @day_start, width))

@@ -24,7 +24,7 @@ view RecordsDialog(on.close) {
   <dialog.Dialog class="wide" aria-labelledby="records-title" on.close={on.close()}>
     <h2 id="records-title">"Call records"</h2>
     <div class="row">
-      <span class="muted">{scope(study.sized)}</span>
+      <span class="muted">{scope(study.plan)}</span>
       <div class="end"><data_table.Search table={@table}/></div>
     </div>
     <CallTable table={@table} label="Call records" empty="No call matches this selection."/>

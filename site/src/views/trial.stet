@@ -120,7 +120,7 @@ view Outcomes(lines: Int) {
   hours = period(study.chosen.hours.start(), study.chosen.hours.end())
   is_dated = study.first_date is not none
   chosen_time = if is_dated { "{hours} on a chosen day" } else { hours }
-  judgment = judge(study.demand, study.sized, lines)
+  judgment = judge(study.demand, study.plan, lines)
   (in_all, when_busiest) = (judgment.in_all, judgment.when_busiest)
 
   <div>
@@ -145,7 +145,7 @@ view Outcomes(lines: Int) {
     }
     // The warning speaks of the two counts beside it, so it leaves one day's rush to the caution.
     // Fewer lines than are recommended are expected to miss the target.
-    if lines >= study.sized.pool.lines and (in_all.is_over_target or when_busiest.is_over_target) {
+    if lines >= study.plan.pool.lines and (in_all.is_over_target or when_busiest.is_over_target) {
       <div class="alert warning">
         "That's over the {percent(study.target)} target. "
         if is_dated { "These calls" } else { "This day's calls" }

@@ -13,7 +13,7 @@ import ./growth_choice { GrowthChoice }
 
 const targets: List<Target> = [10, 50, 100, 200, 500, 1000]
 
-live subject = "{study.customer} · {scope(study.sized)}"
+live subject = "{study.customer} · {scope(study.plan)}"
 live cautions = study.cautions.map(caution => caution.text)
 
 pub view Verdict() {
@@ -41,9 +41,9 @@ pub view Verdict() {
     </div>
     <header>
       <hgroup>
-        <h2 aria-live="polite">{headline(study.sized)}</h2>
-        <div class="allowance" aria-live="polite">{allowance(study.sized) else ""}</div>
-        <p>{reason(study.sized)}</p>
+        <h2 aria-live="polite">{headline(study.plan)}</h2>
+        <div class="allowance" aria-live="polite">{allowance(study.plan) else ""}</div>
+        <p>{reason(study.plan)}</p>
       </hgroup>
       <ul class="cautions" aria-label="Cautions" aria-live="polite">
         for caution in @cautions { <li>{caution}</li> }
@@ -54,10 +54,10 @@ pub view Verdict() {
       </div>
     </header>
     <div class="evidence">
-      <LineBars sized={study.sized}/>
-      <Figures pool={study.sized.pool}/>
+      <LineBars plan={study.plan}/>
+      <Figures pool={study.plan.pool}/>
     </div>
-    if coverage(study.sized) is some(dates) { <div class="coverage muted">{dates}</div> }
+    if coverage(study.plan) is some(dates) { <div class="coverage muted">{dates}</div> }
   </section>
 }
 
@@ -75,20 +75,20 @@ view TargetChoice() {
 }
 
 // Draws a mark for each line. Both rows have as many marks, since the saved lines are outlined.
-view LineBars(sized: Plan) {
-  <div class="line-bars" class.crowded={sized.separate_lines() > 130}>
+view LineBars(plan: Plan) {
+  <div class="line-bars" class.crowded={plan.separate_lines() > 130}>
     <span>"Separate offices"</span>
-    <b>{sized.separate_lines().with_noun("line")}</b>
+    <b>{plan.separate_lines().with_noun("line")}</b>
     <div class="marks">
-      for office in sized.offices {
+      for office in plan.offices {
         for _ in 0..office.sizing.lines { <i class="office-{study.color_of(office.name)}"></i> }
       }
     </div>
     <span>"One shared pool"</span>
-    <b>"{sized.pool.lines.with_noun("line")}, {sized.saved_lines()} saved"</b>
+    <b>"{plan.pool.lines.with_noun("line")}, {plan.saved_lines()} saved"</b>
     <div class="marks">
-      for _ in 0..sized.pool.lines { <i class="shared"></i> }
-      for _ in 0..sized.saved_lines() { <i class="saved"></i> }
+      for _ in 0..plan.pool.lines { <i class="shared"></i> }
+      for _ in 0..plan.saved_lines() { <i class="saved"></i> }
     </div>
   </div>
 }
@@ -133,7 +133,7 @@ pub view CopyButton() {
 action copy_advice() {
   skip if running
 
-  if await Clipboard.write(letter(@subject, study.sized, @cautions)) {
+  if await Clipboard.write(letter(@subject, study.plan, @cautions)) {
     toasts.show("Copied, ready to paste into a message.", kind: :success)
   } else {
     toasts.show("This browser wouldn't copy it.", kind: :error)
