@@ -84,7 +84,7 @@ fn rush_caution(plan: Plan, rush: Rush) -> Text {
   }
 
   // A day that's chosen alone has just been counted, as the chosen time.
-  if plan.chosen.days.chosen.count(it => it) > 1
+  if plan.chosen.days.is_chosen.count(it => it) > 1
       and rush.judgment.worst_day is some(worst)
       and plan.selection.first_date is some(first_date) {
     counts.push("{share(worst.lost)} on {day_name(first_date, worst.index)}")
@@ -129,14 +129,14 @@ fn is_all_day(plan: Plan) -> Bool { plan.chosen.hours == plan.selection.day_hour
 
 // Names the calls that a recommendation is for, so that it isn't taken to cover them all.
 pub fn scope(plan: Plan) -> Text {
-  (picked, chosen) = (plan.selection.filter, plan.chosen.hours)
+  (picked, hours) = (plan.selection.filter, plan.chosen.hours)
   var parts = List<Text>()
   for facet in Facet.all {
     names = picked.picks.filter(pick => pick.facet == facet).map(pick => pick.name)
     if not names.is_empty() { parts.push(names.join(", ")) }
   }
 
-  if not is_all_day(plan) { parts.push(period(chosen.start(), chosen.end())) }
+  if not is_all_day(plan) { parts.push(period(hours.start(), hours.end())) }
   if plan.selection.first_date is some(first_date) and not plan.chosen.days.are_all_chosen() {
     parts.push(some_days(first_date, plan.chosen.days))
   }
@@ -145,8 +145,8 @@ pub fn scope(plan: Plan) -> Text {
 }
 
 fn some_days(first_date: Date, days: Days) -> Text {
-  count = days.chosen.count(it => it)
-  if count == 1 and days.chosen.find(true) is some(only) { return day_name(first_date, only) }
+  count = days.is_chosen.count(it => it)
+  if count == 1 and days.is_chosen.find(true) is some(only) { return day_name(first_date, only) }
   "{count} of {days.count()} days"
 }
 
@@ -157,10 +157,10 @@ pub fn coverage(plan: Plan) -> Text? {
   if days.are_all_chosen() { return "{covered} No day is left out." }
 
   var left_out = List<Text>(), from = 0
-  for index, is_chosen in days.chosen {
+  for index, is_chosen in days.is_chosen {
     if is_chosen {
       from = index + 1
-    } else if index + 1 == days.count() or days.chosen[index + 1] {
+    } else if index + 1 == days.count() or days.is_chosen[index + 1] {
       left_out.push(date_range(first_date, from, index, short_date))
     }
   }

@@ -15,8 +15,8 @@ data Drag {
 var ends = Range { low: 0, high: study.day_hours.to - 1 }
 var drag: Drag? = none
 
-pub live chosen = Hours.spanning(@ends.low, @ends.high)
-pub live is_whole_day = @chosen == study.day_hours
+pub live chosen_hours = Hours.spanning(@ends.low, @ends.high)
+pub live is_whole_day = @chosen_hours == study.day_hours
 pub live is_dragging = @drag is not none
 pub live dragged_day_index = @drag?.day_index
 
@@ -30,7 +30,7 @@ pub fn clear() {
 // Nothing is chosen yet, since a finger that lands on the chart may only be scrolling the page.
 pub fn begin(anchor: HourOfDay, pointer: Int) {
   cancel()
-  @drag = Drag { pointer, anchor, before: @chosen, day_index: study.shown_day }
+  @drag = Drag { pointer, anchor, before: @chosen_hours, day_index: study.shown_day }
 }
 
 pub fn extend(reached: HourOfDay, pointer: Int) {

@@ -5,10 +5,10 @@ import ./days { Days }
 import ./hours { Hours }
 
 // Only a day that has no other after it can run on past 24:00.
-pub data ChosenTime { days: Days, hours: Hours } where days.chosen.size == 1 or hours.to <= 24
+pub data ChosenTime { days: Days, hours: Hours } where days.is_chosen.size == 1 or hours.to <= 24
 
 pub spec fn is_chosen_hour(chosen: ChosenTime, at: Int) -> Bool {
-  any index, is_chosen in chosen.days.chosen {
+  any index, is_chosen in chosen.days.is_chosen {
     is_chosen and chosen.hours.from <= at - index * 24 < chosen.hours.to
   }
 }
@@ -18,7 +18,7 @@ pub fn ChosenTime.has_hour(self, at: Int) -> Bool {
 
   if at < 0 { return false }
   index = @days.day_of(at * hour)
-  @days.chosen[index] and @hours.from <= at - index * 24 < @hours.to
+  @days.is_chosen[index] and @hours.from <= at - index * 24 < @hours.to
 }
 
 pub fn ChosenTime.first_hour(self) -> Int {
@@ -27,7 +27,7 @@ pub fn ChosenTime.first_hour(self) -> Int {
     if is_chosen_hour(self, at) { result <= at }
   }
 
-  (@days.chosen.find(true) else panic("at least one day is chosen")) * 24 + @hours.from
+  (@days.is_chosen.find(true) else panic("at least one day is chosen")) * 24 + @hours.from
 }
 
 pub fn ChosenTime.last_hour(self) -> Int {
@@ -35,7 +35,7 @@ pub fn ChosenTime.last_hour(self) -> Int {
     if is_chosen_hour(self, at) { at <= result }
   }
 
-  (@days.chosen.find_last_where(it => it) else panic("at least one day is chosen")) * 24
+  (@days.is_chosen.find_last_where(it => it) else panic("at least one day is chosen")) * 24
     + @hours.to
     - 1
 }

@@ -64,9 +64,9 @@ fn with_all_days(chosen: ChosenTime) -> ChosenTime {
 // The two have the same hours, and the first has no day that the second leaves out.
 pub spec fn has_no_more_days(fewer: ChosenTime, more: ChosenTime) -> Bool {
   fewer.hours == more.hours
-    and fewer.days.chosen.size == more.days.chosen.size
-    and every index, is_chosen in fewer.days.chosen {
-      if is_chosen { more.days.chosen[index] }
+    and fewer.days.is_chosen.size == more.days.is_chosen.size
+    and every index, is_chosen in fewer.days.is_chosen {
+      if is_chosen { more.days.is_chosen[index] }
     }
 }
 
@@ -80,8 +80,8 @@ pub proof fn leaving_days_out_never_raises_the_lines(before: Plan, after: Plan) 
 
 // The sizing is one of those that `size_each_day` gives.
 pub proof fn no_chosen_day_needs_more(plan: Plan, traffic: Traffic, index: Size, sizing: Sizing) {
-  require traffic.day_count == plan.chosen.days.chosen.size
-  require index < traffic.day_count and plan.chosen.days.chosen[index]
+  require traffic.day_count == plan.chosen.days.is_chosen.size
+  require index < traffic.day_count and plan.chosen.days.is_chosen[index]
   require is_sized(
     plan.selection.calls(),
     plan.growth,

@@ -144,7 +144,7 @@ pub fn Demand.count_losses(self, lines: Int, from: Int, to: Int, chosen: ChosenT
     own_day = chosen.days.day_of(start)
     if chosen.hours.start() <= start - midnight_of(own_day) < chosen.hours.end() {
       by_day[own_day].add_call(is_refused)
-      if chosen.days.chosen[own_day] { in_chosen_time.add_call(is_refused) }
+      if chosen.days.is_chosen[own_day] { in_chosen_time.add_call(is_refused) }
     }
   }
 

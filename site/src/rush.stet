@@ -19,7 +19,7 @@ spec fn is_over(lost: Losses, target: Target) -> Bool { lost.refused * 10_000 > 
 
 // No chosen day loses more than the target, of the calls that begin in its chosen hours.
 pub spec fn spares_every_day(demand: Demand, plan: Plan, lines: Int) -> Bool {
-  every index, is_chosen in plan.chosen.days.chosen {
+  every index, is_chosen in plan.chosen.days.is_chosen {
     if is_chosen {
       not is_over(demand.lost_on_day(lines, index, plan.chosen.hours), plan.target)
     }
@@ -37,7 +37,7 @@ spec fn is_enough(demand: Demand, plan: Plan, lines: Int) -> Bool {
 // It's a chosen day that's over the target. No other that's over it loses a larger share, nor an
 // earlier one the same share.
 spec fn is_worst_day(demand: Demand, plan: Plan, lines: Int, worst: BadDay) -> Bool {
-  (days, hours) = (plan.chosen.days.chosen, plan.chosen.hours)
+  (days, hours) = (plan.chosen.days.is_chosen, plan.chosen.hours)
   0 <= worst.index < days.size
     and days[worst.index]
     and worst.lost == demand.lost_on_day(lines, worst.index, hours)
@@ -85,7 +85,7 @@ fn Judgment.is_rush(self) -> Bool {
 }
 
 fn find_worst_day(by_day: [Losses], plan: Plan) -> BadDay? {
-  days = plan.chosen.days.chosen
+  days = plan.chosen.days.is_chosen
   var worst: BadDay? = none
   for index, lost in by_day {
     invariant if worst is some(known) {

@@ -45,7 +45,7 @@ pub live first_date: Date? = if @sample is none {
   @sample?.first_date()
 }
 
-pub live chosen = ChosenTime { days: @chosen_days, hours: brush.chosen }
+pub live chosen = ChosenTime { days: @chosen_days, hours: brush.chosen_hours }
 pub live in_chosen_time = @records.filter(call => @chosen.overlaps(call))
 pub live traffic = Traffic(@records, @picked, @first_date)
 pub live day_hours = @traffic.day_hours
@@ -75,13 +75,13 @@ tested claim match @sample {
 }
 
 tested claim @plan.selection.filter == @picked
-tested claim @plan.chosen.hours == brush.chosen
+tested claim @plan.chosen.hours == brush.chosen_hours
 tested claim @plan.chosen.days == @chosen_days and @chosen_days.count() == @traffic.day_count
 tested claim @plan.target == @target
 tested claim @plan.growth == @expected_growth
 
 // The chosen hours never lie outside the present customer's day, nor the chart outside their days.
-tested claim brush.chosen.to <= @day_hours.to
+tested claim brush.chosen_hours.to <= @day_hours.to
 tested claim 0 <= @shown_day < @traffic.day_count
 
 // The chart, the replay and the cautions are of the same calls as the plan.
@@ -103,8 +103,8 @@ pub fn color_of(office: Str) -> Int {
 }
 
 // One customer's selection and growth mean nothing for another, so they're cleared.
-pub fn switch_to(chosen: Sample?) {
-  @sample = chosen
+pub fn switch_to(wanted: Sample?) {
+  @sample = wanted
   @expected_growth = Growth {}
   @growth_entry = "0"
   clear_selection()

@@ -13,7 +13,7 @@ pub view DayByDay(first_date: Date) {
   // Tab stops at just one day, and the arrow keys move among the rest.
   var current = 0
 
-  live needs = size_each_day(study.traffic, brush.chosen, study.target, study.expected_growth)
+  live needs = size_each_day(study.traffic, brush.chosen_hours, study.target, study.expected_growth)
     .map(sizing => sizing.lines)
   live most = @needs.max() else panic("there's at least one day")
 
@@ -39,7 +39,7 @@ pub view DayByDay(first_date: Date) {
     </header>
     <ol class="days" style.--first-weekday="{first_date.weekday()}">
       for index, lines in @needs key index {
-        (name, is_chosen) = (day_name(first_date, index), study.chosen_days.chosen[index])
+        (name, is_chosen) = (day_name(first_date, index), study.chosen_days.is_chosen[index])
         tab_order = if index == @current { 0 } else { -1 }
         <li class.shown={index == study.shown_day} on.focusin={@current = index}>
           <button

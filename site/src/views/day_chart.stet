@@ -91,7 +91,7 @@ view DateChoice(first_date: Date) {
       <Icon name={icons.chevron_left}/>
     </button>
     <select aria-label="Date to show" value={study.shown_day} on.change={study.look_at(value)}>
-      for index, is_chosen in study.chosen_days.chosen key index {
+      for index, is_chosen in study.chosen_days.is_chosen key index {
         <option value="{index}">
           "{day_name(first_date, index)}{if is_chosen { "" } else { " (left out)" }}"
         </option>
@@ -110,8 +110,8 @@ view DateChoice(first_date: Date) {
 
 // The first of the tallest columns in the chosen hours.
 fn peak_column(stack: [Column]) -> Int {
-  var tallest = brush.chosen.start() / column_seconds
-  for index in tallest..brush.chosen.end() / column_seconds {
+  var tallest = brush.chosen_hours.start() / column_seconds
+  for index in tallest..brush.chosen_hours.end() / column_seconds {
     if stack[index].peak.calls > stack[tallest].peak.calls { tallest = index }
   }
 
@@ -192,19 +192,19 @@ view Findings(top: Int) {
 
 // Fades the time that isn't chosen.
 view Shades() {
-  chosen = brush.chosen
+  hours = brush.chosen_hours
 
-  if not study.chosen_days.chosen[study.shown_day] {
+  if not study.chosen_days.is_chosen[study.shown_day] {
     <div class="shade whole"><span>"This day is left out"</span></div>
     return
   }
-  if chosen.from > 0 {
-    <div class="shade before" style.width="{percent_of(chosen.from, study.day_hours.to)}%"></div>
+  if hours.from > 0 {
+    <div class="shade before" style.width="{percent_of(hours.from, study.day_hours.to)}%"></div>
   }
-  if chosen.to < study.day_hours.to {
+  if hours.to < study.day_hours.to {
     <div
       class="shade after"
-      style.width="{percent_of(study.day_hours.to - chosen.to, study.day_hours.to)}%"
+      style.width="{percent_of(study.day_hours.to - hours.to, study.day_hours.to)}%"
     ></div>
   }
 }

@@ -64,6 +64,6 @@ view HoursChoice() {
       }
     </header>
     <brush.Slider/>
-    <p class="period">{period(brush.chosen.start(), brush.chosen.end())}</p>
+    <p class="period">{period(brush.chosen_hours.start(), brush.chosen_hours.end())}</p>
   </section>
 }
