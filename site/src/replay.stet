@@ -132,6 +132,10 @@ pub fn Demand.count_losses(self, lines: Int, from: Int, to: Int, chosen: ChosenT
   var between = Losses {}, in_chosen_time = Losses {}
   var by_day = List.filled(chosen.days.count(), Losses {})
   for at, outcome in @outcomes {
+    invariant in_chosen_time.made == @outcomes[..at].count(it => starts_in(it, chosen))
+      and in_chosen_time.refused
+        == @outcomes[..at].count(it => starts_in(it, chosen) and not it.fits(lines))
+
     invariant by_day.size == chosen.days.count()
     invariant every index, lost in by_day {
       lost.made == @outcomes[..at].count(it => starts_on(it, index, chosen.hours))

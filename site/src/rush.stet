@@ -85,6 +85,8 @@ fn Judgment.is_rush(self) -> Bool {
 }
 
 fn find_worst_day(by_day: [Losses], plan: Plan) -> BadDay? {
+  proved require every lost in by_day { 0 <= lost.refused <= lost.made }
+
   days = plan.chosen.days.is_chosen
   var worst: BadDay? = none
   for index, lost in by_day {
