@@ -18,17 +18,14 @@ fn date_of(first_date: Date, index: Int) -> Date {
   first_date.plus_days(index) else panic("a file that runs past the year 9999 is refused")
 }
 
-// A second's date and its time on that date. Unlike `Days.day_of`, this goes on past the records'
-// last day, since a call may end at the midnight after it.
-fn date_and_time(first_date: Date, second: Int) -> (Date, Int) {
-  (date_of(first_date, second / day), second % day)
-}
+// Unlike `Days.day_of`, this goes on past the records' last day, since a call may end at the
+// midnight after it.
+fn date_at(first_date: Date, second: Int) -> Date { date_of(first_date, second / day) }
 
 // A time as a file has it, with its date if the records have dates. It sorts in the order of time.
 pub fn file_clock(first_date: Date?, second: Int) -> Text {
   first = first_date else return running_clock(second)
-  (date, time_of_day) = date_and_time(first, second)
-  "{date} {running_clock(time_of_day)}"
+  "{date_at(first, second)} {running_clock(second % day)}"
 }
 
 const next_day = " next day"
@@ -63,21 +60,16 @@ pub fn day_name(first_date: Date, index: Int, pattern: Str = short_date) -> Text
   zone.format(pattern, date_of(first_date, index).start_of_day())
 }
 
-fn on_date(date: Date) -> Text { "on {zone.format(short_date, date.start_of_day())}" }
+// The two pieces of a dated time, as in "09:30:15" and "on Mon 1 Mar", for a view to lay out.
+pub fn clock_within_date(second: Int) -> Text { exact_clock(second % day) }
 
-// A time in the pieces that a view lays out, as in "09:30:15" and "on Mon 1 Mar". Undated records
-// have only the first.
-pub data ClockWords { clock: Text, date: Text? }
-
-pub fn clock_words(first_date: Date?, second: Int) -> ClockWords {
-  first = first_date else return ClockWords { clock: exact_clock(second), date: none }
-  (date, time_of_day) = date_and_time(first, second)
-  ClockWords { clock: exact_clock(time_of_day), date: on_date(date) }
+pub fn on_date(first_date: Date, second: Int) -> Text {
+  "on {zone.format(short_date, date_at(first_date, second).start_of_day())}"
 }
 
 pub fn dated_clock(first_date: Date?, second: Int) -> Text {
-  words = clock_words(first_date, second)
-  if words.date is some(date) { "{words.clock} {date}" } else { words.clock }
+  first = first_date else return exact_clock(second)
+  "{clock_within_date(second)} {on_date(first, second)}"
 }
 
 // An hour in the pieces that a view lays out.
@@ -93,10 +85,10 @@ pub fn hour_words(first_date: Date?, start: Int) -> HourWords {
     return if is_next_day(start + hour) { :undated_past_midnight(times) } else { :undated(times) }
   }
 
-  (date, from) = date_and_time(first, start)
-  if not is_next_day(from + hour) { return :one_date(period(from, from + hour), on_date(date)) }
-  (next_date, to) = date_and_time(first, start + hour)
-  :two_dates("{clock(from)} {on_date(date)}", "to {clock(to)} {on_date(next_date)}")
+  (from, date) = (start % day, on_date(first, start))
+  to = from + hour
+  if not is_next_day(to) { return :one_date(period(from, to), date) }
+  :two_dates("{clock(from)} {date}", "to {clock(to - day)} {on_date(first, start + hour)}")
 }
 
 pub fn dated_hour(first_date: Date?, start: Int) -> Text {

@@ -7,7 +7,7 @@ import ../brush
 import ../erlang { Target }
 import ../plan { Plan, Sizing }
 import ../study
-import ../words { clock_words, erlangs, percent }
+import ../words { clock_within_date, erlangs, exact_clock, on_date, percent }
 import ./busy_hour { BusyHourText }
 import ./growth_choice { GrowthChoice }
 
@@ -115,12 +115,11 @@ view Figures(pool: Sizing) {
 }
 
 view PeakTime(second: Int) {
-  words = clock_words(study.first_date, second)
-
-  "at {words.clock}"
-  if words.date is some(date) {
-    " "
-    <span class="peak-date">{date}</span>
+  if study.first_date is some(first_date) {
+    "at {clock_within_date(second)} "
+    <span class="peak-date">{on_date(first_date, second)}</span>
+  } else {
+    "at {exact_clock(second)}"
   }
 }
 
