@@ -1,4 +1,4 @@
-// A day that's small enough to work out by hand, for the page tests.
+// A day that's small enough to work out by hand, for the page tests. It's README.md's example too.
 //
 // Leeds has 2.5 erlangs from 09:00, and peaks at 3. York has 3 erlangs from 14:00, and peaks at 3.
 // Together they're busiest from 14:00, with 3.25 erlangs, and peak at 4 at 14:30. York's morning
