@@ -1,7 +1,7 @@
 // Finds the sixty minutes that have the most talk in them, once growth is allowed for.
 import ./calls { Call, hour, minute }
 import ./chosen_time { ChosenTime, is_chosen_hour }
-import ./growth { Growth, Percent, growing_calls, hour_load }
+import ./growth { Growth, growing_calls, hour_load }
 import ./timeline { Timeline }
 
 // `load` is its talk with growth, in hundredths of a second.
@@ -50,17 +50,22 @@ pub fn busiest_hour(
   claim is_busiest(timeline.calls, growth, chosen, result)
 
   (earliest, latest) = (chosen.first_hour() * 60, chosen.last_hour() * 60)
-  var busiest = hour_from(timeline, growing, growth.percent, earliest)
+  var busiest = hour_from(timeline, growing, growth, earliest)
   for first in earliest..latest + 1 {
     if not chosen.has_hour(first / 60) or not chosen.has_hour((first + 59) / 60) { continue }
-    candidate = hour_from(timeline, growing, growth.percent, first)
+    candidate = hour_from(timeline, growing, growth, first)
     if candidate.load > busiest.load { busiest = candidate }
   }
 
   busiest
 }
 
-fn hour_from(timeline: Timeline, growing: Growing, percent: Percent, first: Int) -> BusyHour {
+fn hour_from(timeline: Timeline, growing: Growing, growth: Growth, first: Int) -> BusyHour {
+  proved require first >= 0
+    and growing.among(timeline.calls) == growing_calls(timeline.calls, growth)
+  claim result.start == first * minute
+  claim result.load == hour_load(timeline.calls, growth, first * minute)
+
   talk = timeline.talk_in_minutes(first, first + 60)
   growing_talk = match growing {
     :every_call => talk
@@ -68,7 +73,7 @@ fn hour_from(timeline: Timeline, growing: Growing, percent: Percent, first: Int)
     :one_office(office) => office.talk_in_minutes(first, first + 60)
   }
 
-  BusyHour { start: first * minute, load: 100 * talk + percent * growing_talk }
+  BusyHour { start: first * minute, load: 100 * talk + growth.percent * growing_talk }
 }
 
 // The start of sixty minutes of chosen time that have this second as near their middle as can be.
